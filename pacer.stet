@@ -1,0 +1,3 @@
+// Holds packets until their stamped departure times.
+
+pub module
