@@ -62,9 +62,21 @@ fn Wheel.step(edit self, edit due: List<Packet>) {
   @next_tick += 1
 }
 
-// Moves the packets of every tick before `end` to `due`, a tick at a time.
-pub fn Wheel.step_to(edit self, end: Int, edit due: List<Packet>) {
+// Moves the packets of every tick before `end` to `due`, a tick at a time. This is the plain
+// version, which says what `jump_to` has to do.
+fn Wheel.step_to(edit self, end: Int, edit due: List<Packet>) {
   require @next_tick <= end
 
   for _ in 0..end - @next_tick { @step(edit due) }
+}
+
+// Does what `step_to` does, but only visits the slots that hold packets.
+pub fn Wheel.jump_to(edit self, end: Int, edit due: List<Packet>) {
+  require @next_tick <= end
+  tested claim same as Wheel.step_to
+
+  while @next_tick < end {
+    @next_tick = min(@first_occupied() else end, end)
+    if @next_tick < end { @step(edit due) }
+  }
 }

@@ -6,7 +6,7 @@ fn wheel_with(width: Width, size: Size, stamps: [Int]) -> Wheel {
 
 fn Wheel.stamps_before(edit self, end: Int) -> List<Int> {
   var due = List<Packet>()
-  @step_to(end, edit due)
+  @jump_to(end, edit due)
   due.map(packet => packet.stamp)
 }
 
@@ -36,5 +36,31 @@ test "the earliest slot is found on either side of the ring's end" {
   for stamp in reverse start..start + 70 {
     wheel.insert(Packet { stamp, payload: [] })
     expect wheel.first_occupied() == stamp
+  }
+}
+
+test "a jump over many turns of the ring releases each packet once" {
+  var wheel = wheel_with(1, 4, [3])
+  expect wheel.stamps_before(10_000) == [3]
+  expect wheel.next_tick == 10_000
+}
+
+// Each round inserts a packet at each of some offsets from the next tick, and then moves on.
+test "jumping leaves what stepping does" (extra_slots: u8, rounds: List<(List<u8>, u8)>) {
+  size = 1 + Int(extra_slots)
+  var jumper = Wheel.new(1, size), stepper = Wheel.new(1, size)
+  var jumped = List<Packet>(), stepped = List<Packet>()
+  for (offsets, ticks) in rounds {
+    for offset in offsets {
+      packet = Packet { stamp: stepper.next_tick + Int(offset) % size, payload: [offset, ticks] }
+      jumper.insert(packet)
+      stepper.insert(packet)
+    }
+
+    end = stepper.next_tick + ticks
+    jumper.jump_to(end, edit jumped)
+    stepper.step_to(end, edit stepped)
+    expect jumped == stepped
+    expect jumper.slots == stepper.slots and jumper.next_tick == stepper.next_tick
   }
 }
