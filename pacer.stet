@@ -1,3 +1,99 @@
-// Holds packets until their stamped departure times.
+// Holds packets until their stamped departure times. All times are in nanoseconds, on a monotonic
+// clock of the sender's choosing.
 
 pub module
+
+import ./wheel { Wheel }
+
+pub type Packet = wheel.Packet
+pub type Width = wheel.Width
+
+// A reading of the sender's clock. The upper limit is 146 years, and keeps sums of times in 64
+// bits.
+pub type Time = Int where 0 <= it <= 1 << 62
+
+// How far after the present a packet may be stamped. The upper limit is 73 years.
+pub type Horizon = Int where 0 <= it <= 1 << 61
+
+// The packet was refused and counted, because its stamp was after `latest`.
+pub data BeyondHorizon { latest: Int }
+
+BeyondHorizon is Shown {
+  fn text(self) -> Text { "the stamp is beyond the horizon, which is at {@latest} ns" }
+}
+
+// The call changed nothing, because its time was before `previous`, which an earlier call gave.
+pub data ClockWentBack { previous: Time }
+
+ClockWentBack is Shown {
+  fn text(self) -> Text {
+    "the time is before {@previous} ns, which an earlier call gave"
+  }
+}
+
+// The packets that are waiting to leave.
+pub type Pacer {
+  horizon: Horizon,
+  wheel: Wheel,
+
+  // The latest time that a call gave.
+  now: Time = 0,
+
+  // The packets whose slots have ended, and that the sender hasn't collected. Keeping them out of
+  // the wheel leaves it room for a whole horizon, however late the sender is.
+  due: List<Packet> = [],
+  refused: Int = 0,
+}
+
+// Returns an empty pacer, whose slots end at the multiples of `slot_width`.
+export fn Pacer.new(slot_width: Width, horizon: Horizon) -> Pacer {
+  // The extra slot is for a horizon that starts partway through one.
+  Pacer { horizon, wheel: Wheel.new(slot_width, horizon.ceil_div(slot_width) + 1) }
+}
+
+// Queues a packet, unless it's stamped more than the horizon after `now`. A stamp in the past is
+// replaced by `now`.
+export fn Pacer.enqueue(edit self, take packet: Packet, now: Time)
+    fails BeyondHorizon | ClockWentBack {
+  if now < @now { fail ClockWentBack { previous: @now } }
+  @advance(now)
+
+  latest = now + @horizon
+  if packet.stamp > latest {
+    @refused += 1
+    fail BeyondHorizon { latest }
+  }
+
+  packet.stamp = max(packet.stamp, now)
+  if @wheel.tick_of(packet.stamp) < @wheel.next_tick {
+    @due.push(packet)  // It's stamped now, at the very end of a slot.
+  } else {
+    @wheel.insert(packet)
+  }
+}
+
+// Removes and returns the packets whose slots have ended by `now`, in the order they should leave.
+export fn Pacer.release(edit self, now: Time) -> List<Packet> fails ClockWentBack {
+  if now < @now { fail ClockWentBack { previous: @now } }
+  @advance(now)
+
+  // The sort is stable, so packets with equal stamps stay in the order they were queued.
+  var batch = replace(edit @due, [])
+  batch.sort_by_int(packet => packet.stamp)
+  batch
+}
+
+// Returns the first time at which `release` would return a packet, or none if nothing is queued.
+export fn Pacer.next_due(self) -> Int? {
+  if not @due.is_empty() { return @now }
+  tick = try @wheel.first_occupied()
+  tick * @wheel.width
+}
+
+// Returns how many packets have been refused for being stamped beyond the horizon.
+export fn Pacer.refused_count(self) -> Int { @refused }
+
+fn Pacer.advance(edit self, now: Time) {
+  @wheel.jump_to(now / @wheel.width + 1, edit @due)
+  @now = now
+}

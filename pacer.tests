@@ -1,0 +1,128 @@
+fn packet(stamp: Int, name: Str) -> Packet { Packet { stamp, payload: copy name.bytes } }
+
+fn names(batch: [Packet]) -> Text { batch.map(sent => sent.payload.utf8_lossy()).join(" ") }
+
+test "a packet leaves when its slot ends, and only once" {
+  var pacer = Pacer.new(10, 100)
+  pacer.enqueue(packet(each(21, 29, 30), "a"), 0)
+  expect pacer.next_due() == 30
+  expect pacer.release(29) == []
+  expect names(pacer.release(30)) == "a"
+  expect pacer.next_due() is none
+  expect pacer.release(1000) == []
+}
+
+test "packets leave in order of stamp, and ties in the order they were queued" {
+  var pacer = Pacer.new(10, 100)
+  for (stamp, name) in [(25, "e"), (8, "b"), (3, "a"), (8, "c"), (11, "d"), (25, "f")] {
+    pacer.enqueue(packet(stamp, name), 0)
+  }
+
+  expect names(pacer.release(30)) == "a b c d e f"
+}
+
+test "ties keep their order in a slot that's long enough for another way of sorting" {
+  var pacer = Pacer.new(10, 10)
+  for n in 0..3000 { pacer.enqueue(packet(10 - n % 3, "{n}"), 0) }
+
+  var expected = List<Packet>()
+  for first in [2, 1, 0] {
+    for n in first..3000 by 3 { expected.push(packet(10 - first, "{n}")) }
+  }
+
+  expect pacer.release(10) == expected
+}
+
+test "a stamp in the past means now, and overtakes nothing" {
+  var pacer = Pacer.new(10, 100)
+  pacer.enqueue(packet(42, "a"), 0)
+  pacer.enqueue(packet(44, "b"), 45)
+  pacer.enqueue(packet(each(43, 0, Int.min_value()), "c"), 45)
+  expect pacer.release(50) == [packet(42, "a"), packet(45, "b"), packet(45, "c")]
+}
+
+test "a packet for now, at the end of a slot, is due at once" {
+  var pacer = Pacer.new(10, 100)
+  now = each(0, 50)
+  pacer.enqueue(packet(0, "a"), now)
+  expect pacer.next_due() == now
+  expect pacer.release(now) == [packet(now, "a")]
+}
+
+test "the horizon is exact, wherever in a slot it starts" {
+  horizon = each(0, 1, 9, 10, 11, 35, 40)
+  now = each(0..21)
+  var pacer = Pacer.new(10, horizon)
+  latest = now + horizon
+  expect pacer.enqueue(packet(latest + 1, "x"), now) fails BeyondHorizon { .. }
+  expect pacer.enqueue(packet(Int.max_value(), "y"), now) fails BeyondHorizon { .. }
+  pacer.enqueue(packet(latest, "a"), now)
+  expect pacer.refused_count() == 2
+  if latest > now { expect pacer.release(latest - 1) == [] }
+  expect names(pacer.release(latest + 9)) == "a"
+}
+
+test "a sender that's late still has the whole horizon, and nothing wraps" {
+  var pacer = Pacer.new(10, 30)
+  pacer.enqueue(packet(10, "a"), 0)
+  pacer.enqueue(packet(50, "b"), 25)  // The ring has four slots, so this shares one with a.
+  expect names(pacer.release(49)) == "a"
+  expect names(pacer.release(50)) == "b"
+}
+
+test "a time that goes back is an error, and changes nothing" {
+  var pacer = Pacer.new(10, 100)
+  pacer.enqueue(packet(20, "a"), 20)
+  expect pacer.release(19) fails ClockWentBack { previous: 20 }
+  expect pacer.enqueue(packet(each(20, 999), "b"), 19) fails ClockWentBack { previous: 20 }
+  expect pacer.refused_count() == 0
+  expect names(pacer.release(20)) == "a"
+}
+
+test "the largest times don't overflow" {
+  var pacer = Pacer.new(each(1 << 61, (1 << 61) - 1), 1 << 61)
+  pacer.enqueue(packet(3 << 61, "a"), 1 << 62)
+  expect pacer.next_due() is some(due) and due >= 3 << 61
+  expect pacer.release(1 << 62) == []
+}
+
+type SmallWidth = Int where 1 <= it <= 12
+type Lead = Int where -20 <= it <= 150
+type Action = queue(Lead) | queue_tie | pass(u8) | pass_one | collect
+
+// The model is one list, in the order that its packets should leave.
+test "a pacer agrees with a sorted list" (width: SmallWidth, horizon: u8, actions: List<Action>) {
+  var pacer = Pacer.new(width, horizon), model = List<Packet>()
+  var now = 0, stamp = 0, refused = 0, latest_call = 0
+  for number, action in actions {
+    match action {
+      :pass(time) => now += time
+      :pass_one => now += 1
+      :queue(_) | :queue_tie => {
+        if action is :queue(lead) { stamp = now + lead }
+        if stamp - now > horizon {
+          expect pacer.enqueue(packet(stamp, "{number}"), now) fails BeyondHorizon { .. }
+          refused += 1
+        } else {
+          pacer.enqueue(packet(stamp, "{number}"), now)
+          meant = max(stamp, now)
+          model.insert(model.count(other => other.stamp <= meant), packet(meant, "{number}"))
+        }
+
+        latest_call = now
+      }
+      :collect => {
+        batch = pacer.release(now)
+        expect batch == model.filter(waiting => waiting.stamp.round_up(width) <= now)
+        model.remove_range(0, batch.size)
+        expect batch.all(sent => sent.stamp <= now)
+        expect model.all(waiting => now - waiting.stamp < width)
+        latest_call = now
+      }
+    }
+
+    expect pacer.refused_count() == refused
+    expect pacer.next_due()
+      == model.first().map(first => max(first.stamp.round_up(width), latest_call))
+  }
+}
