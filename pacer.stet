@@ -31,6 +31,15 @@ ClockWentBack is Shown {
   }
 }
 
+// The sender's clock, which has to be the one that it stamps packets by. Stet's own timer won't do,
+// since in a library it rounds a wait up to a millisecond, which may be many slots.
+pub port SenderClock {
+  now() readonly -> Time
+
+  // Waits until `now` would return `time` or later. Waking early is harmless.
+  sleep_until(time: Int) readonly within forever -> woke
+}
+
 // The packets that are waiting to leave.
 pub type Pacer {
   horizon: Horizon,
@@ -75,12 +84,26 @@ export fn Pacer.enqueue(edit self, take packet: Packet, now: Time)
 // Removes and returns the packets whose slots have ended by `now`, in the order they should leave.
 export fn Pacer.release(edit self, now: Time) -> List<Packet> fails ClockWentBack {
   if now < @now { fail ClockWentBack { previous: @now } }
-  @advance(now)
+  @take_due(now)
+}
 
-  // The sort is stable, so packets with equal stamps stay in the order they were queued.
-  var batch = replace(edit @due, [])
-  batch.sort_by_int(packet => packet.stamp)
-  batch
+// Sleeps until the earliest occupied slot ends, and then does what `release` does. If nothing is
+// queued, it returns an empty batch at once.
+//
+// The call holds the pacer while it sleeps. To queue a packet meanwhile, drop the future and ask
+// again afterward, which loses nothing.
+export fn Pacer.next_batch(edit self) waits -> List<Packet> fails NoAnswer uses SenderClock {
+  due = @next_due() else return []
+
+  // Nothing is edited until the wait is over, since an error from the clock would otherwise close
+  // the sender's handle.
+  var now = SenderClock.now()
+  while now < due {
+    :woke = SenderClock.sleep_until(due) else fail NoAnswer {}
+    now = SenderClock.now()
+  }
+
+  @take_due(now)
 }
 
 // Returns the first time at which `release` would return a packet, or none if nothing is queued.
@@ -96,4 +119,13 @@ export fn Pacer.refused_count(self) -> Int { @refused }
 fn Pacer.advance(edit self, now: Time) {
   @wheel.jump_to(now / @wheel.width + 1, edit @due)
   @now = now
+}
+
+fn Pacer.take_due(edit self, now: Time) -> List<Packet> {
+  @advance(now)
+
+  // The sort is stable, so packets with equal stamps stay in the order they were queued.
+  var batch = replace(edit @due, [])
+  batch.sort_by_int(packet => packet.stamp)
+  batch
 }

@@ -126,3 +126,62 @@ test "a pacer agrees with a sorted list" (width: SmallWidth, horizon: u8, action
       == model.first().map(first => max(first.stamp.round_up(width), latest_call))
   }
 }
+
+// A clock that only moves while the pacer sleeps. Its first sleeps are off by `errors`.
+type FakeClock { time: Time = 0, errors: List<Int> = [] }
+
+FakeClock is SenderClock {
+  fn now(self) -> Time { @time }
+
+  fn sleep_until(edit self, time: Int) -> SenderClock.sleep_until {
+    @time = time + if @errors.is_empty() { 0 } else { @errors.remove(0) }
+    :woke
+  }
+}
+
+fn two_far_apart() -> Pacer {
+  var pacer = Pacer.new(10, 10_000)
+  pacer.enqueue(packet(9995, "b"), 0)
+  pacer.enqueue(packet(41, "a"), 0)
+  pacer
+}
+
+test "an idle pacer sleeps once for each occupied slot" with SenderClock = FakeClock {} {
+  var pacer = two_far_apart()
+  expect names(pacer.next_batch()) == "a"
+  expect names(pacer.next_batch()) == "b"
+  expect pacer.next_batch() == []
+  expect SenderClock.sleep_until.calls.map(call => call.args.time) == [50, 10_000]
+}
+
+test "it doesn't sleep if a batch is due" with SenderClock = FakeClock { time: 50 } {
+  var pacer = two_far_apart()
+  expect names(pacer.next_batch()) == "a"
+  expect SenderClock.sleep_until never called
+}
+
+test "after waking early it sleeps again" with SenderClock = FakeClock { errors: [-1, -30] } {
+  var pacer = two_far_apart()
+  expect names(pacer.next_batch()) == "a"
+  expect SenderClock.time == 50 and SenderClock.sleep_until.calls.size == 3
+}
+
+test "after waking late it releases all that's due"
+    with SenderClock = FakeClock { errors: [9950] } {
+  var pacer = two_far_apart()
+  expect names(pacer.next_batch()) == "a b"
+}
+
+test "it waits for a clock that went back to catch up" with SenderClock = FakeClock { time: 30 } {
+  var pacer = two_far_apart()
+  pacer.enqueue(packet(0, "now"), 60)
+  expect names(pacer.next_batch()) == "a now"
+  expect SenderClock.time == 60
+}
+
+test "a wait that's cut off loses nothing" with SenderClock = FakeClock {} {
+  var pacer = two_far_apart()
+  SenderClock.sleep_until.answer_next(each(:canceled, :timed_out, :malformed))
+  expect pacer.next_batch() fails NoAnswer {}
+  expect names(pacer.next_batch()) == "a"
+}
