@@ -1,0 +1,53 @@
+//! The two clocks that a sender can run on. Both count nanoseconds from when they were made.
+use std::sync::atomic::{AtomicI64, AtomicUsize, Ordering::Relaxed};
+use std::time::{Duration, Instant};
+use stet_pacer::{stet::BoxError, SenderClock, SenderClockSleepUntil};
+
+/// A clock that only moves when it's slept on, and then wakes exactly on time.
+#[derive(Default)]
+pub struct SimulatedClock {
+    time: AtomicI64,
+    sleeps: AtomicUsize,
+}
+
+impl SimulatedClock {
+    pub fn sleeps(&self) -> usize {
+        self.sleeps.load(Relaxed)
+    }
+}
+
+impl SenderClock for SimulatedClock {
+    fn now(&self) -> Result<i64, BoxError> {
+        Ok(self.time.load(Relaxed))
+    }
+
+    async fn sleep_until(&self, time: i64) -> Result<SenderClockSleepUntil, BoxError> {
+        self.time.fetch_max(time, Relaxed);
+        self.sleeps.fetch_add(1, Relaxed);
+        Ok(SenderClockSleepUntil::Woke)
+    }
+}
+
+/// The machine's monotonic clock. Sleeping blocks the thread, which suits a sender that has one to
+/// itself. On an executor with other tasks, await that executor's timer instead.
+pub struct SystemClock {
+    start: Instant,
+}
+
+impl Default for SystemClock {
+    fn default() -> Self {
+        SystemClock { start: Instant::now() }
+    }
+}
+
+impl SenderClock for SystemClock {
+    fn now(&self) -> Result<i64, BoxError> {
+        Ok(self.start.elapsed().as_nanos().try_into()?)
+    }
+
+    async fn sleep_until(&self, time: i64) -> Result<SenderClockSleepUntil, BoxError> {
+        let wake = Duration::from_nanos(time.try_into()?);
+        std::thread::sleep(wake.saturating_sub(self.start.elapsed()));
+        Ok(SenderClockSleepUntil::Woke)
+    }
+}

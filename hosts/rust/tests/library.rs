@@ -1,0 +1,95 @@
+//! Tests what only a caller in Rust can see: errors, dropped futures and the built library's limits.
+use sender::clock::SimulatedClock;
+use std::future::{pending, Future};
+use std::pin::pin;
+use std::task::{Context, Waker};
+use stet_pacer::stet::{block_on, BoxError, Error};
+use stet_pacer::{
+    BeyondHorizon, Pacer, PacerEnqueueFailure, Packet, SenderClock, SenderClockSleepUntil,
+};
+
+fn packet(stamp: i64) -> Packet {
+    Packet { stamp, payload: stamp.to_le_bytes().to_vec() }
+}
+
+fn pacer_with(stamp: i64) -> Pacer {
+    let mut pacer = Pacer::new(10, 1000).unwrap();
+    pacer.enqueue(&packet(stamp), 0).unwrap();
+    pacer
+}
+
+/// A clock that stays at 0, and whose sleeps never end well.
+enum FaultyClock {
+    Hangs,
+    Fails,
+}
+
+impl SenderClock for FaultyClock {
+    fn now(&self) -> Result<i64, BoxError> {
+        Ok(0)
+    }
+
+    async fn sleep_until(&self, _time: i64) -> Result<SenderClockSleepUntil, BoxError> {
+        match self {
+            FaultyClock::Hangs => pending().await,
+            FaultyClock::Fails => Err("the timer broke".into()),
+        }
+    }
+}
+
+#[test]
+fn a_batch_arrives_after_one_sleep() {
+    let (mut pacer, clock) = (pacer_with(995), SimulatedClock::default());
+    assert_eq!(block_on(pacer.next_batch(&clock)).unwrap(), [packet(995)]);
+    assert_eq!((clock.now().unwrap(), clock.sleeps()), (1000, 1));
+    assert_eq!(block_on(pacer.next_batch(&clock)).unwrap(), []);
+}
+
+#[test]
+fn a_wait_can_be_dropped_to_queue_an_earlier_packet() {
+    let mut pacer = pacer_with(500);
+    {
+        let wait = pin!(pacer.next_batch(&FaultyClock::Hangs));
+        assert!(wait.poll(&mut Context::from_waker(Waker::noop())).is_pending());
+    }
+    pacer.enqueue(&packet(20), 0).unwrap();
+
+    let clock = SimulatedClock::default();
+    assert_eq!(block_on(pacer.next_batch(&clock)).unwrap(), [packet(20)]);
+    assert_eq!(block_on(pacer.next_batch(&clock)).unwrap(), [packet(500)]);
+}
+
+#[test]
+fn an_error_from_the_clock_loses_no_packets() {
+    let mut pacer = pacer_with(500);
+    let error = block_on(pacer.next_batch(&FaultyClock::Fails)).unwrap_err();
+    assert!(!error.handles_closed);
+    assert_eq!(pacer.release(500).unwrap(), [packet(500)]);
+}
+
+#[test]
+fn a_refusal_says_where_the_horizon_is() {
+    let mut pacer = Pacer::new(10, 1000).unwrap();
+    assert!(matches!(
+        pacer.enqueue(&packet(1008), 7),
+        Err(Error::Failed(PacerEnqueueFailure::BeyondHorizon(BeyondHorizon { latest: 1007 })))
+    ));
+    assert_eq!(pacer.refused_count().unwrap(), 1);
+}
+
+#[test]
+fn numbers_out_of_range_are_rejected() {
+    assert!(Pacer::new(0, 1000).is_err());
+    assert!(Pacer::new(10, -1).is_err());
+    assert!(Pacer::new(1, 1 << 61).is_err(), "that many slots can't fit in memory");
+
+    let mut pacer = pacer_with(500);
+    assert!(matches!(pacer.release(-1), Err(Error::Call(_))));
+    assert!(matches!(pacer.release(i64::MAX), Err(Error::Call(_))));
+    assert_eq!(pacer.release(500).unwrap(), [packet(500)]);
+}
+
+#[test]
+fn a_century_of_empty_slots_is_one_jump() {
+    assert_eq!(pacer_with(500).release(1 << 62).unwrap(), [packet(500)]);
+}
