@@ -1,2 +1,71 @@
-//! A small sender, which paces packets onto a simulated link.
+//! A small sender, which paces packets onto a simulated link. Times are in nanoseconds.
 pub mod clock;
+pub mod link;
+
+use link::Link;
+use stet_pacer::stet::{BoxError, Error};
+use stet_pacer::{Pacer, PacerEnqueueFailure, Packet, SenderClock};
+
+/// A stream of packets that are stamped `gap` apart.
+pub struct Flow {
+    gap: i64,
+    next_stamp: i64,
+}
+
+impl Flow {
+    pub fn new(gap: i64) -> Flow {
+        Flow { gap, next_stamp: 0 }
+    }
+}
+
+pub struct Sender<C> {
+    pub pacer: Pacer,
+    pub clock: C,
+    pub link: Link,
+}
+
+impl<C: SenderClock> Sender<C> {
+    /// Queues a flow's next packet. Returns false if its turn is beyond the horizon, in which case
+    /// the flow keeps that turn for another packet.
+    pub fn send(&mut self, flow: &mut Flow, payload: Vec<u8>) -> Result<bool, BoxError> {
+        // A flow that has been idle starts again from now, so it can't save up a burst.
+        let now = self.clock.now()?;
+        let stamp = flow.next_stamp.max(now);
+        match self.pacer.enqueue(&Packet { stamp, payload }, now) {
+            Ok(()) => {
+                flow.next_stamp = stamp + flow.gap;
+                Ok(true)
+            }
+            Err(Error::Failed(PacerEnqueueFailure::BeyondHorizon(_))) => Ok(false),
+            Err(error) => Err(error.into()),
+        }
+    }
+
+    /// Writes each batch that's due by `time`, and returns at that time.
+    pub async fn run_until(&mut self, time: i64) -> Result<(), BoxError> {
+        while self.pacer.next_due()?.is_some_and(|due| due <= time) {
+            self.write_next_batch().await?;
+        }
+        while self.clock.now()? < time {
+            self.clock.sleep_until(time).await?;
+        }
+        Ok(())
+    }
+
+    /// Writes batches until nothing is queued.
+    pub async fn flush(&mut self) -> Result<(), BoxError> {
+        while self.pacer.next_due()?.is_some() {
+            self.write_next_batch().await?;
+        }
+        Ok(())
+    }
+
+    async fn write_next_batch(&mut self) -> Result<(), BoxError> {
+        let batch = self.pacer.next_batch(&self.clock).await?;
+        let now = self.clock.now()?;
+        for packet in batch {
+            self.link.write(packet, now);
+        }
+        Ok(())
+    }
+}

@@ -1,0 +1,88 @@
+use sender::clock::{SimulatedClock, SystemClock};
+use sender::{link::Link, Flow, Sender};
+use std::process::Command;
+use stet_pacer::{stet::block_on, Pacer, Packet, SenderClock};
+
+/// Returns a sender whose link takes no time and drops nothing.
+fn sender<C: Default>(slot_width: i64, horizon: i64) -> Sender<C> {
+    Sender {
+        pacer: Pacer::new(slot_width, horizon).unwrap(),
+        clock: C::default(),
+        link: Link::new(0, 1),
+    }
+}
+
+fn send_all(sender: &mut Sender<impl SenderClock>, flow: &mut Flow, names: &str) -> Vec<bool> {
+    names.bytes().map(|name| sender.send(flow, vec![name]).unwrap()).collect()
+}
+
+/// Returns each delivered packet's name and the time of its write, as in "a@10 b@20".
+fn writes(link: &Link) -> String {
+    let writes =
+        link.delivered.iter().map(|(time, packet)| format!("{}@{time}", packet.payload[0] as char));
+    writes.collect::<Vec<_>>().join(" ")
+}
+
+#[test]
+fn two_flows_are_spread_out_and_merged() {
+    let mut sender = sender::<SimulatedClock>(10, 1000);
+    send_all(&mut sender, &mut Flow::new(150), "abc");
+    send_all(&mut sender, &mut Flow::new(148), "xyz");
+    block_on(sender.flush()).unwrap();
+    assert_eq!(writes(&sender.link), "a@0 x@0 y@150 b@150 z@300 c@300");
+    assert_eq!(sender.clock.sleeps(), 2);
+}
+
+#[test]
+fn a_refused_packet_does_not_use_up_its_turn() {
+    let (mut sender, mut flow) = (sender::<SimulatedClock>(10, 100), Flow::new(100));
+    assert_eq!(send_all(&mut sender, &mut flow, "abcd"), [true, true, false, false]);
+    block_on(sender.run_until(105)).unwrap();
+    assert_eq!(send_all(&mut sender, &mut flow, "e"), [true]);
+    block_on(sender.flush()).unwrap();
+    assert_eq!(writes(&sender.link), "a@0 b@100 e@200");
+    assert_eq!(sender.pacer.refused_count().unwrap(), 2);
+}
+
+#[test]
+fn an_idle_flow_does_not_save_up_a_burst() {
+    let mut sender = sender::<SimulatedClock>(10, 1000);
+    block_on(sender.run_until(5003)).unwrap();
+    send_all(&mut sender, &mut Flow::new(100), "ab");
+    block_on(sender.flush()).unwrap();
+    assert_eq!(writes(&sender.link), "a@5010 b@5110");
+}
+
+#[test]
+fn the_link_drops_what_overflows_its_buffer() {
+    let mut link = Link::new(10, 2);
+    for (name, now) in [(b'a', 0), (b'b', 0), (b'c', 9), (b'd', 10), (b'e', 19)] {
+        link.write(Packet { stamp: now, payload: vec![name] }, now);
+    }
+    assert_eq!((writes(&link).as_str(), link.dropped), ("a@0 b@0 d@10", 2));
+}
+
+// How late a packet is depends on the machine's scheduler, so only the simulated tests check that.
+#[test]
+fn on_the_real_clock_packets_leave_in_order_and_never_early() {
+    let mut sender = sender::<SystemClock>(50_000, 1_000_000_000);
+    let names = "abcdefghijklmnopqrstuvwxyz";
+    send_all(&mut sender, &mut Flow::new(730_000), names);
+    block_on(sender.flush()).unwrap();
+
+    let delivered = &sender.link.delivered;
+    assert!(delivered.iter().map(|(_, packet)| packet.payload[0]).eq(names.bytes()));
+    assert!(delivered.iter().all(|(written, packet)| *written >= packet.stamp));
+}
+
+#[test]
+fn the_demo_shows_that_pacing_avoids_drops() {
+    let output = Command::new(env!("CARGO_BIN_EXE_sender")).output().unwrap();
+    assert!(output.status.success());
+    assert_eq!(
+        String::from_utf8(output.stdout).unwrap(),
+        "bursts: 400 delivered, 1600 dropped by the link, 0 refused, longest hold 0 us\n\
+         paced: 2000 delivered, 0 dropped by the link, 0 refused, longest hold 90 us\n\
+         too slow: 1374 delivered, 0 dropped by the link, 626 refused, longest hold 50 us\n"
+    );
+}
