@@ -53,6 +53,7 @@ pub type Pacer {
   due: List<Packet> = [],
   refused: Int = 0,
 }
+  claim @wheel.next_tick == @now / @wheel.width + 1
 
 // Returns an empty pacer, whose slots end at the multiples of `slot_width`.
 export fn Pacer.new(slot_width: Width, horizon: Horizon) -> Pacer {
@@ -117,11 +118,15 @@ export fn Pacer.next_due(self) -> Int? {
 export fn Pacer.refused_count(self) -> Int { @refused }
 
 fn Pacer.advance(edit self, now: Time) {
+  proved require now >= @now
+
   @wheel.jump_to(now / @wheel.width + 1, edit @due)
   @now = now
 }
 
 fn Pacer.take_due(edit self, now: Time) -> List<Packet> {
+  proved require now >= @now
+
   @advance(now)
 
   // The sort is stable, so packets with equal stamps stay in the order they were queued.

@@ -6,6 +6,9 @@ import ./occupancy { Occupancy }
 // A slot's width, in nanoseconds. The upper limit is 73 years, and keeps sums of times in 64 bits.
 pub type Width = Int where 1 <= it <= 1 << 61
 
+// A tick that the wheel can reach. The limit allows for 146 years of the narrowest slots.
+pub type Tick = Int where 1 <= it <= (1 << 62) + 1
+
 // A packet, and the earliest time at which it may leave, in nanoseconds.
 pub data Packet { stamp: Int, payload: List<u8> }
 
@@ -13,9 +16,19 @@ pub data Packet { stamp: Int, payload: List<u8> }
 // in the order they were inserted.
 pub type Wheel {
   pub readonly width: Width,
-  pub readonly next_tick: Int,
+  pub readonly next_tick: Tick,
   slots: List<List<Packet>>,
   occupied: Occupancy,
+}
+  claim 0 < @slots.size <= @occupied.capacity()
+  claim every slot: Int {
+    @occupied.has(slot) == (0 <= slot < @slots.size and @slots[slot].size > 0)
+  }
+
+spec fn Wheel.slot_at(self, tick: Int) -> [Packet] { @slots[tick.floor_mod(@slots.size)] }
+
+spec fn Wheel.differs_only_in_tick(self, other: Wheel) -> Bool {
+  @width == other.width and identical(@slots, other.slots) and identical(@occupied, other.occupied)
 }
 
 // Returns an empty wheel at time 0, whose next tick is therefore 1.
@@ -44,6 +57,11 @@ pub fn Wheel.insert(edit self, take packet: Packet) {
 
 // Returns the tick of the earliest slot that holds a packet.
 pub fn Wheel.first_occupied(self) -> Int? {
+  claim if result is some(first) { first >= @next_tick and @slot_at(first).size > 0 }
+  claim every tick: Int {
+    if tick >= @next_tick and @slot_at(tick).size > 0 { result is some(first) and first <= tick }
+  }
+
   head = @next_tick % @slots.size
   if @occupied.first_from(head) is some(slot) { return @next_tick + (slot - head) }
 
@@ -53,6 +71,11 @@ pub fn Wheel.first_occupied(self) -> Int? {
 
 // Moves the next tick's packets to the end of `due`, and goes on to the tick after it.
 fn Wheel.step(edit self, edit due: List<Packet>) {
+  claim @next_tick == old @next_tick + 1 and @width == old @width
+  claim if (old self).slot_at(old @next_tick).size == 0 {
+    @differs_only_in_tick(old self) and identical(due, old due)
+  }
+
   slot = @next_tick % @slots.size
   if not @slots[slot].is_empty() {
     due.append(replace(edit @slots[slot], []))
@@ -64,19 +87,36 @@ fn Wheel.step(edit self, edit due: List<Packet>) {
 
 // Moves the packets of every tick before `end` to `due`, a tick at a time. This is the plain
 // version, which says what `jump_to` has to do.
-fn Wheel.step_to(edit self, end: Int, edit due: List<Packet>) {
+fn Wheel.step_to(edit self, end: Tick, edit due: List<Packet>) {
   require @next_tick <= end
 
   for _ in 0..end - @next_tick { @step(edit due) }
 }
 
 // Does what `step_to` does, but only visits the slots that hold packets.
-pub fn Wheel.jump_to(edit self, end: Int, edit due: List<Packet>) {
+pub fn Wheel.jump_to(edit self, end: Tick, edit due: List<Packet>) {
   require @next_tick <= end
-  tested claim same as Wheel.step_to
+  claim same as Wheel.step_to
+  claim @next_tick == end and @width == old @width
 
+  spec start = @next_tick
   while @next_tick < end {
-    @next_tick = min(@first_occupied() else end, end)
+    invariant start <= @next_tick <= end
+    invariant identical(self, Wheel.step_to.after(@next_tick - start).self)
+    invariant identical(due, Wheel.step_to.after(@next_tick - start).due)
+
+    stop = min(@first_occupied() else end, end)
+
+    prove every tick in @next_tick..stop { @slot_at(tick).size == 0 }
+
+    // Stepping through the empty slots changes nothing but the tick.
+    prove every i in @next_tick - start..stop - start + 1 {
+      @differs_only_in_tick(Wheel.step_to.after(i).self)
+        and Wheel.step_to.after(i).self.next_tick == start + i
+        and identical(Wheel.step_to.after(i).due, due)
+    }
+
+    @next_tick = stop
     if @next_tick < end { @step(edit due) }
   }
 }
