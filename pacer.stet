@@ -3,7 +3,7 @@
 
 pub module
 
-import ./wheel { Wheel }
+import ./wheel { Wheel, tick_for, with_stamp }
 
 pub type Packet = wheel.Packet
 pub type Width = wheel.Width
@@ -54,9 +54,35 @@ pub type Pacer {
   refused: Int = 0,
 }
   claim @wheel.next_tick == @now / @wheel.width + 1
+  claim (@wheel.size() - 1) * @wheel.width >= @horizon
+  claim every stamp: Int {
+    if not @is_due(stamp, @now) { with_stamp(@due, stamp) == [] }
+  }
+  claim every method {
+    @horizon == old @horizon and @wheel.width == old @wheel.width
+  }
+  claim every method except [enqueue] { @refused == old @refused }
+
+// The packets that are waiting with this stamp, in the order they were queued.
+spec fn Pacer.waiting(self, stamp: Int) -> [Packet] {
+  with_stamp(@due, stamp) + @wheel.stamped(stamp)
+}
+
+// True if the slot that has this stamp has ended by `now`.
+spec fn Pacer.is_due(self, stamp: Int, now: Int) -> Bool {
+  tick_for(stamp, @wheel.width) * @wheel.width <= now
+}
+
+spec fn Pacer.has_same_packets(self, other: Pacer) -> Bool {
+  every stamp: Int { @waiting(stamp) == other.waiting(stamp) }
+}
 
 // Returns an empty pacer, whose slots end at the multiples of `slot_width`.
 export fn Pacer.new(slot_width: Width, horizon: Horizon) -> Pacer {
+  claim result.wheel.width == slot_width and result.horizon == horizon
+  claim result.now == 0 and result.refused_count() == 0
+  claim every stamp: Int { result.waiting(stamp) == [] }
+
   // The extra slot is for a horizon that starts partway through one.
   Pacer { horizon, wheel: Wheel.new(slot_width, horizon.ceil_div(slot_width) + 1) }
 }
@@ -65,6 +91,29 @@ export fn Pacer.new(slot_width: Width, horizon: Horizon) -> Pacer {
 // replaced by `now`.
 export fn Pacer.enqueue(edit self, take packet: Packet, now: Time)
     fails BeyondHorizon | ClockWentBack {
+  spec is_too_far = old (packet.stamp > now + @horizon)
+  spec queued = Packet { stamp: max(old packet.stamp, now), payload: old packet.payload }
+
+  claim if now < old @now {
+    fails ClockWentBack and identical(self, old self)
+  } else {
+    @now == now
+      and if is_too_far {
+        fails BeyondHorizon and @refused_count() == old @refused_count() + 1
+      } else {
+        succeeds and @refused_count() == old @refused_count()
+      }
+  }
+
+  // An accepted packet goes behind those with the same stamp, and no other packet is touched.
+  claim if fails { @has_same_packets(old self) }
+  claim if succeeds {
+    every stamp: Int {
+      @waiting(stamp)
+        == (old self).waiting(stamp) + if stamp == queued.stamp { [queued] } else { [] }
+    }
+  }
+
   if now < @now { fail ClockWentBack { previous: @now } }
   @advance(now)
 
@@ -119,6 +168,7 @@ export fn Pacer.refused_count(self) -> Int { @refused }
 
 fn Pacer.advance(edit self, now: Time) {
   proved require now >= @now
+  claim @now == now and @has_same_packets(old self)
 
   @wheel.jump_to(now / @wheel.width + 1, edit @due)
   @now = now

@@ -1,6 +1,8 @@
 // The ring of slots. Time is counted in ticks of one slot width, and a packet belongs to the first
 // tick that isn't before its stamp.
 
+part proofs/wheel
+
 import ./occupancy { Occupancy }
 
 // A slot's width, in nanoseconds. The upper limit is 73 years, and keeps sums of times in 64 bits.
@@ -24,16 +26,67 @@ pub type Wheel {
   claim every slot: Int {
     @occupied.has(slot) == (0 <= slot < @slots.size and @slots[slot].size > 0)
   }
+  // Nothing has wrapped around: each packet is in the slot that now stands for its own tick.
+  claim every slot, packets in @slots {
+    every packet in packets {
+      0 <= tick_for(packet.stamp, @width) - @next_tick < @slots.size
+        and slot_for(tick_for(packet.stamp, @width), @slots.size) == slot
+    }
+  }
 
-spec fn Wheel.slot_at(self, tick: Int) -> [Packet] { @slots[tick.floor_mod(@slots.size)] }
+// The first tick that isn't before `stamp`.
+pub spec fn tick_for(stamp: Int, width: Width) -> Int {
+  opaque
+
+  claim (result - 1) * width < stamp <= result * width
+
+  stamp.ceil_div(width)
+}
+
+spec fn slot_for(tick: Int, size: Int) -> Int {
+  opaque
+
+  require size > 0
+  claim 0 <= result < size
+
+  tick.floor_mod(size)
+}
+
+pub spec fn with_stamp(packets: [Packet], stamp: Int) -> [Packet] {
+  packets.filter(packet => packet.stamp == stamp)
+}
+
+// The wheel's packets that have this stamp, in the order they were inserted.
+pub spec fn Wheel.stamped(self, stamp: Int) -> [Packet] {
+  with_stamp(@slot_at(tick_for(stamp, @width)), stamp)
+}
+
+pub spec fn Wheel.size(self) -> Int { @slots.size }
+
+spec fn Wheel.slot_at(self, tick: Int) -> [Packet] { @slots[slot_for(tick, @slots.size)] }
 
 spec fn Wheel.differs_only_in_tick(self, other: Wheel) -> Bool {
   @width == other.width and identical(@slots, other.slots) and identical(@occupied, other.occupied)
 }
 
+// True if this is the wheel `before`, less the packets of the ticks that it has passed since, and
+// just those packets were added to `due_before` to make `due`.
+pub spec fn Wheel.has_moved(self, before: Wheel, due_before: [Packet], due: [Packet]) -> Bool {
+  @width == before.width and @size() == before.size() and every stamp: Int {
+    if tick_for(stamp, @width) < @next_tick {
+      with_stamp(due, stamp) == with_stamp(due_before, stamp) + before.stamped(stamp)
+    } else {
+      with_stamp(due, stamp) == with_stamp(due_before, stamp)
+        and @stamped(stamp) == before.stamped(stamp)
+    }
+  }
+}
+
 // Returns an empty wheel at time 0, whose next tick is therefore 1.
 pub fn Wheel.new(width: Width, size: Size) -> Wheel {
   require size > 0
+  claim result.width == width and result.size() == size and result.next_tick == 1
+  claim every stamp: Int { result.stamped(stamp) == [] }
 
   Wheel {
     width,
@@ -44,11 +97,19 @@ pub fn Wheel.new(width: Width, size: Size) -> Wheel {
 }
 
 // Returns the tick at which a packet with this stamp is due.
-pub fn Wheel.tick_of(self, stamp: Int) -> Int { stamp.ceil_div(@width) }
+pub fn Wheel.tick_of(self, stamp: Int) -> Int {
+  claim result == tick_for(stamp, @width)
+
+  stamp.ceil_div(@width)
+}
 
 pub fn Wheel.insert(edit self, take packet: Packet) {
   // Any other tick would share its slot with a different one.
-  require 0 <= @tick_of(packet.stamp) - @next_tick < @slots.size
+  proved require 0 <= tick_for(packet.stamp, @width) - @next_tick < @size()
+  claim @width == old @width and @size() == old @size() and @next_tick == old @next_tick
+  claim every stamp: Int {
+    @stamped(stamp) == (old self).stamped(stamp) + with_stamp([old packet], stamp)
+  }
 
   slot = @tick_of(packet.stamp) % @slots.size
   @slots[slot].push(packet)
@@ -71,7 +132,7 @@ pub fn Wheel.first_occupied(self) -> Int? {
 
 // Moves the next tick's packets to the end of `due`, and goes on to the tick after it.
 fn Wheel.step(edit self, edit due: List<Packet>) {
-  claim @next_tick == old @next_tick + 1 and @width == old @width
+  claim @next_tick == old @next_tick + 1 and @has_moved(old self, old due, due)
   claim if (old self).slot_at(old @next_tick).size == 0 {
     @differs_only_in_tick(old self) and identical(due, old due)
   }
@@ -97,11 +158,11 @@ fn Wheel.step_to(edit self, end: Tick, edit due: List<Packet>) {
 pub fn Wheel.jump_to(edit self, end: Tick, edit due: List<Packet>) {
   require @next_tick <= end
   claim same as Wheel.step_to
-  claim @next_tick == end and @width == old @width
+  claim @next_tick == end and @has_moved(old self, old due, due)
 
   spec start = @next_tick
   while @next_tick < end {
-    invariant start <= @next_tick <= end
+    invariant start <= @next_tick <= end and @has_moved(old self, old due, due)
     invariant identical(self, Wheel.step_to.after(@next_tick - start).self)
     invariant identical(due, Wheel.step_to.after(@next_tick - start).due)
 

@@ -1,4 +1,6 @@
 fn wheel_with(width: Width, size: Size, stamps: [Int]) -> Wheel {
+  require size > 0, stamps.all(stamp => 1 <= stamp.ceil_div(width) <= size)
+
   var wheel = Wheel.new(width, size)
   for stamp in stamps { wheel.insert(Packet { stamp, payload: [] }) }
   wheel
