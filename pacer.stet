@@ -3,6 +3,8 @@
 
 pub module
 
+part proofs/pacer, proofs/sorting
+
 import ./wheel { Wheel, tick_for, with_stamp }
 
 pub type Packet = wheel.Packet
@@ -77,6 +79,28 @@ spec fn Pacer.has_same_packets(self, other: Pacer) -> Bool {
   every stamp: Int { @waiting(stamp) == other.waiting(stamp) }
 }
 
+// True if `batch` is the packets of `before` that are due by now, each once, in order of stamp and
+// then of queuing, and this pacer has kept the rest.
+spec fn Pacer.has_released(self, before: Pacer, batch: [Packet]) -> Bool {
+  batch.sorted((a, b) => a.stamp < b.stamp) and every stamp: Int {
+    if @is_due(stamp, @now) {
+      with_stamp(batch, stamp) == before.waiting(stamp) and @waiting(stamp) == []
+    } else {
+      with_stamp(batch, stamp) == [] and @waiting(stamp) == before.waiting(stamp)
+    }
+  }
+}
+
+// What the sender is promised after a batch leaves, said without slots or ticks: none of it is
+// early, and no packet that's kept has been overtaken or has waited a slot width past its stamp.
+spec fn Pacer.is_on_time(self, batch: [Packet]) -> Bool {
+  (every packet in batch { packet.stamp <= @now }) and every stamp: Int {
+    if @waiting(stamp) != [] {
+      @now - stamp < @wheel.width and every packet in batch { packet.stamp < stamp }
+    }
+  }
+}
+
 // Returns an empty pacer, whose slots end at the multiples of `slot_width`.
 export fn Pacer.new(slot_width: Width, horizon: Horizon) -> Pacer {
   claim result.wheel.width == slot_width and result.horizon == horizon
@@ -133,6 +157,12 @@ export fn Pacer.enqueue(edit self, take packet: Packet, now: Time)
 
 // Removes and returns the packets whose slots have ended by `now`, in the order they should leave.
 export fn Pacer.release(edit self, now: Time) -> List<Packet> fails ClockWentBack {
+  claim fails == (now < old @now)
+  claim if fails { identical(self, old self) }
+  claim if succeeds {
+    @now == now and @has_released(old self, result) and @is_on_time(result)
+  }
+
   if now < @now { fail ClockWentBack { previous: @now } }
   @take_due(now)
 }
@@ -176,11 +206,16 @@ fn Pacer.advance(edit self, now: Time) {
 
 fn Pacer.take_due(edit self, now: Time) -> List<Packet> {
   proved require now >= @now
+  claim @now == now and @has_released(old self, result)
+  claim @is_on_time(result)
 
   @advance(now)
 
   // The sort is stable, so packets with equal stamps stay in the order they were queued.
   var batch = replace(edit @due, [])
+  spec unsorted = batch
   batch.sort_by_int(packet => packet.stamp)
+  proof sorting_keeps_each_stamp(batch, unsorted)
+  proof @release_is_on_time(old self, batch)
   batch
 }

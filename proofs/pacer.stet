@@ -1,0 +1,17 @@
+part of pacer
+
+// A packet's stamp is among those that a list has packets for.
+proof fn has_own_stamp(packets: [Packet]) {
+  claim every packet in packets { with_stamp(packets, packet.stamp) != [] }
+}
+
+proof fn Pacer.release_is_on_time(self, before: Pacer, batch: [Packet]) {
+  require @has_released(before, batch)
+  claim @is_on_time(batch)
+
+  has_own_stamp(batch)
+  prove every packet in batch { @is_due(packet.stamp, @now) }
+  prove every stamp: Int {
+    if @waiting(stamp) != [] { not @is_due(stamp, @now) }
+  }
+}
