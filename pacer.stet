@@ -5,7 +5,7 @@ pub module
 
 part proofs/pacer, proofs/sorting
 
-import ./wheel { Wheel, tick_for, with_stamp }
+import ./wheel { Wheel, has_own_stamp, tick_for, with_stamp }
 
 pub type Packet = wheel.Packet
 pub type Width = wheel.Width
@@ -188,7 +188,23 @@ export fn Pacer.next_batch(edit self) waits -> List<Packet> fails NoAnswer uses 
 
 // Returns the first time at which `release` would return a packet, or none if nothing is queued.
 export fn Pacer.next_due(self) -> Int? {
-  if not @due.is_empty() { return @now }
+  // Sleeping until then misses no packet.
+  claim every stamp: Int {
+    if @waiting(stamp) != [] {
+      result is some(due) and (due == @now or not @is_due(stamp, due - 1))
+    }
+  }
+
+  // And it isn't for nothing.
+  claim if result is some(due) {
+    due >= @now and any stamp: Int { @waiting(stamp) != [] and @is_due(stamp, due) }
+  }
+
+  if not @due.is_empty() {
+    prove @waiting(@due[0].stamp) != [] and @is_due(@due[0].stamp, @now) by { has_own_stamp(@due) }
+    return @now
+  }
+
   tick = try @wheel.first_occupied()
   tick * @wheel.width
 }

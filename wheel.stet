@@ -118,15 +118,27 @@ pub fn Wheel.insert(edit self, take packet: Packet) {
 
 // Returns the tick of the earliest slot that holds a packet.
 pub fn Wheel.first_occupied(self) -> Int? {
+  claim if result is some(first) {
+    any stamp: Int { @stamped(stamp) != [] and tick_for(stamp, @width) == first }
+  }
+
+  claim every stamp: Int {
+    if @stamped(stamp) != [] { result is some(first) and first <= tick_for(stamp, @width) }
+  }
+
   claim if result is some(first) { first >= @next_tick and @slot_at(first).size > 0 }
   claim every tick: Int {
     if tick >= @next_tick and @slot_at(tick).size > 0 { result is some(first) and first <= tick }
   }
 
   head = @next_tick % @slots.size
-  if @occupied.first_from(head) is some(slot) { return @next_tick + (slot - head) }
+  if @occupied.first_from(head) is some(slot) {
+    proof @has_stamp_for(@next_tick + (slot - head))
+    return @next_tick + (slot - head)
+  }
 
   wrapped = try @occupied.first_from(0)
+  proof @has_stamp_for(@next_tick + (@slots.size - head + wrapped))
   @next_tick + (@slots.size - head + wrapped)
 }
 

@@ -1,10 +1,5 @@
 part of pacer
 
-// A packet's stamp is among those that a list has packets for.
-proof fn has_own_stamp(packets: [Packet]) {
-  claim every packet in packets { with_stamp(packets, packet.stamp) != [] }
-}
-
 proof fn Pacer.release_is_on_time(self, before: Pacer, batch: [Packet]) {
   require @has_released(before, batch)
   claim @is_on_time(batch)

@@ -19,3 +19,18 @@ pub proof fn Wheel.holds_one_turn(self, stamp: Int) {
   about @stamped(stamp)
   claim if not 0 <= tick_for(stamp, @width) - @next_tick < @size() { @stamped(stamp) == [] }
 }
+
+// A packet's stamp is among those that a list has packets for.
+pub proof fn has_own_stamp(packets: [Packet]) {
+  claim every packet in packets { with_stamp(packets, packet.stamp) != [] }
+}
+
+// An occupied slot has a packet for the tick that it now stands for.
+proof fn Wheel.has_stamp_for(self, tick: Int) {
+  require 0 <= tick - @next_tick < @size(), @slot_at(tick).size > 0
+  claim any stamp: Int { @stamped(stamp) != [] and tick_for(stamp, @width) == tick }
+
+  has_own_stamp(@slot_at(tick))
+  prove tick_for(@slot_at(tick)[0].stamp, @width) == tick
+  prove @stamped(@slot_at(tick)[0].stamp) != []
+}
