@@ -7,6 +7,9 @@ part proofs/pacer, proofs/sorting
 
 import ./wheel { Wheel, has_own_stamp, tick_for, with_stamp }
 
+// A panic would close the sender's handle, and lose every packet that's queued.
+must only panic explicitly
+
 pub type Packet = wheel.Packet
 pub type Width = wheel.Width
 
@@ -60,6 +63,9 @@ pub type Pacer {
   claim every stamp: Int {
     if not @is_due(stamp, @now) { with_stamp(@due, stamp) == [] }
   }
+  claim every stamp: Int {
+    if stamp > @now + @horizon { @waiting(stamp) == [] }
+  }
   claim every method {
     @horizon == old @horizon and @wheel.width == old @wheel.width
   }
@@ -103,6 +109,7 @@ spec fn Pacer.is_on_time(self, batch: [Packet]) -> Bool {
 
 // Returns an empty pacer, whose slots end at the multiples of `slot_width`.
 export fn Pacer.new(slot_width: Width, horizon: Horizon) -> Pacer {
+  require horizon.ceil_div(slot_width) < 1 << 48, "the horizon has more slots than a list can hold"
   claim result.wheel.width == slot_width and result.horizon == horizon
   claim result.now == 0 and result.refused_count() == 0
   claim every stamp: Int { result.waiting(stamp) == [] }
@@ -206,6 +213,7 @@ export fn Pacer.next_due(self) -> Int? {
   }
 
   tick = try @wheel.first_occupied()
+  proof @ends_near_horizon(tick)
   tick * @wheel.width
 }
 

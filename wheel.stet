@@ -8,8 +8,9 @@ import ./occupancy { Occupancy }
 // A slot's width, in nanoseconds. The upper limit is 73 years, and keeps sums of times in 64 bits.
 pub type Width = Int where 1 <= it <= 1 << 61
 
-// A tick that the wheel can reach. The limit allows for 146 years of the narrowest slots.
-pub type Tick = Int where 1 <= it <= (1 << 62) + 1
+const last_tick = (1 << 62) + 1  // This allows for 146 years of the narrowest slots.
+
+pub type Tick = Int where 1 <= it <= last_tick
 
 // A packet, and the earliest time at which it may leave, in nanoseconds.
 pub data Packet { stamp: Int, payload: List<u8> }
@@ -144,6 +145,7 @@ pub fn Wheel.first_occupied(self) -> Int? {
 
 // Moves the next tick's packets to the end of `due`, and goes on to the tick after it.
 fn Wheel.step(edit self, edit due: List<Packet>) {
+  require @next_tick < last_tick
   claim @next_tick == old @next_tick + 1 and @has_moved(old self, old due, due)
   claim if (old self).slot_at(old @next_tick).size == 0 {
     @differs_only_in_tick(old self) and identical(due, old due)
