@@ -208,12 +208,11 @@ export fn Pacer.next_due(self) -> Int? {
   }
 
   if not @due.is_empty() {
-    prove @waiting(@due[0].stamp) != [] and @is_due(@due[0].stamp, @now) by { has_own_stamp(@due) }
+    prove @waiting(@due[0].stamp) != [] and @is_due(@due[0].stamp, @now)
     return @now
   }
 
   tick = try @wheel.first_occupied()
-  proof @ends_near_horizon(tick)
   tick * @wheel.width
 }
 

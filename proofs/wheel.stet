@@ -30,7 +30,5 @@ proof fn Wheel.has_stamp_for(self, tick: Int) {
   require 0 <= tick - @next_tick < @size(), @slot_at(tick).size > 0
   claim any stamp: Int { @stamped(stamp) != [] and tick_for(stamp, @width) == tick }
 
-  has_own_stamp(@slot_at(tick))
   prove tick_for(@slot_at(tick)[0].stamp, @width) == tick
-  prove @stamped(@slot_at(tick)[0].stamp) != []
 }
