@@ -45,6 +45,8 @@ pub port SenderClock {
   sleep_until(time: Int) readonly within forever -> woke
 }
 
+claim never uses SenderClock.sleep_until except [Pacer.next_batch]
+
 // The packets that are waiting to leave.
 pub type Pacer {
   horizon: Horizon,
@@ -180,6 +182,30 @@ export fn Pacer.release(edit self, now: Time) -> List<Packet> fails ClockWentBac
 // The call holds the pacer while it sleeps. To queue a packet meanwhile, drop the future and ask
 // again afterward, which loses nothing.
 export fn Pacer.next_batch(edit self) waits -> List<Packet> fails NoAnswer uses SenderClock {
+  // It only sleeps until the earliest occupied slot ends, and only if that's still ahead.
+  claim before SenderClock.sleep_until(time) {
+    (old self).next_due() == time and last SenderClock.now returned reading and reading < time
+  }
+
+  // It only fails if a sleep is cut off, and then it keeps every packet.
+  claim if fails { identical(self, old self) }
+  claim if fails {
+    last SenderClock.sleep_until returned answer and answer is not :woke
+  }
+
+  claim if succeeds {
+    if (old self).next_due() is none {
+      result == [] and identical(self, old self)
+    } else {
+      result != []
+        and @has_released(old self, result)
+        and @is_on_time(result)
+        and @now >= old @now
+        and last SenderClock.now returned reading
+        and reading == @now
+    }
+  }
+
   due = @next_due() else return []
 
   // Nothing is edited until the wait is over, since an error from the clock would otherwise close
