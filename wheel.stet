@@ -133,14 +133,13 @@ pub fn Wheel.first_occupied(self) -> Int? {
   }
 
   head = @next_tick % @slots.size
-  if @occupied.first_from(head) is some(slot) {
-    proof @has_stamp_for(@next_tick + (slot - head))
-    return @next_tick + (slot - head)
+  distance = match @occupied.first_from(head) {
+    some(slot) => slot - head
+    none => @slots.size - head + try @occupied.first_from(0)  // It's past the ring's end.
   }
 
-  wrapped = try @occupied.first_from(0)
-  proof @has_stamp_for(@next_tick + (@slots.size - head + wrapped))
-  @next_tick + (@slots.size - head + wrapped)
+  proof @has_stamp_for(@next_tick + distance)
+  @next_tick + distance
 }
 
 // Moves the next tick's packets to the end of `due`, and goes on to the tick after it.

@@ -18,19 +18,20 @@ fn pacer_with(stamp: i64) -> Pacer {
     pacer
 }
 
-/// A clock that stays at 0, and whose sleeps never end well.
 enum FaultyClock {
+    ReadsNegative,
     Hangs,
     Fails,
 }
 
 impl SenderClock for FaultyClock {
     fn now(&self) -> Result<i64, BoxError> {
-        Ok(0)
+        Ok(if matches!(self, FaultyClock::ReadsNegative) { -1 } else { 0 })
     }
 
     async fn sleep_until(&self, _time: i64) -> Result<SenderClockSleepUntil, BoxError> {
         match self {
+            FaultyClock::ReadsNegative => unreachable!("the reading should have been rejected"),
             FaultyClock::Hangs => pending().await,
             FaultyClock::Fails => Err("the timer broke".into()),
         }
@@ -61,10 +62,12 @@ fn a_wait_can_be_dropped_to_queue_an_earlier_packet() {
 
 #[test]
 fn an_error_from_the_clock_loses_no_packets() {
-    let mut pacer = pacer_with(500);
-    let error = block_on(pacer.next_batch(&FaultyClock::Fails)).unwrap_err();
-    assert!(!error.handles_closed);
-    assert_eq!(pacer.release(500).unwrap(), [packet(500)]);
+    for clock in [FaultyClock::Fails, FaultyClock::ReadsNegative] {
+        let mut pacer = pacer_with(500);
+        let error = block_on(pacer.next_batch(&clock)).unwrap_err();
+        assert!(!error.handles_closed);
+        assert_eq!(pacer.release(500).unwrap(), [packet(500)]);
+    }
 }
 
 #[test]
@@ -81,7 +84,8 @@ fn a_refusal_says_where_the_horizon_is() {
 fn numbers_out_of_range_are_rejected() {
     assert!(Pacer::new(0, 1000).is_err());
     assert!(Pacer::new(10, -1).is_err());
-    assert!(Pacer::new(1, 1 << 61).is_err(), "that many slots can't fit in memory");
+    assert!(Pacer::new(1, 1 << 61).is_err(), "that many slots can't fit in a list");
+    assert!(Pacer::new(1, 1 << 47).is_err(), "that many slots can't fit in memory");
 
     let mut pacer = pacer_with(500);
     assert!(matches!(pacer.release(-1), Err(Error::Call(_))));
