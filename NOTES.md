@@ -12,3 +12,10 @@
 5. Every packet that was accepted leaves exactly once, with its bytes unchanged, even if the sender gives up on a wait.
 6. Jumping over empty slots releases exactly what stepping through them would.
 7. An idle pacer sleeps until its earliest occupied slot, and doesn't wake at every tick.
+
+## Other rules
+- Slots end at the multiples of the slot width, counted from the clock's zero. A packet is due at the first of those that isn't before its stamp.
+- The horizon is counted from the `now` of each `enqueue`, even if the sender is behind with collecting. A stamp exactly at the horizon is accepted, and a horizon of 0 accepts only packets for now.
+- An `enqueue` or a `release` whose `now` is before an earlier call's fails with `ClockWentBack`. It changes nothing, and isn't counted as a refusal. `next_batch` waits for such a clock to catch up.
+- Times run from 0 to 2^62 ns (146 years), and a width or a horizon is at most 2^61 ns. A width is at least 1 ns. A stamp may be any 64-bit number. A packet whose slot ends after the last time never becomes due.
+- Only memory limits the number of slots, the number of waiting packets and a payload's size. A wheel that's too large to allocate is an error from `Pacer::new`.

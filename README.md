@@ -1,3 +1,78 @@
-# pacer
+# Departure Time Pacer
 
-A timing wheel that holds packets until their stamped departure times, for a sender in Rust.
+A timing wheel that holds packets until their stamped departure times, so that a sender can spread
+a flow evenly instead of sending it in bursts. It's written in Stet and called from Rust.
+
+## Try it
+Build the crate, and run the small sender in hosts/rust:
+
+    stet build --lib rust pacer.stet -o dist/rust
+    cargo run --release --manifest-path hosts/rust/Cargo.toml
+
+It sends a second of video over a simulated link with a small buffer, at three paces:
+
+    bursts: 400 delivered, 1600 dropped by the link, 0 refused, longest hold 0 us
+    paced: 2000 delivered, 0 dropped by the link, 0 refused, longest hold 90 us
+    too slow: 1374 delivered, 0 dropped by the link, 626 refused, longest hold 50 us
+
+Add `-- --real-time` to run it on the machine's clock. `test/hosts.sh` runs the sender's tests.
+
+## Use it
+Add `stet_pacer = { path = "dist/rust" }` to your dependencies. Times are in nanoseconds, on a
+monotonic clock that you supply by implementing `SenderClock`. This borrows one of the two in
+hosts/rust/src/clock.rs, and is also in hosts/rust/examples/basic.rs.
+
+```rust
+use sender::clock::SystemClock;
+use stet_pacer::{stet, Pacer, Packet, SenderClock};
+
+fn main() -> Result<(), stet::BoxError> {
+    let clock = SystemClock::default();
+    let mut pacer = Pacer::new(100_000, 50_000_000)?; // Slots of 100 us, and a horizon of 50 ms.
+    let now = clock.now()?;
+    for n in 0..3 {
+        let stamp = now + i64::from(n) * 1_000_000;
+        pacer.enqueue(&Packet { stamp, payload: vec![n] }, now)?;
+    }
+
+    while pacer.next_due()?.is_some() {
+        for packet in stet::block_on(pacer.next_batch(&clock))? {
+            println!("sending {:?}", packet.payload);
+        }
+    }
+    Ok(())
+}
+```
+
+| Call | What it does |
+|-|-|
+| `Pacer::new(slot_width, horizon)` | Makes a wheel with `horizon / slot_width` slots or so, all allocated at once. |
+| `enqueue(&packet, now)` | Queues a packet. A stamp in the past becomes `now`. One after `now + horizon` fails with `BeyondHorizon`. |
+| `next_batch(&clock).await` | Sleeps until the earliest occupied slot ends, and returns all that's due. With nothing queued, it returns an empty batch at once. To queue a packet meanwhile, drop the future, which loses nothing. |
+| `release(now)` | Returns all that's due, without waiting. |
+| `next_due()` | Says when the next batch is due, if anything is queued. |
+| `refused_count()` | Says how many packets were beyond the horizon. |
+
+With a million packets waiting, queuing one took 0.2 to 0.5 us, and releasing one about 0.2 us. A
+`next_batch` adds about 6 us for each batch, so with slots that narrow, call `release` instead.
+
+## What's proved
+- No packet is released before its stamp.
+- A release leaves behind no packet that's a slot width or more past its stamp. `next_batch` only
+  asks to sleep until the earliest occupied slot ends, which is less than a width after each stamp
+  in it. How promptly the sender asks, and its clock wakes, is up to the sender.
+- A packet is refused and counted exactly when it's stamped beyond the horizon, provided that `now`
+  hasn't gone back. No packet is ever in a slot that stands for another time.
+- Packets leave in order of stamp, and those with equal stamps in the order they were queued. For
+  one that was stamped in the past, that stamp is the time at which it was queued.
+- Each accepted packet stays queued until it's released, once, with its bytes unchanged. A wait
+  that's cut off changes nothing.
+- Jumping over empty slots releases the same packets, and leaves the same wheel, as stepping
+  through them one at a time.
+- No index or sum in the library's own code can panic, short of 2^63 refusals. It can still run out
+  of memory, which loses the pacer.
+
+## What's only tested
+The crate's passing of values to and from Rust, that a dropped future or an error from the clock
+leaves the pacer usable, and all of the Rust sender, its clocks and its link. The ranges of widths,
+horizons and times are checked on every call.
