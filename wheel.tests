@@ -49,6 +49,8 @@ test "a jump over many turns of the ring releases each packet once" {
 
 // Each round inserts a packet at each of some offsets from the next tick, and then moves on.
 test "jumping leaves what stepping does" (extra_slots: u8, rounds: List<(List<u8>, u8)>) {
+  set_time_limit(120s)  // Checking the wheel's claims at each call is slow.
+
   size = 1 + Int(extra_slots)
   var jumper = Wheel.new(1, size), stepper = Wheel.new(1, size)
   var jumped = List<Packet>(), stepped = List<Packet>()
