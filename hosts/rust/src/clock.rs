@@ -51,3 +51,31 @@ impl SenderClock for SystemClock {
         Ok(SenderClockSleepUntil::Woke)
     }
 }
+
+/// Passes calls on to another clock, and remembers the latest time that it gave.
+pub(crate) struct WatchedClock<'a, C> {
+    clock: &'a C,
+    latest: AtomicI64,
+}
+
+impl<'a, C> WatchedClock<'a, C> {
+    pub fn new(clock: &'a C) -> Self {
+        WatchedClock { clock, latest: AtomicI64::new(0) }
+    }
+
+    pub fn latest(&self) -> i64 {
+        self.latest.load(Relaxed)
+    }
+}
+
+impl<C: SenderClock> SenderClock for WatchedClock<'_, C> {
+    fn now(&self) -> Result<i64, BoxError> {
+        let now = self.clock.now()?;
+        self.latest.fetch_max(now, Relaxed);
+        Ok(now)
+    }
+
+    async fn sleep_until(&self, time: i64) -> Result<SenderClockSleepUntil, BoxError> {
+        self.clock.sleep_until(time).await
+    }
+}

@@ -2,6 +2,7 @@
 pub mod clock;
 pub mod link;
 
+use clock::WatchedClock;
 use link::Link;
 use stet_pacer::stet::{BoxError, Error};
 use stet_pacer::{Pacer, PacerEnqueueFailure, Packet, SenderClock};
@@ -18,6 +19,7 @@ impl Flow {
     }
 }
 
+/// An error from the clock loses no packet that was queued, so a call that fails can be made again.
 pub struct Sender<C> {
     pub pacer: Pacer,
     pub clock: C,
@@ -61,11 +63,16 @@ impl<C: SenderClock> Sender<C> {
     }
 
     async fn write_next_batch(&mut self) -> Result<(), BoxError> {
-        let batch = self.pacer.next_batch(&self.clock).await?;
-        let now = self.clock.now()?;
+        let clock = WatchedClock::new(&self.clock);
+        let batch = self.pacer.next_batch(&clock).await?;
+
+        // The pacer no longer has these packets, so nothing may return or await until they're
+        // written. If this reading fails, they're written at the one that released them.
+        let reading = clock.now();
         for packet in batch {
-            self.link.write(packet, now);
+            self.link.write(packet, clock.latest());
         }
+        reading?;
         Ok(())
     }
 }

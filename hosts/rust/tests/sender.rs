@@ -1,27 +1,10 @@
+mod common;
+
+use common::{send_all, sender, writes};
 use sender::clock::{SimulatedClock, SystemClock};
-use sender::{link::Link, Flow, Sender};
+use sender::{link::Link, Flow};
 use std::process::Command;
-use stet_pacer::{stet::block_on, Pacer, Packet, SenderClock};
-
-/// Returns a sender whose link takes no time and drops nothing.
-fn sender<C: Default>(slot_width: i64, horizon: i64) -> Sender<C> {
-    Sender {
-        pacer: Pacer::new(slot_width, horizon).unwrap(),
-        clock: C::default(),
-        link: Link::new(0, 1),
-    }
-}
-
-fn send_all(sender: &mut Sender<impl SenderClock>, flow: &mut Flow, names: &str) -> Vec<bool> {
-    names.bytes().map(|name| sender.send(flow, vec![name]).unwrap()).collect()
-}
-
-/// Returns each delivered packet's name and the time of its write, as in "a@10 b@20".
-fn writes(link: &Link) -> String {
-    let writes =
-        link.delivered.iter().map(|(time, packet)| format!("{}@{time}", packet.payload[0] as char));
-    writes.collect::<Vec<_>>().join(" ")
-}
+use stet_pacer::{stet::block_on, Packet};
 
 #[test]
 fn two_flows_are_spread_out_and_merged() {

@@ -1,0 +1,81 @@
+//! Tests the sender on a clock that goes wrong partway through a run.
+mod common;
+
+use common::{send_all, sender, writes, Reading, ScriptedClock};
+use sender::{Flow, Sender};
+use stet_pacer::stet::block_on;
+
+fn three_queued() -> Sender<ScriptedClock> {
+    let mut sender = sender(10, 1000);
+    send_all(&mut sender, &mut Flow::new(100), "abc");
+    sender
+}
+
+/// Lets the next `good` readings work, and fails the one after them.
+fn fail_reading_after(clock: &ScriptedClock, good: usize) {
+    clock.readings.borrow_mut().extend(vec![Reading::Works; good]);
+    clock.readings.borrow_mut().push_back(Reading::Fails);
+}
+
+// The second reading comes when the first batch has left the pacer, and isn't yet on the link.
+#[test]
+fn a_batch_is_written_even_if_the_reading_after_it_fails() {
+    let mut sender = three_queued();
+    fail_reading_after(&sender.clock, 1);
+    assert_eq!(block_on(sender.flush()).unwrap_err().to_string(), "the clock can't be read");
+    block_on(sender.flush()).unwrap();
+    assert_eq!(writes(&sender.link), "a@0 b@100 c@200");
+}
+
+#[test]
+fn whichever_reading_fails_it_is_reported_and_nothing_is_lost() {
+    for is_flush in [true, false] {
+        let run = |sender: &mut Sender<ScriptedClock>| match is_flush {
+            true => block_on(sender.flush()),
+            false => block_on(sender.run_until(250)),
+        };
+
+        // This goes on until a run is over before the reading that would fail.
+        for good in 0.. {
+            let mut sender = three_queued();
+            fail_reading_after(&sender.clock, good);
+            let outcome = run(&mut sender);
+            if !sender.clock.readings.borrow().is_empty() {
+                outcome.unwrap();
+                break;
+            }
+
+            assert!(outcome.is_err(), "after {good} readings");
+            run(&mut sender).unwrap();
+            assert_eq!(writes(&sender.link), "a@0 b@100 c@200", "after {good} readings");
+        }
+    }
+}
+
+#[test]
+fn a_send_whose_reading_fails_queues_nothing_and_keeps_its_turn() {
+    let (mut sender, mut flow) = (sender::<ScriptedClock>(10, 1000), Flow::new(100));
+    send_all(&mut sender, &mut flow, "a");
+    fail_reading_after(&sender.clock, 0);
+    sender.send(&mut flow, vec![b'x']).unwrap_err();
+    send_all(&mut sender, &mut flow, "b");
+    block_on(sender.flush()).unwrap();
+    assert_eq!(writes(&sender.link), "a@0 b@100");
+    assert_eq!(sender.pacer.refused_count().unwrap(), 0);
+}
+
+#[test]
+fn a_batch_is_written_at_the_latest_time_that_the_clock_gave() {
+    for (after_release, expected) in
+        [(Reading::MovesBy(2), "a@15"), (Reading::Fails, "a@13"), (Reading::MovesBy(-9), "a@13")]
+    {
+        // The packet is due at 10, and the pacer releases it at 13.
+        let mut sender = sender::<ScriptedClock>(10, 1000);
+        sender.clock.time.set(5);
+        send_all(&mut sender, &mut Flow::new(100), "a");
+        sender.clock.readings.borrow_mut().extend([Reading::MovesBy(8), after_release]);
+        let outcome = block_on(sender.flush());
+        assert_eq!(outcome.is_err(), matches!(after_release, Reading::Fails));
+        assert_eq!(writes(&sender.link), expected);
+    }
+}
