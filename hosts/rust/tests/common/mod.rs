@@ -3,6 +3,10 @@
 use sender::{link::Link, Flow, Sender};
 use std::cell::{Cell, RefCell};
 use std::collections::VecDeque;
+use std::future::{poll_fn, Future};
+use std::pin::Pin;
+use std::rc::Rc;
+use std::task::{Context, Poll, Waker};
 use stet_pacer::{stet::BoxError, Pacer, SenderClock, SenderClockSleepUntil};
 
 /// What happens at one reading of a `ScriptedClock`.
@@ -14,11 +18,47 @@ pub enum Reading {
     MovesBy(i64),
 }
 
-/// A simulated clock that follows a script, and works perfectly once that runs out.
-#[derive(Default)]
+/// How one sleep on a `ScriptedClock` goes.
+#[derive(Clone, Copy, Debug)]
+pub enum Sleep {
+    /// It ends at once, with the clock this long after the time that was asked for.
+    EndsLateBy(i64),
+    /// It's pending until the test calls `wake_at`.
+    Waits,
+}
+
+/// A simulated clock that follows a script, and works perfectly once that runs out. A clone is the
+/// same clock, so a test can work it while a call has the sender.
+#[derive(Clone, Default)]
 pub struct ScriptedClock {
-    pub time: Cell<i64>,
-    pub readings: RefCell<VecDeque<Reading>>,
+    pub time: Rc<Cell<i64>>,
+    pub readings: Rc<RefCell<VecDeque<Reading>>>,
+    pub sleeps: Rc<RefCell<VecDeque<Sleep>>>,
+    /// The time that each sleep so far has asked for.
+    pub asked: Rc<RefCell<Vec<i64>>>,
+    is_woken: Rc<Cell<bool>>,
+    sleeper: Rc<Cell<Option<Waker>>>,
+}
+
+impl ScriptedClock {
+    /// Sets the time, and ends the sleep that's pending.
+    pub fn wake_at(&self, time: i64) {
+        self.time.set(time);
+        self.is_woken.set(true);
+        self.sleeper.take().expect("a sleep should be pending").wake();
+    }
+
+    async fn wait_to_be_woken(&self) {
+        self.is_woken.set(false);
+        poll_fn(|context| {
+            if self.is_woken.get() {
+                return Poll::Ready(());
+            }
+            self.sleeper.set(Some(context.waker().clone()));
+            Poll::Pending
+        })
+        .await
+    }
 }
 
 impl SenderClock for ScriptedClock {
@@ -32,9 +72,18 @@ impl SenderClock for ScriptedClock {
     }
 
     async fn sleep_until(&self, time: i64) -> Result<SenderClockSleepUntil, BoxError> {
-        self.time.set(self.time.get().max(time));
+        self.asked.borrow_mut().push(time);
+        let sleep = self.sleeps.borrow_mut().pop_front();
+        match sleep.unwrap_or(Sleep::EndsLateBy(0)) {
+            Sleep::EndsLateBy(delay) => self.time.set(self.time.get().max(time + delay)),
+            Sleep::Waits => self.wait_to_be_woken().await,
+        }
         Ok(SenderClockSleepUntil::Woke)
     }
+}
+
+pub fn poll_once<T>(future: Pin<&mut impl Future<Output = T>>) -> Poll<T> {
+    future.poll(&mut Context::from_waker(Waker::noop()))
 }
 
 /// Returns a sender whose link takes no time and drops nothing.
