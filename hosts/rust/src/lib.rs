@@ -5,7 +5,7 @@ pub mod link;
 use clock::WatchedClock;
 use link::Link;
 use stet_pacer::stet::{BoxError, Error};
-use stet_pacer::{Pacer, PacerEnqueueFailure, Packet, SenderClock};
+use stet_pacer::{Pacer, PacerEnqueueFailure, Packet, SenderClock, SenderClockSleepUntil};
 
 /// A stream of packets that are stamped `gap` apart.
 pub struct Flow {
@@ -49,7 +49,11 @@ impl<C: SenderClock> Sender<C> {
             self.write_next_batch().await?;
         }
         while self.clock.now()? < time {
-            self.clock.sleep_until(time).await?;
+            // Sleeping again would spin, on a clock that cancels every sleep as it shuts down.
+            let answer = self.clock.sleep_until(time).await?;
+            if answer != SenderClockSleepUntil::Woke {
+                return Err(format!("the sleep was cut off: {}", answer.as_ref()).into());
+            }
         }
         Ok(())
     }

@@ -1,9 +1,10 @@
 //! Tests the sender on a clock that goes wrong partway through a run.
 mod common;
 
-use common::{send_all, sender, writes, Reading, ScriptedClock};
+use common::{send_all, sender, writes, Reading, ScriptedClock, Sleep};
 use sender::{Flow, Sender};
 use stet_pacer::stet::block_on;
+use stet_pacer::SenderClockSleepUntil::{Canceled, Malformed, TimedOut};
 
 fn three_queued() -> Sender<ScriptedClock> {
     let mut sender = sender(10, 1000);
@@ -77,5 +78,39 @@ fn a_batch_is_written_at_the_latest_time_that_the_clock_gave() {
         let outcome = block_on(sender.flush());
         assert_eq!(outcome.is_err(), matches!(after_release, Reading::Fails));
         assert_eq!(writes(&sender.link), expected);
+    }
+}
+
+// The run sleeps until 100 and 200 in the pacer, and then until 250 in the sender.
+#[test]
+fn whichever_sleep_is_cut_off_it_is_reported_and_nothing_is_lost() {
+    let cut_offs = [Canceled, TimedOut, Malformed].map(Sleep::Answers);
+    for fault in cut_offs.into_iter().chain([Sleep::Fails]) {
+        for good in 0..3 {
+            let mut sender = three_queued();
+            sender.clock.sleeps.borrow_mut().extend(vec![Sleep::EndsLateBy(0); good]);
+            sender.clock.sleeps.borrow_mut().push_back(fault);
+            assert!(block_on(sender.run_until(250)).is_err(), "{fault:?} after {good} sleeps");
+            assert_eq!(sender.clock.asked.borrow().len(), good + 1);
+
+            block_on(sender.run_until(250)).unwrap();
+            assert_eq!(writes(&sender.link), "a@0 b@100 c@200", "{fault:?} after {good} sleeps");
+            assert_eq!(sender.clock.time.get(), 250);
+        }
+    }
+}
+
+// The range is only checked inside the pacer's call, which it aborts.
+#[test]
+fn a_reading_out_of_range_after_a_sleep_loses_nothing() {
+    for jump in [-101, 1 << 62] {
+        let mut sender = three_queued();
+        block_on(sender.run_until(0)).unwrap();
+        sender.clock.readings.borrow_mut().extend([Reading::Works, Reading::MovesBy(jump)]);
+        block_on(sender.flush()).unwrap_err();
+
+        sender.clock.time.set(100);
+        block_on(sender.flush()).unwrap();
+        assert_eq!(writes(&sender.link), "a@0 b@100 c@200");
     }
 }

@@ -25,6 +25,10 @@ pub enum Sleep {
     EndsLateBy(i64),
     /// It's pending until the test calls `wake_at`.
     Waits,
+    /// It ends at once, with this answer, and no time passes.
+    Answers(SenderClockSleepUntil),
+    /// The time that was asked for comes, and then it returns an error.
+    Fails,
 }
 
 /// A simulated clock that follows a script, and works perfectly once that runs out. A clone is the
@@ -77,6 +81,11 @@ impl SenderClock for ScriptedClock {
         match sleep.unwrap_or(Sleep::EndsLateBy(0)) {
             Sleep::EndsLateBy(delay) => self.time.set(self.time.get().max(time + delay)),
             Sleep::Waits => self.wait_to_be_woken().await,
+            Sleep::Answers(answer) => return Ok(answer),
+            Sleep::Fails => {
+                self.time.set(self.time.get().max(time));
+                return Err("the timer broke".into());
+            }
         }
         Ok(SenderClockSleepUntil::Woke)
     }
