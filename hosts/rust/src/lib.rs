@@ -43,8 +43,11 @@ impl<C: SenderClock> Sender<C> {
         }
     }
 
-    /// Writes each batch that's due by `time`, and returns at that time.
+    /// Writes each batch that's due by `time`, and returns at that time. If that has passed, it
+    /// writes what's due by now.
     pub async fn run_until(&mut self, time: i64) -> Result<(), BoxError> {
+        // The pacer gives an overdue batch the time of its latest call, which may be after `time`.
+        let time = time.max(self.clock.now()?);
         while self.pacer.next_due()?.is_some_and(|due| due <= time) {
             self.write_next_batch().await?;
         }

@@ -1,6 +1,6 @@
 mod common;
 
-use common::{send_all, sender, writes};
+use common::{send_all, sender, writes, ScriptedClock};
 use sender::clock::{SimulatedClock, SystemClock};
 use sender::{link::Link, Flow};
 use std::process::Command;
@@ -34,6 +34,19 @@ fn an_idle_flow_does_not_save_up_a_burst() {
     send_all(&mut sender, &mut Flow::new(100), "ab");
     block_on(sender.flush()).unwrap();
     assert_eq!(writes(&sender.link), "a@5010 b@5110");
+}
+
+// Each frame takes longer to make than it lasts, so each time to run until has already passed.
+#[test]
+fn a_sender_that_has_fallen_behind_still_writes_what_is_due() {
+    let (mut sender, mut flow) = (sender::<ScriptedClock>(10, 1000), Flow::new(50));
+    for (frame, names) in [(1, "ab"), (2, "cd"), (3, "ef")] {
+        sender.clock.time.set(frame * 120);
+        send_all(&mut sender, &mut flow, names);
+        block_on(sender.run_until(frame * 100)).unwrap();
+    }
+    assert_eq!(writes(&sender.link), "a@120 b@240 c@240 d@360 e@360");
+    assert_eq!(*sender.clock.asked.borrow(), []);
 }
 
 #[test]
