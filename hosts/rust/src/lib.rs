@@ -35,7 +35,8 @@ impl<C: SenderClock> Sender<C> {
         let stamp = flow.next_stamp.max(now);
         match self.pacer.enqueue(&Packet { stamp, payload }, now) {
             Ok(()) => {
-                flow.next_stamp = stamp + flow.gap;
+                // The largest stamp is beyond every horizon, as any that's larger would be.
+                flow.next_stamp = stamp.saturating_add(flow.gap);
                 Ok(true)
             }
             Err(Error::Failed(PacerEnqueueFailure::BeyondHorizon(_))) => Ok(false),

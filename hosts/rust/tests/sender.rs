@@ -28,6 +28,16 @@ fn a_refused_packet_does_not_use_up_its_turn() {
 }
 
 #[test]
+fn a_turn_too_late_to_count_is_refused_and_does_not_wrap_around_to_now() {
+    let (mut sender, mut flow) = (sender::<SimulatedClock>(10, 100), Flow::new(i64::MAX));
+    block_on(sender.run_until(1)).unwrap();
+    assert_eq!(send_all(&mut sender, &mut flow, "abc"), [true, false, false]);
+    block_on(sender.flush()).unwrap();
+    assert_eq!(writes(&sender.link), "a@10");
+    assert_eq!(sender.pacer.refused_count().unwrap(), 2);
+}
+
+#[test]
 fn an_idle_flow_does_not_save_up_a_burst() {
     let mut sender = sender::<SimulatedClock>(10, 1000);
     block_on(sender.run_until(5003)).unwrap();
