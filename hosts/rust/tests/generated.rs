@@ -1,0 +1,189 @@
+//! Runs the sender on generated flows, beside a plain list of the packets that it has accepted.
+//! The seeds are fixed, and a failure prints its own.
+mod common;
+
+use common::{sender, ScriptedClock};
+use sender::{Flow, Sender};
+use std::ops::RangeInclusive;
+use stet_pacer::{stet::block_on, Packet};
+
+const RUNS: u64 = 1000;
+
+/// SplitMix64.
+struct Random(u64);
+
+impl Random {
+    fn within(&mut self, range: RangeInclusive<i64>) -> i64 {
+        self.0 = self.0.wrapping_add(0x9e37_79b9_7f4a_7c15);
+        let mut bits = (self.0 ^ self.0 >> 30).wrapping_mul(0xbf58_476d_1ce4_e5b9);
+        bits = (bits ^ bits >> 27).wrapping_mul(0x94d0_49bb_1331_11eb);
+        range.start() + ((bits ^ bits >> 31) % (range.end() - range.start() + 1) as u64) as i64
+    }
+
+    fn one_of<T: Copy>(&mut self, choices: &[T]) -> T {
+        choices[self.within(0..=choices.len() as i64 - 1) as usize]
+    }
+}
+
+struct ModelFlow {
+    real: Flow,
+    gap: i64,
+    turn: i64,
+}
+
+struct Run {
+    seed: u64,
+    random: Random,
+    width: i64,
+    horizon: i64,
+    sender: Sender<ScriptedClock>,
+    flows: Vec<ModelFlow>,
+    /// Every packet that was accepted, in the order that they should leave.
+    accepted: Vec<Packet>,
+    refused: i64,
+}
+
+impl Drop for Run {
+    fn drop(&mut self) {
+        if std::thread::panicking() {
+            eprintln!("seed {}, width {}, horizon {}", self.seed, self.width, self.horizon);
+        }
+    }
+}
+
+impl Run {
+    fn new(seed: u64) -> Run {
+        let mut random = Random(seed);
+        let width = random.one_of(&[1, 2, 7, 10, 100_000, 1 << 36]);
+
+        // The larger counts are on both sides of where the bitmap's words end, at each level.
+        let slots = random.one_of(&[0, 1, 2, 5, 20, 62, 63, 64, 4094, 4095, 4096, 10_000]);
+        let horizon = slots * width + random.one_of(&[0, 0, width / 2, width - 1]);
+        let sender = sender::<ScriptedClock>(width, horizon);
+        sender.clock.time.set(random.one_of(&[0, 1, 1_799_000_000_000_000_003]));
+
+        let flows = (0..random.within(1..=4)).map(|_| {
+            let (near, far) = (random.within(0..=3 * width), random.within(0..=horizon / 3));
+            let gap = random.one_of(&[0, 1, width, near, near, far, far, horizon, horizon + 1]);
+            ModelFlow { real: Flow::new(gap), gap, turn: 0 }
+        });
+        let flows = flows.collect();
+        Run { seed, random, width, horizon, sender, flows, accepted: Vec::new(), refused: 0 }
+    }
+
+    fn now(&self) -> i64 {
+        self.sender.clock.time.get()
+    }
+
+    fn due(&self, packet: &Packet) -> i64 {
+        (packet.stamp + self.width - 1) / self.width * self.width
+    }
+
+    fn waiting(&self) -> &[Packet] {
+        &self.accepted[self.sender.link.delivered.len()..]
+    }
+
+    /// Returns a time that's between a slot ago and a few turns of the wheel ahead.
+    fn some_time(&mut self) -> i64 {
+        let reach = self.random.one_of(&[1, 2 * self.width, self.horizon / 2, 3 * self.horizon]);
+        let time = self.now() + self.random.within(0..=reach);
+        let next_due = self.waiting().first().map_or(time, |packet| self.due(packet));
+        self.random.one_of(&[time, time, time, time - self.width, next_due, next_due - 1])
+    }
+
+    fn send(&mut self) {
+        let mut payload = (self.accepted.len() as u32).to_le_bytes().to_vec();
+        payload.extend((0..self.random.within(0..=20)).map(|_| self.random.within(0..=255) as u8));
+        let chosen = self.random.within(0..=self.flows.len() as i64 - 1) as usize;
+        let flow = &mut self.flows[chosen];
+        let is_accepted = self.sender.send(&mut flow.real, payload.clone()).unwrap();
+
+        let now = self.sender.clock.time.get();
+        let stamp = flow.turn.max(now);
+        assert_eq!(is_accepted, stamp - now <= self.horizon);
+        if is_accepted {
+            flow.turn = stamp + flow.gap;
+            let place = self.accepted.iter().filter(|other| other.stamp <= stamp).count();
+            self.accepted.insert(place, Packet { stamp, payload });
+        } else {
+            self.refused += 1;
+        }
+    }
+
+    /// Writes what's due by `until`, or with none, all that's queued.
+    fn write(&mut self, until: Option<i64>) {
+        let start = self.now();
+        match until {
+            Some(time) => block_on(self.sender.run_until(time)).unwrap(),
+            None => block_on(self.sender.flush()).unwrap(),
+        }
+        self.check_written(until.map(|time| time.max(start)));
+    }
+
+    fn check_written(&self, until: Option<i64>) {
+        match until {
+            Some(time) => {
+                assert!(self.now() >= time);
+                assert!(self.waiting().iter().all(|packet| self.due(packet) > time));
+            }
+            None => assert_eq!(self.waiting(), []),
+        }
+    }
+
+    /// Checks the rules that hold at every moment, whatever the clock does.
+    fn check(&self) {
+        let delivered = &self.sender.link.delivered;
+        assert_eq!(self.sender.link.dropped, 0);
+        assert!(delivered.len() <= self.accepted.len());
+        for ((written, packet), expected) in delivered.iter().zip(&self.accepted) {
+            assert_eq!(packet, expected);
+            assert!((packet.stamp..=self.now()).contains(written), "{packet:?} at {written}");
+        }
+        assert_eq!(self.sender.pacer.refused_count().unwrap(), self.refused);
+    }
+
+    /// Sends bursts of packets, with a call of `write` after each, and ends with a flush.
+    fn play(&mut self, write: impl Fn(&mut Run, Option<i64>)) {
+        for _ in 0..self.random.within(1..=25) {
+            for _ in 0..self.random.within(0..=10) {
+                self.send();
+            }
+            let until = (self.random.within(1..=10) > 1).then(|| self.some_time());
+            write(self, until);
+            self.check();
+        }
+        write(self, None);
+        self.check();
+    }
+
+    fn check_none_was_held(&self) {
+        for (written, packet) in &self.sender.link.delivered {
+            assert!(written - packet.stamp < self.width, "{packet:?} at {written}");
+            assert_eq!(*written, self.due(packet));
+        }
+    }
+}
+
+#[test]
+fn on_a_perfect_clock_it_wakes_and_writes_just_when_each_slot_ends() {
+    let (mut accepted, mut refused, mut ties) = (0, 0, 0);
+    for seed in 0..RUNS {
+        let mut run = Run::new(seed);
+        run.play(|run, until| {
+            let mut wakes: Vec<i64> = run.waiting().iter().map(|packet| run.due(packet)).collect();
+            wakes.retain(|&due| until.is_none_or(|time| due <= time));
+            wakes.extend(until);
+            wakes.retain(|&time| time > run.now());
+            wakes.dedup();
+
+            run.write(until);
+            assert_eq!(run.sender.clock.asked.take(), wakes);
+        });
+        run.check_none_was_held();
+
+        accepted += run.accepted.len();
+        refused += run.refused;
+        ties += run.accepted.windows(2).filter(|pair| pair[0].stamp == pair[1].stamp).count();
+    }
+    assert!(accepted > 30_000 && refused > 10_000 && ties > 5000, "{accepted} {refused} {ties}");
+}
