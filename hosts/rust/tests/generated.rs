@@ -2,9 +2,12 @@
 //! The seeds are fixed, and a failure prints its own.
 mod common;
 
-use common::{sender, ScriptedClock};
+use common::{poll_once, sender, Reading, ScriptedClock, Sleep};
 use sender::{Flow, Sender};
 use std::ops::RangeInclusive;
+use std::pin::pin;
+use std::task::Poll;
+use stet_pacer::SenderClockSleepUntil::{Canceled, Malformed, TimedOut};
 use stet_pacer::{stet::block_on, Packet};
 
 const RUNS: u64 = 1000;
@@ -41,6 +44,8 @@ struct Run {
     /// Every packet that was accepted, in the order that they should leave.
     accepted: Vec<Packet>,
     refused: i64,
+    failed_calls: usize,
+    dropped_calls: usize,
 }
 
 impl Drop for Run {
@@ -68,7 +73,18 @@ impl Run {
             ModelFlow { real: Flow::new(gap), gap, turn: 0 }
         });
         let flows = flows.collect();
-        Run { seed, random, width, horizon, sender, flows, accepted: Vec::new(), refused: 0 }
+        Run {
+            seed,
+            random,
+            width,
+            horizon,
+            sender,
+            flows,
+            accepted: Vec::new(),
+            refused: 0,
+            failed_calls: 0,
+            dropped_calls: 0,
+        }
     }
 
     fn now(&self) -> i64 {
@@ -118,6 +134,66 @@ impl Run {
             None => block_on(self.sender.flush()).unwrap(),
         }
         self.check_written(until.map(|time| time.max(start)));
+    }
+
+    /// Does what `write` does, on a clock that fails, wakes early and is up to `delay` late. It
+    /// gives up on some waits, and calls again until a call succeeds.
+    fn write_with_faults(&mut self, until: Option<i64>, delay: i64) {
+        let clock = self.sender.clock.clone();
+        for _ in 0..self.random.within(0..=12) {
+            let slow = Reading::MovesBy(self.random.within(0..=delay));
+            let reading =
+                self.random.one_of(&[Reading::Works, Reading::Works, slow, Reading::Fails]);
+            clock.readings.borrow_mut().push_back(reading);
+
+            let off = Sleep::EndsLateBy(self.random.within(-2 * self.width..=delay));
+            let cut_off = Sleep::Answers(self.random.one_of(&[Canceled, TimedOut, Malformed]));
+            let sleep =
+                self.random.one_of(&[off, off, Sleep::Waits, Sleep::Waits, cut_off, Sleep::Fails]);
+            clock.sleeps.borrow_mut().push_back(sleep);
+        }
+
+        let script_left = || clock.readings.borrow().len() + clock.sleeps.borrow().len();
+        loop {
+            let (start, left) = (self.now(), script_left());
+            if self.try_write(until, delay) {
+                self.check_written(until.map(|time| time.max(start)));
+                break;
+            }
+            assert!(script_left() < left, "it failed with nothing wrong");
+            self.check();
+        }
+        clock.readings.take();
+        clock.sleeps.take();
+    }
+
+    /// Makes one call, and returns false if it fails or is dropped.
+    fn try_write(&mut self, until: Option<i64>, delay: i64) -> bool {
+        let clock = self.sender.clock.clone();
+        let mut call = pin!(async {
+            match until {
+                Some(time) => self.sender.run_until(time).await,
+                None => self.sender.flush().await,
+            }
+        });
+        loop {
+            if let Poll::Ready(outcome) = poll_once(call.as_mut()) {
+                self.failed_calls += usize::from(outcome.is_err());
+                return outcome.is_ok();
+            }
+
+            let asked = *clock.asked.borrow().last().unwrap();
+            let other = self.random.within(clock.time.get()..=asked + delay);
+            let (is_woken, is_dropped) =
+                self.random.one_of(&[(true, false), (true, false), (true, true), (false, true)]);
+            if is_woken {
+                clock.wake_at(self.random.one_of(&[asked, other]));
+            }
+            if is_dropped {
+                self.dropped_calls += 1;
+                return false;
+            }
+        }
     }
 
     fn check_written(&self, until: Option<i64>) {
@@ -186,4 +262,37 @@ fn on_a_perfect_clock_it_wakes_and_writes_just_when_each_slot_ends() {
         ties += run.accepted.windows(2).filter(|pair| pair[0].stamp == pair[1].stamp).count();
     }
     assert!(accepted > 30_000 && refused > 10_000 && ties > 5000, "{accepted} {refused} {ties}");
+}
+
+#[test]
+fn errors_early_wakes_and_dropped_waits_lose_and_delay_nothing() {
+    let (mut failed, mut dropped) = (0, 0);
+    for seed in 0..RUNS {
+        let mut run = Run::new(seed);
+        run.play(|run, until| run.write_with_faults(until, 0));
+        run.check_none_was_held();
+
+        failed += run.failed_calls;
+        dropped += run.dropped_calls;
+    }
+    assert!(failed > 10_000 && dropped > 2000, "{failed} {dropped}");
+}
+
+#[test]
+fn a_sender_that_is_also_late_keeps_the_order_and_writes_all_that_is_overdue() {
+    let mut late = 0;
+    for seed in 0..RUNS {
+        let mut run = Run::new(seed);
+        run.play(|run, until| {
+            // It's busy for a while, and sends again, before it gets to write.
+            let delay = run.random.one_of(&[1, 2 * run.width, 2 * run.horizon]);
+            run.sender.clock.time.set(run.now() + run.random.within(0..=delay));
+            run.send();
+            run.write_with_faults(until, delay);
+        });
+
+        let delivered = run.sender.link.delivered.iter();
+        late += delivered.filter(|(written, packet)| *written > run.due(packet)).count();
+    }
+    assert!(late > 10_000, "{late}");
 }
