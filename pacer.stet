@@ -45,7 +45,7 @@ pub port SenderClock {
   sleep_until(time: Int) readonly within forever -> woke
 }
 
-claim never uses SenderClock.sleep_until except [Pacer.next_batch]
+claim never uses SenderClock except [Pacer.next_batch]
 
 // The packets that are waiting to leave.
 pub type Pacer {
@@ -127,6 +127,7 @@ export fn Pacer.enqueue(edit self, take packet: Packet, now: Time)
   spec is_too_far = old (packet.stamp > now + @horizon)
   spec queued = Packet { stamp: max(old packet.stamp, now), payload: old packet.payload }
 
+  claim terminates
   claim if now < old @now {
     fails ClockWentBack and identical(self, old self)
   } else {
@@ -166,6 +167,7 @@ export fn Pacer.enqueue(edit self, take packet: Packet, now: Time)
 
 // Removes and returns the packets whose slots have ended by `now`, in the order they should leave.
 export fn Pacer.release(edit self, now: Time) -> List<Packet> fails ClockWentBack {
+  claim terminates
   claim fails == (now < old @now)
   claim if fails { identical(self, old self) }
   claim if succeeds {
@@ -185,6 +187,19 @@ export fn Pacer.next_batch(edit self) waits -> List<Packet> fails NoAnswer uses 
   // It only sleeps until the earliest occupied slot ends, and only if that's still ahead.
   claim before SenderClock.sleep_until(time) {
     (old self).next_due() == time and last SenderClock.now returned reading and reading < time
+  }
+
+  // No sleep runs a slot width past any packet's stamp, unless the clock went back and the sleep is
+  // only until the time that an earlier call gave.
+  claim before SenderClock.sleep_until(time) {
+    time == old @now or every stamp: Int {
+      if (old self).waiting(stamp) != [] { time - stamp < old @wheel.width }
+    }
+  }
+
+  // It never spins on the clock: it sleeps between one reading and the next.
+  claim before SenderClock.now() {
+    SenderClock.now.calls.size == SenderClock.sleep_until.calls.size
   }
 
   // It only fails if a sleep is cut off, and then it keeps every packet.
@@ -221,6 +236,8 @@ export fn Pacer.next_batch(edit self) waits -> List<Packet> fails NoAnswer uses 
 
 // Returns the first time at which `release` would return a packet, or none if nothing is queued.
 export fn Pacer.next_due(self) -> Int? {
+  claim terminates
+
   // Sleeping until then misses no packet.
   claim every stamp: Int {
     if @waiting(stamp) != [] {

@@ -179,9 +179,26 @@ test "it waits for a clock that went back to catch up" with SenderClock = FakeCl
   expect SenderClock.time == 60
 }
 
+test "an overdue packet also waits for a clock that went back"
+    with SenderClock = FakeClock { time: 30 } {
+  var pacer = two_far_apart()
+  pacer.enqueue(packet(100, "c"), 75)
+  expect names(pacer.next_batch()) == "a"
+  expect SenderClock.sleep_until.calls.map(call => call.args.time) == [75]
+}
+
 test "a wait that's cut off loses nothing" with SenderClock = FakeClock {} {
   var pacer = two_far_apart()
   SenderClock.sleep_until.answer_next(each(:canceled, :timed_out, :malformed))
   expect pacer.next_batch() fails NoAnswer {}
   expect names(pacer.next_batch()) == "a"
+}
+
+test "nor does one that's cut off after an early wake" with SenderClock = FakeClock {} {
+  var pacer = two_far_apart()
+  SenderClock.sleep_until.answer_next(:woke)
+  SenderClock.sleep_until.answer_next(each(:canceled, :timed_out, :malformed))
+  expect pacer.next_batch() fails NoAnswer {}
+  expect SenderClock.sleep_until.calls.size == 2
+  expect pacer.release(10_000) == [packet(41, "a"), packet(9995, "b")]
 }
