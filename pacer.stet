@@ -3,7 +3,7 @@
 
 pub module
 
-part proofs/pacer, proofs/sorting
+part proofs/history, proofs/pacer, proofs/sorting
 
 import ./wheel { Wheel, has_own_stamp, tick_for, with_stamp }
 

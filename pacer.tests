@@ -202,3 +202,20 @@ test "nor does one that's cut off after an early wake" with SenderClock = FakeCl
   expect SenderClock.sleep_until.calls.size == 2
   expect pacer.release(10_000) == [packet(41, "a"), packet(9995, "b")]
 }
+
+test "a history records what was accepted and released" with SenderClock = FakeClock { time: 25 } {
+  var history = History.new(10, 100)
+  for (stamp, name) in [(50, "c"), (101, "x"), (20, "a")] {
+    history.enqueue(packet(stamp, name), 0)
+  }
+
+  history.release(25)
+  history.enqueue(packet(3, "b"), 25)
+  history.next_batch()
+  expect not history.is_drained()
+
+  history.next_batch()
+  expect history.is_drained()
+  expect history.accepted == [packet(50, "c"), packet(20, "a"), packet(25, "b")]
+  expect history.released == [packet(20, "a"), packet(25, "b"), packet(50, "c")]
+}
