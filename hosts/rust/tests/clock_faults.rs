@@ -114,3 +114,18 @@ fn a_reading_out_of_range_after_a_sleep_loses_nothing() {
         assert_eq!(writes(&sender.link), "a@0 b@100 c@200");
     }
 }
+
+#[test]
+fn a_send_on_a_clock_that_went_back_is_an_error_and_not_a_refusal() {
+    let (mut sender, mut flow) = (sender::<ScriptedClock>(10, 1000), Flow::new(100));
+    sender.clock.time.set(50);
+    send_all(&mut sender, &mut flow, "a");
+    sender.clock.time.set(49);
+    sender.send(&mut flow, vec![b'x']).unwrap_err();
+
+    block_on(sender.flush()).unwrap();
+    send_all(&mut sender, &mut flow, "b");
+    block_on(sender.flush()).unwrap();
+    assert_eq!(writes(&sender.link), "a@50 b@150");
+    assert_eq!(sender.pacer.refused_count().unwrap(), 0);
+}
