@@ -57,22 +57,43 @@ With a million packets waiting, queuing one took 0.2 to 0.5 us, and releasing on
 `next_batch` adds about 6 us for each batch, so with slots that narrow, call `release` instead.
 
 ## What's proved
+These hold of the Stet library, for every input.
 - No packet is released before its stamp.
-- A release leaves behind no packet that's a slot width or more past its stamp. `next_batch` only
-  asks to sleep until the earliest occupied slot ends, which is less than a width after each stamp
-  in it. How promptly the sender asks, and its clock wakes, is up to the sender.
+- A release leaves behind no packet that's a slot width or more past its stamp.
+- `next_batch` only asks to sleep until the earliest occupied slot ends, which is less than a width
+  after the stamp of any packet that's waiting. The exception is a clock that went back, where it
+  sleeps until the time that an earlier call gave. It sleeps between one reading of the clock and
+  the next, so it never polls.
 - A packet is refused and counted exactly when it's stamped beyond the horizon, provided that `now`
   hasn't gone back. No packet is ever in a slot that stands for another time.
-- Packets leave in order of stamp, and those with equal stamps in the order they were queued. For
-  one that was stamped in the past, that stamp is the time at which it was queued.
-- Each accepted packet stays queued until it's released, once, with its bytes unchanged. A wait
-  that's cut off changes nothing.
+- Over any run of calls, packets leave in order of stamp, and those with equal stamps in the order
+  they were queued. For one that was stamped in the past, that stamp is the time at which it was
+  queued.
+- Each accepted packet stays queued until it's released, once, with its bytes unchanged. When
+  `next_due` has nothing, all of them have been released. A sleep that's canceled changes nothing.
 - Jumping over empty slots releases the same packets, and leaves the same wheel, as stepping
   through them one at a time.
-- No index or sum in the library's own code can panic, short of 2^63 refusals. It can still run out
-  of memory, which loses the pacer.
+- `enqueue`, `release` and `next_due` always end.
+- No index or sum in the library's own code can panic, short of 2^63 refusals.
+
+## Where the proofs stop
+- They end where a call returns its batch, and say nothing of the Rust code that receives it.
+- Times are those that the sender gives. How promptly it asks, and whether its clock wakes on time
+  or at all, is up to the sender.
+- They assume the claims of Stet's own sort and bit set, and that memory doesn't run out, which
+  loses the pacer.
+- The ranges of widths, horizons and times are checked on every call.
 
 ## What's only tested
-The crate's passing of values to and from Rust, that a dropped future or an error from the clock
-leaves the pacer usable, and all of the Rust sender, its clocks and its link. The ranges of widths,
-horizons and times are checked on every call.
+The tests for these are in hosts/rust/tests.
+- The crate's passing of values to and from Rust, with up to a million packets waiting (load.rs).
+- That dropping a wait loses nothing, whether it's before the first poll, during a sleep, after an
+  early wake, or once the sleep is over (dropped_waits.rs).
+- That an error from the clock loses nothing, at whichever reading or sleep of a run it comes
+  (clock_faults.rs).
+- All of the Rust sender, its clocks and its link. On a thousand generated runs it's compared with a
+  plain list, for refusals, order, loss, sleeps and the exact time of each write. Further runs add
+  clock errors, early wakes and dropped calls, which mustn't delay any write, and then lateness,
+  which may only delay them (generated.rs).
+- On the machine's real clock, only that packets all leave, in order, and never early. Nothing
+  checks how long they're held there.
