@@ -86,6 +86,19 @@ test "the largest times don't overflow" {
   expect pacer.release(1 << 62) == []
 }
 
+// The clock's last time ends in a 4, so the last slot that can end does so 4 ns before it.
+test "a packet is refused if its slot would end after the clock's last time" {
+  last_end = (1 << 62) - 4
+  var pacer = Pacer.new(10, 100)
+  pacer.enqueue(packet(last_end, "a"), last_end - 50)
+  too_late = last_end + each(1, 4, 5, 50)
+  expect pacer.enqueue(packet(too_late, "x"), last_end - 50) fails BeyondHorizon { .. }
+  expect pacer.enqueue(packet(0, "y"), last_end + 1) fails BeyondHorizon { .. }
+  expect pacer.refused_count() == 2
+  expect names(pacer.release(1 << 62)) == "a"
+  expect pacer.next_due() is none
+}
+
 type SmallWidth = Int where 1 <= it <= 12
 type Lead = Int where -20 <= it <= 150
 type Action = queue(Lead) | queue_tie | pass(u8) | pass_one | collect
