@@ -13,9 +13,12 @@ must only panic explicitly
 pub type Packet = wheel.Packet
 pub type Width = wheel.Width
 
-// A reading of the sender's clock. The upper limit is 146 years, and keeps sums of times in 64
+// The latest time that the sender's clock may give. It's 146 years, and keeps sums of times in 64
 // bits.
-pub type Time = Int where 0 <= it <= 1 << 62
+const last_time = 1 << 62
+
+// A reading of the sender's clock.
+pub type Time = Int where 0 <= it <= last_time
 
 // How far after the present a packet may be stamped. The upper limit is 73 years.
 pub type Horizon = Int where 0 <= it <= 1 << 61
@@ -67,6 +70,10 @@ pub type Pacer {
   }
   claim every stamp: Int {
     if stamp > @now + @horizon { @waiting(stamp) == [] }
+  }
+  // No packet is stranded: each is due at a time that the sender can give.
+  claim every stamp: Int {
+    if @waiting(stamp) != [] { @is_due(stamp, last_time) }
   }
   claim every method {
     @horizon == old @horizon and @wheel.width == old @wheel.width
