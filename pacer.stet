@@ -127,12 +127,13 @@ export fn Pacer.new(slot_width: Width, horizon: Horizon) -> Pacer {
   Pacer { horizon, wheel: Wheel.new(slot_width, horizon.ceil_div(slot_width) + 1) }
 }
 
-// Queues a packet, unless it's stamped more than the horizon after `now`. A stamp in the past is
-// replaced by `now`.
+// Queues a packet, unless it's stamped more than the horizon after `now`, or its slot would end
+// after the clock's last time. A stamp in the past is replaced by `now`.
 export fn Pacer.enqueue(edit self, take packet: Packet, now: Time)
     fails BeyondHorizon | ClockWentBack {
-  spec is_too_far = old (packet.stamp > now + @horizon)
   spec queued = Packet { stamp: max(old packet.stamp, now), payload: old packet.payload }
+  spec is_too_far =
+    queued.stamp > now + old @horizon or not (old self).is_due(queued.stamp, last_time)
 
   claim terminates
   claim if now < old @now {
@@ -158,13 +159,13 @@ export fn Pacer.enqueue(edit self, take packet: Packet, now: Time)
   if now < @now { fail ClockWentBack { previous: @now } }
   @advance(now)
 
-  latest = now + @horizon
+  packet.stamp = max(packet.stamp, now)
+  latest = min(now + @horizon, last_time / @wheel.width * @wheel.width)
   if packet.stamp > latest {
     @refused += 1
     fail BeyondHorizon { latest }
   }
 
-  packet.stamp = max(packet.stamp, now)
   if @wheel.tick_of(packet.stamp) < @wheel.next_tick {
     @due.push(packet)  // It's stamped now, at the very end of a slot.
   } else {

@@ -81,9 +81,10 @@ test "a time that goes back is an error, and changes nothing" {
 
 test "the largest times don't overflow" {
   var pacer = Pacer.new(each(1 << 61, (1 << 61) - 1), 1 << 61)
-  pacer.enqueue(packet(3 << 61, "a"), 1 << 62)
-  expect pacer.next_due() is some(due) and due >= 3 << 61
-  expect pacer.release(1 << 62) == []
+  pacer.enqueue(packet((1 << 62) - 2, "a"), 1 << 61)
+  expect pacer.enqueue(packet(3 << 61, "x"), 1 << 62) fails BeyondHorizon { .. }
+  expect pacer.next_due() == 1 << 62
+  expect names(pacer.release(1 << 62)) == "a"
 }
 
 // The clock's last time ends in a 4, so the last slot that can end does so 4 ns before it.
