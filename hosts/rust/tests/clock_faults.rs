@@ -1,7 +1,7 @@
 //! Tests the sender on a clock that goes wrong partway through a run.
 mod common;
 
-use common::{send_all, sender, writes, Reading, ScriptedClock, Sleep};
+use common::{send_all, sender, unless_clock_panics, writes, Reading, ScriptedClock, Sleep};
 use sender::{Flow, Sender};
 use stet_pacer::stet::block_on;
 use stet_pacer::SenderClockSleepUntil::{Canceled, Malformed, TimedOut};
@@ -24,6 +24,15 @@ fn a_batch_is_written_even_if_the_reading_after_it_fails() {
     let mut sender = three_queued();
     fail_reading_after(&sender.clock, 1);
     assert_eq!(block_on(sender.flush()).unwrap_err().to_string(), "the clock can't be read");
+    block_on(sender.flush()).unwrap();
+    assert_eq!(writes(&sender.link), "a@0 b@100 c@200");
+}
+
+#[test]
+fn a_batch_is_written_even_if_the_reading_after_it_panics() {
+    let mut sender = three_queued();
+    sender.clock.readings.borrow_mut().extend([Reading::Works, Reading::Panics]);
+    assert!(unless_clock_panics(|| block_on(sender.flush())).is_none());
     block_on(sender.flush()).unwrap();
     assert_eq!(writes(&sender.link), "a@0 b@100 c@200");
 }

@@ -4,6 +4,7 @@ use sender::{link::Link, Flow, Sender};
 use std::cell::{Cell, RefCell};
 use std::collections::VecDeque;
 use std::future::{poll_fn, Future};
+use std::panic::{catch_unwind, resume_unwind, AssertUnwindSafe};
 use std::pin::Pin;
 use std::rc::Rc;
 use std::task::{Context, Poll, Waker};
@@ -14,6 +15,7 @@ use stet_pacer::{stet::BoxError, Pacer, SenderClock, SenderClockSleepUntil};
 pub enum Reading {
     Works,
     Fails,
+    Panics,
     /// The clock first moves by this much, which may be negative.
     MovesBy(i64),
 }
@@ -70,6 +72,7 @@ impl SenderClock for ScriptedClock {
         match self.readings.borrow_mut().pop_front().unwrap_or(Reading::Works) {
             Reading::Works => {}
             Reading::Fails => return Err("the clock can't be read".into()),
+            Reading::Panics => resume_unwind(Box::new(ClockPanic)),
             Reading::MovesBy(change) => self.time.set(self.time.get() + change),
         }
         Ok(self.time.get())
@@ -88,6 +91,18 @@ impl SenderClock for ScriptedClock {
             }
         }
         Ok(SenderClockSleepUntil::Woke)
+    }
+}
+
+/// What a `ScriptedClock` panics with. It does so by `resume_unwind`, which prints nothing.
+struct ClockPanic;
+
+/// Returns none if the clock panics during `call`. Any other panic fails the test.
+pub fn unless_clock_panics<T>(call: impl FnOnce() -> T) -> Option<T> {
+    match catch_unwind(AssertUnwindSafe(call)) {
+        Ok(result) => Some(result),
+        Err(panic) if panic.is::<ClockPanic>() => None,
+        Err(panic) => resume_unwind(panic),
     }
 }
 
