@@ -2,7 +2,7 @@
 //! The seeds are fixed, and a failure prints its own.
 mod common;
 
-use common::{poll_once, sender, Reading, ScriptedClock, Sleep};
+use common::{poll_once, sender, unless_clock_panics, Reading, ScriptedClock, Sleep};
 use sender::{Flow, Sender};
 use std::ops::RangeInclusive;
 use std::pin::pin;
@@ -136,20 +136,20 @@ impl Run {
         self.check_written(until.map(|time| time.max(start)));
     }
 
-    /// Does what `write` does, on a clock that fails, wakes early and is up to `delay` late. It
-    /// gives up on some waits, and calls again until a call succeeds.
+    /// Does what `write` does, on a clock that fails, panics, wakes early and is up to `delay`
+    /// late. It gives up on some waits, and calls again until a call succeeds.
     fn write_with_faults(&mut self, until: Option<i64>, delay: i64) {
         let clock = self.sender.clock.clone();
         for _ in 0..self.random.within(0..=12) {
             let slow = Reading::MovesBy(self.random.within(0..=delay));
-            let reading =
-                self.random.one_of(&[Reading::Works, Reading::Works, slow, Reading::Fails]);
+            let bad = self.random.one_of(&[Reading::Fails, Reading::Panics]);
+            let reading = self.random.one_of(&[Reading::Works, Reading::Works, slow, bad]);
             clock.readings.borrow_mut().push_back(reading);
 
             let off = Sleep::EndsLateBy(self.random.within(-2 * self.width..=delay));
             let cut_off = Sleep::Answers(self.random.one_of(&[Canceled, TimedOut, Malformed]));
-            let sleep =
-                self.random.one_of(&[off, off, Sleep::Waits, Sleep::Waits, cut_off, Sleep::Fails]);
+            let bad = self.random.one_of(&[Sleep::Fails, Sleep::Panics]);
+            let sleep = self.random.one_of(&[off, off, Sleep::Waits, Sleep::Waits, cut_off, bad]);
             clock.sleeps.borrow_mut().push_back(sleep);
         }
 
@@ -167,7 +167,7 @@ impl Run {
         clock.sleeps.take();
     }
 
-    /// Makes one call, and returns false if it fails or is dropped.
+    /// Makes one call, and returns false if it fails, panics or is dropped.
     fn try_write(&mut self, until: Option<i64>, delay: i64) -> bool {
         let clock = self.sender.clock.clone();
         let mut call = pin!(async {
@@ -177,7 +177,11 @@ impl Run {
             }
         });
         loop {
-            if let Poll::Ready(outcome) = poll_once(call.as_mut()) {
+            let Some(poll) = unless_clock_panics(|| poll_once(call.as_mut())) else {
+                self.failed_calls += 1;
+                return false;
+            };
+            if let Poll::Ready(outcome) = poll {
                 self.failed_calls += usize::from(outcome.is_err());
                 return outcome.is_ok();
             }

@@ -31,6 +31,8 @@ pub enum Sleep {
     Answers(SenderClockSleepUntil),
     /// The time that was asked for comes, and then it returns an error.
     Fails,
+    /// It panics, and no time passes.
+    Panics,
 }
 
 /// A simulated clock that follows a script, and works perfectly once that runs out. A clone is the
@@ -89,6 +91,7 @@ impl SenderClock for ScriptedClock {
                 self.time.set(self.time.get().max(time));
                 return Err("the timer broke".into());
             }
+            Sleep::Panics => resume_unwind(Box::new(ClockPanic)),
         }
         Ok(SenderClockSleepUntil::Woke)
     }
