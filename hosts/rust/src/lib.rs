@@ -4,6 +4,7 @@ pub mod link;
 
 use clock::WatchedClock;
 use link::Link;
+use std::panic::{catch_unwind, resume_unwind, AssertUnwindSafe};
 use stet_pacer::stet::{BoxError, Error};
 use stet_pacer::{Pacer, PacerEnqueueFailure, Packet, SenderClock, SenderClockSleepUntil};
 
@@ -19,7 +20,8 @@ impl Flow {
     }
 }
 
-/// An error from the clock loses no packet that was queued, so a call that fails can be made again.
+/// An error or a panic from the clock loses no packet that was queued, so the call can be made
+/// again.
 pub struct Sender<C> {
     pub pacer: Pacer,
     pub clock: C,
@@ -74,13 +76,13 @@ impl<C: SenderClock> Sender<C> {
         let clock = WatchedClock::new(&self.clock);
         let batch = self.pacer.next_batch(&clock).await?;
 
-        // The pacer no longer has these packets, so nothing may return or await until they're
-        // written. If this reading fails, they're written at the one that released them.
-        let reading = clock.now();
+        // The pacer no longer has these packets, so nothing may return, await or unwind until
+        // they're written. If this reading fails, they're written at the one that released them.
+        let reading = catch_unwind(AssertUnwindSafe(|| clock.now()));
         for packet in batch {
             self.link.write(packet, clock.latest());
         }
-        reading?;
+        reading.unwrap_or_else(|panic| resume_unwind(panic))?;
         Ok(())
     }
 }
