@@ -38,6 +38,16 @@ fn a_batch_is_written_even_if_the_reading_after_it_panics() {
 }
 
 #[test]
+fn a_reading_out_of_range_after_a_release_is_reported_and_does_not_jam_the_link() {
+    let mut sender = three_queued();
+    sender.clock.readings.borrow_mut().extend([Reading::Works, Reading::Misreads(i64::MAX)]);
+    let outcome = block_on(sender.flush());
+    block_on(sender.flush()).unwrap();
+    assert_eq!(writes(&sender.link), "a@0 b@100 c@200");
+    assert!(outcome.is_err());
+}
+
+#[test]
 fn whichever_reading_fails_it_is_reported_and_nothing_is_lost() {
     for is_flush in [true, false] {
         let run = |sender: &mut Sender<ScriptedClock>| match is_flush {

@@ -16,6 +16,8 @@ pub enum Reading {
     Works,
     Fails,
     Panics,
+    /// It gives this time, just once, whatever the real one is.
+    Misreads(i64),
     /// The clock first moves by this much, which may be negative.
     MovesBy(i64),
 }
@@ -75,6 +77,7 @@ impl SenderClock for ScriptedClock {
             Reading::Works => {}
             Reading::Fails => return Err("the clock can't be read".into()),
             Reading::Panics => resume_unwind(Box::new(ClockPanic)),
+            Reading::Misreads(time) => return Ok(time),
             Reading::MovesBy(change) => self.time.set(self.time.get() + change),
         }
         Ok(self.time.get())
