@@ -12,17 +12,17 @@ fn three_queued() -> Sender<ScriptedClock> {
     sender
 }
 
-/// Lets the next `good` readings work, and fails the one after them.
-fn fail_reading_after(clock: &ScriptedClock, good: usize) {
+/// Lets the next `good` readings work, and makes the one after them `fault`.
+fn fail_reading_after(clock: &ScriptedClock, good: usize, fault: Reading) {
     clock.readings.borrow_mut().extend(vec![Reading::Works; good]);
-    clock.readings.borrow_mut().push_back(Reading::Fails);
+    clock.readings.borrow_mut().push_back(fault);
 }
 
 // The second reading comes when the first batch has left the pacer, and isn't yet on the link.
 #[test]
 fn a_batch_is_written_even_if_the_reading_after_it_fails() {
     let mut sender = three_queued();
-    fail_reading_after(&sender.clock, 1);
+    fail_reading_after(&sender.clock, 1, Reading::Fails);
     assert_eq!(block_on(sender.flush()).unwrap_err().to_string(), "the clock can't be read");
     block_on(sender.flush()).unwrap();
     assert_eq!(writes(&sender.link), "a@0 b@100 c@200");
@@ -31,7 +31,7 @@ fn a_batch_is_written_even_if_the_reading_after_it_fails() {
 #[test]
 fn a_batch_is_written_even_if_the_reading_after_it_panics() {
     let mut sender = three_queued();
-    sender.clock.readings.borrow_mut().extend([Reading::Works, Reading::Panics]);
+    fail_reading_after(&sender.clock, 1, Reading::Panics);
     assert!(unless_clock_panics(|| block_on(sender.flush())).is_none());
     block_on(sender.flush()).unwrap();
     assert_eq!(writes(&sender.link), "a@0 b@100 c@200");
@@ -40,7 +40,7 @@ fn a_batch_is_written_even_if_the_reading_after_it_panics() {
 #[test]
 fn a_reading_out_of_range_after_a_release_is_reported_and_does_not_jam_the_link() {
     let mut sender = three_queued();
-    sender.clock.readings.borrow_mut().extend([Reading::Works, Reading::Misreads(i64::MAX)]);
+    fail_reading_after(&sender.clock, 1, Reading::Misreads(i64::MAX));
     let outcome = block_on(sender.flush());
     block_on(sender.flush()).unwrap();
     assert_eq!(writes(&sender.link), "a@0 b@100 c@200");
@@ -49,7 +49,8 @@ fn a_reading_out_of_range_after_a_release_is_reported_and_does_not_jam_the_link(
 
 #[test]
 fn whichever_reading_fails_it_is_reported_and_nothing_is_lost() {
-    for is_flush in [true, false] {
+    let faults = [Reading::Fails, Reading::Misreads(-1), Reading::Misreads((1 << 62) + 1)];
+    for (fault, is_flush) in faults.into_iter().flat_map(|fault| [(fault, true), (fault, false)]) {
         let run = |sender: &mut Sender<ScriptedClock>| match is_flush {
             true => block_on(sender.flush()),
             false => block_on(sender.run_until(250)),
@@ -58,16 +59,16 @@ fn whichever_reading_fails_it_is_reported_and_nothing_is_lost() {
         // This goes on until a run is over before the reading that would fail.
         for good in 0.. {
             let mut sender = three_queued();
-            fail_reading_after(&sender.clock, good);
+            fail_reading_after(&sender.clock, good, fault);
             let outcome = run(&mut sender);
             if !sender.clock.readings.borrow().is_empty() {
                 outcome.unwrap();
                 break;
             }
 
-            assert!(outcome.is_err(), "after {good} readings");
+            assert!(outcome.is_err(), "{fault:?} after {good} readings");
             run(&mut sender).unwrap();
-            assert_eq!(writes(&sender.link), "a@0 b@100 c@200", "after {good} readings");
+            assert_eq!(writes(&sender.link), "a@0 b@100 c@200", "{fault:?} after {good} readings");
         }
     }
 }
@@ -76,7 +77,7 @@ fn whichever_reading_fails_it_is_reported_and_nothing_is_lost() {
 fn a_send_whose_reading_fails_queues_nothing_and_keeps_its_turn() {
     let (mut sender, mut flow) = (sender::<ScriptedClock>(10, 1000), Flow::new(100));
     send_all(&mut sender, &mut flow, "a");
-    fail_reading_after(&sender.clock, 0);
+    fail_reading_after(&sender.clock, 0, Reading::Fails);
     sender.send(&mut flow, vec![b'x']).unwrap_err();
     send_all(&mut sender, &mut flow, "b");
     block_on(sender.flush()).unwrap();

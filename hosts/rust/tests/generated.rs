@@ -136,13 +136,15 @@ impl Run {
         self.check_written(until.map(|time| time.max(start)));
     }
 
-    /// Does what `write` does, on a clock that fails, panics, wakes early and is up to `delay`
-    /// late. It gives up on some waits, and calls again until a call succeeds.
+    /// Does what `write` does, on a clock that fails, panics, reads out of range, wakes early and
+    /// is up to `delay` late. It gives up on some waits, and calls again until a call succeeds.
     fn write_with_faults(&mut self, until: Option<i64>, delay: i64) {
         let clock = self.sender.clock.clone();
         for _ in 0..self.random.within(0..=12) {
             let slow = Reading::MovesBy(self.random.within(0..=delay));
-            let bad = self.random.one_of(&[Reading::Fails, Reading::Panics]);
+            let wild = self.random.one_of(&[i64::MIN, -1, (1 << 62) + 1, i64::MAX]);
+            let bad =
+                self.random.one_of(&[Reading::Fails, Reading::Panics, Reading::Misreads(wild)]);
             let reading = self.random.one_of(&[Reading::Works, Reading::Works, slow, bad]);
             clock.readings.borrow_mut().push_back(reading);
 
