@@ -15,7 +15,7 @@ pub type Width = wheel.Width
 
 // The latest time that the sender's clock may give. It's 146 years, and keeps sums of times in 64
 // bits.
-const last_time = 1 << 62
+export const last_time = 1 << 62
 
 // A reading of the sender's clock.
 pub type Time = Int where 0 <= it <= last_time

@@ -1,7 +1,7 @@
 //! The two clocks that a sender can run on. Both count nanoseconds from when they were made.
 use std::sync::atomic::{AtomicI64, AtomicUsize, Ordering::Relaxed};
 use std::time::{Duration, Instant};
-use stet_pacer::{stet::BoxError, SenderClock, SenderClockSleepUntil};
+use stet_pacer::{stet::BoxError, SenderClock, SenderClockSleepUntil, LAST_TIME};
 
 /// A clock that only moves when it's slept on, and then wakes exactly on time.
 #[derive(Default)]
@@ -52,6 +52,15 @@ impl SenderClock for SystemClock {
     }
 }
 
+/// Reads a clock. A time that the pacer would reject is an error here too.
+pub(crate) fn read_time(clock: &impl SenderClock) -> Result<i64, BoxError> {
+    let now = clock.now()?;
+    if !(0..=LAST_TIME).contains(&now) {
+        return Err(format!("the clock read {now} ns, which is out of range").into());
+    }
+    Ok(now)
+}
+
 /// Passes calls on to another clock, and remembers the latest time that it gave.
 pub(crate) struct WatchedClock<'a, C> {
     clock: &'a C,
@@ -70,7 +79,7 @@ impl<'a, C> WatchedClock<'a, C> {
 
 impl<C: SenderClock> SenderClock for WatchedClock<'_, C> {
     fn now(&self) -> Result<i64, BoxError> {
-        let now = self.clock.now()?;
+        let now = read_time(self.clock)?;
         self.latest.fetch_max(now, Relaxed);
         Ok(now)
     }

@@ -2,7 +2,7 @@
 pub mod clock;
 pub mod link;
 
-use clock::WatchedClock;
+use clock::{read_time, WatchedClock};
 use link::Link;
 use std::panic::{catch_unwind, resume_unwind, AssertUnwindSafe};
 use stet_pacer::stet::{BoxError, Error};
@@ -33,7 +33,7 @@ impl<C: SenderClock> Sender<C> {
     /// the flow keeps that turn for another packet.
     pub fn send(&mut self, flow: &mut Flow, payload: Vec<u8>) -> Result<bool, BoxError> {
         // A flow that has been idle starts again from now, so it can't save up a burst.
-        let now = self.clock.now()?;
+        let now = read_time(&self.clock)?;
         let stamp = flow.next_stamp.max(now);
         match self.pacer.enqueue(&Packet { stamp, payload }, now) {
             Ok(()) => {
@@ -50,11 +50,11 @@ impl<C: SenderClock> Sender<C> {
     /// writes what's due by now.
     pub async fn run_until(&mut self, time: i64) -> Result<(), BoxError> {
         // The pacer gives an overdue batch the time of its latest call, which may be after `time`.
-        let time = time.max(self.clock.now()?);
+        let time = time.max(read_time(&self.clock)?);
         while self.pacer.next_due()?.is_some_and(|due| due <= time) {
             self.write_next_batch().await?;
         }
-        while self.clock.now()? < time {
+        while read_time(&self.clock)? < time {
             // Sleeping again would spin, on a clock that cancels every sleep as it shuts down.
             let answer = self.clock.sleep_until(time).await?;
             if answer != SenderClockSleepUntil::Woke {

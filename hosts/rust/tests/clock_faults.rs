@@ -120,14 +120,14 @@ fn whichever_sleep_is_cut_off_it_is_reported_and_nothing_is_lost() {
     }
 }
 
-// The range is only checked inside the pacer's call, which it aborts.
+// The pacer checks the range too, for a caller that doesn't, and that aborts its call.
 #[test]
 fn a_reading_out_of_range_after_a_sleep_loses_nothing() {
     for jump in [-101, 1 << 62] {
         let mut sender = three_queued();
         block_on(sender.run_until(0)).unwrap();
         sender.clock.readings.borrow_mut().extend([Reading::Works, Reading::MovesBy(jump)]);
-        block_on(sender.flush()).unwrap_err();
+        block_on(sender.pacer.next_batch(&sender.clock)).unwrap_err();
 
         sender.clock.time.set(100);
         block_on(sender.flush()).unwrap();
