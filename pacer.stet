@@ -210,6 +210,21 @@ export fn Pacer.next_batch(edit self) waits -> List<Packet> fails NoAnswer uses 
     SenderClock.now.calls.size == SenderClock.sleep_until.calls.size
   }
 
+  // Nor on its sleeps: it reads the clock afresh before each one.
+  claim before SenderClock.sleep_until(_) {
+    SenderClock.now.calls.size == SenderClock.sleep_until.calls.size + 1
+  }
+
+  // A sleep that's cut off ends the call. A dropped future still runs to its end, so going on would
+  // take a batch that nobody receives.
+  claim before SenderClock.now() {
+    every SenderClock.sleep_until returned answer { answer is :woke }
+  }
+
+  claim if succeeds {
+    every SenderClock.sleep_until returned answer { answer is :woke }
+  }
+
   // It only fails if a sleep is cut off, and then it keeps every packet.
   claim if fails { identical(self, old self) }
   claim if fails {
