@@ -90,6 +90,10 @@ spec fn Pacer.is_due(self, stamp: Int, now: Int) -> Bool {
   tick_for(stamp, @wheel.width) * @wheel.width <= now
 }
 
+spec fn Pacer.is_in_horizon(self, stamp: Int, now: Int) -> Bool {
+  stamp <= now + @horizon and @is_due(stamp, last_time)
+}
+
 spec fn Pacer.has_same_packets(self, other: Pacer) -> Bool {
   every stamp: Int { @waiting(stamp) == other.waiting(stamp) }
 }
@@ -132,8 +136,7 @@ export fn Pacer.new(slot_width: Width, horizon: Horizon) -> Pacer {
 export fn Pacer.enqueue(edit self, take packet: Packet, now: Time)
     fails BeyondHorizon | ClockWentBack {
   spec queued = Packet { stamp: max(old packet.stamp, now), payload: old packet.payload }
-  spec is_too_far =
-    queued.stamp > now + old @horizon or not (old self).is_due(queued.stamp, last_time)
+  spec is_too_far = not (old self).is_in_horizon(queued.stamp, now)
 
   claim terminates
   claim if now < old @now {
@@ -145,6 +148,11 @@ export fn Pacer.enqueue(edit self, take packet: Packet, now: Time)
       } else {
         succeeds and @refused_count() == old @refused_count()
       }
+  }
+
+  // A refusal says exactly where the horizon is.
+  claim if fails BeyondHorizon(refusal) {
+    every stamp: Int { @is_in_horizon(stamp, now) == (stamp <= refusal.latest) }
   }
 
   // An accepted packet goes behind those with the same stamp, and no other packet is touched.
@@ -176,6 +184,7 @@ export fn Pacer.enqueue(edit self, take packet: Packet, now: Time)
 // Removes and returns the packets whose slots have ended by `now`, in the order they should leave.
 export fn Pacer.release(edit self, now: Time) -> List<Packet> fails ClockWentBack {
   claim terminates
+  claim never panics
   claim fails == (now < old @now)
   claim if fails { identical(self, old self) }
   claim if succeeds {
@@ -192,6 +201,8 @@ export fn Pacer.release(edit self, now: Time) -> List<Packet> fails ClockWentBac
 // The call holds the pacer while it sleeps. To queue a packet meanwhile, drop the future and ask
 // again afterward, which loses nothing.
 export fn Pacer.next_batch(edit self) waits -> List<Packet> fails NoAnswer uses SenderClock {
+  claim never panics
+
   // It only sleeps until the earliest occupied slot ends, and only if that's still ahead.
   claim before SenderClock.sleep_until(time) {
     (old self).next_due() == time and last SenderClock.now returned reading and reading < time
@@ -260,6 +271,7 @@ export fn Pacer.next_batch(edit self) waits -> List<Packet> fails NoAnswer uses 
 // Returns the first time at which `release` would return a packet, or none if nothing is queued.
 export fn Pacer.next_due(self) -> Int? {
   claim terminates
+  claim never panics
 
   // Sleeping until then misses no packet.
   claim every stamp: Int {
