@@ -1,8 +1,10 @@
 # Notes
 
 ## Open questions about the spec
-- **Where does a packet that's stamped in the past go in the order?** The spec says that such a stamp means now, so the packet is restamped with the time at which it's queued, and comes back with that stamp. It therefore leaves behind every packet with an earlier stamp, and at the end of the current slot. The other reading, that it keeps its old stamp and leaves at once, would let it overtake packets that have waited longer.
-- **Can "never held more than one slot width" hold on a real clock?** Only up to the sender's own delay. A packet is due less than one width after its stamp, and the library asks to be woken exactly then. If the sender wakes or asks late, the packet leaves late, and isn't dropped.
+- **Where does a packet that's stamped in the past go in the order?** The spec says that such a stamp means now, so the packet is restamped with the time at which it's queued, and comes back with that stamp. It therefore leaves behind every packet with an earlier stamp, and at the end of the current slot: with slots of 10, a packet stamped 39 and queued at 41 leaves at 50. The other reading, that it keeps its old stamp and leaves at once, would let it overtake packets that have waited longer.
+- **Can "never held more than one slot width" hold on a real clock?** Only up to the sender's own delay. A packet is due less than one width after its stamp, and the library asks to be woken exactly then. If the sender wakes or asks late, the packet leaves late, and isn't dropped. That's the usual case with narrow slots. `SystemClock` woke about 100 us late on our machine, which held 80 to 95% of packets over a width with slots of 100 us, and 10 to 15% with slots of 1 ms. Spinning for the last 200 us of each sleep cut the first figure to about 25%, but took 40% of a core at 2,300 packets a second, so it isn't done.
+- **Should the pacer recover from a clock that goes back?** It takes the clock to be monotonic. So after one wrong reading that's an hour ahead, it rejects new packets for that hour, and holds those that it still has, even if they're overdue. The alternative is to carry on from the latest time, which would release packets early by the corrected clock.
+- **Should a batch have a largest size?** It has none, so under a limit from `stet::Limits::memory`, a batch that's too large to return is lost, with the error `AnswerLost`. The sender here sets no limit. A cap would avoid the loss, but a release could then leave overdue packets behind.
 
 ## Rules that must always hold
 1. No packet leaves before its stamp.
@@ -18,6 +20,6 @@
 - The horizon is counted from the `now` of each `enqueue`, even if the sender is behind with collecting. A stamp exactly at the horizon is accepted, and a horizon of 0 accepts only packets for now.
 - An `enqueue` or a `release` whose `now` is before an earlier call's fails with `ClockWentBack`. It changes nothing, and isn't counted as a refusal. `next_batch` waits for such a clock to catch up, even with packets overdue.
 - Times run from 0 to 2^62 ns (146 years), and a width or a horizon is at most 2^61 ns. A width is at least 1 ns. A stamp may be any 64-bit number. The horizon stops at the last slot that ends by 2^62, so a packet for a later slot is refused and counted.
-- Only memory limits the number of slots, the number of waiting packets and a payload's size. A wheel that's too large to allocate is an error from `Pacer::new`.
-- The Rust sender reports each error from its clock, each reading that's out of range and each sleep that's cut off, and the call can then be made again. If the reading just after a release fails or panics, the batch is still written, at the time that released it.
+- Only memory limits the number of slots, the number of waiting packets and a payload's size. If the system refuses to allocate a wheel, that's an error from `Pacer::new`.
+- The Rust sender reports each error from its clock, each reading that's out of range and each sleep that's cut off. The call can then be made again. If the reading just after a release fails or panics, the batch is still written, at the time that released it.
 - If the time that `run_until` is given has passed, it writes all that's due by now.

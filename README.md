@@ -15,7 +15,9 @@ It sends a second of video over a simulated link with a small buffer, at three p
     paced: 2000 delivered, 0 dropped by the link, 0 refused, longest hold 90 us
     too slow: 1374 delivered, 0 dropped by the link, 626 refused, longest hold 50 us
 
-Add `-- --real-time` to run it on the machine's clock. `test/hosts.sh` runs the sender's tests.
+Add `-- --real-time` to run it on the machine's clock, where a late wake adds to each hold. Ours
+woke about 100 us late, so with slots of 100 us, most packets were held for more than a slot width.
+`test/hosts.sh` runs the sender's tests.
 
 ## Use it
 Add `stet_pacer = { path = "dist/rust" }` to your dependencies. Times are in nanoseconds, on a
@@ -46,7 +48,7 @@ fn main() -> Result<(), stet::BoxError> {
 
 | Call | What it does |
 |-|-|
-| `Pacer::new(slot_width, horizon)` | Makes a wheel with `horizon / slot_width` slots or so, all allocated at once. |
+| `Pacer::new(slot_width, horizon)` | Makes a wheel with `horizon / slot_width` slots or so, of 24 bytes each, all allocated at once. |
 | `enqueue(&packet, now)` | Queues a packet. A stamp in the past becomes `now`. One after `now + horizon` fails with `BeyondHorizon`. |
 | `next_batch(&clock).await` | Sleeps until the earliest occupied slot ends, and returns all that's due. With nothing queued, it returns an empty batch at once. To queue a packet meanwhile, drop the future, which loses nothing. |
 | `release(now)` | Returns all that's due, without waiting. |
@@ -57,31 +59,35 @@ With a million packets waiting, queuing one took 0.2 to 0.5 us, and releasing on
 `next_batch` adds about 6 us for each batch, so with slots that narrow, call `release` instead.
 
 ## What's proved
-These hold of the Stet library, for every input.
+These hold of the Stet library, for every input. For a packet that was stamped in the past, "its
+stamp" is the time at which it was queued.
 - No packet is released before its stamp.
 - A release leaves behind no packet that's a slot width or more past its stamp.
 - `next_batch` only asks to sleep until the earliest occupied slot ends, which is less than a width
   after the stamp of any packet that's waiting. The exception is a clock that went back, where it
-  sleeps until the time that an earlier call gave. It sleeps between one reading of the clock and
-  the next, so it never polls.
+  sleeps until the time that an earlier call gave. It takes turns to read the clock and to sleep, so
+  it never polls.
 - A packet is refused and counted exactly when it's stamped beyond the horizon, provided that `now`
-  hasn't gone back. No packet is ever in a slot that stands for another time.
+  hasn't gone back. The horizon stops at the last slot that ends by 2^62 ns (146 years), so every
+  accepted packet comes due. No packet is ever in a slot that stands for another time.
 - Over any run of calls, packets leave in order of stamp, and those with equal stamps in the order
-  they were queued. For one that was stamped in the past, that stamp is the time at which it was
-  queued.
+  they were queued.
 - Each accepted packet stays queued until it's released, once, with its bytes unchanged. When
-  `next_due` has nothing, all of them have been released. A sleep that's canceled changes nothing.
+  `next_due` has nothing, all of them have been released.
+- If a sleep is canceled, `next_batch` fails and changes nothing.
 - Jumping over empty slots releases the same packets, and leaves the same wheel, as stepping
   through them one at a time.
-- `enqueue`, `release` and `next_due` always end.
-- No index or sum in the library's own code can panic, short of 2^63 refusals.
+- `enqueue`, `release` and `next_due` always end. That `next_batch` does is only tested.
+- Those four calls never panic, short of 2^63 refusals or a panic in the sender's clock.
 
 ## Where the proofs stop
 - They end where a call returns its batch, and say nothing of the Rust code that receives it.
 - Times are those that the sender gives. How promptly it asks, and whether its clock wakes on time
   or at all, is up to the sender.
-- They assume the claims of Stet's own sort and bit set, and that memory doesn't run out, which
-  loses the pacer.
+- They assume the claims of Stet's own sort and bit set.
+- They assume that memory doesn't run out, which can lose the pacer. Under a limit from
+  `stet::Limits::memory`, a batch that's too large to return is lost: the call fails with
+  `AnswerLost`, and the pacer carries on without those packets.
 - The ranges of widths, horizons and times are checked on every call.
 
 ## What's only tested
@@ -89,11 +95,11 @@ The tests for these are in hosts/rust/tests.
 - The crate's passing of values to and from Rust, with up to a million packets waiting (load.rs).
 - That dropping a wait loses nothing, whether it's before the first poll, during a sleep, after an
   early wake, or once the sleep is over (dropped_waits.rs).
-- That an error from the clock loses nothing, at whichever reading or sleep of a run it comes
-  (clock_faults.rs).
+- That an error from the clock, or a time that's out of range, loses nothing, at whichever reading
+  or sleep of a run it comes (clock_faults.rs).
 - All of the Rust sender, its clocks and its link. On a thousand generated runs it's compared with a
   plain list, for refusals, order, loss, sleeps and the exact time of each write. Further runs add
-  clock errors, early wakes and dropped calls, which mustn't delay any write, and then lateness,
-  which may only delay them (generated.rs).
+  the clock's errors, panics and times out of range, early wakes and dropped calls, which mustn't
+  delay any write, and then lateness, which may only delay them (generated.rs).
 - On the machine's real clock, only that packets all leave, in order, and never early. Nothing
   checks how long they're held there.
