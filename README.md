@@ -11,9 +11,9 @@ Build the crate, and run the small sender in hosts/rust:
 
 It sends a second of video over a simulated link with a small buffer, at three paces:
 
-    bursts: 400 delivered, 1600 dropped by the link, 0 refused, longest hold 0 us
-    paced: 2000 delivered, 0 dropped by the link, 0 refused, longest hold 90 us
-    too slow: 1374 delivered, 0 dropped by the link, 626 refused, longest hold 50 us
+    bursts: 400 delivered, 1600 dropped by the link, 0 refused, longest hold 0 us, 0 held over a slot
+    paced: 2000 delivered, 0 dropped by the link, 0 refused, longest hold 90 us, 0 held over a slot
+    too slow: 1374 delivered, 0 dropped by the link, 626 refused, longest hold 50 us, 0 held over a slot
 
 Add `-- --real-time` to run it on the machine's clock, where a late wake adds to each hold. Ours
 woke about 100 us late, so with slots of 100 us, most packets were held for more than a slot width.

@@ -39,6 +39,15 @@ impl Link {
 
     /// Returns the longest time between a delivered packet's stamp and its write.
     pub fn longest_hold(&self) -> Option<i64> {
-        self.delivered.iter().map(|(written, packet)| written - packet.stamp).max()
+        self.holds().max()
+    }
+
+    /// Returns how many delivered packets were written more than `limit` after their stamps.
+    pub fn held_over(&self, limit: i64) -> usize {
+        self.holds().filter(|&hold| hold > limit).count()
+    }
+
+    fn holds(&self) -> impl Iterator<Item = i64> + '_ {
+        self.delivered.iter().map(|(written, packet)| written - packet.stamp)
     }
 }

@@ -7,9 +7,10 @@ use stet_pacer::{Pacer, SenderClock};
 
 const MICROSECOND: i64 = 1_000;
 const MILLISECOND: i64 = 1_000_000;
+const SLOT_WIDTH: i64 = 100 * MICROSECOND;
 
 async fn send_video(name: &str, gap: i64, clock: impl SenderClock) -> Result<(), BoxError> {
-    let pacer = Pacer::new(100 * MICROSECOND, 50 * MILLISECOND)?;
+    let pacer = Pacer::new(SLOT_WIDTH, 50 * MILLISECOND)?;
     let link = Link::new(80, 8); // 100 Mbit/s, with room for 8 packets.
     let mut sender = Sender { pacer, clock, link };
     let mut flow = Flow::new(gap);
@@ -22,11 +23,13 @@ async fn send_video(name: &str, gap: i64, clock: impl SenderClock) -> Result<(),
     sender.flush().await?;
 
     println!(
-        "{name}: {} delivered, {} dropped by the link, {} refused, longest hold {} us",
+        "{name}: {} delivered, {} dropped by the link, {} refused, longest hold {} us, \
+         {} held over a slot",
         sender.link.delivered.len(),
         sender.link.dropped,
         sender.pacer.refused_count()?,
         sender.link.longest_hold().ok_or("nothing was delivered")? / MICROSECOND,
+        sender.link.held_over(SLOT_WIDTH),
     );
     Ok(())
 }

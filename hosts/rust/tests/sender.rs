@@ -68,6 +68,16 @@ fn the_link_drops_what_overflows_its_buffer() {
     assert_eq!((writes(&link).as_str(), link.dropped), ("a@0 b@0 d@10", 2));
 }
 
+// Packet d waits longest, but the link drops it.
+#[test]
+fn the_link_counts_the_delivered_packets_that_were_held_over_a_limit() {
+    let mut link = Link::new(10, 3);
+    for (name, stamp) in [(b'a', 39), (b'b', 40), (b'c', 41), (b'd', 0)] {
+        link.write(Packet { stamp, payload: vec![name] }, 50);
+    }
+    assert_eq!([8, 9, 10, 11].map(|limit| link.held_over(limit)), [3, 2, 1, 0]);
+}
+
 // How late a packet is depends on the machine's scheduler, so only the simulated tests check that.
 #[test]
 fn on_the_real_clock_packets_leave_in_order_and_never_early() {
@@ -87,8 +97,11 @@ fn the_demo_shows_that_pacing_avoids_drops() {
     assert!(output.status.success());
     assert_eq!(
         String::from_utf8(output.stdout).unwrap(),
-        "bursts: 400 delivered, 1600 dropped by the link, 0 refused, longest hold 0 us\n\
-         paced: 2000 delivered, 0 dropped by the link, 0 refused, longest hold 90 us\n\
-         too slow: 1374 delivered, 0 dropped by the link, 626 refused, longest hold 50 us\n"
+        "bursts: 400 delivered, 1600 dropped by the link, 0 refused, longest hold 0 us, \
+         0 held over a slot\n\
+         paced: 2000 delivered, 0 dropped by the link, 0 refused, longest hold 90 us, \
+         0 held over a slot\n\
+         too slow: 1374 delivered, 0 dropped by the link, 626 refused, longest hold 50 us, \
+         0 held over a slot\n"
     );
 }
