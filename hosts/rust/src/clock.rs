@@ -34,9 +34,15 @@ pub struct SystemClock {
     start: Instant,
 }
 
+impl SystemClock {
+    pub fn new(_stretch: Duration) -> Self {
+        SystemClock { start: Instant::now() }
+    }
+}
+
 impl Default for SystemClock {
     fn default() -> Self {
-        SystemClock { start: Instant::now() }
+        SystemClock::new(Duration::ZERO)
     }
 }
 

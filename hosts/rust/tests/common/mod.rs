@@ -3,11 +3,13 @@
 use sender::{link::Link, Flow, Sender};
 use std::cell::{Cell, RefCell};
 use std::collections::VecDeque;
+use std::ffi::{c_int, c_long};
 use std::future::{poll_fn, Future};
 use std::panic::{catch_unwind, resume_unwind, AssertUnwindSafe};
 use std::pin::Pin;
 use std::rc::Rc;
 use std::task::{Context, Poll, Waker};
+use std::time::Duration;
 use stet_pacer::{stet::BoxError, Pacer, SenderClock, SenderClockSleepUntil};
 
 /// What happens at one reading of a `ScriptedClock`.
@@ -134,4 +136,17 @@ pub fn writes(link: &Link) -> String {
     let writes =
         link.delivered.iter().map(|(time, packet)| format!("{}@{time}", packet.payload[0] as char));
     writes.collect::<Vec<_>>().join(" ")
+}
+
+/// Returns how long this thread has spent on a core. A busy machine hardly adds to that.
+pub fn processor_time() -> Duration {
+    const CLOCK_THREAD_CPUTIME_ID: c_int = if cfg!(target_os = "macos") { 16 } else { 3 };
+    extern "C" {
+        fn clock_gettime(clock: c_int, time: &mut [c_long; 2]) -> c_int;
+    }
+
+    let mut time = [0; 2];
+    // SAFETY: A timespec is two longs, which are its seconds and its nanoseconds.
+    assert_eq!(unsafe { clock_gettime(CLOCK_THREAD_CPUTIME_ID, &mut time) }, 0);
+    Duration::new(time[0] as u64, time[1] as u32)
 }
