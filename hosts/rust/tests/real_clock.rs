@@ -11,6 +11,9 @@ const WIDTH: i64 = 100_000;
 const SECOND: i64 = 1_000_000_000;
 const STRETCH: Duration = Duration::from_micros(300);
 
+/// The processor time that a wait may take besides its stretch.
+const SLACK: Duration = Duration::from_millis(100);
+
 fn median(mut times: Vec<i64>) -> i64 {
     times.sort();
     times[times.len() / 2]
@@ -49,4 +52,59 @@ fn pace_a_flow(stretch: Duration) -> i64 {
 fn a_stretch_halves_how_late_a_batch_is_collected() {
     let (asleep, awake) = (pace_a_flow(Duration::ZERO), pace_a_flow(STRETCH));
     assert!(awake * 2 < asleep, "{awake} ns late with a stretch, and {asleep} ns without");
+}
+
+/// Sleeps once, checks that it doesn't wake early, and returns how late it woke.
+fn wait_for(clock: &SystemClock, wait: Duration) -> i64 {
+    let time = clock.now().unwrap() + wait.as_nanos() as i64;
+    block_on(clock.sleep_until(time)).unwrap();
+    let late = clock.now().unwrap() - time;
+    assert!(late >= 0, "a wait of {wait:?} ended {} ns early", -late);
+    late
+}
+
+#[test]
+#[ignore = "needs a quiet machine"]
+fn a_wait_ends_closely_whether_it_is_shorter_or_longer_than_the_stretch() {
+    for wait in [20, 150, 299, 300, 301, 450, 1000, 3000].map(Duration::from_micros) {
+        let late = |clock| median((0..100).map(|_| wait_for(&clock, wait)).collect());
+        let asleep = late(SystemClock::default());
+        for stretch in [STRETCH, 4 * STRETCH, Duration::MAX] {
+            let awake = late(SystemClock::new(stretch));
+            assert!(awake * 2 < asleep, "{wait:?}, {stretch:?}: {awake} ns late, against {asleep}");
+        }
+    }
+}
+
+#[test]
+fn no_wait_ends_early_or_is_busy_for_much_more_than_its_stretch() {
+    for stretch in [Duration::ZERO, Duration::from_nanos(1), STRETCH, 100 * STRETCH, Duration::MAX]
+    {
+        let clock = SystemClock::new(stretch);
+        for wait in [0, 1, 150, 299, 300, 301, 1000, 250_000].map(Duration::from_micros) {
+            let busy_before = processor_time();
+            wait_for(&clock, wait);
+            block_on(clock.sleep_until(0)).unwrap(); // That has passed, so there's no wait.
+            let busy = processor_time() - busy_before;
+            assert!(busy < stretch.min(wait) + SLACK, "{wait:?}, {stretch:?}: busy for {busy:?}");
+        }
+    }
+}
+
+#[test]
+fn with_a_stretch_packets_leave_in_order_and_never_early() {
+    pace_a_flow(STRETCH);
+}
+
+#[test]
+fn a_wait_for_a_packet_that_is_a_second_away_is_spent_asleep() {
+    for clock in [SystemClock::default(), SystemClock::new(STRETCH)] {
+        let (mut pacer, now) = (Pacer::new(WIDTH, SECOND).unwrap(), clock.now().unwrap());
+        let packet = Packet { stamp: now + SECOND, payload: vec![] };
+        pacer.enqueue(&packet, now).unwrap();
+
+        let busy_before = processor_time();
+        assert_eq!(block_on(pacer.next_batch(&clock)).unwrap(), [packet]);
+        assert!(processor_time() - busy_before < SLACK);
+    }
 }
