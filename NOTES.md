@@ -2,18 +2,17 @@
 
 ## Open questions about the spec
 - **Where does a packet that's stamped in the past go in the order?** The spec says that such a stamp means now, so the packet is restamped with the time at which it's queued, and comes back with that stamp. It therefore leaves behind every packet with an earlier stamp, and at the end of the current slot: with slots of 10, a packet stamped 39 and queued at 41 leaves at 50. The other reading, that it keeps its old stamp and leaves at once, would let it overtake packets that have waited longer.
-- **Can "never held more than one slot width" hold on a real clock?** Only up to the sender's own delay. A packet is due less than one width after its stamp, and the library asks to be woken exactly then. If the sender wakes or asks late, the packet leaves late, and isn't dropped. That's the usual case with narrow slots. `SystemClock` woke about 100 us late on our machine, which held 80 to 95% of packets over a width with slots of 100 us, and 10 to 15% with slots of 1 ms. Spinning for the last 200 us of each sleep cut the first figure to about 25%, but took 40% of a core at 2,300 packets a second, so it isn't done.
 - **Should the pacer recover from a clock that goes back?** It takes the clock to be monotonic. So after one wrong reading that's an hour ahead, it rejects new packets for that hour, and holds those that it still has, even if they're overdue. The alternative is to carry on from the latest time, which would release packets early by the corrected clock.
 - **Should a batch have a largest size?** It has none, so under a limit from `stet::Limits::memory`, a batch that's too large to return is lost, with the error `AnswerLost`. The sender here sets no limit. A cap would avoid the loss, but a release could then leave overdue packets behind.
 
 ## Rules that must always hold
 1. No packet leaves before its stamp.
-2. No packet is held more than one slot width after its stamp.
+2. A packet is due less than one slot width after its stamp, and the pacer asks to be woken then. No library can promise a wake, so a sender that wakes or asks late gets the packet late, and doesn't lose it. The sender may spend processor time to be woken closely.
 3. A packet that's stamped beyond the horizon is refused and counted, and never lands in a slot that wraps around to an earlier time.
 4. Packets leave in order of stamp, and those with equal stamps in the order they were queued.
 5. Every packet that was accepted leaves exactly once, with its bytes unchanged, even if the sender gives up on a wait or its clock returns an error or panics.
 6. Jumping over empty slots releases exactly what stepping through them would.
-7. An idle pacer sleeps until its earliest occupied slot, and doesn't wake at every tick.
+7. An idle pacer sleeps until its earliest occupied slot, and doesn't wake at every tick. `SystemClock` only keeps a core busy for its stretch before a wake, and never returns before the time that was asked for.
 
 ## Other rules
 - Slots end at the multiples of the slot width, counted from the clock's zero. A packet is due at the first of those that isn't before its stamp.
@@ -23,3 +22,4 @@
 - Only memory limits the number of slots, the number of waiting packets and a payload's size. If the system refuses to allocate a wheel, that's an error from `Pacer::new`.
 - The Rust sender reports each error from its clock, each reading that's out of range and each sleep that's cut off. The call can then be made again. If the reading just after a release fails or panics, the batch is still written, at the time that released it.
 - If the time that `run_until` is given has passed, it writes all that's due by now.
+- The demo's "held over a slot" counts delivered packets alone, and not one that's held for exactly a width.

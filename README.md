@@ -15,9 +15,9 @@ It sends a second of video over a simulated link with a small buffer, at three p
     paced: 2000 delivered, 0 dropped by the link, 0 refused, longest hold 90 us, 0 held over a slot
     too slow: 1374 delivered, 0 dropped by the link, 626 refused, longest hold 50 us, 0 held over a slot
 
-Add `-- --real-time` to run it on the machine's clock, where a late wake adds to each hold. Ours
-woke about 100 us late, so with slots of 100 us, most packets were held for more than a slot width.
-`test/hosts.sh` runs the sender's tests.
+Add `-- --real-time` to measure your own machine. That runs on its clock, with a stretch of 300 us
+(see "Waking closely"). `test/hosts.sh` runs the sender's tests, and `slow/timing.sh` those that need
+a quiet machine.
 
 ## Use it
 Add `stet_pacer = { path = "dist/rust" }` to your dependencies. Times are in nanoseconds, on a
@@ -57,6 +57,22 @@ fn main() -> Result<(), stet::BoxError> {
 
 With a million packets waiting, queuing one took 0.2 to 0.5 us, and releasing one about 0.2 us. A
 `next_batch` adds about 6 us for each batch, so with slots that narrow, call `release` instead.
+
+## Waking closely
+A packet is due less than a slot width after its stamp, but no library can promise to be woken then.
+However late the wake is, that's added to the packet's hold.
+
+`SystemClock::new(stretch)` spends processor time to wake closely. It sleeps until `stretch` before
+each wake, and keeps a core busy from there. The default stretch is 0. This is what `slow/timing.sh`
+measured on our machine, with slots of 100 us, for 2,000 packets stamped 431.7 us apart:
+
+| Stretch | Median batch, after it was due | Held over a slot | Processor time |
+|-|-|-|-|
+| 0 | 90 to 110 us | 1,700 to 1,850 | 12% of a core |
+| 300 us | about 10 us | 330 to 380 | 62% of a core |
+
+Some packets still go over, since one that's stamped early in its slot has almost no time to spare.
+So do all of the demo's bursts. If batches are less than a stretch apart, the core is always busy.
 
 ## What's proved
 These hold of the Stet library, for every input. For a packet that was stamped in the past, "its
@@ -101,5 +117,6 @@ The tests for these are in hosts/rust/tests.
   plain list, for refusals, order, loss, sleeps and the exact time of each write. Further runs add
   the clock's errors, panics and times out of range, early wakes and dropped calls, which mustn't
   delay any write, and then lateness, which may only delay them (generated.rs).
-- On the machine's real clock, only that packets all leave, in order, and never early. Nothing
-  checks how long they're held there.
+- On the machine's real clock, that packets all leave, in order, and never early, and that a long
+  wait is spent asleep. `slow/timing.sh` checks that a stretch at least halves the median lateness
+  (real_clock.rs). Nothing bounds the longest hold there.

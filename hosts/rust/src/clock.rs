@@ -32,11 +32,14 @@ impl SenderClock for SimulatedClock {
 /// itself. On an executor with other tasks, await that executor's timer instead.
 pub struct SystemClock {
     start: Instant,
+    stretch: Duration,
 }
 
 impl SystemClock {
-    pub fn new(_stretch: Duration) -> Self {
-        SystemClock { start: Instant::now() }
+    /// Returns a clock that keeps a core busy for the last `stretch` of each wait. That wakes it
+    /// closely, unless the machine oversleeps by more than the stretch. The default has none.
+    pub fn new(stretch: Duration) -> Self {
+        SystemClock { start: Instant::now(), stretch }
     }
 }
 
@@ -53,7 +56,11 @@ impl SenderClock for SystemClock {
 
     async fn sleep_until(&self, time: i64) -> Result<SenderClockSleepUntil, BoxError> {
         let wake = Duration::from_nanos(time.try_into()?);
-        std::thread::sleep(wake.saturating_sub(self.start.elapsed()));
+        let stretch_start = wake.saturating_sub(self.stretch);
+        std::thread::sleep(stretch_start.saturating_sub(self.start.elapsed()));
+        while self.start.elapsed() < wake {
+            std::hint::spin_loop();
+        }
         Ok(SenderClockSleepUntil::Woke)
     }
 }

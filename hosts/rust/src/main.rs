@@ -2,12 +2,14 @@
 //! on a simulated clock, or with `--real-time` on the machine's.
 use sender::clock::{SimulatedClock, SystemClock};
 use sender::{link::Link, Flow, Sender};
+use std::time::Duration;
 use stet_pacer::stet::{block_on, BoxError};
 use stet_pacer::{Pacer, SenderClock};
 
 const MICROSECOND: i64 = 1_000;
 const MILLISECOND: i64 = 1_000_000;
 const SLOT_WIDTH: i64 = 100 * MICROSECOND;
+const STRETCH: Duration = Duration::from_micros(300);
 
 async fn send_video(name: &str, gap: i64, clock: impl SenderClock) -> Result<(), BoxError> {
     let pacer = Pacer::new(SLOT_WIDTH, 50 * MILLISECOND)?;
@@ -45,7 +47,7 @@ fn main() -> Result<(), BoxError> {
         [("bursts", 0), ("paced", 430 * MICROSECOND), ("too slow", 750 * MICROSECOND)]
     {
         if is_real_time {
-            block_on(send_video(name, gap, SystemClock::default()))?;
+            block_on(send_video(name, gap, SystemClock::new(STRETCH)))?;
         } else {
             block_on(send_video(name, gap, SimulatedClock::default()))?;
         }

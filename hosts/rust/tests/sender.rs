@@ -78,7 +78,7 @@ fn the_link_counts_the_delivered_packets_that_were_held_over_a_limit() {
     assert_eq!([8, 9, 10, 11].map(|limit| link.held_over(limit)), [3, 2, 1, 0]);
 }
 
-// How late a packet is depends on the machine's scheduler, so only the simulated tests check that.
+// How late a packet is depends on the machine's scheduler, so real_clock.rs checks that apart.
 #[test]
 fn on_the_real_clock_packets_leave_in_order_and_never_early() {
     let mut sender = sender::<SystemClock>(50_000, 1_000_000_000);
