@@ -23,6 +23,9 @@ pub type Time = Int where 0 <= it <= last_time
 // How far after the present a packet may be stamped. The upper limit is 73 years.
 pub type Horizon = Int where 0 <= it <= 1 << 61
 
+// A number of packets to release at once.
+pub type BatchSize = Int where it >= 1
+
 // The packet was refused and counted, because its stamp was after `latest`.
 pub data BeyondHorizon { latest: Int }
 
@@ -54,6 +57,7 @@ claim never uses SenderClock except [Pacer.next_batch]
 pub type Pacer {
   horizon: Horizon,
   wheel: Wheel,
+  largest_batch: BatchSize? = none,
 
   // The latest time that a call gave.
   now: Time = 0,
@@ -79,6 +83,7 @@ pub type Pacer {
     @horizon == old @horizon and @wheel.width == old @wheel.width
   }
   claim every method except [enqueue] { @refused == old @refused }
+  claim every method except [set_largest_batch] { @largest_batch == old @largest_batch }
 
 // The packets that are waiting with this stamp, in the order they were queued.
 spec fn Pacer.waiting(self, stamp: Int) -> [Packet] {
@@ -120,15 +125,44 @@ spec fn Pacer.is_on_time(self, batch: [Packet]) -> Bool {
   }
 }
 
+// True if `batch` is the first few packets of `before`, in order of stamp and then of queuing, each
+// of them is due, and this pacer has kept the rest.
+spec fn Pacer.has_released_first(self, before: Pacer, batch: [Packet]) -> Bool {
+  batch.sorted((a, b) => a.stamp < b.stamp)
+    and (every packet in batch { packet.stamp <= @now and @is_due(packet.stamp, @now) })
+    and every stamp: Int {
+      with_stamp(batch, stamp) + @waiting(stamp) == before.waiting(stamp)
+        and if @waiting(stamp) != [] {
+          every packet in batch { packet.stamp <= stamp }
+        }
+    }
+}
+
+// A cap only changes where batches are split. None is over it, and one that isn't full is just what
+// a pacer without a cap would give.
+spec fn Pacer.has_given_batch(self, before: Pacer, batch: [Packet]) -> Bool {
+  @has_released_first(before, batch)
+    and (if @largest_batch is some(largest) { batch.size <= largest })
+    and if @largest_batch != batch.size { @has_released(before, batch) and @is_on_time(batch) }
+}
+
 // Returns an empty pacer, whose slots end at the multiples of `slot_width`.
 export fn Pacer.new(slot_width: Width, horizon: Horizon) -> Pacer {
   require horizon.ceil_div(slot_width) < 1 << 48, "the horizon has more slots than a list can hold"
   claim result.wheel.width == slot_width and result.horizon == horizon
-  claim result.now == 0 and result.refused_count() == 0
+  claim result.now == 0 and result.refused_count() == 0 and result.largest_batch is none
   claim every stamp: Int { result.waiting(stamp) == [] }
 
   // The extra slot is for a horizon that starts partway through one.
   Pacer { horizon, wheel: Wheel.new(slot_width, horizon.ceil_div(slot_width) + 1) }
+}
+
+// Sets the most packets that `release` or `next_batch` may return at once. None lifts the cap.
+export fn Pacer.set_largest_batch(edit self, packets: BatchSize?) {
+  claim never panics
+  claim identical(self, Pacer { ..old self, largest_batch: packets })
+
+  @largest_batch = packets
 }
 
 // Queues a packet, unless it's stamped more than the horizon after `now`, or its slot would end
@@ -187,9 +221,7 @@ export fn Pacer.release(edit self, now: Time) -> List<Packet> fails ClockWentBac
   claim never panics
   claim fails == (now < old @now)
   claim if fails { identical(self, old self) }
-  claim if succeeds {
-    @now == now and @has_released(old self, result) and @is_on_time(result)
-  }
+  claim if succeeds { @now == now and @has_given_batch(old self, result) }
 
   if now < @now { fail ClockWentBack { previous: @now } }
   @take_due(now)
@@ -247,8 +279,7 @@ export fn Pacer.next_batch(edit self) waits -> List<Packet> fails NoAnswer uses 
       result == [] and identical(self, old self)
     } else {
       result != []
-        and @has_released(old self, result)
-        and @is_on_time(result)
+        and @has_given_batch(old self, result)
         and @now >= old @now
         and last SenderClock.now returned reading
         and reading == @now
@@ -307,8 +338,7 @@ fn Pacer.advance(edit self, now: Time) {
 
 fn Pacer.take_due(edit self, now: Time) -> List<Packet> {
   proved require now >= @now
-  claim @now == now and @has_released(old self, result)
-  claim @is_on_time(result)
+  claim @now == now and @has_given_batch(old self, result)
 
   @advance(now)
 

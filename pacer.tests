@@ -102,16 +102,22 @@ test "a packet is refused if its slot would end after the clock's last time" {
 
 type SmallWidth = Int where 1 <= it <= 12
 type Lead = Int where -20 <= it <= 150
-type Action = queue(Lead) | queue_tie | pass(u8) | pass_one | collect
+type SmallBatch = Int where 1 <= it <= 4
+type Action = queue(Lead) | queue_tie | pass(u8) | pass_one | collect | cap(SmallBatch?)
 
 // The model is one list, in the order that its packets should leave.
 test "a pacer agrees with a sorted list" (width: SmallWidth, horizon: u8, actions: List<Action>) {
   var pacer = Pacer.new(width, horizon), model = List<Packet>()
   var now = 0, stamp = 0, refused = 0, latest_call = 0
+  var largest: Int? = none
   for number, action in actions {
     match action {
       :pass(time) => now += time
       :pass_one => now += 1
+      :cap(packets) => {
+        pacer.set_largest_batch(packets)
+        largest = packets
+      }
       :queue(_) | :queue_tie => {
         if action is :queue(lead) { stamp = now + lead }
         if stamp - now > horizon {
@@ -127,10 +133,11 @@ test "a pacer agrees with a sorted list" (width: SmallWidth, horizon: u8, action
       }
       :collect => {
         batch = pacer.release(now)
-        expect batch == model.filter(waiting => waiting.stamp.round_up(width) <= now)
+        due = model.filter(waiting => waiting.stamp.round_up(width) <= now)
+        expect batch == due.first_items(largest else due.size)
         model.remove_range(0, batch.size)
         expect batch.all(sent => sent.stamp <= now)
-        expect model.all(waiting => now - waiting.stamp < width)
+        if largest != batch.size { expect model.all(waiting => now - waiting.stamp < width) }
         latest_call = now
       }
     }
@@ -223,6 +230,7 @@ test "a history records what was accepted and released" with SenderClock = FakeC
     history.enqueue(packet(stamp, name), 0)
   }
 
+  history.set_largest_batch(each(none, some(1)))
   history.release(25)
   history.enqueue(packet(3, "b"), 25)
   history.next_batch()

@@ -24,6 +24,8 @@ fn History.new(slot_width: Width, horizon: Horizon) -> History {
   History { pacer: Pacer.new(slot_width, horizon) }
 }
 
+fn History.set_largest_batch(edit self, packets: BatchSize?) { @pacer.set_largest_batch(packets) }
+
 fn History.enqueue(edit self, packet: Packet, now: Time) {
   @pacer.enqueue(packet, now) catch _ { return }
   @accepted.push(Packet { ..packet, stamp: max(packet.stamp, now) })
