@@ -3,7 +3,6 @@
 ## Open questions about the spec
 - **Where does a packet that's stamped in the past go in the order?** The spec says that such a stamp means now, so the packet is restamped with the time at which it's queued, and comes back with that stamp. It therefore leaves behind every packet with an earlier stamp, and at the end of the current slot: with slots of 10, a packet stamped 39 and queued at 41 leaves at 50. The other reading, that it keeps its old stamp and leaves at once, would let it overtake packets that have waited longer.
 - **Should the pacer recover from a clock that goes back?** It takes the clock to be monotonic. So after one wrong reading that's an hour ahead, it rejects new packets for that hour, and holds those that it still has, even if they're overdue. The alternative is to carry on from the latest time, which would release packets early by the corrected clock.
-- **Should a batch have a largest size?** It has none, so under a limit from `stet::Limits::memory`, a batch that's too large to return is lost, with the error `AnswerLost`. The sender here sets no limit. A cap would avoid the loss, but a release could then leave overdue packets behind.
 
 ## Rules that must always hold
 1. No packet leaves before its stamp.
@@ -13,6 +12,7 @@
 5. Every packet that was accepted leaves exactly once, with its bytes unchanged, even if the sender gives up on a wait or its clock returns an error or panics.
 6. Jumping over empty slots releases exactly what stepping through them would.
 7. An idle pacer sleeps until its earliest occupied slot, and doesn't wake at every tick. `SystemClock` only keeps a core busy for its stretch before a wake, and never returns before the time that was asked for.
+8. A sender can cap its batches, which changes only where they're split, so rules 1, 4 and 5 still hold. A batch is never over the cap, and one that isn't full leaves nothing due behind. What a full one leaves stays due, and isn't overtaken.
 
 ## Other rules
 - Slots end at the multiples of the slot width, counted from the clock's zero. A packet is due at the first of those that isn't before its stamp.

@@ -52,11 +52,16 @@ fn main() -> Result<(), stet::BoxError> {
 | `enqueue(&packet, now)` | Queues a packet. A stamp in the past becomes `now`. One after `now + horizon` fails with `BeyondHorizon`. |
 | `next_batch(&clock).await` | Sleeps until the earliest occupied slot ends, and returns all that's due. With nothing queued, it returns an empty batch at once. To queue a packet meanwhile, drop the future, which loses nothing. |
 | `release(now)` | Returns all that's due, without waiting. |
-| `next_due()` | Says when the next batch is due, if anything is queued. |
+| `set_largest_batch(Some(n))` | Has those two return only the first `n` packets of all that's due. The rest stay queued and due. `None` lifts the cap, and a new pacer has none. An `n` below 1 is rejected, and changes nothing. |
+| `next_due()` | Says when the next batch is due, if anything is queued. For overdue packets, that's the time of the latest call. |
 | `refused_count()` | Says how many packets were beyond the horizon. |
 
 With a million packets waiting, queuing one took 0.2 to 0.5 us, and releasing one about 0.2 us. A
 `next_batch` adds about 6 us for each batch, so with slots that narrow, call `release` instead.
+
+**Under a limit from `stet::Limits::memory`, set a largest batch that fits in it.** A batch that's
+too large to return is lost: the call fails with `AnswerLost`, and the pacer carries on without
+those packets. In 1 MiB, 500 packets of 1,200 bytes fit.
 
 ## Waking closely
 A packet is due less than a slot width after its stamp, but no library can promise to be woken then.
@@ -78,33 +83,33 @@ So do all of the demo's bursts. If batches are less than a stretch apart, the co
 These hold of the Stet library, for every input. For a packet that was stamped in the past, "its
 stamp" is the time at which it was queued.
 - No packet is released before its stamp.
-- A release leaves behind no packet that's a slot width or more past its stamp.
+- A batch is never over the cap. One that isn't full leaves behind nothing that's due, and so no
+  packet that's a slot width or more past its stamp. Without a cap, no batch is full.
 - `next_batch` only asks to sleep until the earliest occupied slot ends, which is less than a width
   after the stamp of any packet that's waiting. The exception is a clock that went back, where it
-  sleeps until the time that an earlier call gave. It takes turns to read the clock and to sleep, so
-  it never polls.
+  sleeps until the time that an earlier call gave. Apart from that, it never sleeps while a full
+  batch has left packets due. It takes turns to read the clock and to sleep, so it never polls.
 - A packet is refused and counted exactly when it's stamped beyond the horizon, provided that `now`
   hasn't gone back. The horizon stops at the last slot that ends by 2^62 ns (146 years), so every
   accepted packet comes due. No packet is ever in a slot that stands for another time.
-- Over any run of calls, packets leave in order of stamp, and those with equal stamps in the order
-  they were queued.
+- Over any run of calls, however the cap is set or changed, packets leave in order of stamp, and
+  those with equal stamps in the order they were queued.
 - Each accepted packet stays queued until it's released, once, with its bytes unchanged. When
   `next_due` has nothing, all of them have been released.
 - If a sleep is canceled, `next_batch` fails and changes nothing.
 - Jumping over empty slots releases the same packets, and leaves the same wheel, as stepping
   through them one at a time.
 - `enqueue`, `release` and `next_due` always end. That `next_batch` does is only tested.
-- Those four calls never panic, short of 2^63 refusals or a panic in the sender's clock.
+- Those four calls and `set_largest_batch` never panic, short of 2^63 refusals or a panic in the
+  sender's clock.
 
 ## Where the proofs stop
 - They end where a call returns its batch, and say nothing of the Rust code that receives it.
 - Times are those that the sender gives. How promptly it asks, and whether its clock wakes on time
   or at all, is up to the sender.
-- They assume the claims of Stet's own sort and bit set.
-- They assume that memory doesn't run out, which can lose the pacer. Under a limit from
-  `stet::Limits::memory`, a batch that's too large to return is lost: the call fails with
-  `AnswerLost`, and the pacer carries on without those packets.
-- The ranges of widths, horizons and times are checked on every call.
+- They assume the claims of Stet's own sort, deque and bit set.
+- They assume that memory doesn't run out, which can lose a batch or the whole pacer.
+- The ranges of widths, horizons, times and caps are checked on every call.
 
 ## What's only tested
 The tests for these are in hosts/rust/tests.

@@ -62,15 +62,25 @@ pub type Pacer {
   // The latest time that a call gave.
   now: Time = 0,
 
-  // The packets whose slots have ended, and that the sender hasn't collected. Keeping them out of
+  // The packets whose slots have ended, and that no release has yet sorted. Keeping them out of
   // the wheel leaves it room for a whole horizon, however late the sender is.
   due: List<Packet> = [],
+
+  // The due packets that a full batch had no room for. They're already in the order they should
+  // leave, ahead of all others, so draining them in small batches doesn't sort them again.
+  left_over: Deque<Packet> = Deque(),
   refused: Int = 0,
 }
   claim @wheel.next_tick == @now / @wheel.width + 1
   claim (@wheel.size() - 1) * @wheel.width >= @horizon
   claim every stamp: Int {
     if not @is_due(stamp, @now) { with_stamp(@due, stamp) == [] }
+  }
+  claim @left_over.items().sorted((a, b) => a.stamp < b.stamp)
+  claim every packet in @left_over.items() {
+    @is_due(packet.stamp, @now) and every stamp: Int {
+      if with_stamp(@due, stamp) != [] { packet.stamp <= stamp }
+    }
   }
   claim every stamp: Int {
     if stamp > @now + @horizon { @waiting(stamp) == [] }
@@ -87,7 +97,7 @@ pub type Pacer {
 
 // The packets that are waiting with this stamp, in the order they were queued.
 spec fn Pacer.waiting(self, stamp: Int) -> [Packet] {
-  with_stamp(@due, stamp) + @wheel.stamped(stamp)
+  with_stamp(@left_over.items(), stamp) + with_stamp(@due, stamp) + @wheel.stamped(stamp)
 }
 
 // True if the slot that has this stamp has ended by `now`.
@@ -216,6 +226,7 @@ export fn Pacer.enqueue(edit self, take packet: Packet, now: Time)
 }
 
 // Removes and returns the packets whose slots have ended by `now`, in the order they should leave.
+// If there are more than the largest batch, the rest stay queued and due.
 export fn Pacer.release(edit self, now: Time) -> List<Packet> fails ClockWentBack {
   claim terminates
   claim never panics
@@ -245,6 +256,13 @@ export fn Pacer.next_batch(edit self) waits -> List<Packet> fails NoAnswer uses 
   claim before SenderClock.sleep_until(time) {
     time == old @now or every stamp: Int {
       if (old self).waiting(stamp) != [] { time - stamp < old @wheel.width }
+    }
+  }
+
+  // Nor does it sleep on what a full batch left over, with the same exception.
+  claim before SenderClock.sleep_until(time) {
+    time == old @now or every stamp: Int {
+      if (old self).waiting(stamp) != [] { not (old self).is_due(stamp, old @now) }
     }
   }
 
@@ -316,6 +334,7 @@ export fn Pacer.next_due(self) -> Int? {
     due >= @now and any stamp: Int { @waiting(stamp) != [] and @is_due(stamp, due) }
   }
 
+  if not @left_over.is_empty() { return @now }
   if not @due.is_empty() {
     prove @waiting(@due[0].stamp) != [] and @is_due(@due[0].stamp, @now)
     return @now
@@ -342,11 +361,42 @@ fn Pacer.take_due(edit self, now: Time) -> List<Packet> {
 
   @advance(now)
 
-  // The sort is stable, so packets with equal stamps stay in the order they were queued.
-  var batch = replace(edit @due, [])
-  spec unsorted = batch
-  batch.sort_by_int(packet => packet.stamp)
-  proof sorting_keeps_each_stamp(batch, unsorted)
-  proof @release_is_on_time(old self, batch)
+  spec before = self
+  largest = @largest_batch else Int.max_value()
+  var batch = take_first(edit @left_over, largest)
+  if batch.size < largest {
+    batch.append(take_sorted(edit @due))
+    spec all = batch
+    proof before.due_follows_left_over(all[before.left_over.size..])
+    @left_over = Deque.of(batch.split_off(min(largest, batch.size)))
+    prove batch + @left_over.items() == all
+  }
+
+  proof @split_gives_batch(before, batch)
   batch
+}
+
+fn take_first(edit packets: Deque<Packet>, most: BatchSize) -> List<Packet> {
+  claim result + packets.items() == old packets.items()
+  claim result.size == min(most, old packets.size)
+
+  var first = List<Packet>()
+  while first.size < most {
+    invariant first.size <= most and first + packets.items() == old packets.items()
+
+    first.push(packets.pop_front() else break)
+  }
+
+  first
+}
+
+// The sort is stable, so packets with equal stamps stay in the order they were queued.
+fn take_sorted(edit packets: List<Packet>) -> List<Packet> {
+  claim packets == [] and result.sorted((a, b) => a.stamp < b.stamp)
+  claim every stamp: Int { with_stamp(result, stamp) == with_stamp(old packets, stamp) }
+
+  var sorted = replace(edit packets, [])
+  sorted.sort_by_int(packet => packet.stamp)
+  proof sorting_keeps_each_stamp(sorted, old packets)
+  sorted
 }

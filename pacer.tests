@@ -100,6 +100,51 @@ test "a packet is refused if its slot would end after the clock's last time" {
   expect pacer.next_due() is none
 }
 
+fn five_in_twos() -> Pacer {
+  var pacer = Pacer.new(10, 100)
+  pacer.set_largest_batch(2)
+  for (stamp, name) in [(15, "a"), (12, "b"), (15, "c"), (3, "d"), (31, "e")] {
+    pacer.enqueue(packet(stamp, name), 0)
+  }
+
+  pacer
+}
+
+test "what doesn't fit in a batch stays due" {
+  var pacer = five_in_twos()
+  expect names(pacer.release(20)) == "d b"
+  expect pacer.next_due() == 20
+  expect names(pacer.release(20)) == "a c"
+  expect pacer.next_due() == 40
+  expect pacer.release(20) == []
+}
+
+test "a packet that's queued between batches overtakes nothing" {
+  var pacer = five_in_twos()
+  expect names(pacer.release(20)) == "d b"
+  pacer.enqueue(packet(0, "f"), 20)
+  expect names(pacer.release(40)) == "a c"
+  expect pacer.release(40) == [packet(20, "f"), packet(31, "e")]
+  expect pacer.next_due() is none
+}
+
+test "nor does one with the same stamp as a packet that was left over" {
+  var pacer = Pacer.new(10, 100)
+  pacer.set_largest_batch(2)
+  for name in ["a", "b", "c"] { pacer.enqueue(packet(20, name), 0) }
+  expect names(pacer.release(20)) == "a b"
+  for name in ["d", "e"] { pacer.enqueue(packet(0, name), 20) }
+  expect names(pacer.release(20)) == "c d"
+  expect names(pacer.release(20)) == "e"
+}
+
+test "a cap can be lifted between batches" {
+  var pacer = five_in_twos()
+  expect names(pacer.release(20)) == "d b"
+  pacer.set_largest_batch(each(none, some(3), some(Int.max_value())))
+  expect names(pacer.release(40)) == "a c e"
+}
+
 type SmallWidth = Int where 1 <= it <= 12
 type Lead = Int where -20 <= it <= 150
 type SmallBatch = Int where 1 <= it <= 4
@@ -179,6 +224,15 @@ test "it doesn't sleep if a batch is due" with SenderClock = FakeClock { time: 5
   var pacer = two_far_apart()
   expect names(pacer.next_batch()) == "a"
   expect SenderClock.sleep_until never called
+}
+
+test "nor for what a full batch left over" with SenderClock = FakeClock { time: 20 } {
+  var pacer = five_in_twos()
+  expect names(pacer.next_batch()) == "d b"
+  expect names(pacer.next_batch()) == "a c"
+  expect SenderClock.sleep_until never called
+  expect names(pacer.next_batch()) == "e"
+  expect SenderClock.sleep_until.calls.map(call => call.args.time) == [40]
 }
 
 test "after waking early it sleeps again" with SenderClock = FakeClock { errors: [-1, -30] } {

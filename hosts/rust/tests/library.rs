@@ -94,6 +94,24 @@ fn numbers_out_of_range_are_rejected() {
 }
 
 #[test]
+fn a_largest_batch_below_one_is_rejected_and_changes_nothing() {
+    let mut pacer = Pacer::new(10, 100).unwrap();
+    pacer.set_largest_batch(Some(2)).unwrap();
+    let [a, b, c, d, e] = [(15, b'a'), (12, b'b'), (15, b'c'), (3, b'd'), (31, b'e')]
+        .map(|(stamp, name)| Packet { stamp, payload: vec![name] });
+    for packet in [&a, &b, &c, &d, &e] {
+        pacer.enqueue(packet, 0).unwrap();
+    }
+
+    for too_few in [0, -1, i64::MIN] {
+        assert!(pacer.set_largest_batch(Some(too_few)).is_err());
+    }
+    assert_eq!(pacer.release(20).unwrap(), [d, b]);
+    pacer.set_largest_batch(None).unwrap();
+    assert_eq!(pacer.release(40).unwrap(), [a, c, e]);
+}
+
+#[test]
 fn a_century_of_empty_slots_is_one_jump() {
     assert_eq!(pacer_with(500).release(1 << 62).unwrap(), [packet(500)]);
 }
