@@ -20,6 +20,6 @@
 - An `enqueue` or a `release` whose `now` is before an earlier call's fails with `ClockWentBack`. It changes nothing, and isn't counted as a refusal. `next_batch` waits for such a clock to catch up, even with packets overdue.
 - Times run from 0 to 2^62 ns (146 years), and a width or a horizon is at most 2^61 ns. A width is at least 1 ns. A stamp may be any 64-bit number. The horizon stops at the last slot that ends by 2^62, so a packet for a later slot is refused and counted.
 - Only memory limits the number of slots, the number of waiting packets and a payload's size. If the system refuses to allocate a wheel, that's an error from `Pacer::new`.
-- The Rust sender reports each error from its clock, each reading that's out of range and each sleep that's cut off. The call can then be made again. If the reading just after a release fails or panics, the batch is still written, at the time that released it.
-- If the time that `run_until` is given has passed, it writes all that's due by now.
+- The Rust sender reports each error from its clock, each reading that's out of range and each sleep that's cut off. The call can then be made again. If the reading just after a release fails or panics, the batch is still written, at the latest time that the clock gave.
+- If the time that `run_until` is given has passed, it writes all that's due by now. At each wake, even a late one, `run_until` and `flush` write all that's due, in as many batches as the cap calls for.
 - The demo's "held over a slot" counts delivered packets alone, and not one that's held for exactly a width.

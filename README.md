@@ -118,10 +118,10 @@ The tests for these are in hosts/rust/tests.
   early wake, or once the sleep is over (dropped_waits.rs).
 - That an error from the clock, or a time that's out of range, loses nothing, at whichever reading
   or sleep of a run it comes (clock_faults.rs).
-- All of the Rust sender, its clocks and its link. On a thousand generated runs it's compared with a
-  plain list, for refusals, order, loss, sleeps and the exact time of each write. Further runs add
-  the clock's errors, panics and times out of range, early wakes and dropped calls, which mustn't
-  delay any write, and then lateness, which may only delay them (generated.rs).
+- All of the Rust sender, its clocks and its link. On 2,000 generated runs, half of them with caps,
+  it's compared with a plain list, for refusals, order, loss, sleeps and the exact time of each
+  write. Further runs add the clock's errors, panics and times out of range, early wakes and dropped
+  calls, which mustn't delay any write, and then lateness, which may only delay them (generated.rs).
 - On the machine's real clock, that packets all leave, in order, and never early, and that a long
   wait is spent asleep. `slow/timing.sh` checks that a stretch at least halves the median lateness
   (real_clock.rs). Nothing bounds the longest hold there.

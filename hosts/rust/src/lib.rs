@@ -52,7 +52,7 @@ impl<C: SenderClock> Sender<C> {
         // The pacer gives an overdue batch the time of its latest call, which may be after `time`.
         let time = time.max(read_time(&self.clock)?);
         while self.pacer.next_due()?.is_some_and(|due| due <= time) {
-            self.write_next_batch().await?;
+            self.write_next_due().await?;
         }
         while read_time(&self.clock)? < time {
             // Sleeping again would spin, on a clock that cancels every sleep as it shuts down.
@@ -67,22 +67,28 @@ impl<C: SenderClock> Sender<C> {
     /// Writes batches until nothing is queued.
     pub async fn flush(&mut self) -> Result<(), BoxError> {
         while self.pacer.next_due()?.is_some() {
-            self.write_next_batch().await?;
+            self.write_next_due().await?;
         }
         Ok(())
     }
 
-    async fn write_next_batch(&mut self) -> Result<(), BoxError> {
+    /// Waits until a batch is due, and writes all that's due by then, however it's split.
+    async fn write_next_due(&mut self) -> Result<(), BoxError> {
         let clock = WatchedClock::new(&self.clock);
-        let batch = self.pacer.next_batch(&clock).await?;
+        let mut batch = self.pacer.next_batch(&clock).await?;
+        let woke = clock.latest();
+        while !batch.is_empty() {
+            // The pacer no longer has these packets, so nothing may return, await or unwind until
+            // they're written. If this reading fails, they're written at the latest that worked.
+            let reading = catch_unwind(AssertUnwindSafe(|| clock.now()));
+            for packet in batch {
+                self.link.write(packet, clock.latest());
+            }
+            reading.unwrap_or_else(|panic| resume_unwind(panic))?;
 
-        // The pacer no longer has these packets, so nothing may return, await or unwind until
-        // they're written. If this reading fails, they're written at the one that released them.
-        let reading = catch_unwind(AssertUnwindSafe(|| clock.now()));
-        for packet in batch {
-            self.link.write(packet, clock.latest());
+            // Asking for the same time again gives just what the cap held back.
+            batch = self.pacer.release(woke)?;
         }
-        reading.unwrap_or_else(|panic| resume_unwind(panic))?;
         Ok(())
     }
 }

@@ -10,7 +10,10 @@ use std::task::Poll;
 use stet_pacer::SenderClockSleepUntil::{Canceled, Malformed, TimedOut};
 use stet_pacer::{stet::block_on, Packet};
 
-const RUNS: u64 = 1000;
+const RUNS: u64 = 2000;
+
+/// The runs from this seed on keep changing their largest batch.
+const FIRST_CAPPED: u64 = 1000;
 
 /// SplitMix64.
 struct Random(u64);
@@ -227,6 +230,10 @@ impl Run {
     /// Sends bursts of packets, with a call of `write` after each, and ends with a flush.
     fn play(&mut self, write: impl Fn(&mut Run, Option<i64>)) {
         for _ in 0..self.random.within(1..=25) {
+            if self.seed >= FIRST_CAPPED {
+                let largest = self.random.one_of(&[Some(1), Some(1), Some(2), Some(5), None]);
+                self.sender.pacer.set_largest_batch(largest).unwrap();
+            }
             for _ in 0..self.random.within(0..=10) {
                 self.send();
             }
@@ -267,7 +274,7 @@ fn on_a_perfect_clock_it_wakes_and_writes_just_when_each_slot_ends() {
         refused += run.refused;
         ties += run.accepted.windows(2).filter(|pair| pair[0].stamp == pair[1].stamp).count();
     }
-    assert!(accepted > 30_000 && refused > 10_000 && ties > 5000, "{accepted} {refused} {ties}");
+    assert!(accepted > 60_000 && refused > 20_000 && ties > 10_000, "{accepted} {refused} {ties}");
 }
 
 #[test]
@@ -281,7 +288,7 @@ fn errors_early_wakes_and_dropped_waits_lose_and_delay_nothing() {
         failed += run.failed_calls;
         dropped += run.dropped_calls;
     }
-    assert!(failed > 10_000 && dropped > 2000, "{failed} {dropped}");
+    assert!(failed > 20_000 && dropped > 4000, "{failed} {dropped}");
 }
 
 #[test]
@@ -300,5 +307,5 @@ fn a_sender_that_is_also_late_keeps_the_order_and_writes_all_that_is_overdue() {
         let delivered = run.sender.link.delivered.iter();
         late += delivered.filter(|(written, packet)| *written > run.due(packet)).count();
     }
-    assert!(late > 10_000, "{late}");
+    assert!(late > 20_000, "{late}");
 }

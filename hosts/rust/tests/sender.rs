@@ -1,6 +1,6 @@
 mod common;
 
-use common::{send_all, sender, writes, ScriptedClock};
+use common::{send_all, sender, writes, ScriptedClock, Sleep};
 use sender::clock::{SimulatedClock, SystemClock};
 use sender::{link::Link, Flow};
 use std::process::Command;
@@ -57,6 +57,24 @@ fn a_sender_that_has_fallen_behind_still_writes_what_is_due() {
     }
     assert_eq!(writes(&sender.link), "a@120 b@240 c@240 d@360 e@360");
     assert_eq!(*sender.clock.asked.borrow(), []);
+}
+
+// The wake for 10 comes at 35, after the time to run until.
+#[test]
+fn a_late_wake_writes_all_that_is_due_whatever_the_cap() {
+    for largest in [None, Some(1), Some(2), Some(5)] {
+        let mut sender = sender::<ScriptedClock>(10, 1000);
+        sender.pacer.set_largest_batch(largest).unwrap();
+        sender.clock.time.set(1);
+        send_all(&mut sender, &mut Flow::new(0), "abc");
+        send_all(&mut sender, &mut Flow::new(25), "def");
+        sender.clock.sleeps.borrow_mut().push_back(Sleep::EndsLateBy(25));
+        block_on(sender.run_until(20)).unwrap();
+        assert_eq!(writes(&sender.link), "a@35 b@35 c@35 d@35 e@35", "{largest:?}");
+
+        block_on(sender.flush()).unwrap();
+        assert!(writes(&sender.link).ends_with("e@35 f@60"));
+    }
 }
 
 #[test]
