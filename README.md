@@ -61,7 +61,10 @@ With a million packets waiting, queuing one took 0.2 to 0.5 us, and releasing on
 
 **Under a limit from `stet::Limits::memory`, set a largest batch that fits in it.** A batch that's
 too large to return is lost: the call fails with `AnswerLost`, and the pacer carries on without
-those packets. In 1 MiB, 500 packets of 1,200 bytes fit.
+those packets. In 1 MiB, 500 packets of 1,200 bytes fit. The pacer also needs room to gather the
+due packets, which Stet allows in proportion to what it holds. That was enough in every trial whose
+payloads had a byte or more. But a backlog of over 65,000 empty packets could exceed a limit of 1
+MiB whatever the cap, which fails with `TooLarge` and loses the pacer.
 
 ## Waking closely
 A packet is due less than a slot width after its stamp, but no library can promise to be woken then.
@@ -114,6 +117,8 @@ stamp" is the time at which it was queued.
 ## What's only tested
 The tests for these are in hosts/rust/tests.
 - The crate's passing of values to and from Rust, with up to a million packets waiting (load.rs).
+- That draining a million overdue packets in tens takes under 10 seconds (load.rs), and that capped
+  batches come out under a memory limit (memory_limit.rs).
 - That dropping a wait loses nothing, whether it's before the first poll, during a sleep, after an
   early wake, or once the sleep is over (dropped_waits.rs).
 - That an error from the clock, or a time that's out of range, loses nothing, at whichever reading

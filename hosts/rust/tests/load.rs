@@ -1,6 +1,10 @@
 //! Runs the built library at full size. To see the timings, pass `--nocapture`.
+mod common;
+
+use common::processor_time;
 use sender::clock::SimulatedClock;
-use std::time::Instant;
+use std::collections::VecDeque;
+use std::time::{Duration, Instant};
 use stet_pacer::{stet::block_on, Pacer, Packet, SenderClock};
 
 const PACKETS: u32 = 1_000_000;
@@ -72,4 +76,42 @@ fn packets_that_are_a_whole_horizon_apart() {
     }
     assert_eq!(clock.sleeps(), 100_000);
     println!("a horizon apart: {:?} a packet", start.elapsed() / 100_000);
+}
+
+/// Drains a million overdue packets, ten at a time. With `is_still_sending`, time goes on and
+/// another packet comes due before each batch. The limit is on processor time, since nothing waits.
+fn drain_a_million_in_tens(slot_width: i64, is_still_sending: bool) {
+    let mut pacer = Pacer::new(slot_width, SECOND).unwrap();
+    pacer.set_largest_batch(Some(10)).unwrap();
+    let mut expected: VecDeque<Packet> = (0..PACKETS).map(scattered).collect();
+    for packet in &expected {
+        pacer.enqueue(packet, 0).unwrap();
+    }
+    expected.make_contiguous().sort_by_key(|packet| packet.stamp);
+
+    let (start, mut now) = (processor_time(), SECOND);
+    while !expected.is_empty() {
+        if is_still_sending {
+            now += slot_width;
+            expected.push_back(Packet { stamp: now, payload: vec![] });
+            pacer.enqueue(expected.back().unwrap(), now).unwrap();
+        }
+        let first: Vec<Packet> = expected.drain(..expected.len().min(10)).collect();
+        assert_eq!(pacer.release(now).unwrap(), first);
+        assert!(processor_time() - start < Duration::from_secs(10), "{} left", expected.len());
+    }
+    assert_eq!(pacer.next_due().unwrap(), None);
+    println!("{slot_width} ns slots: {:?} to drain in tens", processor_time() - start);
+}
+
+#[test]
+fn a_million_overdue_packets_come_out_in_tens_within_ten_seconds() {
+    for slot_width in [1000, SECOND] {
+        drain_a_million_in_tens(slot_width, false);
+    }
+}
+
+#[test]
+fn packets_that_come_due_meanwhile_do_not_slow_the_drain() {
+    drain_a_million_in_tens(1_000_000, true);
 }

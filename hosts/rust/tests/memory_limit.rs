@@ -1,10 +1,15 @@
 //! Collects backlogs that are far larger than the memory that one call may use.
-use stet_pacer::{stet::Limits, Pacer, Packet};
+mod common;
+
+use common::{sender, ScriptedClock};
+use sender::Flow;
+use stet_pacer::stet::{block_on, Limits};
+use stet_pacer::{Pacer, Packet};
 
 const MILLISECOND: i64 = 1_000_000;
 
-fn under_limit<T>(call: impl FnOnce() -> T) -> T {
-    Limits::new().memory(1 << 20).run(call)
+fn one_mebibyte() -> Limits {
+    Limits::new().memory(1 << 20)
 }
 
 #[test]
@@ -19,8 +24,26 @@ fn ten_thousand_packets_that_are_due_at_once_all_come_out() {
 
     let mut batches = Vec::new();
     while pacer.next_due().unwrap().is_some() {
-        batches.push(under_limit(|| pacer.release(20 * MILLISECOND)).unwrap());
+        batches.push(one_mebibyte().run(|| pacer.release(20 * MILLISECOND)).unwrap());
     }
     assert_eq!(batches.iter().map(Vec::len).collect::<Vec<_>>(), [500; 20]);
     assert!(batches.concat() == packets);
+}
+
+// With the tiny ones, the pacer's own list of due packets is many times the limit.
+#[test]
+fn a_sender_flushes_a_backlog_of_large_or_tiny_packets() {
+    for (count, size) in [(10_000, 1200), (1 << 20 | 1, 1)] {
+        let mut sender = sender::<ScriptedClock>(40, 50 * MILLISECOND);
+        sender.pacer.set_largest_batch(Some(500)).unwrap();
+        let mut flow = Flow::new(10);
+        for _ in 0..count {
+            assert!(sender.send(&mut flow, vec![0; size]).unwrap());
+        }
+
+        sender.clock.time.set(20 * MILLISECOND);
+        block_on(one_mebibyte().over(sender.flush())).unwrap();
+        let stamps = sender.link.delivered.iter().map(|(_, packet)| packet.stamp);
+        assert!(stamps.eq((0..count).map(|n| n * 10)));
+    }
 }
