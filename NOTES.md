@@ -1,8 +1,7 @@
 # Notes
 
 ## Open questions about the spec
-- **Where does a packet that's stamped in the past go in the order?** The spec says that such a stamp means now, so the packet is restamped with the time at which it's queued, and comes back with that stamp. It therefore leaves behind every packet with an earlier stamp, and at the end of the current slot: with slots of 10, a packet stamped 39 and queued at 41 leaves at 50. The other reading, that it keeps its old stamp and leaves at once, would let it overtake packets that have waited longer.
-- **Should the pacer recover from a clock that goes back?** It takes the clock to be monotonic. So after one wrong reading that's an hour ahead, it rejects new packets for that hour, and holds those that it still has, even if they're overdue. The alternative is to carry on from the latest time, which would release packets early by the corrected clock.
+None.
 
 ## Rules that must always hold
 1. No packet leaves before its stamp.
@@ -12,12 +11,14 @@
 5. Every packet that was accepted leaves exactly once, with its bytes unchanged, even if the sender gives up on a wait or its clock returns an error or panics.
 6. Jumping over empty slots releases exactly what stepping through them would.
 7. An idle pacer sleeps until its earliest occupied slot, and doesn't wake at every tick. `SystemClock` only keeps a core busy for its stretch before a wake, and never returns before the time that was asked for.
-8. A sender can cap its batches, which changes only where they're split, so rules 1, 4 and 5 still hold. A batch is never over the cap, and one that isn't full leaves nothing due behind. What a full one leaves stays due, and isn't overtaken.
+8. A sender can cap its batches, which changes only where they're split, so rules 1, 4 and 5 still hold. A batch is never over the cap, and one that isn't full leaves nothing due behind. What a full one leaves stays due, and isn't overtaken. Draining a backlog takes time roughly in proportion to it, however small the cap.
+9. A stamp in the past becomes `now`, and the packet comes back with that stamp. It overtakes nothing, and waits for that slot's end: with slots of 10, a packet stamped 39 and queued at 41 leaves at 50.
+10. A clock that goes back is waited for, since recovering could release packets early. So after one wrong reading that's an hour ahead, the pacer rejects new packets for that hour, and holds those that it has, even if they're overdue.
 
 ## Other rules
 - Slots end at the multiples of the slot width, counted from the clock's zero. A packet is due at the first of those that isn't before its stamp.
 - The horizon is counted from the `now` of each `enqueue`, even if the sender is behind with collecting. A stamp exactly at the horizon is accepted, and a horizon of 0 accepts only packets for now.
-- An `enqueue` or a `release` whose `now` is before an earlier call's fails with `ClockWentBack`. It changes nothing, and isn't counted as a refusal. `next_batch` waits for such a clock to catch up, even with packets overdue.
+- An `enqueue` or a `release` whose `now` is before an earlier call's fails with `ClockWentBack`. It changes nothing, and isn't counted as a refusal.
 - Times run from 0 to 2^62 ns (146 years), and a width or a horizon is at most 2^61 ns. A width is at least 1 ns. A stamp may be any 64-bit number. The horizon stops at the last slot that ends by 2^62, so a packet for a later slot is refused and counted.
 - Only memory limits the number of slots, the number of waiting packets and a payload's size. If the system refuses to allocate a wheel, that's an error from `Pacer::new`.
 - The Rust sender reports each error from its clock, each reading that's out of range and each sleep that's cut off. The call can then be made again. If the reading just after a release fails or panics, the batch is still written, at the latest time that the clock gave.
