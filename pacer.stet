@@ -381,11 +381,7 @@ fn take_first(edit packets: Deque<Packet>, most: BatchSize) -> List<Packet> {
   claim result.size == min(most, old packets.size)
 
   var first = List<Packet>()
-  while first.size < most {
-    invariant first.size <= most and first + packets.items() == old packets.items()
-
-    first.push(packets.pop_front() else break)
-  }
+  while first.size < most { first.push(packets.pop_front() else break) }
 
   first
 }

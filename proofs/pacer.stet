@@ -29,19 +29,12 @@ proof fn Pacer.split_gives_batch(self, before: Pacer, batch: [Packet]) {
     @has_released(before, batch) and @is_on_time(batch)
   }
 
-  has_own_stamp(batch)
-  prove every stamp: Int {
-    if @is_due(stamp, @now) { @wheel.stamped(stamp) == [] }
-  }
-
   prove every stamp: Int {
     if not @is_due(stamp, @now) { with_stamp(batch, stamp) == [] }
   }
 
   prove every i in 0..batch.size {
     every j in 0..@left_over.size { batch[i].stamp <= @left_over.items()[j].stamp }
-  } by {
-    prove ordered[i].stamp <= ordered[batch.size + j].stamp
   }
 
   prove every stamp: Int {
