@@ -16,8 +16,8 @@ It sends a second of video over a simulated link with a small buffer, at three p
     too slow: 1374 delivered, 0 dropped by the link, 626 refused, longest hold 50 us, 0 held over a slot
 
 Add `-- --real-time` to measure your own machine. That runs on its clock, with a stretch of 300 us
-(see "Waking closely"). `test/hosts.sh` runs the sender's tests, and `slow/timing.sh` those that need
-a quiet machine.
+(see "Waking closely"). `test/hosts.sh` runs the sender's tests, and `slow/timing.sh` those that
+need a quiet machine.
 
 ## Use it
 Add `stet_pacer = { path = "dist/rust" }` to your dependencies. Times are in nanoseconds, on a
@@ -76,11 +76,12 @@ measured on our machine, with slots of 100 us, for 2,000 packets stamped 431.7 u
 
 | Stretch | Median batch, after it was due | Held over a slot | Processor time |
 |-|-|-|-|
-| 0 | 90 to 110 us | 1,700 to 1,850 | 12% of a core |
-| 300 us | about 10 us | 330 to 380 | 62% of a core |
+| 0 | about 100 us | about 1,800 | 12% of a core |
+| 300 us | about 10 us | about 350 | 62% of a core |
 
 Some packets still go over, since one that's stamped early in its slot has almost no time to spare.
-So do all of the demo's bursts. If batches are less than a stretch apart, the core is always busy.
+The demo's bursts are all stamped like that. If batches are less than a stretch apart, the core is
+always busy.
 
 ## What's proved
 These hold of the Stet library, for every input. For a packet that was stamped in the past, "its
