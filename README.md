@@ -34,7 +34,7 @@ fn main() -> Result<(), stet::BoxError> {
     let now = clock.now()?;
     for n in 0..3 {
         let stamp = now + i64::from(n) * 1_000_000;
-        pacer.enqueue(&Packet { stamp, payload: vec![n] }, now)?;
+        pacer.enqueue(&Packet { flow: 1, stamp, payload: vec![n] }, now)?;
     }
 
     while pacer.next_due()?.is_some() {

@@ -179,7 +179,7 @@ export fn Pacer.set_largest_batch(edit self, packets: BatchSize?) {
 // after the clock's last time. A stamp in the past is replaced by `now`.
 export fn Pacer.enqueue(edit self, take packet: Packet, now: Time)
     fails BeyondHorizon | ClockWentBack {
-  spec queued = Packet { stamp: max(old packet.stamp, now), payload: old packet.payload }
+  spec queued = Packet { ..old packet, stamp: max(old packet.stamp, now) }
   spec is_too_far = not (old self).is_in_horizon(queued.stamp, now)
 
   claim terminates

@@ -1,4 +1,6 @@
-fn packet(stamp: Int, name: Str) -> Packet { Packet { stamp, payload: copy name.bytes } }
+fn packet(stamp: Int, name: Str, flow: u64 = 0) -> Packet {
+  Packet { flow, stamp, payload: copy name.bytes }
+}
 
 fn names(batch: [Packet]) -> Text { batch.map(sent => sent.payload.utf8_lossy()).join(" ") }
 
@@ -143,6 +145,36 @@ test "a cap can be lifted between batches" {
   expect names(pacer.release(20)) == "d b"
   pacer.set_largest_batch(each(none, some(3), some(Int.max_value())))
   expect names(pacer.release(40)) == "a c e"
+}
+
+fn sized(flow: u64, stamp: Int, bytes: Size) -> Packet {
+  Packet { flow, stamp, payload: List.filled(bytes, u8(7)) }
+}
+
+// Returns packets by their letters, as in "db". Flow 1 has a, c, d and f, and flow 2 has b and e.
+fn lettered(letters: Str) -> List<Packet> {
+  all = [
+    sized(1, 15, 100),
+    sized(2, 12, 200),
+    sized(1, 15, 300),
+    sized(1, 3, 0),
+    sized(2, 31, 50),
+    sized(1, 55, 10),
+  ]
+  letters.bytes.map(letter => all[letter - 'a'])
+}
+
+fn six_in_two_flows() -> Pacer {
+  var pacer = Pacer.new(10, 100)
+  for queued in lettered("abcdef") { pacer.enqueue(queued, 0) }
+  pacer
+}
+
+test "a packet comes back with its flow, which doesn't affect the order" {
+  var pacer = six_in_two_flows()
+  batch = pacer.release(20)
+  expect batch == lettered("dbac")
+  expect batch.map(sent => sent.flow) == [1, 2, 1, 1]
 }
 
 type SmallWidth = Int where 1 <= it <= 12

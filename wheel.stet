@@ -12,8 +12,9 @@ const last_tick = (1 << 62) + 1  // This allows for 146 years of the narrowest s
 
 pub type Tick = Int where 1 <= it <= last_tick
 
-// A packet, and the earliest time at which it may leave, in nanoseconds.
-pub data Packet { stamp: Int, payload: List<u8> }
+// A packet, with the number of its flow and the earliest time at which it may leave, in
+// nanoseconds.
+pub data Packet { flow: u64, stamp: Int, payload: List<u8> }
 
 // The slots stand for `next_tick` and the ticks that follow it, one each. A slot keeps its packets
 // in the order they were inserted.

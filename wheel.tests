@@ -2,7 +2,7 @@ fn wheel_with(width: Width, size: Size, stamps: [Int]) -> Wheel {
   require size > 0, stamps.all(stamp => 1 <= stamp.ceil_div(width) <= size)
 
   var wheel = Wheel.new(width, size)
-  for stamp in stamps { wheel.insert(Packet { stamp, payload: [] }) }
+  for stamp in stamps { wheel.insert(Packet { flow: 0, stamp, payload: [] }) }
   wheel
 }
 
@@ -23,7 +23,7 @@ test "a slot takes the stamps up to and including its tick" {
 test "a slot that's used again belongs to the later tick" {
   var wheel = wheel_with(10, 4, [10, 30])
   expect wheel.stamps_before(3) == [10]
-  wheel.insert(Packet { stamp: 50, payload: [] })
+  wheel.insert(Packet { flow: 0, stamp: 50, payload: [] })
   expect wheel.first_occupied() == 3
   expect wheel.stamps_before(5) == [30]
   expect wheel.first_occupied() == 5
@@ -36,7 +36,7 @@ test "the earliest slot is found on either side of the ring's end" {
   start = each(1, 63, 64, 69, 70, 139)
   _ = wheel.stamps_before(start)
   for stamp in reverse start..start + 70 {
-    wheel.insert(Packet { stamp, payload: [] })
+    wheel.insert(Packet { flow: 0, stamp, payload: [] })
     expect wheel.first_occupied() == stamp
   }
 }
@@ -56,7 +56,8 @@ test "jumping leaves what stepping does" (extra_slots: u8, rounds: List<(List<u8
   var jumped = List<Packet>(), stepped = List<Packet>()
   for (offsets, ticks) in rounds {
     for offset in offsets {
-      packet = Packet { stamp: stepper.next_tick + Int(offset) % size, payload: [offset, ticks] }
+      stamp = stepper.next_tick + Int(offset) % size
+      packet = Packet { flow: 0, stamp, payload: [offset, ticks] }
       jumper.insert(packet)
       stepper.insert(packet)
     }

@@ -8,15 +8,16 @@ use std::panic::{catch_unwind, resume_unwind, AssertUnwindSafe};
 use stet_pacer::stet::{BoxError, Error};
 use stet_pacer::{Pacer, PacerEnqueueFailure, Packet, SenderClock, SenderClockSleepUntil};
 
-/// A stream of packets that are stamped `gap` apart.
+/// A stream of packets that are stamped `gap` apart. The pacer knows it by its number.
 pub struct Flow {
+    number: u64,
     gap: i64,
     next_stamp: i64,
 }
 
 impl Flow {
-    pub fn new(gap: i64) -> Flow {
-        Flow { gap, next_stamp: 0 }
+    pub fn new(number: u64, gap: i64) -> Flow {
+        Flow { number, gap, next_stamp: 0 }
     }
 }
 
@@ -35,7 +36,7 @@ impl<C: SenderClock> Sender<C> {
         // A flow that has been idle starts again from now, so it can't save up a burst.
         let now = read_time(&self.clock)?;
         let stamp = flow.next_stamp.max(now);
-        match self.pacer.enqueue(&Packet { stamp, payload }, now) {
+        match self.pacer.enqueue(&Packet { flow: flow.number, stamp, payload }, now) {
             Ok(()) => {
                 // The largest stamp is beyond every horizon, as any that's larger would be.
                 flow.next_stamp = stamp.saturating_add(flow.gap);

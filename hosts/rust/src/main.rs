@@ -15,7 +15,7 @@ async fn send_video(name: &str, gap: i64, clock: impl SenderClock) -> Result<(),
     let pacer = Pacer::new(SLOT_WIDTH, 50 * MILLISECOND)?;
     let link = Link::new(80, 8); // 100 Mbit/s, with room for 8 packets.
     let mut sender = Sender { pacer, clock, link };
-    let mut flow = Flow::new(gap);
+    let mut flow = Flow::new(1, gap);
     for frame in 0..50 {
         sender.run_until(frame * 20 * MILLISECOND).await?;
         for _ in 0..40 {

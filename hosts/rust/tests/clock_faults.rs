@@ -8,7 +8,7 @@ use stet_pacer::SenderClockSleepUntil::{Canceled, Malformed, TimedOut};
 
 fn three_queued() -> Sender<ScriptedClock> {
     let mut sender = sender(10, 1000);
-    send_all(&mut sender, &mut Flow::new(100), "abc");
+    send_all(&mut sender, &mut Flow::new(1, 100), "abc");
     sender
 }
 
@@ -75,7 +75,7 @@ fn whichever_reading_fails_it_is_reported_and_nothing_is_lost() {
 
 #[test]
 fn a_send_whose_reading_fails_queues_nothing_and_keeps_its_turn() {
-    let (mut sender, mut flow) = (sender::<ScriptedClock>(10, 1000), Flow::new(100));
+    let (mut sender, mut flow) = (sender::<ScriptedClock>(10, 1000), Flow::new(1, 100));
     send_all(&mut sender, &mut flow, "a");
     fail_reading_after(&sender.clock, 0, Reading::Fails);
     sender.send(&mut flow, vec![b'x']).unwrap_err();
@@ -93,7 +93,7 @@ fn a_batch_is_written_at_the_latest_time_that_the_clock_gave() {
         // The packet is due at 10, and the pacer releases it at 13.
         let mut sender = sender::<ScriptedClock>(10, 1000);
         sender.clock.time.set(5);
-        send_all(&mut sender, &mut Flow::new(100), "a");
+        send_all(&mut sender, &mut Flow::new(1, 100), "a");
         sender.clock.readings.borrow_mut().extend([Reading::MovesBy(8), after_release]);
         let outcome = block_on(sender.flush());
         assert_eq!(outcome.is_err(), matches!(after_release, Reading::Fails));
@@ -137,7 +137,7 @@ fn a_reading_out_of_range_after_a_sleep_loses_nothing() {
 
 #[test]
 fn a_send_on_a_clock_that_went_back_is_an_error_and_not_a_refusal() {
-    let (mut sender, mut flow) = (sender::<ScriptedClock>(10, 1000), Flow::new(100));
+    let (mut sender, mut flow) = (sender::<ScriptedClock>(10, 1000), Flow::new(1, 100));
     sender.clock.time.set(50);
     send_all(&mut sender, &mut flow, "a");
     sender.clock.time.set(49);

@@ -11,7 +11,7 @@ use std::task::{Context, Poll, Wake, Waker};
 use stet_pacer::{stet::block_on, Pacer, Packet};
 
 fn packet(stamp: i64, name: u8) -> Packet {
-    Packet { stamp, payload: vec![name] }
+    Packet { flow: 1, stamp, payload: vec![name] }
 }
 
 /// Returns a pacer whose first batch is due at 500, and a clock whose next sleeps are pending.
@@ -113,7 +113,7 @@ fn a_flush_can_be_dropped_before_or_after_any_wake() {
     let wakes = [99, 100, 150, 200, 300];
     for steps in 0..wakes.len() * 2 {
         let mut sender = sender::<ScriptedClock>(10, 1000);
-        send_all(&mut sender, &mut Flow::new(100), "abcd");
+        send_all(&mut sender, &mut Flow::new(1, 100), "abcd");
         sender.clock.sleeps.borrow_mut().extend(wakes.map(|_| Sleep::Waits));
 
         let clock = sender.clock.clone();

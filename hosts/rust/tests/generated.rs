@@ -70,10 +70,10 @@ impl Run {
         let sender = sender::<ScriptedClock>(width, horizon);
         sender.clock.time.set(random.one_of(&[0, 1, 1_799_000_000_000_000_003]));
 
-        let flows = (0..random.within(1..=4)).map(|_| {
+        let flows = (0..random.within(1..=4) as u64).map(|number| {
             let (near, far) = (random.within(0..=3 * width), random.within(0..=horizon / 3));
             let gap = random.one_of(&[0, 1, width, near, near, far, far, horizon, horizon + 1]);
-            ModelFlow { real: Flow::new(gap), gap, turn: 0 }
+            ModelFlow { real: Flow::new(number, gap), gap, turn: 0 }
         });
         let flows = flows.collect();
         Run {
@@ -123,7 +123,7 @@ impl Run {
         if is_accepted {
             flow.turn = stamp + flow.gap;
             let place = self.accepted.iter().filter(|other| other.stamp <= stamp).count();
-            self.accepted.insert(place, Packet { stamp, payload });
+            self.accepted.insert(place, Packet { flow: chosen as u64, stamp, payload });
         } else {
             self.refused += 1;
         }

@@ -9,7 +9,7 @@ use stet_pacer::{
 };
 
 fn packet(stamp: i64) -> Packet {
-    Packet { stamp, payload: stamp.to_le_bytes().to_vec() }
+    Packet { flow: 1, stamp, payload: stamp.to_le_bytes().to_vec() }
 }
 
 fn pacer_with(stamp: i64) -> Pacer {
@@ -98,7 +98,7 @@ fn a_largest_batch_below_one_is_rejected_and_changes_nothing() {
     let mut pacer = Pacer::new(10, 100).unwrap();
     pacer.set_largest_batch(Some(2)).unwrap();
     let [a, b, c, d, e] = [(15, b'a'), (12, b'b'), (15, b'c'), (3, b'd'), (31, b'e')]
-        .map(|(stamp, name)| Packet { stamp, payload: vec![name] });
+        .map(|(stamp, name)| Packet { flow: 1, stamp, payload: vec![name] });
     for packet in [&a, &b, &c, &d, &e] {
         pacer.enqueue(packet, 0).unwrap();
     }

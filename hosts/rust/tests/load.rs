@@ -14,7 +14,7 @@ const SECOND: i64 = 1_000_000_000;
 /// packets share each stamp.
 fn scattered(number: u32) -> Packet {
     let stamp = i64::from(number) * 7919 % 100_000 * 9973;
-    Packet { stamp, payload: number.to_le_bytes().to_vec() }
+    Packet { flow: 1, stamp, payload: number.to_le_bytes().to_vec() }
 }
 
 fn pace_a_million(slot_width: i64) {
@@ -69,7 +69,7 @@ fn packets_that_are_a_whole_horizon_apart() {
     let (mut pacer, clock) = (Pacer::new(1000, SECOND).unwrap(), SimulatedClock::default());
     let start = Instant::now();
     for turn in 1..=100_000 {
-        let packet = Packet { stamp: turn * SECOND, payload: vec![0; 1200] };
+        let packet = Packet { flow: 1, stamp: turn * SECOND, payload: vec![0; 1200] };
         pacer.enqueue(&packet, clock.now().unwrap()).unwrap();
         assert_eq!(block_on(pacer.next_batch(&clock)).unwrap(), [packet]);
         assert_eq!(clock.now().unwrap(), turn * SECOND);
@@ -93,7 +93,7 @@ fn drain_a_million_in_tens(slot_width: i64, is_still_sending: bool) {
     while !expected.is_empty() {
         if is_still_sending {
             now += slot_width;
-            expected.push_back(Packet { stamp: now, payload: vec![] });
+            expected.push_back(Packet { flow: 1, stamp: now, payload: vec![] });
             pacer.enqueue(expected.back().unwrap(), now).unwrap();
         }
         let first: Vec<Packet> = expected.drain(..expected.len().min(10)).collect();

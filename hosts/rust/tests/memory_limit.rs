@@ -16,8 +16,9 @@ fn one_mebibyte() -> Limits {
 fn ten_thousand_packets_that_are_due_at_once_all_come_out() {
     let mut pacer = Pacer::new(100_000, 50 * MILLISECOND).unwrap();
     pacer.set_largest_batch(Some(500)).unwrap();
-    let packets: Vec<Packet> =
-        (0..10_000).map(|n| Packet { stamp: n * 100, payload: vec![n as u8; 1200] }).collect();
+    let packets: Vec<Packet> = (0..10_000)
+        .map(|n| Packet { flow: 1, stamp: n * 100, payload: vec![n as u8; 1200] })
+        .collect();
     for packet in &packets {
         pacer.enqueue(packet, 0).unwrap();
     }
@@ -36,7 +37,7 @@ fn a_sender_flushes_a_backlog_of_large_or_tiny_packets() {
     for (count, size) in [(10_000, 1200), (1 << 20 | 1, 1)] {
         let mut sender = sender::<ScriptedClock>(40, 50 * MILLISECOND);
         sender.pacer.set_largest_batch(Some(500)).unwrap();
-        let mut flow = Flow::new(10);
+        let mut flow = Flow::new(1, 10);
         for _ in 0..count {
             assert!(sender.send(&mut flow, vec![0; size]).unwrap());
         }

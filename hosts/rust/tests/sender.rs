@@ -9,16 +9,27 @@ use stet_pacer::{stet::block_on, Packet};
 #[test]
 fn two_flows_are_spread_out_and_merged() {
     let mut sender = sender::<SimulatedClock>(10, 1000);
-    send_all(&mut sender, &mut Flow::new(150), "abc");
-    send_all(&mut sender, &mut Flow::new(148), "xyz");
+    send_all(&mut sender, &mut Flow::new(1, 150), "abc");
+    send_all(&mut sender, &mut Flow::new(2, 148), "xyz");
     block_on(sender.flush()).unwrap();
     assert_eq!(writes(&sender.link), "a@0 x@0 y@150 b@150 z@300 c@300");
     assert_eq!(sender.clock.sleeps(), 2);
 }
 
 #[test]
+fn each_packet_is_written_with_the_number_of_its_flow() {
+    let mut sender = sender::<SimulatedClock>(10, 1000);
+    let numbers = [u64::MAX, 0, 1 << 63];
+    for number in numbers {
+        send_all(&mut sender, &mut Flow::new(number, 100), "a");
+    }
+    block_on(sender.flush()).unwrap();
+    assert!(sender.link.delivered.iter().map(|(_, packet)| packet.flow).eq(numbers));
+}
+
+#[test]
 fn a_refused_packet_does_not_use_up_its_turn() {
-    let (mut sender, mut flow) = (sender::<SimulatedClock>(10, 100), Flow::new(100));
+    let (mut sender, mut flow) = (sender::<SimulatedClock>(10, 100), Flow::new(1, 100));
     assert_eq!(send_all(&mut sender, &mut flow, "abcd"), [true, true, false, false]);
     block_on(sender.run_until(105)).unwrap();
     assert_eq!(send_all(&mut sender, &mut flow, "e"), [true]);
@@ -29,7 +40,7 @@ fn a_refused_packet_does_not_use_up_its_turn() {
 
 #[test]
 fn a_turn_too_late_to_count_is_refused_and_does_not_wrap_around_to_now() {
-    let (mut sender, mut flow) = (sender::<SimulatedClock>(10, 100), Flow::new(i64::MAX));
+    let (mut sender, mut flow) = (sender::<SimulatedClock>(10, 100), Flow::new(1, i64::MAX));
     block_on(sender.run_until(1)).unwrap();
     assert_eq!(send_all(&mut sender, &mut flow, "abc"), [true, false, false]);
     block_on(sender.flush()).unwrap();
@@ -41,7 +52,7 @@ fn a_turn_too_late_to_count_is_refused_and_does_not_wrap_around_to_now() {
 fn an_idle_flow_does_not_save_up_a_burst() {
     let mut sender = sender::<SimulatedClock>(10, 1000);
     block_on(sender.run_until(5003)).unwrap();
-    send_all(&mut sender, &mut Flow::new(100), "ab");
+    send_all(&mut sender, &mut Flow::new(1, 100), "ab");
     block_on(sender.flush()).unwrap();
     assert_eq!(writes(&sender.link), "a@5010 b@5110");
 }
@@ -49,7 +60,7 @@ fn an_idle_flow_does_not_save_up_a_burst() {
 // Each frame takes longer to make than it lasts, so each time to run until has already passed.
 #[test]
 fn a_sender_that_has_fallen_behind_still_writes_what_is_due() {
-    let (mut sender, mut flow) = (sender::<ScriptedClock>(10, 1000), Flow::new(50));
+    let (mut sender, mut flow) = (sender::<ScriptedClock>(10, 1000), Flow::new(1, 50));
     for (frame, names) in [(1, "ab"), (2, "cd"), (3, "ef")] {
         sender.clock.time.set(frame * 120);
         send_all(&mut sender, &mut flow, names);
@@ -66,8 +77,8 @@ fn a_late_wake_writes_all_that_is_due_whatever_the_cap() {
         let mut sender = sender::<ScriptedClock>(10, 1000);
         sender.pacer.set_largest_batch(largest).unwrap();
         sender.clock.time.set(1);
-        send_all(&mut sender, &mut Flow::new(0), "abc");
-        send_all(&mut sender, &mut Flow::new(25), "def");
+        send_all(&mut sender, &mut Flow::new(1, 0), "abc");
+        send_all(&mut sender, &mut Flow::new(2, 25), "def");
         sender.clock.sleeps.borrow_mut().push_back(Sleep::EndsLateBy(25));
         block_on(sender.run_until(20)).unwrap();
         assert_eq!(writes(&sender.link), "a@35 b@35 c@35 d@35 e@35", "{largest:?}");
@@ -81,7 +92,7 @@ fn a_late_wake_writes_all_that_is_due_whatever_the_cap() {
 fn the_link_drops_what_overflows_its_buffer() {
     let mut link = Link::new(10, 2);
     for (name, now) in [(b'a', 0), (b'b', 0), (b'c', 9), (b'd', 10), (b'e', 19)] {
-        link.write(Packet { stamp: now, payload: vec![name] }, now);
+        link.write(Packet { flow: 1, stamp: now, payload: vec![name] }, now);
     }
     assert_eq!((writes(&link).as_str(), link.dropped), ("a@0 b@0 d@10", 2));
 }
@@ -91,7 +102,7 @@ fn the_link_drops_what_overflows_its_buffer() {
 fn the_link_counts_the_delivered_packets_that_were_held_over_a_limit() {
     let mut link = Link::new(10, 3);
     for (name, stamp) in [(b'a', 39), (b'b', 40), (b'c', 41), (b'd', 0)] {
-        link.write(Packet { stamp, payload: vec![name] }, 50);
+        link.write(Packet { flow: 1, stamp, payload: vec![name] }, 50);
     }
     assert_eq!([8, 9, 10, 11].map(|limit| link.held_over(limit)), [3, 2, 1, 0]);
 }
@@ -101,7 +112,7 @@ fn the_link_counts_the_delivered_packets_that_were_held_over_a_limit() {
 fn on_the_real_clock_packets_leave_in_order_and_never_early() {
     let mut sender = sender::<SystemClock>(50_000, 1_000_000_000);
     let names = "abcdefghijklmnopqrstuvwxyz";
-    send_all(&mut sender, &mut Flow::new(730_000), names);
+    send_all(&mut sender, &mut Flow::new(1, 730_000), names);
     block_on(sender.flush()).unwrap();
 
     let delivered = &sender.link.delivered;
