@@ -5,11 +5,13 @@ pub module
 
 part proofs/history, proofs/pacer, proofs/sorting
 
-import ./wheel { Wheel, has_own_stamp, tick_for, with_stamp }
+import ./ledger { Ledger }
+import ./wheel { Wheel, has_own_stamp, tick_for, with_flow, with_stamp }
 
 // A panic would close the sender's handle, and lose every packet that's queued.
 must only panic explicitly
 
+pub type Amount = ledger.Amount
 pub type Packet = wheel.Packet
 pub type Width = wheel.Width
 
@@ -57,6 +59,7 @@ claim never uses SenderClock except [Pacer.next_batch]
 pub type Pacer {
   horizon: Horizon,
   wheel: Wheel,
+  ledger: Ledger,
   largest_batch: BatchSize? = none,
 
   // The latest time that a call gave.
@@ -89,6 +92,8 @@ pub type Pacer {
   claim every stamp: Int {
     if @waiting(stamp) != [] { @is_due(stamp, last_time) }
   }
+  // The ledger counts just the packets that are waiting.
+  claim every stamp: Int { with_stamp(@ledger.packets, stamp) == @waiting(stamp) }
   claim every method {
     @horizon == old @horizon and @wheel.width == old @wheel.width
   }
@@ -98,6 +103,13 @@ pub type Pacer {
 // The packets that are waiting with this stamp, in the order they were queued.
 spec fn Pacer.waiting(self, stamp: Int) -> [Packet] {
   with_stamp(@left_over.items(), stamp) + with_stamp(@due, stamp) + @wheel.stamped(stamp)
+}
+
+// All the packets that are waiting, whatever their stamps.
+spec fn Pacer.all_waiting(self) -> [Packet] {
+  claim every stamp: Int { with_stamp(result, stamp) == @waiting(stamp) }
+
+  @ledger.packets
 }
 
 // True if the slot that has this stamp has ended by `now`.
@@ -164,7 +176,8 @@ export fn Pacer.new(slot_width: Width, horizon: Horizon) -> Pacer {
   claim every stamp: Int { result.waiting(stamp) == [] }
 
   // The extra slot is for a horizon that starts partway through one.
-  Pacer { horizon, wheel: Wheel.new(slot_width, horizon.ceil_div(slot_width) + 1) }
+  slots = horizon.ceil_div(slot_width) + 1
+  Pacer { horizon, wheel: Wheel.new(slot_width, slots), ledger: Ledger.new() }
 }
 
 // Sets the most packets that `release` or `next_batch` may return at once. None lifts the cap.
@@ -218,6 +231,7 @@ export fn Pacer.enqueue(edit self, take packet: Packet, now: Time)
     fail BeyondHorizon { latest }
   }
 
+  @ledger.add(packet)
   if @wheel.tick_of(packet.stamp) < @wheel.next_tick {
     @due.push(packet)  // It's stamped now, at the very end of a slot.
   } else {
@@ -344,6 +358,20 @@ export fn Pacer.next_due(self) -> Int? {
   tick * @wheel.width
 }
 
+// Returns how much is waiting in all. A packet counts until it's handed back, even if it's overdue.
+export fn Pacer.waiting_in_all(self) -> Amount {
+  claim result.measures(@all_waiting())
+
+  @ledger.total
+}
+
+// Returns how much is waiting for one flow.
+export fn Pacer.waiting_for(self, flow: u64) -> Amount {
+  claim result.measures(with_flow(@all_waiting(), flow))
+
+  @ledger.amount_of(flow)
+}
+
 // Returns how many packets have been refused for being stamped beyond the horizon.
 export fn Pacer.refused_count(self) -> Int { @refused }
 
@@ -371,6 +399,8 @@ fn Pacer.take_due(edit self, now: Time) -> List<Packet> {
     @left_over = Deque.of(batch.split_off(min(largest, batch.size)))
     prove batch + @left_over.items() == all
   }
+
+  for packet in batch { @ledger.remove(packet) }
 
   proof @split_gives_batch(before, batch)
   batch

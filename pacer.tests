@@ -177,10 +177,46 @@ test "a packet comes back with its flow, which doesn't affect the order" {
   expect batch.map(sent => sent.flow) == [1, 2, 1, 1]
 }
 
+fn amount(packets: Int, bytes: Int) -> Amount { Amount { packets, bytes } }
+
+test "what's waiting is counted for each flow and in all, until it's released" {
+  var pacer = six_in_two_flows()
+  expect pacer.waiting_in_all() == amount(6, 660)
+  expect pacer.waiting_for(1) == amount(4, 410)
+  expect pacer.waiting_for(2) == amount(2, 250)
+  expect pacer.waiting_for(9) == amount(0, 0)
+  expect pacer.release(20) == lettered("dbac")
+  expect pacer.waiting_in_all() == amount(2, 60)
+}
+
+test "flows are still counted while a crowd of others comes and goes" {
+  var pacer = Pacer.new(10, 100)
+  for flow in 0..100 {
+    pacer.enqueue(sized(u64(flow), if flow % 10 == 0 { 20 } else { 10 }, 3), 0)
+  }
+
+  expect pacer.release(10).size == 90
+  for flow in 0..100 {
+    expect pacer.waiting_for(u64(flow)) == if flow % 10 == 0 { amount(1, 3) } else { amount(0, 0) }
+  }
+}
+
+type SmallFlow = u64 where it <= 2
 type SmallWidth = Int where 1 <= it <= 12
 type Lead = Int where -20 <= it <= 150
 type SmallBatch = Int where 1 <= it <= 4
-type Action = queue(Lead) | queue_tie | pass(u8) | pass_one | collect | cap(SmallBatch?)
+
+type Action =
+  | queue(SmallFlow, Lead)
+  | queue_tie(SmallFlow)
+  | pass(u8)
+  | pass_one
+  | collect
+  | cap(SmallBatch?)
+
+fn amount_of(packets: [Packet]) -> Amount {
+  amount(packets.size, packets.sum(queued => queued.payload.size))
+}
 
 // The model is one list, in the order that its packets should leave.
 test "a pacer agrees with a sorted list" (width: SmallWidth, horizon: u8, actions: List<Action>) {
@@ -195,15 +231,19 @@ test "a pacer agrees with a sorted list" (width: SmallWidth, horizon: u8, action
         pacer.set_largest_batch(packets)
         largest = packets
       }
-      :queue(_) | :queue_tie => {
-        if action is :queue(lead) { stamp = now + lead }
+      :queue(flow, _) | :queue_tie(flow) => {
+        if action is :queue(_, lead) { stamp = now + lead }
+        offered = packet(stamp, "{number}", flow)
         if stamp - now > horizon {
-          expect pacer.enqueue(packet(stamp, "{number}"), now) fails BeyondHorizon { .. }
+          expect pacer.enqueue(offered, now) fails BeyondHorizon { .. }
           refused += 1
         } else {
-          pacer.enqueue(packet(stamp, "{number}"), now)
+          pacer.enqueue(offered, now)
           meant = max(stamp, now)
-          model.insert(model.count(other => other.stamp <= meant), packet(meant, "{number}"))
+          model.insert(model.count(other => other.stamp <= meant), Packet {
+            ..offered,
+            stamp: meant,
+          })
         }
 
         latest_call = now
@@ -217,6 +257,11 @@ test "a pacer agrees with a sorted list" (width: SmallWidth, horizon: u8, action
         if largest != batch.size { expect model.all(waiting => now - waiting.stamp < width) }
         latest_call = now
       }
+    }
+
+    expect pacer.waiting_in_all() == amount_of(model)
+    for flow in u64(0)..3 {
+      expect pacer.waiting_for(flow) == amount_of(model.filter(waiting => waiting.flow == flow))
     }
 
     expect pacer.refused_count() == refused

@@ -58,6 +58,10 @@ pub spec fn with_stamp(packets: [Packet], stamp: Int) -> [Packet] {
   packets.filter(packet => packet.stamp == stamp)
 }
 
+pub spec fn with_flow(packets: [Packet], flow: u64) -> [Packet] {
+  packets.filter(packet => packet.flow == flow)
+}
+
 // The wheel's packets that have this stamp, in the order they were inserted.
 pub spec fn Wheel.stamped(self, stamp: Int) -> [Packet] {
   with_stamp(@slot_at(tick_for(stamp, @width)), stamp)

@@ -1,0 +1,95 @@
+// Counts the packets that are waiting, for each flow and in all.
+
+import ./wheel { Packet, with_flow, with_stamp }
+
+// A number of packets, and the size of their payloads together.
+pub data Amount { packets: Int, bytes: Int }
+
+const nothing = Amount { packets: 0, bytes: 0 }
+
+// Shrinking a map of fewer flows than this would free too little to be worth the time.
+const fewest_flows_to_shrink = 64
+
+pub type Ledger {
+  pub readonly total: Amount = nothing,
+
+  // Only the flows that have packets waiting.
+  accounts: Map<u64, Account> = Map(),
+
+  // The most accounts that the map has held since it was last shrunk.
+  most_accounts: Size = 0,
+
+  // The packets that are being counted, in the order they were added.
+  pub readonly packets: ProofOnly<List<Packet>> = proof_only([]),
+}
+  claim @total.measures(@packets)
+  claim every flow: u64 {
+    match @accounts.get(flow) {
+      some(account) =>
+        account.amount.packets > 0 and account.amount.measures(with_flow(@packets, flow))
+      none => with_flow(@packets, flow) == []
+    }
+  }
+
+type Account { amount: Amount = nothing }
+
+pub spec fn Amount.measures(self, packets: [Packet]) -> Bool {
+  @packets == packets.size and @bytes == packets.sum(packet => packet.payload.size)
+}
+
+pub fn Ledger.new() -> Ledger {
+  claim result.packets == []
+
+  Ledger {}
+}
+
+pub fn Ledger.amount_of(self, flow: u64) -> Amount {
+  claim result.measures(with_flow(@packets, flow))
+
+  @accounts.get(flow)?.amount else nothing
+}
+
+pub fn Ledger.add(edit self, packet: Packet) {
+  claim @packets == old @packets + [packet]
+
+  @total.add(packet)
+  @accounts.get_or_insert(packet.flow, Account {}).amount.add(packet)
+  @most_accounts = max(@most_accounts, @accounts.size)
+  @packets = proof_only(@packets + [packet])
+}
+
+// Stops counting a packet, which has to be the first of those with its stamp.
+pub fn Ledger.remove(edit self, packet: Packet) {
+  proved require with_stamp(@packets, packet.stamp).first() == packet
+  claim every stamp: Int {
+    with_stamp([packet], stamp) + with_stamp(@packets, stamp) == with_stamp(old @packets, stamp)
+  }
+
+  @total.remove(packet)
+  edit account = @accounts[packet.flow]
+  account.amount.remove(packet)
+  if account.amount.packets == 0 { @accounts.swap_remove(packet.flow) }
+  @packets = proof_only(@packets.without(@packets.find(packet) else 0))
+  @shrink_if_sparse()
+}
+
+// A map keeps its room when entries are removed, so a crowd of flows that has gone would otherwise
+// still take memory.
+fn Ledger.shrink_if_sparse(edit self) {
+  claim @packets == old @packets
+
+  if @most_accounts >= fewest_flows_to_shrink and @accounts.size < @most_accounts / 4 {
+    @accounts.shrink_to_fit()
+    @most_accounts = @accounts.size
+  }
+}
+
+fn Amount.add(edit self, packet: Packet) {
+  @packets += 1
+  @bytes = @bytes.checked_add(packet.payload.size) else panic("2^63 bytes can't fit in memory")
+}
+
+fn Amount.remove(edit self, packet: Packet) {
+  @packets -= 1
+  @bytes -= packet.payload.size
+}
