@@ -28,11 +28,30 @@ pub type Horizon = Int where 0 <= it <= 1 << 61
 // A number of packets to release at once.
 pub type BatchSize = Int where it >= 1
 
+pub type Allowance = Int where it >= 0
+
+// The most packets and payload bytes that may wait. Where one is none, there's no bound on it.
+pub data Limit { packets: Allowance? = none, bytes: Allowance? = none }
+
 // The packet was refused and counted, because its stamp was after `latest`.
 pub data BeyondHorizon { latest: Int }
 
 BeyondHorizon is Shown {
   fn text(self) -> Text { "the stamp is beyond the horizon, which is at {@latest} ns" }
+}
+
+// The packet was refused and counted, because with it, its flow would be over the limit for a flow.
+pub data FlowFull {}
+
+FlowFull is Shown {
+  fn text(self) -> Text { "the flow is full" }
+}
+
+// The packet was refused and counted, because with it, the pacer would be over its limit.
+pub data PacerFull {}
+
+PacerFull is Shown {
+  fn text(self) -> Text { "the pacer is full" }
 }
 
 // The call changed nothing, because its time was before `previous`, which an earlier call gave.
@@ -61,6 +80,8 @@ pub type Pacer {
   wheel: Wheel,
   ledger: Ledger,
   largest_batch: BatchSize? = none,
+  flow_limit: Limit = Limit {},
+  pacer_limit: Limit = Limit {},
 
   // The latest time that a call gave.
   now: Time = 0,
@@ -72,7 +93,7 @@ pub type Pacer {
   // The due packets that a full batch had no room for. They're already in the order they should
   // leave, ahead of all others, so draining them in small batches doesn't sort them again.
   left_over: Deque<Packet> = Deque(),
-  refused: Int = 0,
+  refusals: Refusals = Refusals {},
 }
   claim @wheel.next_tick == @now / @wheel.width + 1
   claim (@wheel.size() - 1) * @wheel.width >= @horizon
@@ -97,8 +118,13 @@ pub type Pacer {
   claim every method {
     @horizon == old @horizon and @wheel.width == old @wheel.width
   }
-  claim every method except [enqueue] { @refused == old @refused }
+  claim every method except [enqueue] { @refusals == old @refusals }
   claim every method except [set_largest_batch] { @largest_batch == old @largest_batch }
+  claim every method except [set_flow_limit] { @flow_limit == old @flow_limit }
+  claim every method except [set_pacer_limit] { @pacer_limit == old @pacer_limit }
+
+// How many packets have been refused for each reason.
+type Refusals { beyond_horizon: Int = 0, flow_full: Int = 0, pacer_full: Int = 0 }
 
 // The packets that are waiting with this stamp, in the order they were queued.
 spec fn Pacer.waiting(self, stamp: Int) -> [Packet] {
@@ -119,6 +145,11 @@ spec fn Pacer.is_due(self, stamp: Int, now: Int) -> Bool {
 
 spec fn Pacer.is_in_horizon(self, stamp: Int, now: Int) -> Bool {
   stamp <= now + @horizon and @is_due(stamp, last_time)
+}
+
+spec fn Limit.allows(self, packets: [Packet]) -> Bool {
+  (if @packets is some(most) { packets.size <= most })
+    and if @bytes is some(most) { packets.sum(packet => packet.payload.size) <= most }
 }
 
 spec fn Pacer.has_same_packets(self, other: Pacer) -> Bool {
@@ -173,6 +204,8 @@ export fn Pacer.new(slot_width: Width, horizon: Horizon) -> Pacer {
   require horizon.ceil_div(slot_width) < 1 << 48, "the horizon has more slots than a list can hold"
   claim result.wheel.width == slot_width and result.horizon == horizon
   claim result.now == 0 and result.refused_count() == 0 and result.largest_batch is none
+  claim result.flow_full_count() == 0 and result.pacer_full_count() == 0
+  claim result.flow_limit == Limit {} and result.pacer_limit == Limit {}
   claim every stamp: Int { result.waiting(stamp) == [] }
 
   // The extra slot is for a horizon that starts partway through one.
@@ -188,12 +221,30 @@ export fn Pacer.set_largest_batch(edit self, packets: BatchSize?) {
   @largest_batch = packets
 }
 
-// Queues a packet, unless it's stamped more than the horizon after `now`, or its slot would end
-// after the clock's last time. A stamp in the past is replaced by `now`.
+// Sets the limit that applies to each flow separately. What's already waiting stays.
+export fn Pacer.set_flow_limit(edit self, limit: Limit) {
+  claim never panics
+  claim identical(self, Pacer { ..old self, flow_limit: limit })
+
+  @flow_limit = limit
+}
+
+// Sets the limit for all flows together. What's already waiting stays.
+export fn Pacer.set_pacer_limit(edit self, limit: Limit) {
+  claim never panics
+  claim identical(self, Pacer { ..old self, pacer_limit: limit })
+
+  @pacer_limit = limit
+}
+
+// Queues a packet, unless it's stamped more than the horizon after `now`, its slot would end after
+// the clock's last time, or it doesn't fit within a limit. A stamp in the past is replaced by
+// `now`.
 export fn Pacer.enqueue(edit self, take packet: Packet, now: Time)
-    fails BeyondHorizon | ClockWentBack {
+    fails BeyondHorizon | ClockWentBack | FlowFull | PacerFull {
   spec queued = Packet { ..old packet, stamp: max(old packet.stamp, now) }
   spec is_too_far = not (old self).is_in_horizon(queued.stamp, now)
+  spec with_packet = (old self).all_waiting() + [queued]
 
   claim terminates
   claim if now < old @now {
@@ -201,10 +252,25 @@ export fn Pacer.enqueue(edit self, take packet: Packet, now: Time)
   } else {
     @now == now
       and if is_too_far {
-        fails BeyondHorizon and @refused_count() == old @refused_count() + 1
+        fails BeyondHorizon
+      } else if not @flow_limit.allows(with_flow(with_packet, queued.flow)) {
+        fails FlowFull
+      } else if not @pacer_limit.allows(with_packet) {
+        fails PacerFull
       } else {
-        succeeds and @refused_count() == old @refused_count()
+        succeeds
       }
+  }
+
+  // A refusal is counted under its own reason, and no other.
+  claim @refused_count() == old @refused_count() + if fails BeyondHorizon { 1 } else { 0 }
+  claim @flow_full_count() == old @flow_full_count() + if fails FlowFull { 1 } else { 0 }
+  claim @pacer_full_count() == old @pacer_full_count() + if fails PacerFull { 1 } else { 0 }
+
+  // An accepted packet never leaves more waiting than a limit allows.
+  claim if succeeds {
+    @pacer_limit.allows(@all_waiting())
+      and @flow_limit.allows(with_flow(@all_waiting(), queued.flow))
   }
 
   // A refusal says exactly where the horizon is.
@@ -227,8 +293,18 @@ export fn Pacer.enqueue(edit self, take packet: Packet, now: Time)
   packet.stamp = max(packet.stamp, now)
   latest = min(now + @horizon, last_time / @wheel.width * @wheel.width)
   if packet.stamp > latest {
-    @refused += 1
+    @refusals.beyond_horizon += 1
     fail BeyondHorizon { latest }
+  }
+
+  if not @flow_limit.has_room(@ledger.amount_of(packet.flow), packet) {
+    @refusals.flow_full += 1
+    fail FlowFull {}
+  }
+
+  if not @pacer_limit.has_room(@ledger.total, packet) {
+    @refusals.pacer_full += 1
+    fail PacerFull {}
   }
 
   @ledger.add(packet)
@@ -373,7 +449,19 @@ export fn Pacer.waiting_for(self, flow: u64) -> Amount {
 }
 
 // Returns how many packets have been refused for being stamped beyond the horizon.
-export fn Pacer.refused_count(self) -> Int { @refused }
+export fn Pacer.refused_count(self) -> Int { @refusals.beyond_horizon }
+
+// Returns how many packets have been refused because their flow was full.
+export fn Pacer.flow_full_count(self) -> Int { @refusals.flow_full }
+
+// Returns how many packets have been refused because the pacer was full.
+export fn Pacer.pacer_full_count(self) -> Int { @refusals.pacer_full }
+
+fn Limit.has_room(self, waiting: Amount, packet: Packet) -> Bool {
+  if @packets is some(most) and waiting.packets >= most { return false }
+  if @bytes is some(most) and waiting.bytes > most - packet.payload.size { return false }
+  true
+}
 
 fn Pacer.advance(edit self, now: Time) {
   proved require now >= @now

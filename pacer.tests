@@ -201,10 +201,57 @@ test "flows are still counted while a crowd of others comes and goes" {
   }
 }
 
+fn Pacer.refusal_counts(self) -> List<Int> {
+  [@refused_count(), @flow_full_count(), @pacer_full_count()]
+}
+
+test "a refusal gives the first reason that applies, and moves the pacer's time" {
+  var pacer = six_in_two_flows()
+  pacer.set_flow_limit(Limit { packets: 4 })
+  pacer.set_pacer_limit(Limit { bytes: 700 })
+  expect pacer.enqueue(sized(1, 101, 100), 0) fails BeyondHorizon { .. }
+  expect pacer.enqueue(sized(1, 50, 100), 0) fails FlowFull {}
+  expect pacer.enqueue(sized(2, 50, 41), 0) fails PacerFull {}
+  pacer.enqueue(sized(2, 50, 40), 0)
+  expect pacer.refusal_counts() == [1, 1, 1]
+
+  expect pacer.enqueue(sized(1, 50, 0), 10) fails FlowFull {}
+  expect pacer.release(9) fails ClockWentBack { previous: 10 }
+  expect pacer.enqueue(sized(1, 50, 0), 9) fails ClockWentBack { previous: 10 }
+  expect pacer.release(10) == lettered("d")
+  pacer.enqueue(sized(1, 50, 0), 10)
+  expect pacer.refusal_counts() == [1, 2, 1]
+}
+
+test "a limit that's lowered drops nothing, and refuses even an empty packet" {
+  var pacer = six_in_two_flows()
+  pacer.set_pacer_limit(Limit { bytes: 100 })
+  expect pacer.waiting_in_all() == amount(6, 660)
+  expect pacer.enqueue(sized(3, 50, 0), 0) fails PacerFull {}
+  expect pacer.release(20) == lettered("dbac")
+  pacer.enqueue(sized(3, 50, 40), 20)
+  expect pacer.enqueue(sized(3, 50, 1), 20) fails PacerFull {}
+}
+
+test "a limit may be zero, and can be lifted" {
+  var pacer = Pacer.new(10, 100)
+  pacer.set_flow_limit(Limit { packets: 0 })
+  expect pacer.enqueue(sized(1, 50, 0), 0) fails FlowFull {}
+  pacer.set_flow_limit(Limit { bytes: 0 })
+  pacer.enqueue(sized(1, 50, 0), 0)
+  expect pacer.enqueue(sized(1, 50, 1), 0) fails FlowFull {}
+  pacer.set_flow_limit(each(Limit {}, Limit { packets: Int.max_value(), bytes: Int.max_value() }))
+  pacer.enqueue(sized(1, 50, 1), 0)
+  expect pacer.waiting_for(1) == amount(2, 1)
+}
+
 type SmallFlow = u64 where it <= 2
 type SmallWidth = Int where 1 <= it <= 12
 type Lead = Int where -20 <= it <= 150
 type SmallBatch = Int where 1 <= it <= 4
+
+type SmallAllowance = Int where 0 <= it <= 8
+type SmallLimit { packets: SmallAllowance?, bytes: SmallAllowance? }
 
 type Action =
   | queue(SmallFlow, Lead)
@@ -213,15 +260,23 @@ type Action =
   | pass_one
   | collect
   | cap(SmallBatch?)
+  | limit_flows(SmallLimit)
+  | limit_pacer(SmallLimit)
 
 fn amount_of(packets: [Packet]) -> Amount {
   amount(packets.size, packets.sum(queued => queued.payload.size))
 }
 
+fn is_over(limit: Limit, packets: [Packet]) -> Bool {
+  total = amount_of(packets)
+  total.packets > (limit.packets else total.packets) or total.bytes > (limit.bytes else total.bytes)
+}
+
 // The model is one list, in the order that its packets should leave.
 test "a pacer agrees with a sorted list" (width: SmallWidth, horizon: u8, actions: List<Action>) {
   var pacer = Pacer.new(width, horizon), model = List<Packet>()
-  var now = 0, stamp = 0, refused = 0, latest_call = 0
+  var now = 0, stamp = 0, refused = 0, flow_full = 0, pacer_full = 0, latest_call = 0
+  var flow_limit = Limit {}, pacer_limit = Limit {}
   var largest: Int? = none
   for number, action in actions {
     match action {
@@ -231,12 +286,26 @@ test "a pacer agrees with a sorted list" (width: SmallWidth, horizon: u8, action
         pacer.set_largest_batch(packets)
         largest = packets
       }
+      :limit_flows(limit) => {
+        flow_limit = Limit { packets: limit.packets, bytes: limit.bytes }
+        pacer.set_flow_limit(flow_limit)
+      }
+      :limit_pacer(limit) => {
+        pacer_limit = Limit { packets: limit.packets, bytes: limit.bytes }
+        pacer.set_pacer_limit(pacer_limit)
+      }
       :queue(flow, _) | :queue_tie(flow) => {
         if action is :queue(_, lead) { stamp = now + lead }
         offered = packet(stamp, "{number}", flow)
         if stamp - now > horizon {
           expect pacer.enqueue(offered, now) fails BeyondHorizon { .. }
           refused += 1
+        } else if is_over(flow_limit, model.filter(waiting => waiting.flow == flow) + [offered]) {
+          expect pacer.enqueue(offered, now) fails FlowFull {}
+          flow_full += 1
+        } else if is_over(pacer_limit, model + [offered]) {
+          expect pacer.enqueue(offered, now) fails PacerFull {}
+          pacer_full += 1
         } else {
           pacer.enqueue(offered, now)
           meant = max(stamp, now)
@@ -264,7 +333,7 @@ test "a pacer agrees with a sorted list" (width: SmallWidth, horizon: u8, action
       expect pacer.waiting_for(flow) == amount_of(model.filter(waiting => waiting.flow == flow))
     }
 
-    expect pacer.refused_count() == refused
+    expect pacer.refusal_counts() == [refused, flow_full, pacer_full]
     expect pacer.next_due()
       == model.first().map(first => max(first.stamp.round_up(width), latest_call))
   }
@@ -361,6 +430,8 @@ test "a history records what was accepted and released" with SenderClock = FakeC
     history.enqueue(packet(stamp, name), 0)
   }
 
+  history.set_limits(Limit { packets: 2 }, Limit {})
+  history.enqueue(packet(30, "y"), 0)
   history.set_largest_batch(each(none, some(1)))
   history.release(25)
   history.enqueue(packet(3, "b"), 25)

@@ -26,6 +26,11 @@ fn History.new(slot_width: Width, horizon: Horizon) -> History {
 
 fn History.set_largest_batch(edit self, packets: BatchSize?) { @pacer.set_largest_batch(packets) }
 
+fn History.set_limits(edit self, for_flow: Limit, for_pacer: Limit) {
+  @pacer.set_flow_limit(for_flow)
+  @pacer.set_pacer_limit(for_pacer)
+}
+
 fn History.enqueue(edit self, packet: Packet, now: Time) {
   @pacer.enqueue(packet, now) catch _ { return }
   @accepted.push(Packet { ..packet, stamp: max(packet.stamp, now) })

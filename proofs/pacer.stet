@@ -46,7 +46,8 @@ proof fn Pacer.split_gives_batch(self, before: Pacer, batch: [Packet]) {
 
 // Only a count of refusals that's about to overflow can make `enqueue` panic.
 fn enqueue_with_room_to_count(edit pacer: Pacer, packet: Packet, now: Time) {
-  require pacer.refused < Int.max_value()
+  require max(pacer.refused_count(), max(pacer.flow_full_count(), pacer.pacer_full_count()))
+    < Int.max_value()
   claim never panics
 
   pacer.enqueue(packet, now) catch _ {}

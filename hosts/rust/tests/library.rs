@@ -5,7 +5,8 @@ use std::pin::pin;
 use std::task::{Context, Waker};
 use stet_pacer::stet::{block_on, BoxError, Error};
 use stet_pacer::{
-    BeyondHorizon, Pacer, PacerEnqueueFailure, Packet, SenderClock, SenderClockSleepUntil,
+    Amount, BeyondHorizon, Limit, Pacer, PacerEnqueueFailure, Packet, SenderClock,
+    SenderClockSleepUntil,
 };
 
 fn packet(stamp: i64) -> Packet {
@@ -109,6 +110,24 @@ fn a_largest_batch_below_one_is_rejected_and_changes_nothing() {
     assert_eq!(pacer.release(20).unwrap(), [d, b]);
     pacer.set_largest_batch(None).unwrap();
     assert_eq!(pacer.release(40).unwrap(), [a, c, e]);
+}
+
+#[test]
+fn a_negative_limit_is_rejected_and_changes_nothing() {
+    let mut pacer = pacer_with(500);
+    pacer.set_flow_limit(&Limit { packets: Some(1), bytes: None }).unwrap();
+    pacer.set_pacer_limit(&Limit { packets: None, bytes: Some(15) }).unwrap();
+    for negative in [Some(-1), Some(i64::MIN)] {
+        for (packets, bytes) in [(negative, None), (None, negative), (Some(100), negative)] {
+            assert!(pacer.set_flow_limit(&Limit { packets, bytes }).is_err());
+            assert!(pacer.set_pacer_limit(&Limit { packets, bytes }).is_err());
+        }
+    }
+
+    let mut refusal = |flow| pacer.enqueue(&Packet { flow, ..packet(600) }, 0).unwrap_err();
+    assert!(matches!(refusal(1), Error::Failed(PacerEnqueueFailure::FlowFull(_))));
+    assert!(matches!(refusal(2), Error::Failed(PacerEnqueueFailure::PacerFull(_))));
+    assert_eq!(pacer.waiting_in_all().unwrap(), Amount { packets: 1, bytes: 8 });
 }
 
 #[test]
