@@ -21,6 +21,15 @@ impl Flow {
     }
 }
 
+/// What became of a packet that was sent: it was queued, or else refused for one of three reasons.
+#[derive(Clone, Copy, Debug, PartialEq)]
+pub enum Sent {
+    Queued,
+    BeyondHorizon,
+    FlowFull,
+    PacerFull,
+}
+
 /// An error or a panic from the clock loses no packet that was queued, so the call can be made
 /// again.
 pub struct Sender<C> {
@@ -30,9 +39,8 @@ pub struct Sender<C> {
 }
 
 impl<C: SenderClock> Sender<C> {
-    /// Queues a flow's next packet. Returns false if its turn is beyond the horizon, in which case
-    /// the flow keeps that turn for another packet.
-    pub fn send(&mut self, flow: &mut Flow, payload: Vec<u8>) -> Result<bool, BoxError> {
+    /// Queues a flow's next packet. If it's refused, the flow keeps that turn for another packet.
+    pub fn send(&mut self, flow: &mut Flow, payload: Vec<u8>) -> Result<Sent, BoxError> {
         // A flow that has been idle starts again from now, so it can't save up a burst.
         let now = read_time(&self.clock)?;
         let stamp = flow.next_stamp.max(now);
@@ -40,9 +48,11 @@ impl<C: SenderClock> Sender<C> {
             Ok(()) => {
                 // The largest stamp is beyond every horizon, as any that's larger would be.
                 flow.next_stamp = stamp.saturating_add(flow.gap);
-                Ok(true)
+                Ok(Sent::Queued)
             }
-            Err(Error::Failed(PacerEnqueueFailure::BeyondHorizon(_))) => Ok(false),
+            Err(Error::Failed(PacerEnqueueFailure::BeyondHorizon(_))) => Ok(Sent::BeyondHorizon),
+            Err(Error::Failed(PacerEnqueueFailure::FlowFull(_))) => Ok(Sent::FlowFull),
+            Err(Error::Failed(PacerEnqueueFailure::PacerFull(_))) => Ok(Sent::PacerFull),
             Err(error) => Err(error.into()),
         }
     }

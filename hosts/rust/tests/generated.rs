@@ -3,17 +3,20 @@
 mod common;
 
 use common::{poll_once, sender, unless_clock_panics, Reading, ScriptedClock, Sleep};
-use sender::{Flow, Sender};
+use sender::{Flow, Sender, Sent};
 use std::ops::RangeInclusive;
 use std::pin::pin;
 use std::task::Poll;
 use stet_pacer::SenderClockSleepUntil::{Canceled, Malformed, TimedOut};
-use stet_pacer::{stet::block_on, Packet};
+use stet_pacer::{stet::block_on, Amount, Limit, Packet};
 
-const RUNS: u64 = 2000;
+const RUNS: u64 = 3000;
 
 /// The runs from this seed on keep changing their largest batch.
 const FIRST_CAPPED: u64 = 1000;
+
+/// Those from this seed on also keep changing their limits.
+const FIRST_LIMITED: u64 = 2000;
 
 /// SplitMix64.
 struct Random(u64);
@@ -31,6 +34,16 @@ impl Random {
     }
 }
 
+fn amount_of<'a>(packets: impl Iterator<Item = &'a Packet>) -> Amount {
+    let sizes: Vec<i64> = packets.map(|packet| packet.payload.len() as i64).collect();
+    Amount { packets: sizes.len() as i64, bytes: sizes.iter().sum() }
+}
+
+fn is_over(limit: &Limit, amount: Amount) -> bool {
+    limit.packets.is_some_and(|most| amount.packets > most)
+        || limit.bytes.is_some_and(|most| amount.bytes > most)
+}
+
 struct ModelFlow {
     real: Flow,
     gap: i64,
@@ -46,7 +59,10 @@ struct Run {
     flows: Vec<ModelFlow>,
     /// Every packet that was accepted, in the order that they should leave.
     accepted: Vec<Packet>,
-    refused: i64,
+    flow_limit: Limit,
+    pacer_limit: Limit,
+    /// What became of each packet that was sent.
+    sent: Vec<Sent>,
     failed_calls: usize,
     dropped_calls: usize,
 }
@@ -84,7 +100,9 @@ impl Run {
             sender,
             flows,
             accepted: Vec::new(),
-            refused: 0,
+            flow_limit: Limit { packets: None, bytes: None },
+            pacer_limit: Limit { packets: None, bytes: None },
+            sent: Vec::new(),
             failed_calls: 0,
             dropped_calls: 0,
         }
@@ -114,19 +132,44 @@ impl Run {
         let mut payload = (self.accepted.len() as u32).to_le_bytes().to_vec();
         payload.extend((0..self.random.within(0..=20)).map(|_| self.random.within(0..=255) as u8));
         let chosen = self.random.within(0..=self.flows.len() as i64 - 1) as usize;
-        let flow = &mut self.flows[chosen];
-        let is_accepted = self.sender.send(&mut flow.real, payload.clone()).unwrap();
+        let stamp = self.flows[chosen].turn.max(self.now());
+        let packet = Packet { flow: chosen as u64, stamp, payload };
 
-        let now = self.sender.clock.time.get();
-        let stamp = flow.turn.max(now);
-        assert_eq!(is_accepted, stamp - now <= self.horizon);
-        if is_accepted {
+        let with_it = || self.waiting().iter().chain([&packet]);
+        let of_its_flow = amount_of(with_it().filter(|other| other.flow == packet.flow));
+        let expected = if stamp - self.now() > self.horizon {
+            Sent::BeyondHorizon
+        } else if is_over(&self.flow_limit, of_its_flow) {
+            Sent::FlowFull
+        } else if is_over(&self.pacer_limit, amount_of(with_it())) {
+            Sent::PacerFull
+        } else {
+            Sent::Queued
+        };
+
+        let flow = &mut self.flows[chosen];
+        assert_eq!(self.sender.send(&mut flow.real, packet.payload.clone()).unwrap(), expected);
+        self.sent.push(expected);
+        if expected == Sent::Queued {
             flow.turn = stamp + flow.gap;
             let place = self.accepted.iter().filter(|other| other.stamp <= stamp).count();
-            self.accepted.insert(place, Packet { flow: chosen as u64, stamp, payload });
-        } else {
-            self.refused += 1;
+            self.accepted.insert(place, packet);
         }
+    }
+
+    fn count(&self, outcome: Sent) -> i64 {
+        self.sent.iter().filter(|&&sent| sent == outcome).count() as i64
+    }
+
+    fn change_limits(&mut self) {
+        let mut up_to = |most| {
+            let bound = Some(self.random.within(0..=most));
+            self.random.one_of(&[bound, None])
+        };
+        self.flow_limit = Limit { packets: up_to(8), bytes: up_to(120) };
+        self.pacer_limit = Limit { packets: up_to(16), bytes: up_to(240) };
+        self.sender.pacer.set_flow_limit(&self.flow_limit).unwrap();
+        self.sender.pacer.set_pacer_limit(&self.pacer_limit).unwrap();
     }
 
     /// Writes what's due by `until`, or with none, all that's queued.
@@ -224,7 +267,16 @@ impl Run {
             assert_eq!(packet, expected);
             assert!((packet.stamp..=self.now()).contains(written), "{packet:?} at {written}");
         }
-        assert_eq!(self.sender.pacer.refused_count().unwrap(), self.refused);
+
+        let pacer = &self.sender.pacer;
+        assert_eq!(pacer.refused_count().unwrap(), self.count(Sent::BeyondHorizon));
+        assert_eq!(pacer.flow_full_count().unwrap(), self.count(Sent::FlowFull));
+        assert_eq!(pacer.pacer_full_count().unwrap(), self.count(Sent::PacerFull));
+        assert_eq!(pacer.waiting_in_all().unwrap(), amount_of(self.waiting().iter()));
+        for flow in 0..self.flows.len() as u64 {
+            let waiting = self.waiting().iter().filter(|packet| packet.flow == flow);
+            assert_eq!(pacer.waiting_for(flow).unwrap(), amount_of(waiting));
+        }
     }
 
     /// Sends bursts of packets, with a call of `write` after each, and ends with a flush.
@@ -233,6 +285,9 @@ impl Run {
             if self.seed >= FIRST_CAPPED {
                 let largest = self.random.one_of(&[Some(1), Some(1), Some(2), Some(5), None]);
                 self.sender.pacer.set_largest_batch(largest).unwrap();
+            }
+            if self.seed >= FIRST_LIMITED {
+                self.change_limits();
             }
             for _ in 0..self.random.within(0..=10) {
                 self.send();
@@ -256,6 +311,7 @@ impl Run {
 #[test]
 fn on_a_perfect_clock_it_wakes_and_writes_just_when_each_slot_ends() {
     let (mut accepted, mut refused, mut ties) = (0, 0, 0);
+    let (mut flow_full, mut pacer_full) = (0, 0);
     for seed in 0..RUNS {
         let mut run = Run::new(seed);
         run.play(|run, until| {
@@ -271,10 +327,13 @@ fn on_a_perfect_clock_it_wakes_and_writes_just_when_each_slot_ends() {
         run.check_none_was_held();
 
         accepted += run.accepted.len();
-        refused += run.refused;
+        refused += run.count(Sent::BeyondHorizon);
+        flow_full += run.count(Sent::FlowFull);
+        pacer_full += run.count(Sent::PacerFull);
         ties += run.accepted.windows(2).filter(|pair| pair[0].stamp == pair[1].stamp).count();
     }
     assert!(accepted > 60_000 && refused > 20_000 && ties > 10_000, "{accepted} {refused} {ties}");
+    assert!(flow_full > 3000 && pacer_full > 3000, "{flow_full} {pacer_full}");
 }
 
 #[test]

@@ -2,7 +2,7 @@
 mod common;
 
 use common::{sender, ScriptedClock};
-use sender::Flow;
+use sender::{Flow, Sent};
 use stet_pacer::stet::{block_on, Limits};
 use stet_pacer::{Pacer, Packet};
 
@@ -39,7 +39,7 @@ fn a_sender_flushes_a_backlog_of_large_or_tiny_packets() {
         sender.pacer.set_largest_batch(Some(500)).unwrap();
         let mut flow = Flow::new(1, 10);
         for _ in 0..count {
-            assert!(sender.send(&mut flow, vec![0; size]).unwrap());
+            assert_eq!(sender.send(&mut flow, vec![0; size]).unwrap(), Sent::Queued);
         }
 
         sender.clock.time.set(20 * MILLISECOND);

@@ -2,9 +2,10 @@ mod common;
 
 use common::{send_all, sender, writes, ScriptedClock, Sleep};
 use sender::clock::{SimulatedClock, SystemClock};
+use sender::Sent::{BeyondHorizon, FlowFull, PacerFull, Queued};
 use sender::{link::Link, Flow};
 use std::process::Command;
-use stet_pacer::{stet::block_on, Packet};
+use stet_pacer::{stet::block_on, Limit, Packet};
 
 #[test]
 fn two_flows_are_spread_out_and_merged() {
@@ -30,19 +31,37 @@ fn each_packet_is_written_with_the_number_of_its_flow() {
 #[test]
 fn a_refused_packet_does_not_use_up_its_turn() {
     let (mut sender, mut flow) = (sender::<SimulatedClock>(10, 100), Flow::new(1, 100));
-    assert_eq!(send_all(&mut sender, &mut flow, "abcd"), [true, true, false, false]);
+    assert_eq!(
+        send_all(&mut sender, &mut flow, "abcd"),
+        [Queued, Queued, BeyondHorizon, BeyondHorizon]
+    );
     block_on(sender.run_until(105)).unwrap();
-    assert_eq!(send_all(&mut sender, &mut flow, "e"), [true]);
+    assert_eq!(send_all(&mut sender, &mut flow, "e"), [Queued]);
     block_on(sender.flush()).unwrap();
     assert_eq!(writes(&sender.link), "a@0 b@100 e@200");
     assert_eq!(sender.pacer.refused_count().unwrap(), 2);
 }
 
 #[test]
+fn nor_does_one_that_is_refused_for_room() {
+    let mut sender = sender::<SimulatedClock>(10, 1000);
+    sender.pacer.set_flow_limit(&Limit { packets: Some(2), bytes: None }).unwrap();
+    sender.pacer.set_pacer_limit(&Limit { packets: None, bytes: Some(3) }).unwrap();
+    let (mut first, mut second) = (Flow::new(1, 100), Flow::new(2, 70));
+    assert_eq!(send_all(&mut sender, &mut first, "abc"), [Queued, Queued, FlowFull]);
+    assert_eq!(send_all(&mut sender, &mut second, "xy"), [Queued, PacerFull]);
+    block_on(sender.run_until(50)).unwrap();
+    assert_eq!(send_all(&mut sender, &mut first, "c"), [Queued]);
+    assert_eq!(send_all(&mut sender, &mut second, "y"), [Queued]);
+    block_on(sender.flush()).unwrap();
+    assert_eq!(writes(&sender.link), "a@0 x@0 y@70 b@100 c@200");
+}
+
+#[test]
 fn a_turn_too_late_to_count_is_refused_and_does_not_wrap_around_to_now() {
     let (mut sender, mut flow) = (sender::<SimulatedClock>(10, 100), Flow::new(1, i64::MAX));
     block_on(sender.run_until(1)).unwrap();
-    assert_eq!(send_all(&mut sender, &mut flow, "abc"), [true, false, false]);
+    assert_eq!(send_all(&mut sender, &mut flow, "abc"), [Queued, BeyondHorizon, BeyondHorizon]);
     block_on(sender.flush()).unwrap();
     assert_eq!(writes(&sender.link), "a@10");
     assert_eq!(sender.pacer.refused_count().unwrap(), 2);

@@ -1,6 +1,6 @@
 //! What several of the test files share.
 #![allow(dead_code)] // Each of them is a crate of its own, and uses only a part of this.
-use sender::{link::Link, Flow, Sender};
+use sender::{link::Link, Flow, Sender, Sent};
 use std::cell::{Cell, RefCell};
 use std::collections::VecDeque;
 use std::ffi::{c_int, c_long};
@@ -127,7 +127,7 @@ pub fn sender<C: Default>(slot_width: i64, horizon: i64) -> Sender<C> {
     }
 }
 
-pub fn send_all(sender: &mut Sender<impl SenderClock>, flow: &mut Flow, names: &str) -> Vec<bool> {
+pub fn send_all(sender: &mut Sender<impl SenderClock>, flow: &mut Flow, names: &str) -> Vec<Sent> {
     names.bytes().map(|name| sender.send(flow, vec![name]).unwrap()).collect()
 }
 
