@@ -62,6 +62,10 @@ pub spec fn with_flow(packets: [Packet], flow: u64) -> [Packet] {
   packets.filter(packet => packet.flow == flow)
 }
 
+pub spec fn without_flow(packets: [Packet], flow: u64) -> [Packet] {
+  packets.filter(packet => packet.flow != flow)
+}
+
 // The wheel's packets that have this stamp, in the order they were inserted.
 pub spec fn Wheel.stamped(self, stamp: Int) -> [Packet] {
   with_stamp(@slot_at(tick_for(stamp, @width)), stamp)
@@ -120,6 +124,41 @@ pub fn Wheel.insert(edit self, take packet: Packet) {
   slot = @tick_of(packet.stamp) % @slots.size
   @slots[slot].push(packet)
   @occupied.add(slot)
+}
+
+// Removes and returns a flow's packets. It only visits the slots of `ticks`, which has to have each
+// tick where the flow has any.
+pub fn Wheel.withdraw(edit self, flow: u64, ticks: [Int]) -> List<Packet> {
+  proved require every stamp: Int {
+    if with_flow(@stamped(stamp), flow) != [] { ticks.has(tick_for(stamp, @width)) }
+  }
+
+  claim @width == old @width and @size() == old @size() and @next_tick == old @next_tick
+  claim every stamp: Int {
+    with_stamp(result, stamp) == with_flow((old self).stamped(stamp), flow)
+      and @stamped(stamp) == without_flow((old self).stamped(stamp), flow)
+  }
+
+  var taken = List<Packet>()
+  for tick in ticks {
+    if tick < @next_tick { continue }  // Its slot now stands for a later tick.
+
+    slot = tick % @slots.size
+    taken.append(take_flow(edit @slots[slot], flow))
+    if @slots[slot].is_empty() { @occupied.remove(slot) }
+  }
+
+  taken
+}
+
+// Removes and returns a flow's packets, and frees the room that they took.
+pub fn take_flow(edit packets: List<Packet>, flow: u64) -> List<Packet> {
+  claim result == with_flow(old packets, flow) and packets == without_flow(old packets, flow)
+
+  taken = packets.filter(packet => packet.flow == flow)
+  packets.retain(packet => packet.flow != flow)
+  packets.shrink_to_fit()
+  taken
 }
 
 // Returns the tick of the earliest slot that holds a packet.

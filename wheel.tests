@@ -47,6 +47,17 @@ test "a jump over many turns of the ring releases each packet once" {
   expect wheel.next_tick == 10_000
 }
 
+test "a withdrawal takes one flow's packets, and frees a slot that it empties" {
+  var wheel = Wheel.new(10, 4)
+  for (flow, stamp) in [(1, 9), (1, 25), (2, 22), (1, 21), (2, 40)] {
+    wheel.insert(Packet { flow: u64(flow), stamp, payload: [] })
+  }
+
+  expect wheel.withdraw(1, [3, 1]).map(packet => packet.stamp) == [25, 21, 9]
+  expect wheel.first_occupied() == 3
+  expect wheel.stamps_before(5) == [22, 40]
+}
+
 // Each round inserts a packet at each of some offsets from the next tick, and then moves on.
 test "jumping leaves what stepping does" (extra_slots: u8, rounds: List<(List<u8>, u8)>) {
   set_time_limit(120s)  // Checking the wheel's claims at each call is slow.
