@@ -1,6 +1,7 @@
-// Counts the packets that are waiting, for each flow and in all.
+// Counts the packets that are waiting, for each flow and in all, and knows which slots each
+// flow's are in.
 
-import ./wheel { Packet, with_flow, with_stamp }
+import ./wheel { Packet, Width, tick_for, with_flow, with_stamp, without_flow }
 
 // A number of packets, and the size of their payloads together.
 pub data Amount { packets: Int, bytes: Int }
@@ -11,6 +12,7 @@ const nothing = Amount { packets: 0, bytes: 0 }
 const fewest_flows_to_shrink = 64
 
 pub type Ledger {
+  pub readonly width: Width,
   pub readonly total: Amount = nothing,
 
   // Only the flows that have packets waiting.
@@ -22,25 +24,44 @@ pub type Ledger {
   // The packets that are being counted, in the order they were added.
   pub readonly packets: ProofOnly<List<Packet>> = proof_only([]),
 }
+  claim every method { @width == old @width }
   claim @total.measures(@packets)
   claim every flow: u64 {
     match @accounts.get(flow) {
       some(account) =>
-        account.amount.packets > 0 and account.amount.measures(with_flow(@packets, flow))
+        account.amount.packets > 0 and account.describes(with_flow(@packets, flow), @width)
       none => with_flow(@packets, flow) == []
     }
   }
 
-type Account { amount: Amount = nothing }
+type Account {
+  amount: Amount = nothing,
+
+  // How many of the flow's packets are due at each tick that has any.
+  ticks: Map<Int, Int> = Map(),
+}
+
+spec fn Account.describes(self, packets: [Packet], width: Width) -> Bool {
+  @amount.measures(packets) and every tick: Int {
+    match @ticks.get(tick) {
+      some(count) => count > 0 and count == count_at(packets, tick, width)
+      none => count_at(packets, tick, width) == 0
+    }
+  }
+}
+
+spec fn count_at(packets: [Packet], tick: Int, width: Width) -> Int {
+  packets.count(packet => tick_for(packet.stamp, width) == tick)
+}
 
 pub spec fn Amount.measures(self, packets: [Packet]) -> Bool {
   @packets == packets.size and @bytes == packets.sum(packet => packet.payload.size)
 }
 
-pub fn Ledger.new() -> Ledger {
-  claim result.packets == []
+pub fn Ledger.new(width: Width) -> Ledger {
+  claim result.width == width and result.packets == []
 
-  Ledger {}
+  Ledger { width }
 }
 
 pub fn Ledger.amount_of(self, flow: u64) -> Amount {
@@ -53,7 +74,7 @@ pub fn Ledger.add(edit self, packet: Packet) {
   claim @packets == old @packets + [packet]
 
   @total.add(packet)
-  @accounts.get_or_insert(packet.flow, Account {}).amount.add(packet)
+  @accounts.get_or_insert(packet.flow, Account {}).add(packet, @width)
   @most_accounts = max(@most_accounts, @accounts.size)
   @packets = proof_only(@packets + [packet])
 }
@@ -67,10 +88,25 @@ pub fn Ledger.remove(edit self, packet: Packet) {
 
   @total.remove(packet)
   edit account = @accounts[packet.flow]
-  account.amount.remove(packet)
+  account.remove(packet, @width)
   if account.amount.packets == 0 { @accounts.swap_remove(packet.flow) }
   @packets = proof_only(@packets.without(@packets.find(packet) else 0))
   @shrink_if_sparse()
+}
+
+// Stops counting all of a flow's packets, and returns the ticks at which they were due.
+pub fn Ledger.remove_flow(edit self, flow: u64) -> List<Int> {
+  claim @packets == without_flow(old @packets, flow)
+  claim every tick: Int {
+    result.has(tick) == (count_at(with_flow(old @packets, flow), tick, @width) > 0)
+  }
+
+  account = @accounts.swap_remove(flow) else return []
+  @total.packets -= account.amount.packets
+  @total.bytes -= account.amount.bytes
+  @packets = proof_only(without_flow(@packets, flow))
+  @shrink_if_sparse()
+  account.ticks.keys()
 }
 
 // A map keeps its room when entries are removed, so a crowd of flows that has gone would otherwise
@@ -82,6 +118,19 @@ fn Ledger.shrink_if_sparse(edit self) {
     @accounts.shrink_to_fit()
     @most_accounts = @accounts.size
   }
+}
+
+fn Account.add(edit self, packet: Packet, width: Width) {
+  @amount.add(packet)
+  @ticks.increment(packet.stamp.ceil_div(width))
+}
+
+fn Account.remove(edit self, packet: Packet, width: Width) {
+  @amount.remove(packet)
+  tick = packet.stamp.ceil_div(width)
+  edit count = @ticks[tick]
+  count -= 1
+  if count == 0 { @ticks.swap_remove(tick) }
 }
 
 fn Amount.add(edit self, packet: Packet) {

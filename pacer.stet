@@ -6,7 +6,7 @@ pub module
 part proofs/history, proofs/pacer, proofs/sorting
 
 import ./ledger { Ledger }
-import ./wheel { Wheel, has_own_stamp, tick_for, with_flow, with_stamp }
+import ./wheel { Wheel, has_own_stamp, take_flow, tick_for, with_flow, with_stamp, without_flow }
 
 // A panic would close the sender's handle, and lose every packet that's queued.
 must only panic explicitly
@@ -113,6 +113,7 @@ pub type Pacer {
   claim every stamp: Int {
     if @waiting(stamp) != [] { @is_due(stamp, last_time) }
   }
+  claim @ledger.width == @wheel.width
   // The ledger counts just the packets that are waiting.
   claim every stamp: Int { with_stamp(@ledger.packets, stamp) == @waiting(stamp) }
   claim every method {
@@ -210,7 +211,7 @@ export fn Pacer.new(slot_width: Width, horizon: Horizon) -> Pacer {
 
   // The extra slot is for a horizon that starts partway through one.
   slots = horizon.ceil_div(slot_width) + 1
-  Pacer { horizon, wheel: Wheel.new(slot_width, slots), ledger: Ledger.new() }
+  Pacer { horizon, wheel: Wheel.new(slot_width, slots), ledger: Ledger.new(slot_width) }
 }
 
 // Sets the most packets that `release` or `next_batch` may return at once. None lifts the cap.
@@ -405,6 +406,37 @@ export fn Pacer.next_batch(edit self) waits -> List<Packet> fails NoAnswer uses 
   }
 
   @take_due(now)
+}
+
+// Removes and returns all of a flow's packets, due or not, in the order they would have left. The
+// largest batch doesn't apply.
+export fn Pacer.withdraw(edit self, flow: u64) -> List<Packet> {
+  claim terminates
+  claim never panics
+  claim @now == old @now
+
+  // Every other packet stays, with its stamp and its place among those with the same one.
+  claim result.sorted((a, b) => a.stamp < b.stamp)
+  claim every stamp: Int {
+    with_stamp(result, stamp) == with_flow((old self).waiting(stamp), flow)
+      and @waiting(stamp) == without_flow((old self).waiting(stamp), flow)
+  }
+
+  // No other flow loses a packet, and this one has all its room back.
+  claim every packet in result { packet.flow == flow }
+  claim @waiting_for(flow) == Amount { packets: 0, bytes: 0 }
+
+  ticks = @ledger.remove_flow(flow)
+  var taken = List<Packet>()
+  if ticks.any(tick => tick < @wheel.next_tick) {
+    taken = @left_over.filter(packet => packet.flow == flow).into_list()
+    @left_over.retain(packet => packet.flow != flow)
+    @left_over.shrink_to_fit()
+    taken.append(take_flow(edit @due, flow))
+  }
+
+  taken.append(@wheel.withdraw(flow, ticks))
+  take_sorted(edit taken)
 }
 
 // Returns the first time at which `release` would return a packet, or none if nothing is queued.

@@ -245,6 +245,36 @@ test "a limit may be zero, and can be lifted" {
   expect pacer.waiting_for(1) == amount(2, 1)
 }
 
+test "a withdrawal takes what a full batch left behind, and the flow can be used again" {
+  var pacer = six_in_two_flows()
+  pacer.set_largest_batch(2)
+  expect pacer.release(20) == lettered("db")
+  expect pacer.waiting_for(1) == amount(3, 410)
+  expect pacer.withdraw(1) == lettered("acf")
+  expect pacer.next_due() == 40
+  pacer.enqueue(packet(31, "g", 1), 20)
+  expect pacer.release(40) == lettered("e") + [packet(31, "g", 1)]
+}
+
+test "a withdrawal keeps ties in order, wherever they wait, and makes room at once" {
+  var pacer = Pacer.new(10, 30)
+  pacer.set_largest_batch(1)
+  pacer.set_flow_limit(Limit { packets: 5 })
+  for name in ["a", "b"] { pacer.enqueue(packet(10, name), 0) }
+  pacer.enqueue(packet(10, "x", 1), 0)
+  expect names(pacer.release(10)) == "a"
+  pacer.enqueue(packet(0, "c"), 10)
+
+  // The ring has four slots, so the last three of these are in the one that b was in.
+  for (stamp, name) in [(50, "f"), (41, "d"), (41, "e")] { pacer.enqueue(packet(stamp, name), 20) }
+  pacer.enqueue(packet(45, "y", 1), 20)
+  expect pacer.enqueue(packet(30, "g"), 20) fails FlowFull {}
+  expect names(pacer.withdraw(0)) == "b c d e f"
+  pacer.enqueue(packet(30, "g"), 20)
+  pacer.set_largest_batch(none)
+  expect names(pacer.release(50)) == "x g y"
+}
+
 type SmallFlow = u64 where it <= 2
 type SmallWidth = Int where 1 <= it <= 12
 type Lead = Int where -20 <= it <= 150
@@ -262,6 +292,7 @@ type Action =
   | cap(SmallBatch?)
   | limit_flows(SmallLimit)
   | limit_pacer(SmallLimit)
+  | withdraw(SmallFlow)
 
 fn amount_of(packets: [Packet]) -> Amount {
   amount(packets.size, packets.sum(queued => queued.payload.size))
@@ -316,6 +347,10 @@ test "a pacer agrees with a sorted list" (width: SmallWidth, horizon: u8, action
         }
 
         latest_call = now
+      }
+      :withdraw(flow) => {
+        expect pacer.withdraw(flow) == model.filter(waiting => waiting.flow == flow)
+        model.retain(waiting => waiting.flow != flow)
       }
       :collect => {
         batch = pacer.release(now)
@@ -379,6 +414,17 @@ test "nor for what a full batch left over" with SenderClock = FakeClock { time: 
   expect SenderClock.sleep_until never called
   expect names(pacer.next_batch()) == "e"
   expect SenderClock.sleep_until.calls.map(call => call.args.time) == [40]
+}
+
+test "it isn't woken for packets that were withdrawn" with SenderClock = FakeClock {} {
+  var pacer = six_in_two_flows()
+  expect pacer.withdraw(1) == lettered("dacf")
+  expect pacer.withdraw(1) == []
+  expect pacer.next_batch() == lettered("b")
+  expect SenderClock.sleep_until.calls.map(call => call.args.time) == [20]
+  expect pacer.next_batch() == lettered("e")
+  expect SenderClock.sleep_until.calls.map(call => call.args.time) == [20, 40]
+  expect pacer.next_due() is none
 }
 
 test "after waking early it sleeps again" with SenderClock = FakeClock { errors: [-1, -30] } {
