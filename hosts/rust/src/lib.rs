@@ -19,6 +19,11 @@ impl Flow {
     pub fn new(number: u64, gap: i64) -> Flow {
         Flow { number, gap, next_stamp: 0 }
     }
+
+    /// Changes the gap. The next packet keeps its turn, and the new gap follows it.
+    pub fn set_gap(&mut self, gap: i64) {
+        self.gap = gap;
+    }
 }
 
 /// What became of a packet that was sent: it was queued, or else refused for one of three reasons.
@@ -55,6 +60,18 @@ impl<C: SenderClock> Sender<C> {
             Err(Error::Failed(PacerEnqueueFailure::PacerFull(_))) => Ok(Sent::PacerFull),
             Err(error) => Err(error.into()),
         }
+    }
+
+    /// Takes back all of a flow's waiting packets, in the order they would have left. The flow's
+    /// next turn becomes the first one's stamp, or the present if that has passed.
+    pub fn withdraw(&mut self, flow: &mut Flow) -> Result<Vec<Packet>, BoxError> {
+        // `send` moves a turn that has passed to the present. So there's no need to read the clock
+        // here, where a fault could lose the packets.
+        let packets = self.pacer.withdraw(flow.number)?;
+        if let Some(first) = packets.first() {
+            flow.next_stamp = first.stamp;
+        }
+        Ok(packets)
     }
 
     /// Writes each batch that's due by `time`, and returns at that time. If that has passed, it

@@ -15,7 +15,7 @@ const RUNS: u64 = 3000;
 /// The runs from this seed on keep changing their largest batch.
 const FIRST_CAPPED: u64 = 1000;
 
-/// Those from this seed on also keep changing their limits.
+/// Those from this seed on also keep changing their limits and gaps, and withdrawing flows.
 const FIRST_LIMITED: u64 = 2000;
 
 /// SplitMix64.
@@ -57,12 +57,13 @@ struct Run {
     horizon: i64,
     sender: Sender<ScriptedClock>,
     flows: Vec<ModelFlow>,
-    /// Every packet that was accepted, in the order that they should leave.
+    /// Every packet that was accepted and not withdrawn, in the order that they should leave.
     accepted: Vec<Packet>,
     flow_limit: Limit,
     pacer_limit: Limit,
     /// What became of each packet that was sent.
     sent: Vec<Sent>,
+    withdrawn: usize,
     failed_calls: usize,
     dropped_calls: usize,
 }
@@ -103,6 +104,7 @@ impl Run {
             flow_limit: Limit { packets: None, bytes: None },
             pacer_limit: Limit { packets: None, bytes: None },
             sent: Vec::new(),
+            withdrawn: 0,
             failed_calls: 0,
             dropped_calls: 0,
         }
@@ -129,7 +131,7 @@ impl Run {
     }
 
     fn send(&mut self) {
-        let mut payload = (self.accepted.len() as u32).to_le_bytes().to_vec();
+        let mut payload = (self.sent.len() as u32).to_le_bytes().to_vec();
         payload.extend((0..self.random.within(0..=20)).map(|_| self.random.within(0..=255) as u8));
         let chosen = self.random.within(0..=self.flows.len() as i64 - 1) as usize;
         let stamp = self.flows[chosen].turn.max(self.now());
@@ -170,6 +172,27 @@ impl Run {
         self.pacer_limit = Limit { packets: up_to(16), bytes: up_to(240) };
         self.sender.pacer.set_flow_limit(&self.flow_limit).unwrap();
         self.sender.pacer.set_pacer_limit(&self.pacer_limit).unwrap();
+    }
+
+    /// May withdraw a flow, and may change its gap.
+    fn change_a_flow(&mut self) {
+        let chosen = self.random.within(0..=self.flows.len() as i64 - 1) as usize;
+        let now = self.now();
+        let flow = &mut self.flows[chosen];
+        if self.random.one_of(&[true, false]) {
+            let waiting = self.accepted.split_off(self.sender.link.delivered.len());
+            let (taken, kept): (Vec<_>, Vec<_>) =
+                waiting.into_iter().partition(|packet| packet.flow == chosen as u64);
+            assert_eq!(self.sender.withdraw(&mut flow.real).unwrap(), taken);
+            flow.turn = taken.first().map_or(flow.turn, |first| first.stamp.max(now));
+            self.accepted.extend(kept);
+            self.withdrawn += taken.len();
+        }
+        if self.random.one_of(&[true, false, false]) {
+            flow.gap = self.random.within(0..=3 * self.width);
+            flow.real.set_gap(flow.gap);
+        }
+        self.check();
     }
 
     /// Writes what's due by `until`, or with none, all that's queued.
@@ -288,9 +311,13 @@ impl Run {
             }
             if self.seed >= FIRST_LIMITED {
                 self.change_limits();
+                self.change_a_flow();
             }
             for _ in 0..self.random.within(0..=10) {
                 self.send();
+            }
+            if self.seed >= FIRST_LIMITED {
+                self.change_a_flow();
             }
             let until = (self.random.within(1..=10) > 1).then(|| self.some_time());
             write(self, until);
@@ -311,7 +338,7 @@ impl Run {
 #[test]
 fn on_a_perfect_clock_it_wakes_and_writes_just_when_each_slot_ends() {
     let (mut accepted, mut refused, mut ties) = (0, 0, 0);
-    let (mut flow_full, mut pacer_full) = (0, 0);
+    let (mut flow_full, mut pacer_full, mut withdrawn) = (0, 0, 0);
     for seed in 0..RUNS {
         let mut run = Run::new(seed);
         run.play(|run, until| {
@@ -330,10 +357,12 @@ fn on_a_perfect_clock_it_wakes_and_writes_just_when_each_slot_ends() {
         refused += run.count(Sent::BeyondHorizon);
         flow_full += run.count(Sent::FlowFull);
         pacer_full += run.count(Sent::PacerFull);
+        withdrawn += run.withdrawn;
         ties += run.accepted.windows(2).filter(|pair| pair[0].stamp == pair[1].stamp).count();
     }
     assert!(accepted > 60_000 && refused > 20_000 && ties > 10_000, "{accepted} {refused} {ties}");
     assert!(flow_full > 3000 && pacer_full > 3000, "{flow_full} {pacer_full}");
+    assert!(withdrawn > 3000, "{withdrawn}");
 }
 
 #[test]

@@ -76,6 +76,46 @@ fn an_idle_flow_does_not_save_up_a_burst() {
     assert_eq!(writes(&sender.link), "a@5010 b@5110");
 }
 
+#[test]
+fn a_flow_can_be_withdrawn_and_sent_again_at_a_new_pace() {
+    let (mut sender, mut flow) = (sender::<SimulatedClock>(10, 1000), Flow::new(1, 100));
+    sender.pacer.set_flow_limit(&Limit { packets: Some(2), bytes: None }).unwrap();
+    assert_eq!(send_all(&mut sender, &mut flow, "xyz"), [Queued, Queued, FlowFull]);
+    block_on(sender.run_until(50)).unwrap();
+    assert_eq!(writes(&sender.link), "x@0");
+    assert_eq!(send_all(&mut sender, &mut flow, "z"), [Queued]);
+
+    let packet = |stamp, name| Packet { flow: 1, stamp, payload: vec![name] };
+    assert_eq!(sender.withdraw(&mut flow).unwrap(), [packet(100, b'y'), packet(200, b'z')]);
+    flow.set_gap(300);
+    assert_eq!(send_all(&mut sender, &mut flow, "yz"), [Queued, Queued]);
+    block_on(sender.flush()).unwrap();
+    assert_eq!(writes(&sender.link), "x@0 y@100 z@400");
+}
+
+#[test]
+fn after_overdue_packets_are_withdrawn_the_turn_is_the_present() {
+    let (mut sender, mut flow) = (sender::<ScriptedClock>(10, 1000), Flow::new(1, 100));
+    send_all(&mut sender, &mut flow, "abc");
+    sender.clock.time.set(150);
+    assert_eq!(sender.withdraw(&mut flow).unwrap().len(), 3);
+    send_all(&mut sender, &mut flow, "de");
+    block_on(sender.flush()).unwrap();
+    assert_eq!(writes(&sender.link), "d@150 e@250");
+}
+
+#[test]
+fn neither_an_empty_withdrawal_nor_a_new_gap_moves_the_turn() {
+    let (mut sender, mut flow) = (sender::<SimulatedClock>(10, 1000), Flow::new(1, 100));
+    send_all(&mut sender, &mut flow, "a");
+    block_on(sender.run_until(50)).unwrap();
+    assert_eq!(sender.withdraw(&mut flow).unwrap(), []);
+    flow.set_gap(20);
+    send_all(&mut sender, &mut flow, "bc");
+    block_on(sender.flush()).unwrap();
+    assert_eq!(writes(&sender.link), "a@0 b@100 c@120");
+}
+
 // Each frame takes longer to make than it lasts, so each time to run until has already passed.
 #[test]
 fn a_sender_that_has_fallen_behind_still_writes_what_is_due() {
