@@ -5,7 +5,7 @@ use common::processor_time;
 use sender::clock::SimulatedClock;
 use std::collections::VecDeque;
 use std::time::{Duration, Instant};
-use stet_pacer::{stet::block_on, Pacer, Packet, SenderClock};
+use stet_pacer::{stet::block_on, Amount, Pacer, Packet, SenderClock};
 
 const PACKETS: u32 = 1_000_000;
 const SECOND: i64 = 1_000_000_000;
@@ -114,4 +114,78 @@ fn a_million_overdue_packets_come_out_in_tens_within_ten_seconds() {
 #[test]
 fn packets_that_come_due_meanwhile_do_not_slow_the_drain() {
     drain_a_million_in_tens(1_000_000, true);
+}
+
+/// Returns packet `n` of a million that are stamped 100 ns apart, and shared out among flows.
+fn in_turn(n: u64, flows: u64) -> Packet {
+    Packet { flow: n % flows, stamp: 100 * n as i64, payload: vec![n as u8] }
+}
+
+fn a_million_in_turn(flows: u64) -> Pacer {
+    let mut pacer = Pacer::new(1000, SECOND / 10).unwrap();
+    for n in 1..=PACKETS {
+        pacer.enqueue(&in_turn(n.into(), flows), 0).unwrap();
+    }
+    pacer
+}
+
+fn withdraw_a_million(flows: u64) {
+    let start = processor_time();
+    let mut pacer = a_million_in_turn(flows);
+    let queuing = processor_time() - start;
+
+    let start = processor_time();
+    for first in 1..=flows {
+        let expected = (first..=PACKETS.into()).step_by(flows as usize).map(|n| in_turn(n, flows));
+        assert!(pacer.withdraw(first % flows).unwrap().into_iter().eq(expected));
+        if first % 1000 == 0 || first == flows {
+            assert!(processor_time() - start < Duration::from_secs(10), "at flow {first}");
+        }
+    }
+    let withdrawing = processor_time() - start;
+    assert_eq!(pacer.waiting_in_all().unwrap(), Amount { packets: 0, bytes: 0 });
+    assert_eq!(pacer.next_due().unwrap(), None);
+
+    let mut pacer = a_million_in_turn(flows);
+    let start = processor_time();
+    while let Some(due) = pacer.next_due().unwrap() {
+        assert_eq!(pacer.release(due).unwrap().len(), 10);
+    }
+    let [queuing, releasing, withdrawing] =
+        [queuing, processor_time() - start, withdrawing].map(|time| time / PACKETS);
+    println!("{flows} flows: {queuing:?} to queue, {releasing:?} to release, {withdrawing:?} to withdraw");
+}
+
+#[test]
+fn a_million_packets_are_withdrawn_flow_by_flow_within_ten_seconds() {
+    for flows in [1, 10_000, PACKETS.into()] {
+        withdraw_a_million(flows);
+    }
+}
+
+// Flow 1 has a million packets in one slot, and then overdue. Visiting them for each of these
+// withdrawals would take many minutes.
+#[test]
+fn a_withdrawal_does_not_visit_packets_where_the_flow_has_none() {
+    let mut pacer = Pacer::new(10, 30).unwrap();
+    let packet = |flow, stamp| Packet { flow, stamp, payload: vec![0] };
+    for _ in 0..PACKETS {
+        pacer.enqueue(&packet(1, 50), 20).unwrap();
+    }
+
+    let start = processor_time();
+    for (now, stamp) in [(20, 40), (50, 60)] {
+        for _ in 0..100_000 {
+            pacer.enqueue(&packet(2, stamp), now).unwrap();
+            assert_eq!(pacer.withdraw(2).unwrap(), [packet(2, stamp)]);
+            assert_eq!(pacer.withdraw(3).unwrap(), []);
+            assert!(processor_time() - start < Duration::from_secs(10));
+        }
+    }
+
+    // One that has an overdue packet does visit them.
+    pacer.enqueue(&packet(2, 50), 50).unwrap();
+    let start = processor_time();
+    assert_eq!(pacer.withdraw(2).unwrap(), [packet(2, 50)]);
+    println!("{:?} to withdraw a packet from among a million", processor_time() - start);
 }

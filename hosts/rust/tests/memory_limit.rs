@@ -4,7 +4,7 @@ mod common;
 use common::{sender, ScriptedClock};
 use sender::{Flow, Sent};
 use stet_pacer::stet::{block_on, Limits};
-use stet_pacer::{Pacer, Packet};
+use stet_pacer::{Limit, Pacer, Packet};
 
 const MILLISECOND: i64 = 1_000_000;
 
@@ -46,5 +46,31 @@ fn a_sender_flushes_a_backlog_of_large_or_tiny_packets() {
         block_on(one_mebibyte().over(sender.flush())).unwrap();
         let stamps = sender.link.delivered.iter().map(|(_, packet)| packet.stamp);
         assert!(stamps.eq((0..count).map(|n| n * 10)));
+    }
+}
+
+// The flow shares its one slot with 200,000 tiny packets. They're all ahead, or overdue, or were
+// left behind by a full batch.
+#[test]
+fn a_flow_whose_limit_fits_is_withdrawn_from_a_large_backlog() {
+    for (now, is_left_behind) in [(0, false), (MILLISECOND, false), (MILLISECOND, true)] {
+        let mut pacer = Pacer::new(MILLISECOND, 50 * MILLISECOND).unwrap();
+        pacer.set_largest_batch(Some(1)).unwrap();
+        pacer.set_flow_limit(&Limit { packets: Some(500), bytes: Some(600_000) }).unwrap();
+        for n in 0..200_000 {
+            let packet = Packet { flow: 2 + n / 500, stamp: 1 + n as i64, payload: vec![0] };
+            pacer.enqueue(&packet, 0).unwrap();
+        }
+        let packets: Vec<Packet> =
+            (1..=500).map(|n| Packet { flow: 1, stamp: n * 100, payload: vec![0; 1200] }).collect();
+        for packet in &packets {
+            pacer.enqueue(packet, 0).unwrap();
+        }
+        pacer.enqueue(&Packet { flow: 0, stamp: now, payload: vec![0] }, now).unwrap();
+        if is_left_behind {
+            assert_eq!(pacer.release(now).unwrap().len(), 1);
+        }
+
+        assert!(one_mebibyte().run(|| pacer.withdraw(1)).unwrap() == packets);
     }
 }

@@ -1,0 +1,87 @@
+//! Measures the memory that the pacer holds. There's just one test, since the measure is of the
+//! whole process. To see the figures, pass `--nocapture`.
+#![cfg(target_os = "linux")]
+use stet_pacer::{stet::Error, Amount, Limit, Pacer, PacerEnqueueFailure, Packet};
+
+fn resident_bytes() -> i64 {
+    let status = std::fs::read_to_string("/proc/self/status").unwrap();
+    let line = status.lines().find_map(|line| line.strip_prefix("VmRSS:")).unwrap();
+    1024 * line.trim_end_matches("kB").trim().parse::<i64>().unwrap()
+}
+
+/// Checks that memory grows by less than 10 MB while `work` uses each of `count` new pacers.
+fn assert_stays_small(count: usize, work: fn(&mut Pacer)) {
+    let mut pacers: Vec<Pacer> = (0..count).map(|_| Pacer::new(10, 10_000).unwrap()).collect();
+    let before = resident_bytes();
+    pacers.iter_mut().for_each(work);
+    let growth = resident_bytes() - before;
+    println!("memory grew by {growth} bytes");
+    assert!(growth < 10_000_000, "memory grew by {growth} bytes");
+}
+
+fn a_flow_offers_far_more_than_its_limit(pacer: &mut Pacer) {
+    pacer.set_flow_limit(&Limit { packets: Some(100), bytes: None }).unwrap();
+    let packet = Packet { flow: 1, stamp: 50, payload: vec![0; 1200] };
+    for offered in 0..500_000 {
+        match pacer.enqueue(&packet, 0) {
+            Ok(()) => assert!(offered < 100),
+            Err(error) => assert!(matches!(error, Error::Failed(PacerEnqueueFailure::FlowFull(_)))),
+        }
+    }
+    assert_eq!(pacer.waiting_for(1).unwrap(), Amount { packets: 100, bytes: 120_000 });
+    assert_eq!(pacer.flow_full_count().unwrap(), 499_900);
+    pacer.enqueue(&Packet { flow: 2, ..packet }, 0).unwrap();
+}
+
+fn two_million_flows_come_and_go(pacer: &mut Pacer) {
+    for flow in 0..2_000_000 {
+        let now = flow as i64 * 10;
+        let packet = Packet { flow, stamp: now + 5, payload: vec![0; 1200] };
+        pacer.enqueue(&packet, now).unwrap();
+        match flow % 2 {
+            0 => assert_eq!(pacer.release(now + 10).unwrap(), [packet]),
+            _ => assert_eq!(pacer.withdraw(flow).unwrap(), [packet]),
+        }
+    }
+}
+
+fn a_million_flows_are_refused(pacer: &mut Pacer) {
+    pacer.set_pacer_limit(&Limit { packets: Some(0), bytes: None }).unwrap();
+    for flow in 0..1_000_000 {
+        pacer.enqueue(&Packet { flow, stamp: 50, payload: vec![] }, 0).unwrap_err();
+    }
+}
+
+fn one_flow_always_has_a_packet_waiting(pacer: &mut Pacer) {
+    for now in (0..20_000_000).step_by(10) {
+        pacer.enqueue(&Packet { flow: 1, stamp: now + 10, payload: vec![] }, now).unwrap();
+        assert_eq!(pacer.release(now).unwrap().len(), usize::from(now > 0));
+    }
+}
+
+fn bursts_are_withdrawn_from_slots_that_stay_occupied(pacer: &mut Pacer) {
+    for stamp in (10..=10_000).step_by(10) {
+        pacer.enqueue(&Packet { flow: 1, stamp, payload: vec![] }, 0).unwrap();
+        for _ in 0..1000 {
+            pacer.enqueue(&Packet { flow: 2, stamp, payload: vec![] }, 0).unwrap();
+        }
+        assert_eq!(pacer.withdraw(2).unwrap().len(), 1000);
+    }
+}
+
+fn a_crowd_of_flows_waits_and_then_leaves(pacer: &mut Pacer) {
+    for flow in 0..10_000 {
+        pacer.enqueue(&Packet { flow, stamp: 50, payload: vec![] }, 0).unwrap();
+    }
+    assert_eq!(pacer.release(50).unwrap().len(), 10_000);
+}
+
+#[test]
+fn only_what_is_waiting_takes_memory() {
+    assert_stays_small(1, a_flow_offers_far_more_than_its_limit);
+    assert_stays_small(1, two_million_flows_come_and_go);
+    assert_stays_small(1, a_million_flows_are_refused);
+    assert_stays_small(1, one_flow_always_has_a_packet_waiting);
+    assert_stays_small(1, bursts_are_withdrawn_from_slots_that_stay_occupied);
+    assert_stays_small(100, a_crowd_of_flows_waits_and_then_leaves);
+}
