@@ -1,6 +1,8 @@
 // Counts the packets that are waiting, for each flow and in all, and knows which slots each
 // flow's are in.
 
+part proofs/ledger
+
 import ./wheel { Packet, Width, tick_for, with_flow, with_stamp, without_flow }
 
 // A number of packets, and the size of their payloads together.
@@ -40,22 +42,26 @@ type Account {
   // How many of the flow's packets are due at each tick that has any.
   ticks: Map<Int, Int> = Map(),
 }
+  claim every _, count in @ticks { count > 0 }
 
 spec fn Account.describes(self, packets: [Packet], width: Width) -> Bool {
-  @amount.measures(packets) and every tick: Int {
-    match @ticks.get(tick) {
-      some(count) => count > 0 and count == count_at(packets, tick, width)
-      none => count_at(packets, tick, width) == 0
-    }
-  }
+  @amount.measures(packets) and every tick: Int { @count(tick) == count_at(packets, tick, width) }
 }
+
+spec fn Account.count(self, tick: Int) -> Int { @ticks.get(tick) else 0 }
 
 spec fn count_at(packets: [Packet], tick: Int, width: Width) -> Int {
   packets.count(packet => tick_for(packet.stamp, width) == tick)
 }
 
 pub spec fn Amount.measures(self, packets: [Packet]) -> Bool {
-  @packets == packets.size and @bytes == packets.sum(packet => packet.payload.size)
+  @packets == packets.size and @bytes == payload_bytes(packets)
+}
+
+pub spec fn payload_bytes(packets: [Packet]) -> Int {
+  claim result >= 0
+
+  packets.sum(packet => packet.payload.size)
 }
 
 pub fn Ledger.new(width: Width) -> Ledger {
@@ -79,29 +85,74 @@ pub fn Ledger.add(edit self, packet: Packet) {
   @packets = proof_only(@packets + [packet])
 }
 
-// Stops counting a packet, which has to be the first of those with its stamp.
-pub fn Ledger.remove(edit self, packet: Packet) {
+// Stops counting the packets of a batch, which have to be the first of those with their stamps.
+pub fn Ledger.remove_batch(edit self, batch: [Packet]) {
+  proved require every stamp: Int {
+    with_stamp(batch, stamp).is_prefix_of(with_stamp(@packets, stamp))
+  }
+
+  claim every stamp: Int {
+    with_stamp(batch, stamp) + with_stamp(@packets, stamp) == with_stamp(old @packets, stamp)
+  }
+
+  for at, packet in batch {
+    invariant every stamp: Int {
+      with_stamp(batch[..at], stamp) + with_stamp(@packets, stamp)
+        == with_stamp(old @packets, stamp)
+    }
+
+    proof next_is_first(batch, at, @packets, old @packets)
+    @remove(packet)
+    prove batch[..at + 1] == batch[..at] + [packet]
+  }
+
+  @shrink_if_sparse()
+}
+
+fn Ledger.remove(edit self, packet: Packet) {
   proved require with_stamp(@packets, packet.stamp).first() == packet
   claim every stamp: Int {
     with_stamp([packet], stamp) + with_stamp(@packets, stamp) == with_stamp(old @packets, stamp)
   }
 
+  spec at = place_of(@packets, packet.stamp)
+  proof removing_keeps_each_stamp(@packets, packet)
+  proof removing_from_a_flow(@packets, at, @width)
+  spec own = with_flow(@packets, packet.flow)
+  spec rest = with_flow(@packets.without(at), packet.flow)
+  prove count_at(rest, tick_for(packet.stamp, @width), @width) >= 0 and payload_bytes(rest) >= 0
+  prove payload_bytes(@packets.without(at)) >= 0
   @total.remove(packet)
   edit account = @accounts[packet.flow]
+  prove account.describes(own, @width)
   account.remove(packet, @width)
+  prove account.describes(rest, @width)
   if account.amount.packets == 0 { @accounts.swap_remove(packet.flow) }
-  @packets = proof_only(@packets.without(@packets.find(packet) else 0))
-  @shrink_if_sparse()
+  @packets = proof_only(@packets.without(at))
 }
 
 // Stops counting all of a flow's packets, and returns the ticks at which they were due.
 pub fn Ledger.remove_flow(edit self, flow: u64) -> List<Int> {
   claim @packets == without_flow(old @packets, flow)
+
+  // The ticks are just those where the flow had packets, so a withdrawal visits no other slot.
   claim every tick: Int {
     result.has(tick) == (count_at(with_flow(old @packets, flow), tick, @width) > 0)
   }
 
+  claim every stamp: Int {
+    if with_stamp(with_flow(old @packets, flow), stamp) != [] {
+      result.has(tick_for(stamp, @width))
+    }
+  }
+
+  proof removing_a_flow(@packets, flow)
+  proof stamps_have_ticks(with_flow(@packets, flow), @width)
   account = @accounts.swap_remove(flow) else return []
+  prove account.amount.packets > 0
+    and account.amount.bytes >= 0
+    and @total.packets >= 0
+    and @total.bytes >= 0
   @total.packets -= account.amount.packets
   @total.bytes -= account.amount.bytes
   @packets = proof_only(without_flow(@packets, flow))
@@ -126,6 +177,14 @@ fn Account.add(edit self, packet: Packet, width: Width) {
 }
 
 fn Account.remove(edit self, packet: Packet, width: Width) {
+  proved require @amount.packets > 0, @amount.bytes >= 0, @count(tick_for(packet.stamp, width)) > 0
+  claim @amount.packets == old @amount.packets - 1
+  claim @amount.bytes == old @amount.bytes - packet.payload.size
+  claim every tick: Int {
+    @count(tick)
+      == (old self).count(tick) - if tick == tick_for(packet.stamp, width) { 1 } else { 0 }
+  }
+
   @amount.remove(packet)
   tick = packet.stamp.ceil_div(width)
   edit count = @ticks[tick]
@@ -139,6 +198,8 @@ fn Amount.add(edit self, packet: Packet) {
 }
 
 fn Amount.remove(edit self, packet: Packet) {
+  proved require @packets > 0, @bytes >= 0
+
   @packets -= 1
   @bytes -= packet.payload.size
 }

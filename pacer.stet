@@ -5,8 +5,11 @@ pub module
 
 part proofs/history, proofs/pacer, proofs/sorting
 
-import ./ledger { Ledger }
-import ./wheel { Wheel, has_own_stamp, take_flow, tick_for, with_flow, with_stamp, without_flow }
+import ./ledger { Ledger, payload_bytes }
+import ./wheel {
+  Wheel, flow_and_stamp_commute, has_only_flow, has_own_stamp, lacks_flow, take_flow, tick_for,
+  with_flow, with_stamp, without_flow,
+}
 
 // A panic would close the sender's handle, and lose every packet that's queued.
 must only panic explicitly
@@ -150,7 +153,7 @@ spec fn Pacer.is_in_horizon(self, stamp: Int, now: Int) -> Bool {
 
 spec fn Limit.allows(self, packets: [Packet]) -> Bool {
   (if @packets is some(most) { packets.size <= most })
-    and if @bytes is some(most) { packets.sum(packet => packet.payload.size) <= most }
+    and if @bytes is some(most) { payload_bytes(packets) <= most }
 }
 
 spec fn Pacer.has_same_packets(self, other: Pacer) -> Bool {
@@ -426,16 +429,30 @@ export fn Pacer.withdraw(edit self, flow: u64) -> List<Packet> {
   claim every packet in result { packet.flow == flow }
   claim @waiting_for(flow) == Amount { packets: 0, bytes: 0 }
 
+  spec before = self
+  proof flow_and_stamp_commute(@ledger.packets, flow)
+  proof flow_and_stamp_commute(@left_over.items(), flow)
+  proof flow_and_stamp_commute(@due, flow)
   ticks = @ledger.remove_flow(flow)
+  prove every stamp: Int {
+    if with_flow((old self).waiting(stamp), flow) != [] { ticks.has(tick_for(stamp, @wheel.width)) }
+  }
+
   var taken = List<Packet>()
   if ticks.any(tick => tick < @wheel.next_tick) {
     taken = @left_over.filter(packet => packet.flow == flow).into_list()
     @left_over.retain(packet => packet.flow != flow)
     @left_over.shrink_to_fit()
     taken.append(take_flow(edit @due, flow))
+  } else {
+    proof before.has_none_due(flow, ticks)
   }
 
+  prove @left_over.items() == without_flow(old @left_over.items(), flow)
+    and @due == without_flow(old @due, flow)
+  prove taken == with_flow(old @left_over.items(), flow) + with_flow(old @due, flow)
   taken.append(@wheel.withdraw(flow, ticks))
+  proof has_only_flow(taken, flow)
   take_sorted(edit taken)
 }
 
@@ -520,7 +537,11 @@ fn Pacer.take_due(edit self, now: Time) -> List<Packet> {
     prove batch + @left_over.items() == all
   }
 
-  for packet in batch { @ledger.remove(packet) }
+  prove every stamp: Int {
+    with_stamp(batch, stamp) + @waiting(stamp) == before.waiting(stamp)
+  }
+
+  @ledger.remove_batch(batch)
 
   proof @split_gives_batch(before, batch)
   batch

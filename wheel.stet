@@ -140,14 +140,42 @@ pub fn Wheel.withdraw(edit self, flow: u64, ticks: [Int]) -> List<Packet> {
   }
 
   var taken = List<Packet>()
-  for tick in ticks {
-    if tick < @next_tick { continue }  // Its slot now stands for a later tick.
+  for at, tick in ticks {
+    invariant @width == old @width and @size() == old @size() and @next_tick == old @next_tick
+    invariant every stamp: Int {
+      if ticks[..at].has(tick_for(stamp, @width)) {
+        with_stamp(taken, stamp) == with_flow((old self).stamped(stamp), flow)
+          and @stamped(stamp) == without_flow((old self).stamped(stamp), flow)
+      } else {
+        with_stamp(taken, stamp) == [] and @stamped(stamp) == (old self).stamped(stamp)
+      }
+    }
 
-    slot = tick % @slots.size
-    taken.append(take_flow(edit @slots[slot], flow))
-    if @slots[slot].is_empty() { @occupied.remove(slot) }
+    taken.append(@withdraw_at(flow, tick))
   }
 
+  taken
+}
+
+fn Wheel.withdraw_at(edit self, flow: u64, tick: Int) -> List<Packet> {
+  claim @width == old @width and @size() == old @size() and @next_tick == old @next_tick
+  claim every stamp: Int {
+    if tick_for(stamp, @width) == tick {
+      with_stamp(result, stamp) == with_flow((old self).stamped(stamp), flow)
+        and @stamped(stamp) == without_flow((old self).stamped(stamp), flow)
+    } else {
+      with_stamp(result, stamp) == [] and @stamped(stamp) == (old self).stamped(stamp)
+    }
+  }
+
+  // Any other tick's slot stands for a different one.
+  if tick < @next_tick or tick - @next_tick >= @slots.size { return [] }
+
+  slot = tick % @slots.size
+  prove slot == slot_for(tick, @slots.size)
+  proof flow_and_stamp_commute(@slots[slot], flow)
+  taken = take_flow(edit @slots[slot], flow)
+  if @slots[slot].is_empty() { @occupied.remove(slot) }
   taken
 }
 

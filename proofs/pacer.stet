@@ -44,11 +44,41 @@ proof fn Pacer.split_gives_batch(self, before: Pacer, batch: [Packet]) {
   }
 }
 
-// Only a count of refusals that's about to overflow can make `enqueue` panic.
+// Only a count of refusals, or of what's waiting, that's about to overflow can make `enqueue`
+// panic.
 fn enqueue_with_room_to_count(edit pacer: Pacer, packet: Packet, now: Time) {
   require max(pacer.refused_count(), max(pacer.flow_full_count(), pacer.pacer_full_count()))
     < Int.max_value()
+  require pacer.ledger.total.packets < Int.max_value()
+  require pacer.ledger.total.bytes + packet.payload.size <= Int.max_value()
   claim never panics
 
+  proof flow_is_part(pacer.all_waiting(), packet.flow)
   pacer.enqueue(packet, now) catch _ {}
+}
+
+// A flow with no tick that has passed has no packets that are due.
+proof fn Pacer.has_none_due(self, flow: u64, ticks: [Int]) {
+  require every stamp: Int {
+    if with_flow(@waiting(stamp), flow) != [] { ticks.has(tick_for(stamp, @wheel.width)) }
+  }
+
+  require every tick in ticks { tick >= @wheel.next_tick }
+  claim with_flow(@left_over.items(), flow) == [] and with_flow(@due, flow) == []
+
+  prove every stamp: Int {
+    if @is_due(stamp, @now) { with_flow(@waiting(stamp), flow) == [] }
+  }
+
+  prove every stamp: Int {
+    if not @is_due(stamp, @now) { with_stamp(@left_over.items(), stamp) == [] }
+  }
+
+  lacks_flow(@left_over.items(), flow)
+  lacks_flow(@due, flow)
+}
+
+proof fn flow_is_part(packets: [Packet], flow: u64) {
+  claim with_flow(packets, flow).size <= packets.size
+  claim payload_bytes(with_flow(packets, flow)) <= payload_bytes(packets)
 }

@@ -32,3 +32,65 @@ proof fn Wheel.has_stamp_for(self, tick: Int) {
 
   prove tick_for(@slot_at(tick)[0].stamp, @width) == tick
 }
+
+pub proof fn with_flow_joins(a: [Packet], b: [Packet], flow: u64) {
+  about with_flow(a + b, flow)
+  claim with_flow(a + b, flow) == with_flow(a, flow) + with_flow(b, flow)
+}
+
+pub proof fn without_flow_joins(a: [Packet], b: [Packet], flow: u64) {
+  about without_flow(a + b, flow)
+  claim without_flow(a + b, flow) == without_flow(a, flow) + without_flow(b, flow)
+}
+
+pub proof fn flow_splits(packets: [Packet], flow: u64) {
+  about without_flow(packets, flow)
+  claim with_flow(without_flow(packets, flow), flow) == []
+  claim without_flow(without_flow(packets, flow), flow) == without_flow(packets, flow)
+  claim if with_flow(packets, flow) == [] { without_flow(packets, flow) == packets }
+}
+
+// It doesn't matter whether packets are picked by their stamp first, or by their flow.
+pub proof fn flow_and_stamp_commute(packets: [Packet], flow: u64) {
+  claim every stamp: Int {
+    with_stamp(with_flow(packets, flow), stamp) == with_flow(with_stamp(packets, stamp), flow)
+      and with_stamp(without_flow(packets, flow), stamp)
+        == without_flow(with_stamp(packets, stamp), flow)
+  } by {
+    commute_at(packets, flow, stamp)
+  }
+}
+
+proof fn commute_at(packets: [Packet], flow: u64, stamp: Int) {
+  claim with_stamp(with_flow(packets, flow), stamp) == with_flow(with_stamp(packets, stamp), flow)
+  claim with_stamp(without_flow(packets, flow), stamp)
+    == without_flow(with_stamp(packets, stamp), flow)
+
+  if packets.last() is some(last) {
+    rest = packets[..packets.size - 1]
+    commute_at(rest, flow, stamp)
+    prove packets == rest + [last]
+    prove without_flow(packets, flow) == without_flow(rest, flow) + without_flow([last], flow)
+    prove with_stamp(packets, stamp) == with_stamp(rest, stamp) + with_stamp([last], stamp)
+  }
+}
+
+// If a list has none of a flow's packets at any stamp, it has none at all.
+pub proof fn lacks_flow(packets: [Packet], flow: u64) {
+  require every stamp: Int { with_flow(with_stamp(packets, stamp), flow) == [] }
+  claim with_flow(packets, flow) == [] and without_flow(packets, flow) == packets
+
+  flow_and_stamp_commute(packets, flow)
+  has_own_stamp(with_flow(packets, flow))
+}
+
+// And likewise if it has no others.
+pub proof fn has_only_flow(packets: [Packet], flow: u64) {
+  require every stamp: Int {
+    every packet in with_stamp(packets, stamp) { packet.flow == flow }
+  }
+
+  claim every packet in packets { packet.flow == flow }
+
+  prove every packet in packets { with_stamp(packets, packet.stamp).has(packet) }
+}
