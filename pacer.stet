@@ -5,7 +5,7 @@ pub module
 
 part proofs/history, proofs/pacer, proofs/sorting
 
-import ./ledger { Ledger, payload_bytes }
+import ./ledger { Ledger, other_flow_stays, payload_bytes }
 import ./wheel {
   Wheel, flow_and_stamp_commute, has_only_flow, has_own_stamp, lacks_flow, take_flow, tick_for,
   with_flow, with_stamp, without_flow,

@@ -470,7 +470,8 @@ test "nor does one that's cut off after an early wake" with SenderClock = FakeCl
   expect pacer.release(10_000) == [packet(41, "a"), packet(9995, "b")]
 }
 
-test "a history records what was accepted and released" with SenderClock = FakeClock { time: 25 } {
+test "a history records what was accepted and handed back"
+    with SenderClock = FakeClock { time: 25 } {
   var history = History.new(10, 100)
   for (stamp, name) in [(50, "c"), (101, "x"), (20, "a")] {
     history.enqueue(packet(stamp, name), 0)
@@ -479,6 +480,8 @@ test "a history records what was accepted and released" with SenderClock = FakeC
   history.set_limits(Limit { packets: 2 }, Limit {})
   history.enqueue(packet(30, "y"), 0)
   history.set_largest_batch(each(none, some(1)))
+  history.enqueue(packet(20, "w", 1), 0)
+  history.withdraw(1)
   history.release(25)
   history.enqueue(packet(3, "b"), 25)
   history.next_batch()
@@ -486,6 +489,7 @@ test "a history records what was accepted and released" with SenderClock = FakeC
 
   history.next_batch()
   expect history.is_drained()
-  expect history.accepted == [packet(50, "c"), packet(20, "a"), packet(25, "b")]
+  expect history.accepted == [packet(50, "c"), packet(20, "a"), packet(20, "w", 1), packet(25, "b")]
+  expect names(history.handed_back) == "w a b c"
   expect history.released == [packet(20, "a"), packet(25, "b"), packet(50, "c")]
 }

@@ -3,11 +3,27 @@
 
 part of pacer
 
-// A pacer, with every packet that it has accepted and every one that it has released.
-type History { pacer: Pacer, accepted: List<Packet> = [], released: List<Packet> = [] }
-  // No packet is lost, repeated, changed or made up, and ties leave as they were queued.
+// A pacer, with every packet that it has accepted, every one that it has released, and every one
+// that it has handed back, whether released or withdrawn.
+type History {
+  pacer: Pacer,
+  accepted: List<Packet> = [],
+  released: List<Packet> = [],
+  handed_back: List<Packet> = [],
+}
+  // No packet is lost, repeated, changed or made up.
   claim every stamp: Int {
-    with_stamp(@accepted, stamp) == with_stamp(@released, stamp) + @pacer.waiting(stamp)
+    every flow: u64 {
+      with_flow(with_stamp(@accepted, stamp), flow)
+        == with_flow(with_stamp(@handed_back, stamp), flow) + with_flow(@pacer.waiting(stamp), flow)
+    }
+  }
+  // Ties that aren't withdrawn leave as they were queued, whatever their flows.
+  claim every stamp: Int {
+    is_subsequence(
+      with_stamp(@released, stamp) + @pacer.waiting(stamp),
+      with_stamp(@accepted, stamp),
+    )
   }
   // Stamps never go down, even from one batch to the next.
   claim @released.sorted((a, b) => a.stamp < b.stamp)
@@ -40,19 +56,94 @@ fn History.release(edit self, now: Time) {
   batch = @pacer.release(now) catch _ { return }
   proof has_own_stamp(batch)
   @released.extend(batch)
+  @handed_back.extend(batch)
 }
 
 fn History.next_batch(edit self) {
   batch = @pacer.next_batch() catch _ { return }
   proof has_own_stamp(batch)
   @released.extend(batch)
+  @handed_back.extend(batch)
+}
+
+fn History.withdraw(edit self, flow: u64) {
+  spec before = @pacer
+  packets = @pacer.withdraw(flow)
+  prove every stamp: Int {
+    is_subsequence(
+      with_stamp(@released, stamp) + @pacer.waiting(stamp),
+      with_stamp(@accepted, stamp),
+    )
+  } by {
+    withdrawing_keeps_order(
+      with_stamp(@released, stamp),
+      before.waiting(stamp),
+      with_stamp(@accepted, stamp),
+      flow,
+    )
+  }
+
+  prove every stamp: Int {
+    every other: u64 {
+      with_flow(with_stamp(packets, stamp), other) + with_flow(@pacer.waiting(stamp), other)
+        == with_flow(before.waiting(stamp), other)
+    }
+  } by {
+    withdrawing_loses_nothing(before.waiting(stamp), flow)
+  }
+
+  @handed_back.extend(packets)
 }
 
 // A sender that goes on until there's no next batch has had every packet.
 fn History.is_drained(self) -> Bool {
   claim if result {
-    every stamp: Int { with_stamp(@released, stamp) == with_stamp(@accepted, stamp) }
+    every stamp: Int {
+      every flow: u64 {
+        with_flow(with_stamp(@handed_back, stamp), flow)
+          == with_flow(with_stamp(@accepted, stamp), flow)
+      }
+    }
   }
 
   @pacer.next_due() is none
+}
+
+// True if `part` is `whole` with some packets left out, and the rest in the same order.
+spec fn is_subsequence(part: [Packet], whole: [Packet]) -> Bool {
+  last = part.last() else return true
+  end = whole.last() else return false
+  rest = whole[..whole.size - 1]
+  (last == end and is_subsequence(part[..part.size - 1], rest)) or is_subsequence(part, rest)
+}
+
+proof fn withdrawing_keeps_order(
+  released: [Packet],
+  waiting: [Packet],
+  accepted: [Packet],
+  flow: u64,
+) {
+  claim if is_subsequence(released + waiting, accepted) {
+    is_subsequence(released + without_flow(waiting, flow), accepted)
+  }
+
+  if waiting.last() is some(last) and accepted.size > 0 {
+    front = waiting[..waiting.size - 1]
+    withdrawing_keeps_order(released, front, accepted[..accepted.size - 1], flow)
+    withdrawing_keeps_order(released, waiting, accepted[..accepted.size - 1], flow)
+    prove waiting == front + [last]
+    prove without_flow(waiting, flow) == without_flow(front, flow) + without_flow([last], flow)
+    prove (released + waiting)[..released.size + front.size] == released + front
+  }
+}
+
+proof fn withdrawing_loses_nothing(waiting: [Packet], flow: u64) {
+  claim every other: u64 {
+    with_flow(with_flow(waiting, flow), other) + with_flow(without_flow(waiting, flow), other)
+      == with_flow(waiting, other)
+  } by {
+    other_flow_stays(waiting, flow, other)
+    prove with_flow(with_flow(waiting, flow), other)
+      == if other == flow { with_flow(waiting, flow) } else { [] }
+  }
 }

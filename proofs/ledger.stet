@@ -97,7 +97,7 @@ proof fn removing_a_flow(packets: [Packet], flow: u64) {
   }
 }
 
-proof fn other_flow_stays(packets: [Packet], flow: u64, other: u64) {
+pub proof fn other_flow_stays(packets: [Packet], flow: u64, other: u64) {
   claim if other != flow {
     with_flow(without_flow(packets, flow), other) == with_flow(packets, other)
   }
