@@ -103,7 +103,6 @@ pub fn Ledger.remove_batch(edit self, batch: [Packet]) {
 
     proof next_is_first(batch, at, @packets, old @packets)
     @remove(packet)
-    prove batch[..at + 1] == batch[..at] + [packet]
   }
 
   @shrink_if_sparse()

@@ -141,7 +141,6 @@ pub fn Wheel.withdraw(edit self, flow: u64, ticks: [Int]) -> List<Packet> {
 
   var taken = List<Packet>()
   for at, tick in ticks {
-    invariant @width == old @width and @size() == old @size() and @next_tick == old @next_tick
     invariant every stamp: Int {
       if ticks[..at].has(tick_for(stamp, @width)) {
         with_stamp(taken, stamp) == with_flow((old self).stamped(stamp), flow)

@@ -131,9 +131,6 @@ proof fn withdrawing_keeps_order(
     front = waiting[..waiting.size - 1]
     withdrawing_keeps_order(released, front, accepted[..accepted.size - 1], flow)
     withdrawing_keeps_order(released, waiting, accepted[..accepted.size - 1], flow)
-    prove waiting == front + [last]
-    prove without_flow(waiting, flow) == without_flow(front, flow) + without_flow([last], flow)
-    prove (released + waiting)[..released.size + front.size] == released + front
   }
 }
 
@@ -143,7 +140,5 @@ proof fn withdrawing_loses_nothing(waiting: [Packet], flow: u64) {
       == with_flow(waiting, other)
   } by {
     other_flow_stays(waiting, flow, other)
-    prove with_flow(with_flow(waiting, flow), other)
-      == if other == flow { with_flow(waiting, flow) } else { [] }
   }
 }

@@ -23,8 +23,6 @@ proof fn next_is_first(batch: [Packet], at: Int, left: [Packet], all: [Packet]) 
   claim with_stamp(left, stamp).first() == batch[at]
 
   prove batch == batch[..at] + [batch[at]] + batch[at + 1..]
-  prove with_stamp(batch, stamp)
-    == with_stamp(batch[..at], stamp) + [batch[at]] + with_stamp(batch[at + 1..], stamp)
 }
 
 proof fn removing_keeps_each_stamp(packets: [Packet], packet: Packet) {
@@ -36,14 +34,6 @@ proof fn removing_keeps_each_stamp(packets: [Packet], packet: Packet) {
   claim every stamp: Int {
     with_stamp([packet], stamp) + with_stamp(packets.without(at), stamp)
       == with_stamp(packets, stamp)
-  }
-
-  prove packets == packets[..at] + [packets[at]] + packets[at + 1..]
-  prove every stamp: Int {
-    with_stamp(packets, stamp)
-      == with_stamp(packets[..at], stamp)
-        + with_stamp([packets[at]], stamp)
-        + with_stamp(packets[at + 1..], stamp)
   }
 }
 
@@ -71,17 +61,6 @@ proof fn removing_from_a_flow(packets: [Packet], at: Int, width: Width) {
   }
 
   prove packets == packets[..at] + [packets[at]] + packets[at + 1..]
-  prove every flow: u64 {
-    with_flow(packets, flow)
-      == with_flow(packets[..at], flow)
-        + with_flow([packets[at]], flow)
-        + with_flow(packets[at + 1..], flow)
-  }
-
-  prove every flow: u64 {
-    with_flow(packets.without(at), flow)
-      == with_flow(packets[..at], flow) + with_flow(packets[at + 1..], flow)
-  }
 }
 
 proof fn removing_a_flow(packets: [Packet], flow: u64) {
@@ -106,8 +85,6 @@ pub proof fn other_flow_stays(packets: [Packet], flow: u64, other: u64) {
     rest = packets[..packets.size - 1]
     other_flow_stays(rest, flow, other)
     prove packets == rest + [last]
-    prove without_flow(packets, flow) == without_flow(rest, flow) + without_flow([last], flow)
-    prove with_flow(packets, other) == with_flow(rest, other) + with_flow([last], other)
   }
 }
 

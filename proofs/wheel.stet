@@ -70,8 +70,6 @@ proof fn commute_at(packets: [Packet], flow: u64, stamp: Int) {
     rest = packets[..packets.size - 1]
     commute_at(rest, flow, stamp)
     prove packets == rest + [last]
-    prove without_flow(packets, flow) == without_flow(rest, flow) + without_flow([last], flow)
-    prove with_stamp(packets, stamp) == with_stamp(rest, stamp) + with_stamp([last], stamp)
   }
 }
 
