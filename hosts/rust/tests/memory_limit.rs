@@ -49,15 +49,18 @@ fn a_sender_flushes_a_backlog_of_large_or_tiny_packets() {
     }
 }
 
-// The flow shares its one slot with 200,000 tiny packets. They're all ahead, or overdue, or were
-// left behind by a full batch.
+// The flow has its one slot nearly to itself, or shares it with 200,000 tiny packets. They're all
+// ahead, or overdue, or were left behind by a full batch.
 #[test]
-fn a_flow_whose_limit_fits_is_withdrawn_from_a_large_backlog() {
-    for (now, is_left_behind) in [(0, false), (MILLISECOND, false), (MILLISECOND, true)] {
+fn a_flow_whose_limit_fits_is_withdrawn_whatever_the_backlog() {
+    let places = [(0, false), (MILLISECOND, false), (MILLISECOND, true)];
+    for (others, (now, is_left_behind)) in
+        [1, 200_000].into_iter().flat_map(|others| places.map(|place| (others, place)))
+    {
         let mut pacer = Pacer::new(MILLISECOND, 50 * MILLISECOND).unwrap();
         pacer.set_largest_batch(Some(1)).unwrap();
         pacer.set_flow_limit(&Limit { packets: Some(500), bytes: Some(600_000) }).unwrap();
-        for n in 0..200_000 {
+        for n in 0..others {
             let packet = Packet { flow: 2 + n / 500, stamp: 1 + n as i64, payload: vec![0] };
             pacer.enqueue(&packet, 0).unwrap();
         }
