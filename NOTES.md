@@ -21,6 +21,7 @@ None.
 
 ## Other rules
 - Slots end at the multiples of the slot width, counted from the clock's zero. A packet is due at the first of those that isn't before its stamp.
+- The room that flows took in the pacer's table is freed in bulk, once three quarters of the most that it has held have gone, and a table of under 64 is left as it is. The one release or withdrawal that does it takes time in proportion to the flows, so rule 14 holds on average over the calls.
 - The horizon is counted from the `now` of each `enqueue`, even if the sender is behind with collecting. A stamp exactly at the horizon is accepted, and a horizon of 0 accepts only packets for now.
 - An `enqueue` or a `release` whose `now` is before an earlier call's fails with `ClockWentBack`. It changes nothing, and isn't counted as a refusal. Any other refused `enqueue` is counted under its one reason, and its `now` becomes the latest that the pacer has seen.
 - While a byte total is over a limit that was lowered, even an empty packet is refused. A limit of 0 bytes accepts empty packets otherwise.

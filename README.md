@@ -49,15 +49,60 @@ fn main() -> Result<(), stet::BoxError> {
 | Call | What it does |
 |-|-|
 | `Pacer::new(slot_width, horizon)` | Makes a wheel with `horizon / slot_width` slots or so, of 24 bytes each, all allocated at once. |
-| `enqueue(&packet, now)` | Queues a packet. A stamp in the past becomes `now`. One after `now + horizon` fails with `BeyondHorizon`. |
+| `enqueue(&packet, now)` | Queues a packet for its flow. A stamp in the past becomes `now`. It fails with the first that applies of `ClockWentBack`, `BeyondHorizon` (a stamp after `now + horizon`), `FlowFull` and `PacerFull`. |
 | `next_batch(&clock).await` | Sleeps until the earliest occupied slot ends, and returns all that's due. With nothing queued, it returns an empty batch at once. To queue a packet meanwhile, drop the future, which loses nothing. |
 | `release(now)` | Returns all that's due, without waiting. |
 | `set_largest_batch(Some(n))` | Has those two return only the first `n` packets of all that's due. The rest stay queued and due. `None` lifts the cap, and a new pacer has none. An `n` below 1 is rejected, and changes nothing. |
 | `next_due()` | Says when the next batch is due, if anything is queued. For overdue packets, that's the time of the latest call. |
-| `refused_count()` | Says how many packets were beyond the horizon. |
+| `set_flow_limit(&limit)`, `set_pacer_limit(&limit)` | Bound the packets and payload bytes that may wait, for each flow separately or in all. `None` is no bound, and a new pacer has none. A negative number is rejected, and changes nothing. Lowering a limit drops nothing. |
+| `waiting_for(flow)`, `waiting_in_all()` | Say how many packets and payload bytes are waiting. A packet counts until it's handed back. |
+| `withdraw(flow)` | Removes and returns all of a flow's packets, due or not, in the order they would have left. The largest batch doesn't apply. |
+| `refused_count()`, `flow_full_count()`, `pacer_full_count()` | Say how many packets were beyond the horizon, found their flow full, or found the pacer full. |
 
-With a million packets waiting, queuing one took 0.2 to 0.5 us, and releasing one about 0.2 us. A
-`next_batch` adds about 6 us for each batch, so with slots that narrow, call `release` instead.
+## Limit and withdraw a flow
+A flow is any `u64`, and needn't be opened or closed. This is also in hosts/rust/examples/flows.rs.
+
+```rust
+use stet_pacer::{stet, Limit, Pacer, PacerEnqueueFailure, Packet};
+
+fn main() -> Result<(), stet::BoxError> {
+    let mut pacer = Pacer::new(100_000, 50_000_000)?;
+    pacer.set_flow_limit(&Limit { packets: Some(2), bytes: Some(64_000) })?;
+    for n in 0..3 {
+        let packet = Packet { flow: 7, stamp: n * 1_000_000, payload: vec![0; 1200] };
+        match pacer.enqueue(&packet, 0) {
+            Err(stet::Error::Failed(PacerEnqueueFailure::FlowFull(_))) => println!("{n} refused"),
+            other => other?,
+        }
+    }
+    println!("{} bytes waiting", pacer.waiting_for(7)?.bytes); // 2400
+
+    // The connection closes.
+    println!("{} packets withdrawn", pacer.withdraw(7)?.len()); // 2
+    assert_eq!(pacer.next_due()?, None);
+    Ok(())
+}
+```
+
+In the small sender, `send` says why a packet was refused. To change the pace of packets that are
+already queued, call `Sender::withdraw` and `Flow::set_gap`, and send them again.
+
+## What it costs
+This is the time for each packet that hosts/rust/tests/load.rs measured on our machine, with a
+million packets of one byte waiting, ten to a slot:
+
+| Flows | Queuing | Releasing | Withdrawing |
+|-|-|-|-|
+| 1 | 0.2 us | 0.2 us | 0.2 us |
+| 10,000 | 0.4 us | 0.3 us | 0.3 us |
+| 1,000,000 | 0.3 us | 0.3 us | 0.8 us |
+
+- With stamps in a scattered order, queuing took up to 0.5 us.
+- A `next_batch` adds about 6 us for each batch, so with narrow slots, call `release` instead.
+- A withdrawal only visits the slots where the flow has packets, and all overdue packets count as
+  one slot. Each other packet in those slots adds about 12 ns.
+- Once three quarters of a crowd of flows have gone, one release or withdrawal frees their room in
+  the pacer's table. With a million flows, that call took about 40 ms, which the figures include.
 
 **Under a limit from `stet::Limits::memory`, set a largest batch that fits in it.** A batch that's
 too large to return is lost: the call fails with `AnswerLost`, and the pacer carries on without
@@ -65,6 +110,10 @@ those packets. In 1 MiB, 500 packets of 1,200 bytes fit. The pacer also needs ro
 due packets, which Stet allows in proportion to what it holds. That was enough in every trial whose
 payloads had a byte or more. But a backlog of over 65,000 empty packets could exceed a limit of 1
 MiB whatever the cap, which fails with `TooLarge` and loses the pacer.
+
+**The largest batch doesn't split a withdrawal, so under a memory limit, it's the flow's limit that
+keeps that answer small enough.** Bound both its packets and its bytes, before you queue any. A
+withdrawal that's too large to return is lost, as a batch is.
 
 ## Waking closely
 A packet is due less than a slot width after its stamp, but no library can promise to be woken then.
@@ -93,41 +142,53 @@ stamp" is the time at which it was queued.
   after the stamp of any packet that's waiting. The exception is a clock that went back, where it
   sleeps until the time that an earlier call gave. Apart from that, it never sleeps while a full
   batch has left packets due. It takes turns to read the clock and to sleep, so it never polls.
-- A packet is refused and counted exactly when it's stamped beyond the horizon, provided that `now`
-  hasn't gone back. The horizon stops at the last slot that ends by 2^62 ns (146 years), so every
-  accepted packet comes due. No packet is ever in a slot that stands for another time.
-- Over any run of calls, however the cap is set or changed, packets leave in order of stamp, and
-  those with equal stamps in the order they were queued.
-- Each accepted packet stays queued until it's released, once, with its bytes unchanged. When
-  `next_due` has nothing, all of them have been released.
+- Provided that `now` hasn't gone back, a packet is refused exactly when it's stamped beyond the
+  horizon, or when with it, its flow or the pacer would be over a limit. It's refused and counted for
+  the first of those reasons, and no other packet is touched. Nor does setting a limit touch any.
+- The horizon stops at the last slot that ends by 2^62 ns (146 years), so every accepted packet
+  comes due. No packet is ever in a slot that stands for another time.
+- The totals, for each flow and in all, always equal what's waiting.
+- A withdrawal returns just that flow's waiting packets, in the order they would have left. Every
+  other packet keeps its due time and its order, and the pacer keeps its time. The pacer never asks
+  to be woken for a slot that only had packets that were withdrawn.
+- Over any run of calls, whatever the cap, the limits and the withdrawals, packets are released in
+  order of stamp, and those with equal stamps in the order they were queued, whatever their flows.
+- Each accepted packet stays queued until it's released or withdrawn, once, with its flow and its
+  bytes unchanged. When `next_due` has nothing, all of them have been handed back.
 - If a sleep is canceled, `next_batch` fails and changes nothing.
 - Jumping over empty slots releases the same packets, and leaves the same wheel, as stepping
   through them one at a time.
-- `enqueue`, `release` and `next_due` always end. That `next_batch` does is only tested.
-- Those four calls and `set_largest_batch` never panic, short of 2^63 refusals or a panic in the
-  sender's clock.
+- `enqueue`, `release`, `withdraw` and `next_due` always end. That `next_batch` does is only tested.
+- Those five calls and the three that set the cap and the limits never panic, short of 2^63
+  refusals, 2^63 waiting packets or bytes, or a panic in the sender's clock.
 
 ## Where the proofs stop
 - They end where a call returns its batch, and say nothing of the Rust code that receives it.
 - Times are those that the sender gives. How promptly it asks, and whether its clock wakes on time
   or at all, is up to the sender.
-- They assume the claims of Stet's own sort, deque and bit set.
-- They assume that memory doesn't run out, which can lose a batch or the whole pacer.
-- The ranges of widths, horizons, times and caps are checked on every call.
+- They assume the claims of Stet's own sort, deque, map and bit set.
+- They assume that memory doesn't run out, which can lose a batch, a withdrawal or the whole pacer.
+- The ranges of widths, horizons, times, caps and limits are checked on every call.
 
 ## What's only tested
 The tests for these are in hosts/rust/tests.
 - The crate's passing of values to and from Rust, with up to a million packets waiting (load.rs).
 - That draining a million overdue packets in tens takes under 10 seconds (load.rs), and that capped
   batches come out under a memory limit (memory_limit.rs).
+- That withdrawing a million packets flow by flow takes under 10 seconds, that a withdrawal isn't
+  slowed by other slots (load.rs), and that a limited flow is withdrawn under a memory limit
+  (memory_limit.rs).
+- That memory doesn't grow with the packets that were refused, or the flows that have gone
+  (memory_use.rs, on Linux).
 - That dropping a wait loses nothing, whether it's before the first poll, during a sleep, after an
   early wake, or once the sleep is over (dropped_waits.rs).
 - That an error from the clock, or a time that's out of range, loses nothing, at whichever reading
   or sleep of a run it comes (clock_faults.rs).
-- All of the Rust sender, its clocks and its link. On 2,000 generated runs, half of them with caps,
-  it's compared with a plain list, for refusals, order, loss, sleeps and the exact time of each
-  write. Further runs add the clock's errors, panics and times out of range, early wakes and dropped
-  calls, which mustn't delay any write, and then lateness, which may only delay them (generated.rs).
+- All of the Rust sender, its clocks and its link. On 3,000 generated runs, it's compared with a
+  plain list, for refusals, totals, order, loss, sleeps and the exact time of each write. Two thirds
+  of them have caps, and a third also limits, withdrawals and changes of gap. Further runs add the
+  clock's errors, panics and times out of range, early wakes and dropped calls, which mustn't delay
+  any write, and then lateness, which may only delay them (generated.rs).
 - On the machine's real clock, that packets all leave, in order, and never early, and that a long
   wait is spent asleep. `slow/timing.sh` checks that a stretch at least halves the median lateness
   (real_clock.rs). Nothing bounds the longest hold there.
