@@ -143,8 +143,8 @@ stamp" is the time at which it was queued.
   sleeps until the time that an earlier call gave. Apart from that, it never sleeps while a full
   batch has left packets due. It takes turns to read the clock and to sleep, so it never polls.
 - Provided that `now` hasn't gone back, a packet is refused exactly when it's stamped beyond the
-  horizon, or when with it, its flow or the pacer would be over a limit. It's refused and counted for
-  the first of those reasons, and no other packet is touched. Nor does setting a limit touch any.
+  horizon, or when with it, its flow or the pacer would be over a limit. It's refused and counted
+  for the first of those reasons. Neither a refusal nor a new limit touches a waiting packet.
 - The horizon stops at the last slot that ends by 2^62 ns (146 years), so every accepted packet
   comes due. No packet is ever in a slot that stands for another time.
 - The totals, for each flow and in all, always equal what's waiting.
