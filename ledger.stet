@@ -76,6 +76,12 @@ pub fn Ledger.amount_of(self, flow: u64) -> Amount {
   @accounts.get(flow)?.amount else nothing
 }
 
+// Returns the ticks at which a flow's packets are due.
+pub fn Ledger.ticks_of(self, flow: u64) -> List<Int> {
+  account = @accounts.get(flow) else return []
+  account.ticks.keys()
+}
+
 pub fn Ledger.add(edit self, packet: Packet) {
   claim @packets == old @packets + [packet]
 

@@ -28,6 +28,9 @@ pub type Time = Int where 0 <= it <= last_time
 // How far after the present a packet may be stamped. The upper limit is 73 years.
 pub type Horizon = Int where 0 <= it <= 1 << 61
 
+// How much later a flow's packets should leave.
+pub type Delay = Int where it >= 0
+
 // A number of packets to release at once.
 pub type BatchSize = Int where it >= 1
 
@@ -36,7 +39,8 @@ pub type Allowance = Int where it >= 0
 // The most packets and payload bytes that may wait. Where one is none, there's no bound on it.
 pub data Limit { packets: Allowance? = none, bytes: Allowance? = none }
 
-// The packet was refused and counted, because its stamp was after `latest`.
+// A stamp would have been after `latest`. A new packet is then refused and counted, and a flow that
+// was to be postponed stays as it was.
 pub data BeyondHorizon { latest: Int }
 
 BeyondHorizon is Shown {
@@ -295,7 +299,7 @@ export fn Pacer.enqueue(edit self, take packet: Packet, now: Time)
   @advance(now)
 
   packet.stamp = max(packet.stamp, now)
-  latest = min(now + @horizon, last_time / @wheel.width * @wheel.width)
+  latest = @latest_stamp()
   if packet.stamp > latest {
     @refusals.beyond_horizon += 1
     fail BeyondHorizon { latest }
@@ -311,12 +315,7 @@ export fn Pacer.enqueue(edit self, take packet: Packet, now: Time)
     fail PacerFull {}
   }
 
-  @ledger.add(packet)
-  if @wheel.tick_of(packet.stamp) < @wheel.next_tick {
-    @due.push(packet)  // It's stamped now, at the very end of a slot.
-  } else {
-    @wheel.insert(packet)
-  }
+  @place(packet)
 }
 
 // Removes and returns the packets whose slots have ended by `now`, in the order they should leave.
@@ -456,6 +455,28 @@ export fn Pacer.withdraw(edit self, flow: u64) -> List<Packet> {
   take_sorted(edit taken)
 }
 
+// Adds `delay` to the stamp of each of a flow's packets, due or not, and returns how many there
+// are. A stamp that's still in the past is replaced by `now`. The packets keep their order, and
+// count as just queued, though no limit applies. If any would be beyond the horizon, none is moved.
+export fn Pacer.postpone(edit self, flow: u64, delay: Delay, now: Time) -> Int
+    fails BeyondHorizon | ClockWentBack {
+  if now < @now { fail ClockWentBack { previous: @now } }
+  @advance(now)
+  if @waiting_for(flow).packets == 0 { return 0 }
+
+  // This has to come first, since packets that were put back would lose their places among ties.
+  latest = @latest_stamp()
+  if now > latest or @has_stamp_after(flow, latest - delay) { fail BeyondHorizon { latest } }
+
+  packets = @withdraw(flow)
+  count = packets.size
+  for packet in take packets {
+    @place(Packet { ..packet, stamp: max(packet.stamp + delay, now) })
+  }
+
+  count
+}
+
 // Returns the first time at which `release` would return a packet, or none if nothing is queued.
 export fn Pacer.next_due(self) -> Int? {
   claim terminates
@@ -510,6 +531,33 @@ fn Limit.has_room(self, waiting: Amount, packet: Packet) -> Bool {
   if @packets is some(most) and waiting.packets >= most { return false }
   if @bytes is some(most) and waiting.bytes > most - packet.payload.size { return false }
   true
+}
+
+// Returns where the horizon is. It stops at the last slot that ends by the clock's last time.
+fn Pacer.latest_stamp(self) -> Int {
+  min(@now + @horizon, last_time / @wheel.width * @wheel.width)
+}
+
+// Returns true if one of a flow's packets is stamped after `time`. Like a withdrawal, it only
+// visits the slots where the flow has packets.
+fn Pacer.has_stamp_after(self, flow: u64, time: Int) -> Bool {
+  ticks = @ledger.ticks_of(flow)
+  if ticks.any(tick => tick < @wheel.next_tick) {
+    if @left_over.any(packet => packet.is_after(flow, time)) { return true }
+    if @due.any(packet => packet.is_after(flow, time)) { return true }
+  }
+
+  ticks.any(tick => @wheel.has_stamp_after(flow, time, tick))
+}
+
+// Puts a packet behind those with the same stamp, and counts it.
+fn Pacer.place(edit self, take packet: Packet) {
+  @ledger.add(packet)
+  if @wheel.tick_of(packet.stamp) < @wheel.next_tick {
+    @due.push(packet)  // It's stamped now, at the very end of a slot.
+  } else {
+    @wheel.insert(packet)
+  }
 }
 
 fn Pacer.advance(edit self, now: Time) {

@@ -275,9 +275,114 @@ test "a withdrawal keeps ties in order, wherever they wait, and makes room at on
   expect names(pacer.release(50)) == "x g y"
 }
 
+fn six_to_postpone() -> Pacer {
+  var pacer = Pacer.new(10, 100)
+  rows = [("a", 1, 15), ("b", 2, 12), ("c", 1, 15), ("d", 1, 3), ("e", 2, 31), ("f", 1, 55)]
+  for (name, flow, stamp) in rows { pacer.enqueue(packet(stamp, name.repeat(10), u64(flow)), 0) }
+  pacer
+}
+
+// Returns each packet's first letter and its stamp, as in "b12 d23".
+fn stamps(batch: [Packet]) -> Text {
+  batch.map(sent => "{Char(sent.payload[0])}{sent.stamp}").join(" ")
+}
+
+test "postponed packets go behind other flows' with the same stamp, and can be withdrawn" {
+  var pacer = six_to_postpone()
+  expect pacer.postpone(1, 16, 0) == 4
+  expect stamps(pacer.release(20)) == "b12 d19"
+  expect stamps(pacer.release(40)) == "e31 a31 c31"
+  expect pacer.withdraw(1) == [packet(71, "ffffffffff", 1)]
+  expect pacer.next_due() is none
+}
+
+test "a postponement moves what a full batch left behind, whatever the cap" {
+  var pacer = six_to_postpone()
+  pacer.set_largest_batch(1)
+  expect stamps(pacer.release(20)) == "d3"
+  expect pacer.postpone(2, 25, 20) == 2
+  pacer.set_largest_batch(none)
+  expect stamps(pacer.release(20)) == "a15 c15"
+  expect pacer.next_due() == 40
+  expect stamps(pacer.release(60)) == "b37 f55 e56"
+}
+
+test "a postponed stamp that's still in the past becomes the present" {
+  var pacer = six_to_postpone()
+  expect pacer.postpone(1, 30, 41) == 4
+  expect stamps(pacer.release(41)) == "b12 e31"
+  expect pacer.next_due() == 50
+  expect stamps(pacer.release(50)) == "d41 a45 c45"
+  expect pacer.next_due() == 90
+}
+
+test "no limit applies to a postponement, and even an empty one moves the pacer's time" {
+  var pacer = six_to_postpone()
+  pacer.set_flow_limit(Limit { packets: 1 })
+  pacer.set_pacer_limit(each(Limit {}, Limit { packets: 0, bytes: 0 }))
+  expect pacer.postpone(1, 5, 0) == 4
+  expect pacer.postpone(9, each(5, Int.max_value()), 10) == 0
+  expect pacer.postpone(1, 5, 9) fails ClockWentBack { previous: 10 }
+  expect pacer.refusal_counts() == [0, 0, 0]
+  expect stamps(pacer.release(20)) == "d8 b12 a20 c20"
+}
+
+test "a delay of zero follows the same rules" {
+  var pacer = six_to_postpone()
+  pacer.enqueue(packet(55, "g", 2), 0)
+  expect pacer.postpone(1, 0, 20) == 4
+  expect stamps(pacer.release(20)) == "b12 d20 a20 c20"
+  expect stamps(pacer.release(60)) == "e31 g55 f55"
+}
+
+test "a flow can be postponed up to the horizon, which is counted from the call's time" {
+  var pacer = six_to_postpone()
+  now = each(0, 7, 60)
+  expect pacer.postpone(1, 45 + now, now) == 4
+  expect stamps(pacer.release(99 + now)) == "b12 e31 d{48 + now} a{60 + now} c{60 + now}"
+  expect stamps(pacer.release(109 + now)) == "f{100 + now}"
+}
+
+// By the time of the call, f is still ahead, is overdue, or was left behind by a full batch.
+test "if one packet would be beyond the horizon, none moves, even among its ties" {
+  var pacer = six_to_postpone()
+  for (stamp, name) in [(15, "g"), (55, "h")] { pacer.enqueue(packet(stamp, name, 2), 0) }
+  (now, is_left_behind) = each((7, false), (60, false), (60, true))
+  var left = List<Packet>()
+  if is_left_behind {
+    pacer.set_largest_batch(1)
+    left = pacer.release(now)
+    pacer.set_largest_batch(none)
+  }
+
+  expect pacer.postpone(1, each(46 + now, Int.max_value()), now) fails BeyondHorizon { .. }
+  expect pacer.release(now - 1) fails ClockWentBack { .. }
+  expect pacer.refusal_counts() == [0, 0, 0]
+  expect stamps(left + pacer.release(60)) == "d3 b12 a15 c15 g15 e31 f55 h55"
+}
+
+test "another flow's later stamp in the same slot doesn't stop a postponement" {
+  var pacer = six_to_postpone()
+  pacer.enqueue(packet(59, "g", 2), 0)
+  now = each(0, 60)
+  expect pacer.postpone(1, 45 + now, now) == 4
+}
+
+test "nothing is postponed into a slot that would end after the clock's last time" {
+  last_end = (1 << 62) - 4
+  var pacer = Pacer.new(10, 100)
+  pacer.enqueue(packet(last_end - 20, "a"), last_end - 50)
+  expect pacer.postpone(0, 21, last_end - 50) fails BeyondHorizon { .. }
+  expect pacer.postpone(0, 20, last_end - 50) == 1
+  expect pacer.postpone(0, 0, last_end + 1) fails BeyondHorizon { .. }
+  expect pacer.postpone(1, 0, last_end + 1) == 0
+  expect pacer.release(1 << 62) == [packet(last_end, "a")]
+}
+
 type SmallFlow = u64 where it <= 2
 type SmallWidth = Int where 1 <= it <= 12
 type Lead = Int where -20 <= it <= 150
+type SmallDelay = Int where 0 <= it <= 150
 type SmallBatch = Int where 1 <= it <= 4
 
 type SmallAllowance = Int where 0 <= it <= 8
@@ -293,6 +398,7 @@ type Action =
   | limit_flows(SmallLimit)
   | limit_pacer(SmallLimit)
   | withdraw(SmallFlow)
+  | postpone(SmallFlow, SmallDelay)
 
 fn amount_of(packets: [Packet]) -> Amount {
   amount(packets.size, packets.sum(queued => queued.payload.size))
@@ -351,6 +457,22 @@ test "a pacer agrees with a sorted list" (width: SmallWidth, horizon: u8, action
       :withdraw(flow) => {
         expect pacer.withdraw(flow) == model.filter(waiting => waiting.flow == flow)
         model.retain(waiting => waiting.flow != flow)
+      }
+      :postpone(flow, delay) => {
+        moved = model
+          .filter(waiting => waiting.flow == flow)
+          .map(waiting => Packet { ..waiting, stamp: max(waiting.stamp + delay, now) })
+        if moved.any(waiting => waiting.stamp - now > horizon) {
+          expect pacer.postpone(flow, delay, now) fails BeyondHorizon { .. }
+        } else {
+          expect pacer.postpone(flow, delay, now) == moved.size
+          model.retain(waiting => waiting.flow != flow)
+          for later in moved {
+            model.insert(model.count(other => other.stamp <= later.stamp), later)
+          }
+        }
+
+        latest_call = now
       }
       :collect => {
         batch = pacer.release(now)
@@ -425,6 +547,17 @@ test "it isn't woken for packets that were withdrawn" with SenderClock = FakeClo
   expect pacer.next_batch() == lettered("e")
   expect SenderClock.sleep_until.calls.map(call => call.args.time) == [20, 40]
   expect pacer.next_due() is none
+}
+
+test "it's only woken for the new stamps of a postponed flow" with SenderClock = FakeClock {} {
+  var pacer = six_to_postpone()
+  expect pacer.postpone(1, 20, 0) == 4
+  expect pacer.waiting_in_all() == amount(6, 60) and pacer.waiting_for(1) == amount(4, 40)
+  for expected in ["b12", "d23", "e31 a35 c35", "f75"] {
+    expect stamps(pacer.next_batch()) == expected
+  }
+
+  expect SenderClock.sleep_until.calls.map(call => call.args.time) == [20, 30, 40, 80]
 }
 
 test "after waking early it sleeps again" with SenderClock = FakeClock { errors: [-1, -30] } {

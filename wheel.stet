@@ -16,6 +16,9 @@ pub type Tick = Int where 1 <= it <= last_tick
 // nanoseconds.
 pub data Packet { flow: u64, stamp: Int, payload: List<u8> }
 
+// Returns true if this packet belongs to `flow`, and is stamped after `time`.
+pub fn Packet.is_after(self, flow: u64, time: Int) -> Bool { @flow == flow and @stamp > time }
+
 // The slots stand for `next_tick` and the ticks that follow it, one each. A slot keeps its packets
 // in the order they were inserted.
 pub type Wheel {
@@ -126,6 +129,16 @@ pub fn Wheel.insert(edit self, take packet: Packet) {
   @occupied.add(slot)
 }
 
+// Returns true if a flow has a packet for `tick` that's stamped after `time`.
+pub fn Wheel.has_stamp_after(self, flow: u64, time: Int, tick: Int) -> Bool {
+  @has_slot_for(tick) and @slots[tick % @slots.size].any(packet => packet.is_after(flow, time))
+}
+
+// Any other tick's slot stands for a different one.
+fn Wheel.has_slot_for(self, tick: Int) -> Bool {
+  tick >= @next_tick and tick - @next_tick < @slots.size
+}
+
 // Removes and returns a flow's packets. It only visits the slots of `ticks`, which has to have each
 // tick where the flow has any.
 pub fn Wheel.withdraw(edit self, flow: u64, ticks: [Int]) -> List<Packet> {
@@ -167,8 +180,7 @@ fn Wheel.withdraw_at(edit self, flow: u64, tick: Int) -> List<Packet> {
     }
   }
 
-  // Any other tick's slot stands for a different one.
-  if tick < @next_tick or tick - @next_tick >= @slots.size { return [] }
+  if not @has_slot_for(tick) { return [] }
 
   slot = tick % @slots.size
   prove slot == slot_for(tick, @slots.size)
