@@ -33,7 +33,7 @@
 - Times run from 0 to 2^62 ns (146 years), and a width or a horizon is at most 2^61 ns. A width is at least 1 ns. A stamp may be any 64-bit number. The horizon stops at the last slot that ends by 2^62, so a packet for a later slot is refused and counted.
 - Only memory limits the number of slots and of flows, and, unless the sender sets a limit, the number of waiting packets and a payload's size. If the system refuses to allocate a wheel, that's an error from `Pacer::new`.
 - The Rust sender reports each error from its clock, each reading that's out of range and each sleep that's cut off. The call can then be made again. If the reading just after a release fails or panics, the batch is still written, at the latest time that the clock gave.
-- A send that the Rust sender refuses says why, and the flow keeps its turn. After a withdrawal, the flow's turn is the stamp of the first packet withdrawn, or the present if that has passed, and it stays if none was. After a change of gap, the next packet keeps its turn, and the new gap follows it.
+- A send that the Rust sender refuses says why, and the flow keeps its turn. After a withdrawal, the flow's turn is the stamp of the first packet withdrawn, or the present if that has passed, and it stays if none was. A withdrawal reads the clock first, and if that fails, withdraws nothing. After a change of gap, the next packet keeps its turn, and the new gap follows it.
 - When the Rust sender postpones a flow, the flow's turn is put off by the same delay, even if nothing was waiting. If the postponement fails, the turn stays.
 - If the time that `run_until` is given has passed, it writes all that's due by now. At each wake, even a late one, `run_until` and `flush` write all that's due, in as many batches as the cap calls for.
 - The demo's "held over a slot" counts delivered packets alone, and not one that's held for exactly a width.

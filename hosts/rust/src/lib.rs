@@ -65,13 +65,25 @@ impl<C: SenderClock> Sender<C> {
     /// Takes back all of a flow's waiting packets, in the order they would have left. The flow's
     /// next turn becomes the first one's stamp, or the present if that has passed.
     pub fn withdraw(&mut self, flow: &mut Flow) -> Result<Vec<Packet>, BoxError> {
-        // `send` moves a turn that has passed to the present. So there's no need to read the clock
-        // here, where a fault could lose the packets.
+        // This comes first, so that a fault can't lose the packets.
+        let now = read_time(&self.clock)?;
         let packets = self.pacer.withdraw(flow.number)?;
         if let Some(first) = packets.first() {
-            flow.next_stamp = first.stamp;
+            flow.next_stamp = first.stamp.max(now);
         }
         Ok(packets)
+    }
+
+    /// Puts off a flow's waiting packets and its next turn by `delay`, and returns how many packets
+    /// there were. If it fails, it moves neither.
+    pub fn postpone(&mut self, flow: &mut Flow, delay: i64) -> Result<i64, BoxError> {
+        let now = read_time(&self.clock)?;
+        let count = self.pacer.postpone(flow.number, delay, now)?;
+
+        // As with a stamp, the delay is added even to a turn that has passed, which keeps the pace.
+        // The largest stamp is beyond every horizon, as any that's larger would be.
+        flow.next_stamp = flow.next_stamp.saturating_add(delay);
+        Ok(count)
     }
 
     /// Writes each batch that's due by `time`, and returns at that time. If that has passed, it

@@ -86,6 +86,20 @@ fn a_send_whose_reading_fails_queues_nothing_and_keeps_its_turn() {
 }
 
 #[test]
+fn a_postponement_or_a_withdrawal_whose_reading_fails_moves_nothing() {
+    for fault in [Reading::Fails, Reading::Misreads(-1), Reading::Misreads((1 << 62) + 1)] {
+        let (mut sender, mut flow) = (sender::<ScriptedClock>(10, 1000), Flow::new(1, 100));
+        send_all(&mut sender, &mut flow, "ab");
+        sender.clock.readings.borrow_mut().extend([fault, fault]);
+        sender.postpone(&mut flow, 30).unwrap_err();
+        sender.withdraw(&mut flow).unwrap_err();
+        send_all(&mut sender, &mut flow, "c");
+        block_on(sender.flush()).unwrap();
+        assert_eq!(writes(&sender.link), "a@0 b@100 c@200");
+    }
+}
+
+#[test]
 fn a_batch_is_written_at_the_latest_time_that_the_clock_gave() {
     for (after_release, expected) in
         [(Reading::MovesBy(2), "a@15"), (Reading::Fails, "a@13"), (Reading::MovesBy(-9), "a@13")]

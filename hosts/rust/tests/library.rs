@@ -131,6 +131,16 @@ fn a_negative_limit_is_rejected_and_changes_nothing() {
 }
 
 #[test]
+fn a_negative_delay_is_rejected_and_does_not_even_move_the_time() {
+    let mut pacer = pacer_with(500);
+    for (flow, delay) in [(1, -1), (1, i64::MIN), (9, -1)] {
+        assert!(matches!(pacer.postpone(flow, delay, 100), Err(Error::Call(_))));
+    }
+    assert_eq!(pacer.release(0).unwrap(), []);
+    assert_eq!(pacer.release(500).unwrap(), [packet(500)]);
+}
+
+#[test]
 fn a_century_of_empty_slots_is_one_jump() {
     assert_eq!(pacer_with(500).release(1 << 62).unwrap(), [packet(500)]);
 }

@@ -3,9 +3,10 @@ mod common;
 use common::{send_all, sender, writes, ScriptedClock, Sleep};
 use sender::clock::{SimulatedClock, SystemClock};
 use sender::Sent::{BeyondHorizon, FlowFull, PacerFull, Queued};
-use sender::{link::Link, Flow};
+use sender::{link::Link, Flow, Sender};
 use std::process::Command;
-use stet_pacer::{stet::block_on, Limit, Packet};
+use stet_pacer::stet::{block_on, Error};
+use stet_pacer::{BeyondHorizon as TooFar, Limit, Pacer, PacerPostponeFailure, Packet};
 
 #[test]
 fn two_flows_are_spread_out_and_merged() {
@@ -114,6 +115,93 @@ fn neither_an_empty_withdrawal_nor_a_new_gap_moves_the_turn() {
     send_all(&mut sender, &mut flow, "bc");
     block_on(sender.flush()).unwrap();
     assert_eq!(writes(&sender.link), "a@0 b@100 c@120");
+}
+
+#[test]
+fn a_sender_that_was_held_up_postpones_its_flow_and_the_link_drops_nothing() {
+    let pacer = Pacer::new(100_000, 50_000_000).unwrap();
+    let mut sender = Sender { pacer, clock: ScriptedClock::default(), link: Link::new(80, 8) };
+    let mut flow = Flow::new(1, 430_000);
+    for _ in 0..40 {
+        assert_eq!(sender.send(&mut flow, vec![0; 1200]).unwrap(), Queued);
+    }
+    sender.clock.time.set(10_000_000);
+    assert_eq!(sender.postpone(&mut flow, 10_000_000).unwrap(), 40);
+    assert_eq!(sender.send(&mut flow, vec![0; 1200]).unwrap(), Queued);
+    block_on(sender.flush()).unwrap();
+
+    let delivered = &sender.link.delivered;
+    assert_eq!((delivered.len(), sender.link.dropped), (41, 0));
+    assert_eq!([0, 1, 40].map(|n| delivered[n].0), [10_000_000, 10_500_000, 27_200_000]);
+    assert_eq!(delivered[40].1.stamp, 27_200_000);
+}
+
+#[test]
+fn a_flow_keeps_its_pace_even_if_its_turn_passed_while_the_sender_was_held_up() {
+    let (mut sender, mut flow) = (sender::<ScriptedClock>(10, 1000), Flow::new(1, 100));
+    send_all(&mut sender, &mut flow, "ab");
+    sender.clock.time.set(5000);
+    assert_eq!(sender.postpone(&mut flow, 5000).unwrap(), 2);
+    send_all(&mut sender, &mut flow, "c");
+    block_on(sender.flush()).unwrap();
+    assert_eq!(writes(&sender.link), "a@5000 b@5100 c@5200");
+}
+
+#[test]
+fn the_turn_is_put_off_even_if_nothing_was_waiting() {
+    for (now, expected) in [(50, "a@0 b@170"), (150, "a@0 b@170"), (500, "a@0 b@500")] {
+        let (mut sender, mut flow) = (sender::<SimulatedClock>(10, 1000), Flow::new(1, 100));
+        send_all(&mut sender, &mut flow, "a");
+        block_on(sender.run_until(now)).unwrap();
+        assert_eq!(sender.postpone(&mut flow, 70).unwrap(), 0);
+        send_all(&mut sender, &mut flow, "b");
+        block_on(sender.flush()).unwrap();
+        assert_eq!(writes(&sender.link), expected);
+    }
+}
+
+#[test]
+fn after_overdue_packets_are_withdrawn_the_turn_is_put_off_from_that_time() {
+    let (mut sender, mut flow) = (sender::<ScriptedClock>(10, 1000), Flow::new(1, 100));
+    send_all(&mut sender, &mut flow, "ab");
+    sender.clock.time.set(150);
+    assert_eq!(sender.withdraw(&mut flow).unwrap().len(), 2);
+    sender.clock.time.set(170);
+    assert_eq!(sender.postpone(&mut flow, 60).unwrap(), 0);
+    send_all(&mut sender, &mut flow, "c");
+    block_on(sender.flush()).unwrap();
+    assert_eq!(writes(&sender.link), "c@210");
+}
+
+#[test]
+fn a_postponement_that_fails_says_why_and_the_turn_stays() {
+    let (mut sender, mut flow) = (sender::<ScriptedClock>(10, 1000), Flow::new(1, 100));
+    sender.clock.time.set(50);
+    send_all(&mut sender, &mut flow, "ab");
+    let mut failure = |now, delay| {
+        sender.clock.time.set(now);
+        let error = sender.postpone(&mut flow, delay).unwrap_err();
+        *error.downcast::<Error<PacerPostponeFailure>>().unwrap()
+    };
+    assert!(matches!(failure(49, 5), Error::Failed(PacerPostponeFailure::ClockWentBack(_))));
+    assert!(matches!(failure(50, -1), Error::Call(_)));
+    assert!(matches!(
+        failure(50, 901),
+        Error::Failed(PacerPostponeFailure::BeyondHorizon(TooFar { latest: 1050 }))
+    ));
+
+    send_all(&mut sender, &mut flow, "c");
+    block_on(sender.flush()).unwrap();
+    assert_eq!(writes(&sender.link), "a@50 b@150 c@250");
+}
+
+#[test]
+fn a_turn_that_is_put_off_too_far_to_count_does_not_wrap_around_to_now() {
+    let (mut sender, mut flow) = (sender::<SimulatedClock>(10, 100), Flow::new(1, 10));
+    for _ in 0..2 {
+        assert_eq!(sender.postpone(&mut flow, i64::MAX).unwrap(), 0);
+        assert_eq!(send_all(&mut sender, &mut flow, "a"), [BeyondHorizon]);
+    }
 }
 
 // Each frame takes longer to make than it lasts, so each time to run until has already passed.
