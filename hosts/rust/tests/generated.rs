@@ -7,16 +7,20 @@ use sender::{Flow, Sender, Sent};
 use std::ops::RangeInclusive;
 use std::pin::pin;
 use std::task::Poll;
+use stet_pacer::stet::{block_on, Error};
 use stet_pacer::SenderClockSleepUntil::{Canceled, Malformed, TimedOut};
-use stet_pacer::{stet::block_on, Amount, Limit, Packet};
+use stet_pacer::{Amount, Limit, PacerPostponeFailure, Packet};
 
-const RUNS: u64 = 3000;
+const RUNS: u64 = 4000;
 
 /// The runs from this seed on keep changing their largest batch.
 const FIRST_CAPPED: u64 = 1000;
 
 /// Those from this seed on also keep changing their limits and gaps, and withdrawing flows.
 const FIRST_LIMITED: u64 = 2000;
+
+/// And those from this seed on also keep postponing flows.
+const FIRST_POSTPONED: u64 = 3000;
 
 /// SplitMix64.
 struct Random(u64);
@@ -64,6 +68,8 @@ struct Run {
     /// What became of each packet that was sent.
     sent: Vec<Sent>,
     withdrawn: usize,
+    postponed: usize,
+    failed_postponements: usize,
     failed_calls: usize,
     dropped_calls: usize,
 }
@@ -105,6 +111,8 @@ impl Run {
             pacer_limit: Limit { packets: None, bytes: None },
             sent: Vec::new(),
             withdrawn: 0,
+            postponed: 0,
+            failed_postponements: 0,
             failed_calls: 0,
             dropped_calls: 0,
         }
@@ -154,9 +162,13 @@ impl Run {
         self.sent.push(expected);
         if expected == Sent::Queued {
             flow.turn = stamp + flow.gap;
-            let place = self.accepted.iter().filter(|other| other.stamp <= stamp).count();
-            self.accepted.insert(place, packet);
+            self.accept(packet);
         }
+    }
+
+    fn accept(&mut self, packet: Packet) {
+        let place = self.accepted.iter().filter(|other| other.stamp <= packet.stamp).count();
+        self.accepted.insert(place, packet);
     }
 
     fn count(&self, outcome: Sent) -> i64 {
@@ -191,6 +203,34 @@ impl Run {
         if self.random.one_of(&[true, false, false]) {
             flow.gap = self.random.within(0..=3 * self.width);
             flow.real.set_gap(flow.gap);
+        }
+        self.check();
+    }
+
+    fn postpone_a_flow(&mut self) {
+        let chosen = self.random.within(0..=self.flows.len() as i64 - 1) as usize;
+        let (now, latest) = (self.now(), self.now() + self.horizon);
+        let (mut moved, kept): (Vec<_>, Vec<_>) =
+            self.waiting().iter().cloned().partition(|packet| packet.flow == chosen as u64);
+        let room = moved.last().map_or(0, |last| latest - last.stamp);
+        let (near, far) = (self.random.within(0..=3 * self.width), self.random.within(0..=room));
+        let delay = self.random.one_of(&[0, near, near, far, far, room, room + 1]);
+        for packet in &mut moved {
+            packet.stamp = now.max(packet.stamp + delay);
+        }
+
+        let outcome = self.sender.postpone(&mut self.flows[chosen].real, delay);
+        if moved.iter().any(|packet| packet.stamp > latest) {
+            let error = *outcome.unwrap_err().downcast().unwrap();
+            assert!(matches!(error, Error::Failed(PacerPostponeFailure::BeyondHorizon(_))));
+            self.failed_postponements += 1;
+        } else {
+            assert_eq!(outcome.unwrap(), moved.len() as i64);
+            self.flows[chosen].turn += delay;
+            self.postponed += moved.len();
+            self.accepted.truncate(self.sender.link.delivered.len());
+            self.accepted.extend(kept);
+            moved.into_iter().for_each(|packet| self.accept(packet));
         }
         self.check();
     }
@@ -319,6 +359,9 @@ impl Run {
             if self.seed >= FIRST_LIMITED {
                 self.change_a_flow();
             }
+            if self.seed >= FIRST_POSTPONED {
+                self.postpone_a_flow();
+            }
             let until = (self.random.within(1..=10) > 1).then(|| self.some_time());
             write(self, until);
             self.check();
@@ -339,6 +382,7 @@ impl Run {
 fn on_a_perfect_clock_it_wakes_and_writes_just_when_each_slot_ends() {
     let (mut accepted, mut refused, mut ties) = (0, 0, 0);
     let (mut flow_full, mut pacer_full, mut withdrawn) = (0, 0, 0);
+    let (mut postponed, mut too_far) = (0, 0);
     for seed in 0..RUNS {
         let mut run = Run::new(seed);
         run.play(|run, until| {
@@ -358,11 +402,14 @@ fn on_a_perfect_clock_it_wakes_and_writes_just_when_each_slot_ends() {
         flow_full += run.count(Sent::FlowFull);
         pacer_full += run.count(Sent::PacerFull);
         withdrawn += run.withdrawn;
+        postponed += run.postponed;
+        too_far += run.failed_postponements;
         ties += run.accepted.windows(2).filter(|pair| pair[0].stamp == pair[1].stamp).count();
     }
     assert!(accepted > 60_000 && refused > 20_000 && ties > 10_000, "{accepted} {refused} {ties}");
     assert!(flow_full > 3000 && pacer_full > 3000, "{flow_full} {pacer_full}");
     assert!(withdrawn > 3000, "{withdrawn}");
+    assert!(postponed > 3000 && too_far > 500, "{postponed} {too_far}");
 }
 
 #[test]
@@ -388,6 +435,10 @@ fn a_sender_that_is_also_late_keeps_the_order_and_writes_all_that_is_overdue() {
             // It's busy for a while, and sends again, before it gets to write.
             let delay = run.random.one_of(&[1, 2 * run.width, 2 * run.horizon]);
             run.sender.clock.time.set(run.now() + run.random.within(0..=delay));
+            if run.seed >= FIRST_POSTPONED {
+                run.change_a_flow();
+                run.postpone_a_flow();
+            }
             run.send();
             run.write_with_faults(until, delay);
         });
