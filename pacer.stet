@@ -299,7 +299,7 @@ export fn Pacer.enqueue(edit self, take packet: Packet, now: Time)
   @advance(now)
 
   packet.stamp = max(packet.stamp, now)
-  latest = @latest_stamp()
+  latest = @latest_stamp(now)
   if packet.stamp > latest {
     @refusals.beyond_horizon += 1
     fail BeyondHorizon { latest }
@@ -439,7 +439,11 @@ export fn Pacer.withdraw(edit self, flow: u64) -> List<Packet> {
 
   var taken = List<Packet>()
   if ticks.any(tick => tick < @wheel.next_tick) {
-    taken = @left_over.filter(packet => packet.flow == flow).into_list()
+    // A deque's own filter would need more room than a memory limit allows a postponement.
+    for packet in @left_over {
+      if packet.flow == flow { taken.push(packet) }
+    }
+
     @left_over.retain(packet => packet.flow != flow)
     @left_over.shrink_to_fit()
     taken.append(take_flow(edit @due, flow))
@@ -461,14 +465,20 @@ export fn Pacer.withdraw(edit self, flow: u64) -> List<Packet> {
 export fn Pacer.postpone(edit self, flow: u64, delay: Delay, now: Time) -> Int
     fails BeyondHorizon | ClockWentBack {
   if now < @now { fail ClockWentBack { previous: @now } }
-  @advance(now)
-  if @waiting_for(flow).packets == 0 { return 0 }
 
   // This has to come first, since packets that were put back would lose their places among ties.
-  latest = @latest_stamp()
-  if now > latest or @has_stamp_after(flow, latest - delay) { fail BeyondHorizon { latest } }
+  latest = @latest_stamp(now)
+  if @waiting_for(flow).packets > 0 and (now > latest or @has_stamp_after(flow, latest - delay)) {
+    @advance(now)
+    fail BeyondHorizon { latest }
+  }
 
-  packets = @withdraw(flow)
+  // A host's memory limit lets a call add about twice what the pacer holds. To stay within that,
+  // the packets are taken before the overdue ones are gathered, and keep no spare room.
+  var packets = @withdraw(flow)
+  packets.shrink_to_fit()
+  @advance(now)
+
   count = packets.size
   for packet in take packets {
     @place(Packet { ..packet, stamp: max(packet.stamp + delay, now) })
@@ -534,14 +544,15 @@ fn Limit.has_room(self, waiting: Amount, packet: Packet) -> Bool {
 }
 
 // Returns where the horizon is. It stops at the last slot that ends by the clock's last time.
-fn Pacer.latest_stamp(self) -> Int {
-  min(@now + @horizon, last_time / @wheel.width * @wheel.width)
+fn Pacer.latest_stamp(self, now: Time) -> Int {
+  min(now + @horizon, last_time / @wheel.width * @wheel.width)
 }
 
-// Returns true if one of a flow's packets is stamped after `time`. Like a withdrawal, it only
-// visits the slots where the flow has packets.
+// Returns true if one of a flow's packets is stamped after `time`. It only visits those of the
+// flow's slots that are late enough to have one.
 fn Pacer.has_stamp_after(self, flow: u64, time: Int) -> Bool {
-  ticks = @ledger.ticks_of(flow)
+  first = @wheel.tick_of(time)
+  ticks = @ledger.ticks_of(flow).filter(tick => tick >= first)
   if ticks.any(tick => tick < @wheel.next_tick) {
     if @left_over.any(packet => packet.is_after(flow, time)) { return true }
     if @due.any(packet => packet.is_after(flow, time)) { return true }

@@ -189,3 +189,51 @@ fn a_withdrawal_does_not_visit_packets_where_the_flow_has_none() {
     assert_eq!(pacer.withdraw(2).unwrap(), [packet(2, 50)]);
     println!("{:?} to withdraw a packet from among a million", processor_time() - start);
 }
+
+fn postpone_a_million(flows: u64, now: i64) {
+    let (mut pacer, delay) = (Pacer::new(1000, SECOND / 5).unwrap(), SECOND / 20);
+    let queued = (1..=PACKETS.into()).map(|n| in_turn(n, flows));
+    for packet in queued.clone() {
+        pacer.enqueue(&packet, 0).unwrap();
+    }
+
+    let start = processor_time();
+    for flow in 0..flows {
+        assert_eq!(pacer.postpone(flow, delay, now).unwrap() as u64, u64::from(PACKETS) / flows);
+        if flow % 1000 == 0 || flow == flows - 1 {
+            assert!(processor_time() - start < Duration::from_secs(10), "at flow {flow}");
+        }
+    }
+    println!("{flows} flows at {now}: {:?} to postpone", (processor_time() - start) / PACKETS);
+
+    let expected = queued.map(|packet| Packet { stamp: packet.stamp + delay, ..packet });
+    assert!(pacer.release(SECOND).unwrap().into_iter().eq(expected));
+}
+
+// At the later time, half of them are overdue.
+#[test]
+fn a_million_packets_are_postponed_flow_by_flow_within_ten_seconds() {
+    for flows in [1, 10_000, PACKETS.into()] {
+        postpone_a_million(flows, 0);
+    }
+    for flows in [1, 100] {
+        postpone_a_million(flows, SECOND / 20);
+    }
+}
+
+// Flow 0 has a million packets that are overdue, and flow 2 has one that isn't.
+#[test]
+fn a_postponement_does_not_visit_packets_where_the_flow_has_none() {
+    let mut pacer = a_million_in_turn(1);
+    let packet = |stamp| Packet { flow: 2, stamp, payload: vec![0] };
+    pacer.enqueue(&packet(SECOND + 1), SECOND).unwrap();
+
+    let start = processor_time();
+    for _ in 0..100_000 {
+        assert_eq!(pacer.postpone(2, 100, SECOND).unwrap(), 1);
+        assert_eq!(pacer.postpone(3, 100, SECOND).unwrap(), 0);
+        pacer.postpone(2, SECOND, SECOND).unwrap_err();
+        assert!(processor_time() - start < Duration::from_secs(10));
+    }
+    assert_eq!(pacer.withdraw(2).unwrap(), [packet(SECOND + 10_000_001)]);
+}

@@ -77,3 +77,30 @@ fn a_flow_whose_limit_fits_is_withdrawn_whatever_the_backlog() {
         assert!(one_mebibyte().run(|| pacer.withdraw(1)).unwrap() == packets);
     }
 }
+
+// Each flow is many times the limit, and has one packet more than a power of two, which is when a
+// list has the most spare room. It's ahead, or overdue, or was left behind by a full batch.
+#[test]
+fn a_flow_that_is_far_larger_than_the_limit_is_postponed() {
+    let places = [(0, false), (MILLISECOND, false), (MILLISECOND, true)];
+    for (count, size) in [(8193, 1200), (131_073, 1), (131_073, 0)] {
+        for (width, (now, is_left_behind)) in
+            [1000, MILLISECOND].into_iter().flat_map(|width| places.map(|place| (width, place)))
+        {
+            let mut pacer = Pacer::new(width, 2 * MILLISECOND).unwrap();
+            pacer.set_largest_batch(Some(1)).unwrap();
+            pacer.enqueue(&Packet { flow: 0, stamp: 0, payload: vec![0] }, 0).unwrap();
+            let packet = |stamp| Packet { flow: 1, stamp, payload: vec![0; size] };
+            for stamp in 1..=count {
+                pacer.enqueue(&packet(stamp), 0).unwrap();
+            }
+            if is_left_behind {
+                assert_eq!(pacer.release(now).unwrap().len(), 1);
+            }
+
+            assert_eq!(one_mebibyte().run(|| pacer.postpone(1, MILLISECOND, now)).unwrap(), count);
+            let expected = (1..=count).map(|stamp| packet(stamp + MILLISECOND));
+            assert!(pacer.withdraw(1).unwrap().into_iter().eq(expected));
+        }
+    }
+}
