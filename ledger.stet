@@ -78,7 +78,19 @@ pub fn Ledger.amount_of(self, flow: u64) -> Amount {
 
 // Returns the ticks at which a flow's packets are due.
 pub fn Ledger.ticks_of(self, flow: u64) -> List<Int> {
+  claim every stamp: Int {
+    if with_stamp(with_flow(@packets, flow), stamp) != [] { result.has(tick_for(stamp, @width)) }
+  }
+
+  proof stamps_have_ticks(with_flow(@packets, flow), @width)
   account = @accounts.get(flow) else return []
+  prove account.describes(with_flow(@packets, flow), @width)
+  prove every tick: Int {
+    if count_at(with_flow(@packets, flow), tick, @width) > 0 { account.ticks.keys().has(tick) }
+  } by {
+    prove account.count(tick) > 0
+  }
+
   account.ticks.keys()
 }
 

@@ -3,12 +3,12 @@
 
 pub module
 
-part proofs/history, proofs/pacer, proofs/sorting
+part proofs/history, proofs/pacer, proofs/postponing, proofs/sorting
 
-import ./ledger { Ledger, other_flow_stays, payload_bytes }
+import ./ledger { Ledger, other_flow_stays, payload_bytes, removing_a_flow }
 import ./wheel {
-  Wheel, flow_and_stamp_commute, has_only_flow, has_own_stamp, lacks_flow, take_flow, tick_for,
-  with_flow, with_stamp, without_flow,
+  Wheel, finds_stamp_after, flow_and_stamp_commute, has_only_flow, has_own_stamp, lacks_flow,
+  take_flow, tick_for, with_flow, with_stamp, without_flow,
 }
 
 // A panic would close the sender's handle, and lose every packet that's queued.
@@ -144,6 +144,21 @@ spec fn Pacer.all_waiting(self) -> [Packet] {
   claim every stamp: Int { with_stamp(result, stamp) == @waiting(stamp) }
 
   @ledger.packets
+}
+
+// A flow's waiting packets, in the order they would leave.
+spec fn Pacer.queue_of(self, flow: u64) -> [Packet] {
+  insertion_sort(with_flow(@all_waiting(), flow))
+}
+
+// True if `later` is the same packets in the same order, each with the delay added to its stamp, or
+// stamped `now` if that would still be in the past.
+spec fn is_postponed(later: [Packet], packets: [Packet], delay: Int, now: Int) -> Bool {
+  later.size == packets.size and every at in 0..packets.size {
+    later[at].stamp == max(packets[at].stamp + delay, now)
+      and later[at].flow == packets[at].flow
+      and later[at].payload == packets[at].payload
+  }
 }
 
 // True if the slot that has this stamp has ended by `now`.
@@ -427,6 +442,7 @@ export fn Pacer.withdraw(edit self, flow: u64) -> List<Packet> {
   // No other flow loses a packet, and this one has all its room back.
   claim every packet in result { packet.flow == flow }
   claim @waiting_for(flow) == Amount { packets: 0, bytes: 0 }
+  claim @all_waiting() == without_flow((old self).all_waiting(), flow)
 
   spec before = self
   proof flow_and_stamp_commute(@ledger.packets, flow)
@@ -440,7 +456,9 @@ export fn Pacer.withdraw(edit self, flow: u64) -> List<Packet> {
   var taken = List<Packet>()
   if ticks.any(tick => tick < @wheel.next_tick) {
     // A deque's own filter would need more room than a memory limit allows a postponement.
-    for packet in @left_over {
+    for at, packet in @left_over {
+      invariant taken == with_flow(@left_over.items()[..at], flow)
+
       if packet.flow == flow { taken.push(packet) }
     }
 
@@ -464,10 +482,53 @@ export fn Pacer.withdraw(edit self, flow: u64) -> List<Packet> {
 // count as just queued, though no limit applies. If any would be beyond the horizon, none is moved.
 export fn Pacer.postpone(edit self, flow: u64, delay: Delay, now: Time) -> Int
     fails BeyondHorizon | ClockWentBack {
+  spec is_too_far = any stamp: Int {
+    with_flow((old self).waiting(stamp), flow) != []
+      and not (old self).is_in_horizon(max(stamp + delay, now), now)
+  }
+
+  claim terminates
+  claim never panics
+  claim if now < old @now {
+    fails ClockWentBack and identical(self, old self)
+  } else {
+    @now == now and if is_too_far { fails BeyondHorizon } else { succeeds }
+  }
+
+  claim if fails { @has_same_packets(old self) }
+  claim if fails BeyondHorizon(refusal) {
+    every stamp: Int { @is_in_horizon(stamp, now) == (stamp <= refusal.latest) }
+  }
+
+  claim if succeeds {
+    result == (old self).waiting_for(flow).packets
+      and is_postponed(@queue_of(flow), (old self).queue_of(flow), delay, now)
+  }
+
+  // Every other packet stays, with its stamp and its place, ahead of the postponed ones.
+  claim if succeeds {
+    every stamp: Int {
+      @waiting(stamp)
+        == without_flow((old self).waiting(stamp), flow) + with_flow(@waiting(stamp), flow)
+    }
+  }
+
+  // No packet is put in the past, where it could overtake one that has left.
+  claim if succeeds {
+    every stamp: Int {
+      if stamp < now { with_flow(@waiting(stamp), flow) == [] }
+    }
+  }
+
+  // However it ends, no flow gains or loses a packet or a byte.
+  claim @waiting_in_all() == (old self).waiting_in_all()
+  claim every other: u64 { @waiting_for(other) == (old self).waiting_for(other) }
+
   if now < @now { fail ClockWentBack { previous: @now } }
 
   // This has to come first, since packets that were put back would lose their places among ties.
   latest = @latest_stamp(now)
+  proof @has_stamp_if_any(flow)
   if @waiting_for(flow).packets > 0 and (now > latest or @has_stamp_after(flow, latest - delay)) {
     @advance(now)
     fail BeyondHorizon { latest }
@@ -475,15 +536,21 @@ export fn Pacer.postpone(edit self, flow: u64, delay: Delay, now: Time) -> Int
 
   // A host's memory limit lets a call add about twice what the pacer holds. To stay within that,
   // the packets are taken before the overdue ones are gathered, and keep no spare room.
+  spec before = self
   var packets = @withdraw(flow)
   packets.shrink_to_fit()
   @advance(now)
 
+  proof before.is_queue(flow, packets)
+  prove every packet in packets { max(packet.stamp + delay, now) <= latest }
+  prove @all_waiting() == without_flow(before.all_waiting(), flow)
+  prove @ledger.total.packets + packets.size == before.ledger.total.packets
+  prove @ledger.total.bytes + payload_bytes(packets) == before.ledger.total.bytes
   count = packets.size
-  for packet in take packets {
-    @place(Packet { ..packet, stamp: max(packet.stamp + delay, now) })
-  }
-
+  spec others = @all_waiting()
+  @place_all_later(packets, delay)
+  spec later = @all_waiting()[others.size..]
+  proof @follows_postponement(before, flow, later, delay)
   count
 }
 
@@ -545,17 +612,51 @@ fn Limit.has_room(self, waiting: Amount, packet: Packet) -> Bool {
 
 // Returns where the horizon is. It stops at the last slot that ends by the clock's last time.
 fn Pacer.latest_stamp(self, now: Time) -> Int {
+  claim 0 <= result <= last_time
+  claim every stamp: Int { @is_in_horizon(stamp, now) == (stamp <= result) }
+
   min(now + @horizon, last_time / @wheel.width * @wheel.width)
 }
 
 // Returns true if one of a flow's packets is stamped after `time`. It only visits those of the
 // flow's slots that are late enough to have one.
 fn Pacer.has_stamp_after(self, flow: u64, time: Int) -> Bool {
+  claim result == any stamp: Int { stamp > time and with_flow(@waiting(stamp), flow) != [] }
+
+  proof finds_stamp_after(@left_over.items(), flow, time)
+  proof finds_stamp_after(@due, flow, time)
+  proof flow_and_stamp_commute(@ledger.packets, flow)
   first = @wheel.tick_of(time)
   ticks = @ledger.ticks_of(flow).filter(tick => tick >= first)
+  prove every stamp: Int {
+    if stamp > time and with_flow(@waiting(stamp), flow) != [] {
+      ticks.has(tick_for(stamp, @wheel.width))
+    }
+  } by {
+    prove tick_for(stamp, @wheel.width) >= first
+    prove with_stamp(with_flow(@ledger.packets, flow), stamp) != []
+  }
+
   if ticks.any(tick => tick < @wheel.next_tick) {
     if @left_over.any(packet => packet.is_after(flow, time)) { return true }
     if @due.any(packet => packet.is_after(flow, time)) { return true }
+  } else {
+    prove every stamp: Int {
+      if stamp > time and @is_due(stamp, @now) { with_flow(@waiting(stamp), flow) == [] }
+    }
+
+    prove every stamp: Int {
+      if not @is_due(stamp, @now) { with_stamp(@left_over.items(), stamp) == [] }
+    }
+  }
+
+  prove every stamp: Int {
+    if stamp > time {
+      with_flow(@waiting(stamp), flow) == with_flow(@wheel.stamped(stamp), flow)
+    }
+  } by {
+    prove with_flow(with_stamp(@left_over.items(), stamp), flow) == []
+    prove with_flow(with_stamp(@due, stamp), flow) == []
   }
 
   ticks.any(tick => @wheel.has_stamp_after(flow, time, tick))
@@ -563,12 +664,56 @@ fn Pacer.has_stamp_after(self, flow: u64, time: Int) -> Bool {
 
 // Puts a packet behind those with the same stamp, and counts it.
 fn Pacer.place(edit self, take packet: Packet) {
+  proved require packet.stamp >= @now, @is_in_horizon(packet.stamp, @now)
+  claim @now == old @now and @all_waiting() == (old self).all_waiting() + [old packet]
+  claim every stamp: Int {
+    @waiting(stamp) == (old self).waiting(stamp) + with_stamp([old packet], stamp)
+  }
+
   @ledger.add(packet)
   if @wheel.tick_of(packet.stamp) < @wheel.next_tick {
     @due.push(packet)  // It's stamped now, at the very end of a slot.
   } else {
     @wheel.insert(packet)
   }
+}
+
+// Places packets that were withdrawn. The totals had room for them before, so none can overflow.
+fn Pacer.place_all_later(edit self, take packets: List<Packet>, delay: Delay) {
+  spec start = (old self).all_waiting().size
+
+  proved require every packet in packets { @is_in_horizon(max(packet.stamp + delay, @now), @now) }
+  proved require @ledger.total.packets + packets.size <= Int.max_value()
+  proved require @ledger.total.bytes + payload_bytes(packets) <= Int.max_value()
+  claim never panics
+  claim @now == old @now and (old self).all_waiting().is_prefix_of(@all_waiting())
+  claim is_postponed(@all_waiting()[start..], old packets, delay, @now)
+
+  for at, packet in take packets {
+    invariant @now == old @now and (old self).all_waiting().is_prefix_of(@all_waiting())
+    invariant @horizon == old @horizon and @wheel.width == old @wheel.width
+    invariant is_postponed(@all_waiting()[start..], (old packets)[..at], delay, @now)
+    invariant @ledger.total.bytes == old @ledger.total.bytes + payload_bytes((old packets)[..at])
+
+    prove old packets == (old packets)[..at] + [packet] + (old packets)[at + 1..]
+    prove payload_bytes((old packets)[at + 1..]) >= 0
+    @place_later(packet, delay)
+  }
+}
+
+fn Pacer.place_later(edit self, take packet: Packet, delay: Delay) {
+  spec stamp = max(old packet.stamp + delay, old @now)
+
+  proved require @is_in_horizon(max(packet.stamp + delay, @now), @now)
+  proved require @ledger.total.packets < Int.max_value()
+  proved require @ledger.total.bytes + packet.payload.size <= Int.max_value()
+  claim never panics
+  claim @now == old @now
+    and @all_waiting() == (old self).all_waiting() + [Packet { ..old packet, stamp }]
+
+  proof flow_is_part(@all_waiting(), packet.flow)
+  packet.stamp = max(packet.stamp + delay, @now)
+  @place(packet)
 }
 
 fn Pacer.advance(edit self, now: Time) {

@@ -131,6 +131,12 @@ pub fn Wheel.insert(edit self, take packet: Packet) {
 
 // Returns true if a flow has a packet for `tick` that's stamped after `time`.
 pub fn Wheel.has_stamp_after(self, flow: u64, time: Int, tick: Int) -> Bool {
+  claim result == any stamp: Int {
+    stamp > time and tick_for(stamp, @width) == tick and with_flow(@stamped(stamp), flow) != []
+  }
+
+  proof finds_stamp_after(@slot_at(tick), flow, time)
+  prove if @has_slot_for(tick) { tick % @slots.size == slot_for(tick, @slots.size) }
   @has_slot_for(tick) and @slots[tick % @slots.size].any(packet => packet.is_after(flow, time))
 }
 

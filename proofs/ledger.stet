@@ -63,7 +63,7 @@ proof fn removing_from_a_flow(packets: [Packet], at: Int, width: Width) {
   prove packets == packets[..at] + [packets[at]] + packets[at + 1..]
 }
 
-proof fn removing_a_flow(packets: [Packet], flow: u64) {
+pub proof fn removing_a_flow(packets: [Packet], flow: u64) {
   spec rest = without_flow(packets, flow)
   claim rest.size == packets.size - with_flow(packets, flow).size
   claim payload_bytes(rest) == payload_bytes(packets) - payload_bytes(with_flow(packets, flow))

@@ -92,3 +92,18 @@ pub proof fn has_only_flow(packets: [Packet], flow: u64) {
 
   prove every packet in packets { with_stamp(packets, packet.stamp).has(packet) }
 }
+
+// Searching a list finds a late packet just if the flow has packets for a late stamp.
+pub proof fn finds_stamp_after(packets: [Packet], flow: u64, time: Int) {
+  claim every packet in packets {
+    if packet.flow == flow { with_flow(with_stamp(packets, packet.stamp), flow) != [] }
+  } by {
+    prove with_stamp(packets, packet.stamp).has(packet)
+  }
+
+  claim every stamp: Int {
+    if stamp > time and with_flow(with_stamp(packets, stamp), flow) != [] {
+      any packet in packets { packet.flow == flow and packet.stamp > time }
+    }
+  }
+}

@@ -1,0 +1,149 @@
+// Shows that withdrawing a flow, and placing its packets again with later stamps, postpones it.
+
+part of pacer
+
+// Two lists that are in order are the same, if they have the same packets for each stamp.
+proof fn sorted_lists_agree(a: [Packet], b: [Packet]) {
+  require a.sorted((x, y) => x.stamp < y.stamp), b.sorted((x, y) => x.stamp < y.stamp)
+  require every stamp: Int { with_stamp(a, stamp) == with_stamp(b, stamp) }
+  claim a == b
+
+  has_own_stamp(a)
+  has_own_stamp(b)
+  if a.last() is some(last) and b.last() is some(end) {
+    front = a[..a.size - 1]
+    rest = b[..b.size - 1]
+    prove a == front + [last] and b == rest + [end]
+    prove with_stamp(b, last.stamp) != [] and with_stamp(a, end.stamp) != []
+    prove last.stamp == end.stamp
+    prove with_stamp(front, last.stamp) + [last] == with_stamp(rest, last.stamp) + [end]
+    prove last == end
+    prove every stamp: Int { with_stamp(front, stamp) == with_stamp(rest, stamp) }
+    sorted_lists_agree(front, rest)
+  }
+}
+
+proof fn insertion_keeps_bytes(packets: [Packet]) {
+  claim payload_bytes(insertion_sort(packets)) == payload_bytes(packets)
+
+  if packets.size > 0 { insertion_keeps_bytes(packets[..packets.size - 1]) }
+}
+
+// What a withdrawal returns is the flow's queue.
+proof fn Pacer.is_queue(self, flow: u64, packets: [Packet]) {
+  spec own = with_flow(@all_waiting(), flow)
+  spec others = without_flow(@all_waiting(), flow)
+
+  require packets.sorted((a, b) => a.stamp < b.stamp)
+  require every stamp: Int {
+    with_stamp(packets, stamp) == with_flow(@waiting(stamp), flow)
+  }
+
+  claim packets == @queue_of(flow)
+  claim packets.size == own.size and payload_bytes(packets) == payload_bytes(own)
+  claim others.size + packets.size == @all_waiting().size
+  claim payload_bytes(others) + payload_bytes(packets) == payload_bytes(@all_waiting())
+  claim every packet in packets { with_flow(@waiting(packet.stamp), flow) != [] }
+
+  flow_and_stamp_commute(@all_waiting(), flow)
+  insertion_sorts(own)
+  prove every stamp: Int {
+    with_stamp(insertion_sort(own), stamp) == with_stamp(own, stamp)
+  } by {
+    insertion_keeps_stamp(own, stamp)
+  }
+
+  sorted_lists_agree(packets, insertion_sort(own))
+  insertion_keeps_bytes(own)
+  removing_a_flow(@all_waiting(), flow)
+  has_own_stamp(packets)
+}
+
+proof fn Pacer.has_stamp_if_any(self, flow: u64) {
+  spec own = with_flow(@all_waiting(), flow)
+  claim if own.size > 0 { with_flow(@waiting(own[0].stamp), flow) != [] }
+  claim every stamp: Int {
+    if with_flow(@waiting(stamp), flow) != [] { own.size > 0 }
+  }
+
+  flow_and_stamp_commute(@all_waiting(), flow)
+  has_own_stamp(own)
+}
+
+proof fn postponing_keeps_bytes(later: [Packet], packets: [Packet], delay: Int, now: Int) {
+  require is_postponed(later, packets, delay, now)
+  claim payload_bytes(later) == payload_bytes(packets)
+
+  if packets.size > 0 {
+    postponing_keeps_bytes(later[..later.size - 1], packets[..packets.size - 1], delay, now)
+  }
+}
+
+proof fn has_no_other_flow(packets: [Packet], flow: u64, other: u64) {
+  require every packet in packets { packet.flow == flow }
+  claim if other != flow { with_flow(packets, other) == [] }
+}
+
+proof fn joins_other_flows(all: [Packet], flow: u64, later: [Packet]) {
+  spec joined = without_flow(all, flow) + later
+
+  require every packet in later { packet.flow == flow }
+
+  claim with_flow(joined, flow) == later
+  claim every other: u64 {
+    if other != flow { with_flow(joined, other) == with_flow(all, other) }
+  } by {
+    other_flow_stays(all, flow, other)
+    has_no_other_flow(later, flow, other)
+  }
+
+  claim every stamp: Int {
+    with_flow(with_stamp(joined, stamp), flow) == with_stamp(later, stamp)
+      and with_stamp(joined, stamp)
+        == without_flow(with_stamp(all, stamp), flow) + with_stamp(later, stamp)
+  }
+
+  flow_and_stamp_commute(all, flow)
+  flow_and_stamp_commute(joined, flow)
+  prove with_flow(joined, flow) == later
+}
+
+proof fn Pacer.follows_postponement(self, before: Pacer, flow: u64, later: [Packet], delay: Int) {
+  spec queue = before.queue_of(flow)
+
+  require @all_waiting() == without_flow(before.all_waiting(), flow) + later
+  require is_postponed(later, queue, delay, @now)
+  require every packet in queue { packet.flow == flow }
+
+  claim @queue_of(flow) == later
+  claim every stamp: Int {
+    @waiting(stamp) == without_flow(before.waiting(stamp), flow) + with_flow(@waiting(stamp), flow)
+  }
+
+  claim every stamp: Int {
+    if stamp < @now { with_flow(@waiting(stamp), flow) == [] }
+  }
+
+  claim @waiting_in_all() == before.waiting_in_all()
+  claim every other: u64 { @waiting_for(other) == before.waiting_for(other) }
+
+  joins_other_flows(before.all_waiting(), flow, later)
+  insertion_sorts(with_flow(before.all_waiting(), flow))
+  prove later.sorted((a, b) => a.stamp < b.stamp)
+  prove every packet in later { packet.stamp >= @now }
+  prove every stamp: Int {
+    if stamp < @now { with_stamp(later, stamp) == [] }
+  }
+
+  prove every stamp: Int { with_flow(@waiting(stamp), flow) == with_stamp(later, stamp) }
+  @is_queue(flow, later)
+  insertion_keeps_bytes(with_flow(before.all_waiting(), flow))
+  postponing_keeps_bytes(later, queue, delay, @now)
+  removing_a_flow(before.all_waiting(), flow)
+  prove @waiting_for(flow) == before.waiting_for(flow)
+  prove every other: u64 {
+    if other != flow {
+      with_flow(@all_waiting(), other) == with_flow(before.all_waiting(), other)
+    }
+  }
+}
