@@ -626,3 +626,16 @@ test "a history records what was accepted and handed back"
   expect names(history.handed_back) == "w a b c"
   expect history.released == [packet(20, "a"), packet(25, "b"), packet(50, "c")]
 }
+
+test "a history records a postponed packet as handed back, and accepted again" {
+  var history = History.new(10, 100)
+  history.enqueue(packet(20, "a", 1), 0)
+  history.enqueue(packet(30, "b", 2), 0)
+  history.postpone(1, 81, 0)
+  history.postpone(1, 10, 0)
+  history.release(30)
+  expect history.is_drained()
+  expect stamps(history.accepted) == "a20 b30 a30"
+  expect stamps(history.handed_back) == "a20 b30 a30"
+  expect stamps(history.released) == "b30 a30"
+}

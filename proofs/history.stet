@@ -95,6 +95,66 @@ fn History.withdraw(edit self, flow: u64) {
   @handed_back.extend(packets)
 }
 
+// A postponement counts as handing back the flow's packets, and accepting them with their new
+// stamps. Withdrawing from a copy of the pacer shows what they were, and what they've become.
+fn History.postpone(edit self, flow: u64, delay: Delay, now: Time) {
+  spec before = @pacer
+  var earlier = copy @pacer
+  _ = @pacer.postpone(flow, delay, now) catch _ { return }
+  var later = copy @pacer
+  taken = earlier.withdraw(flow)
+  placed = later.withdraw(flow)
+  prove every stamp: Int {
+    @pacer.waiting(stamp) == without_flow(before.waiting(stamp), flow) + with_stamp(placed, stamp)
+  }
+
+  prove every stamp: Int {
+    is_subsequence(
+      with_stamp(@released, stamp) + @pacer.waiting(stamp),
+      with_stamp(@accepted, stamp) + with_stamp(placed, stamp),
+    )
+  } by {
+    withdrawing_keeps_order(
+      with_stamp(@released, stamp),
+      before.waiting(stamp),
+      with_stamp(@accepted, stamp),
+      flow,
+    )
+    queuing_keeps_order(
+      with_stamp(@released, stamp) + without_flow(before.waiting(stamp), flow),
+      with_stamp(@accepted, stamp),
+      with_stamp(placed, stamp),
+    )
+  }
+
+  prove every stamp: Int {
+    every other: u64 {
+      with_flow(with_stamp(taken, stamp), other) + with_flow(@pacer.waiting(stamp), other)
+        == with_flow(before.waiting(stamp), other) + with_flow(with_stamp(placed, stamp), other)
+    }
+  } by {
+    withdrawing_loses_nothing(before.waiting(stamp), flow)
+  }
+
+  prove every stamp: Int {
+    every other: u64 {
+      with_flow(with_stamp(@accepted + placed, stamp), other)
+        == with_flow(with_stamp(@handed_back + taken, stamp), other)
+          + with_flow(@pacer.waiting(stamp), other)
+    }
+  } by {
+    prove with_flow(with_stamp(@accepted + placed, stamp), other)
+      == with_flow(with_stamp(@handed_back, stamp), other)
+        + (with_flow(before.waiting(stamp), other) + with_flow(with_stamp(placed, stamp), other))
+    prove with_flow(with_stamp(@handed_back + taken, stamp), other)
+      == with_flow(with_stamp(@handed_back, stamp), other)
+        + with_flow(with_stamp(taken, stamp), other)
+  }
+
+  @handed_back.extend(taken)
+  @accepted.extend(placed)
+}
+
 // A sender that goes on until there's no next batch has had every packet.
 fn History.is_drained(self) -> Bool {
   claim if result {
@@ -132,6 +192,12 @@ proof fn withdrawing_keeps_order(
     withdrawing_keeps_order(released, front, accepted[..accepted.size - 1], flow)
     withdrawing_keeps_order(released, waiting, accepted[..accepted.size - 1], flow)
   }
+}
+
+proof fn queuing_keeps_order(part: [Packet], whole: [Packet], more: [Packet]) {
+  claim if is_subsequence(part, whole) { is_subsequence(part + more, whole + more) }
+
+  if more.size > 0 { queuing_keeps_order(part, whole, more[..more.size - 1]) }
 }
 
 proof fn withdrawing_loses_nothing(waiting: [Packet], flow: u64) {
