@@ -87,8 +87,6 @@ pub fn Ledger.ticks_of(self, flow: u64) -> List<Int> {
   prove account.describes(with_flow(@packets, flow), @width)
   prove every tick: Int {
     if count_at(with_flow(@packets, flow), tick, @width) > 0 { account.ticks.keys().has(tick) }
-  } by {
-    prove account.count(tick) > 0
   }
 
   account.ticks.keys()

@@ -632,9 +632,6 @@ fn Pacer.has_stamp_after(self, flow: u64, time: Int) -> Bool {
     if stamp > time and with_flow(@waiting(stamp), flow) != [] {
       ticks.has(tick_for(stamp, @wheel.width))
     }
-  } by {
-    prove tick_for(stamp, @wheel.width) >= first
-    prove with_stamp(with_flow(@ledger.packets, flow), stamp) != []
   }
 
   if ticks.any(tick => tick < @wheel.next_tick) {
@@ -643,10 +640,6 @@ fn Pacer.has_stamp_after(self, flow: u64, time: Int) -> Bool {
   } else {
     prove every stamp: Int {
       if stamp > time and @is_due(stamp, @now) { with_flow(@waiting(stamp), flow) == [] }
-    }
-
-    prove every stamp: Int {
-      if not @is_due(stamp, @now) { with_stamp(@left_over.items(), stamp) == [] }
     }
   }
 

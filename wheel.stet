@@ -136,7 +136,6 @@ pub fn Wheel.has_stamp_after(self, flow: u64, time: Int, tick: Int) -> Bool {
   }
 
   proof finds_stamp_after(@slot_at(tick), flow, time)
-  prove if @has_slot_for(tick) { tick % @slots.size == slot_for(tick, @slots.size) }
   @has_slot_for(tick) and @slots[tick % @slots.size].any(packet => packet.is_after(flow, time))
 }
 

@@ -13,12 +13,7 @@ proof fn sorted_lists_agree(a: [Packet], b: [Packet]) {
   if a.last() is some(last) and b.last() is some(end) {
     front = a[..a.size - 1]
     rest = b[..b.size - 1]
-    prove a == front + [last] and b == rest + [end]
-    prove with_stamp(b, last.stamp) != [] and with_stamp(a, end.stamp) != []
     prove last.stamp == end.stamp
-    prove with_stamp(front, last.stamp) + [last] == with_stamp(rest, last.stamp) + [end]
-    prove last == end
-    prove every stamp: Int { with_stamp(front, stamp) == with_stamp(rest, stamp) }
     sorted_lists_agree(front, rest)
   }
 }
