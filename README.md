@@ -57,7 +57,8 @@ fn main() -> Result<(), stet::BoxError> {
 | `set_flow_limit(&limit)`, `set_pacer_limit(&limit)` | Bound the packets and payload bytes that may wait, for each flow separately or in all. `None` is no bound, and a new pacer has none. A negative number is rejected, and changes nothing. Lowering a limit drops nothing. |
 | `waiting_for(flow)`, `waiting_in_all()` | Say how many packets and payload bytes are waiting. A packet counts until it's handed back. |
 | `withdraw(flow)` | Removes and returns all of a flow's packets, due or not, in the order they would have left. The largest batch doesn't apply. |
-| `refused_count()`, `flow_full_count()`, `pacer_full_count()` | Say how many packets were beyond the horizon, found their flow full, or found the pacer full. |
+| `postpone(flow, delay, now)` | Adds `delay` to the stamps of all of a flow's packets, due or not, and returns how many there are. It fails with `ClockWentBack` or `BeyondHorizon`, and then moves none. A negative delay is rejected, and changes nothing. |
+| `refused_count()`, `flow_full_count()`, `pacer_full_count()` | Say how many packets `enqueue` refused because they were beyond the horizon, found their flow full, or found the pacer full. |
 
 ## Limit and withdraw a flow
 A flow is any `u64`, and needn't be opened or closed. This is also in hosts/rust/examples/flows.rs.
@@ -87,22 +88,58 @@ fn main() -> Result<(), stet::BoxError> {
 In the small sender, `send` says why a packet was refused. To change the pace of packets that are
 already queued, call `Sender::withdraw` and `Flow::set_gap`, and send them again.
 
+## Postpone a flow
+A sender that was held up can slide a flow along, so that it keeps its pace and doesn't leave in a
+burst. This is also in hosts/rust/examples/postpone.rs.
+
+```rust
+use stet_pacer::{stet, Pacer, Packet};
+
+fn main() -> Result<(), stet::BoxError> {
+    let mut pacer = Pacer::new(100_000, 50_000_000)?;
+    for n in 0..40 {
+        pacer.enqueue(&Packet { flow: 7, stamp: n * 430_000, payload: vec![0; 1200] }, 0)?;
+    }
+
+    // The sender is held up for 10 ms, by when 24 packets are due.
+    let (delay, now) = (10_000_000, 10_000_000);
+    println!("{} packets postponed", pacer.postpone(7, delay, now)?); // 40
+    println!("{} due now", pacer.release(now)?.len()); // 1
+    assert_eq!(pacer.next_due()?, Some(10_500_000));
+    Ok(())
+}
+```
+
+- A stamp that's still in the past becomes `now`, and packets come back with their new stamps.
+- They keep their order, and count as just queued, so they go behind other flows' packets with the
+  same stamp. That goes for a delay of zero too.
+- The totals stay as they are, and neither the limits nor the largest batch apply.
+- **The horizon does apply.** If any new stamp would be after `now + horizon`, the call fails with
+  `BeyondHorizon`, and the whole flow stays as it was. No refusal is counted.
+- Unless the delay is negative or the clock went back, `now` becomes the pacer's latest time.
+
+In the small sender, `Sender::postpone` also puts off the flow's next turn by the same delay, even
+if nothing was waiting. A turn that's then still in the past means now.
+
 ## What it costs
 This is the time for each packet that hosts/rust/tests/load.rs measured on our machine, with a
 million packets of one byte waiting, ten to a slot:
 
-| Flows | Queuing | Releasing | Withdrawing |
-|-|-|-|-|
-| 1 | 0.2 us | 0.2 us | 0.2 us |
-| 10,000 | 0.4 us | 0.3 us | 0.3 us |
-| 1,000,000 | 0.3 us | 0.3 us | 0.8 us |
+| Flows | Queuing | Releasing | Withdrawing | Postponing |
+|-|-|-|-|-|
+| 1 | 0.2 us | 0.2 us | 0.2 us | 0.2 us |
+| 10,000 | 0.4 us | 0.3 us | 0.3 us | 0.2 us |
+| 1,000,000 | 0.3 us | 0.3 us | 0.8 us | 0.7 us |
 
 - With stamps in a scattered order, queuing took up to 0.5 us.
 - A `next_batch` adds about 6 us for each batch, so with narrow slots, call `release` instead.
 - A withdrawal only visits the slots where the flow has packets, and all overdue packets count as
   one slot. Each other packet in those slots adds about 12 ns.
-- Once three quarters of a crowd of flows have gone, one release or withdrawal frees their room in
-  the pacer's table. With a million flows, that call took about 40 ms, which the figures include.
+- A postponement visits the same slots, so each flow that has an overdue packet passes over the
+  whole backlog. With half a million overdue, postponing them all took under a second for 100 flows,
+  and about 20 seconds for 10,000.
+- Once three quarters of a crowd of flows have gone, one call frees their room in the pacer's table.
+  With a million flows, that call took about 40 ms, which the figures include.
 
 **Under a limit from `stet::Limits::memory`, set a largest batch that fits in it.** A batch that's
 too large to return is lost: the call fails with `AnswerLost`, and the pacer carries on without
@@ -113,7 +150,8 @@ MiB whatever the cap, which fails with `TooLarge` and loses the pacer.
 
 **The largest batch doesn't split a withdrawal, so under a memory limit, it's the flow's limit that
 keeps that answer small enough.** Bound both its packets and its bytes, before you queue any. A
-withdrawal that's too large to return is lost, as a batch is.
+withdrawal that's too large to return is lost, as a batch is. A postponement returns no packets, and
+only needs room to move them. In 1 MiB, that was enough in every trial, with up to 140,000 packets.
 
 ## Waking closely
 A packet is due less than a slot width after its stamp, but no library can promise to be woken then.
@@ -134,7 +172,8 @@ always busy.
 
 ## What's proved
 These hold of the Stet library, for every input. For a packet that was stamped in the past, "its
-stamp" is the time at which it was queued.
+stamp" is the time at which it was queued. One that was postponed has its new stamp, and counts as
+queued at that call.
 - No packet is released before its stamp.
 - A batch is never over the cap. One that isn't full leaves behind nothing that's due, and so no
   packet that's a slot width or more past its stamp. Without a cap, no batch is full.
@@ -142,7 +181,7 @@ stamp" is the time at which it was queued.
   after the stamp of any packet that's waiting. The exception is a clock that went back, where it
   sleeps until the time that an earlier call gave. Apart from that, it never sleeps while a full
   batch has left packets due. It takes turns to read the clock and to sleep, so it never polls.
-- Provided that `now` hasn't gone back, a packet is refused exactly when it's stamped beyond the
+- Provided that `now` hasn't gone back, `enqueue` refuses a packet just when it's stamped beyond the
   horizon, or when with it, its flow or the pacer would be over a limit. It's refused and counted
   for the first of those reasons. Neither a refusal nor a new limit touches a waiting packet.
 - The horizon stops at the last slot that ends by 2^62 ns (146 years), so every accepted packet
@@ -151,15 +190,23 @@ stamp" is the time at which it was queued.
 - A withdrawal returns just that flow's waiting packets, in the order they would have left. Every
   other packet keeps its due time and its order, and the pacer keeps its time. The pacer never asks
   to be woken for a slot that only had packets that were withdrawn.
-- Over any run of calls, whatever the cap, the limits and the withdrawals, packets are released in
-  order of stamp, and those with equal stamps in the order they were queued, whatever their flows.
+- A postponement leaves the flow with the same packets in the same order, each stamped later by the
+  delay, or `now` if that's later still, and returns how many there are. Every other packet keeps
+  its due time and its order, ahead of postponed ones with the same stamp. No total changes, and no
+  refusal is counted.
+- It fails exactly when `now` has gone back or a new stamp would be beyond the horizon, and then it
+  moves no packet.
+- Over any run of calls, whatever the cap, the limits, the withdrawals and the postponements,
+  packets are released in order of stamp, and those with equal stamps in the order they were queued,
+  whatever their flows.
 - Each accepted packet stays queued until it's released or withdrawn, once, with its flow and its
   bytes unchanged. When `next_due` has nothing, all of them have been handed back.
 - If a sleep is canceled, `next_batch` fails and changes nothing.
 - Jumping over empty slots releases the same packets, and leaves the same wheel, as stepping
   through them one at a time.
-- `enqueue`, `release`, `withdraw` and `next_due` always end. That `next_batch` does is only tested.
-- Those five calls and the three that set the cap and the limits never panic, short of 2^63
+- `enqueue`, `release`, `withdraw`, `postpone` and `next_due` always end. That `next_batch` does is
+  only tested.
+- Those six calls and the three that set the cap and the limits never panic, short of 2^63
   refusals, 2^63 waiting packets or bytes, or a panic in the sender's clock.
 
 ## Where the proofs stop
@@ -168,7 +215,7 @@ stamp" is the time at which it was queued.
   or at all, is up to the sender.
 - They assume the claims of Stet's own sort, deque, map and bit set.
 - They assume that memory doesn't run out, which can lose a batch, a withdrawal or the whole pacer.
-- The ranges of widths, horizons, times, caps and limits are checked on every call.
+- The ranges of widths, horizons, times, delays, caps and limits are checked on every call.
 
 ## What's only tested
 The tests for these are in hosts/rust/tests.
@@ -178,17 +225,21 @@ The tests for these are in hosts/rust/tests.
 - That withdrawing a million packets flow by flow takes under 10 seconds, that a withdrawal isn't
   slowed by other slots (load.rs), and that a limited flow is withdrawn under a memory limit
   (memory_limit.rs).
+- That postponing a million packets flow by flow takes under 10 seconds, with none overdue, or with
+  half overdue in up to 100 flows, that a postponement isn't slowed by other slots (load.rs), and
+  that a large flow is postponed under a memory limit (memory_limit.rs).
 - That memory doesn't grow with the packets that were refused, or the flows that have gone
   (memory_use.rs, on Linux).
 - That dropping a wait loses nothing, whether it's before the first poll, during a sleep, after an
   early wake, or once the sleep is over (dropped_waits.rs).
 - That an error from the clock, or a time that's out of range, loses nothing, at whichever reading
   or sleep of a run it comes (clock_faults.rs).
-- All of the Rust sender, its clocks and its link. On 3,000 generated runs, it's compared with a
-  plain list, for refusals, totals, order, loss, sleeps and the exact time of each write. Two thirds
-  of them have caps, and a third also limits, withdrawals and changes of gap. Further runs add the
-  clock's errors, panics and times out of range, early wakes and dropped calls, which mustn't delay
-  any write, and then lateness, which may only delay them (generated.rs).
+- All of the Rust sender, its clocks and its link. On 4,000 generated runs, it's compared with a
+  plain list, for refusals, totals, order, loss, sleeps and the exact time of each write. Three
+  quarters of them have caps, half also limits, withdrawals and changes of gap, and a quarter also
+  postponements. Further runs add the clock's errors, panics and times out of range, early wakes and
+  dropped calls, which mustn't delay any write, and then lateness, which may only delay them
+  (generated.rs).
 - On the machine's real clock, that packets all leave, in order, and never early, and that a long
   wait is spent asleep. `slow/timing.sh` checks that a stretch at least halves the median lateness
   (real_clock.rs). Nothing bounds the longest hold there.
