@@ -171,50 +171,53 @@ The demo's bursts are all stamped like that. If batches are less than a stretch 
 always busy.
 
 ## What's proved
-These hold of the Stet library, for every input. For a packet that was stamped in the past, "its
-stamp" is the time at which it was queued. One that was postponed has its new stamp, and counts as
-queued at that call.
+These hold of the Stet library, for every input, as long as memory doesn't run out. A packet is
+"due" once its slot has ended. If it was stamped in the past, "its stamp" is the time at which it
+was queued. If it was postponed, it has its new stamp, and counts as queued at that call.
 - No packet is released before its stamp.
-- A batch is never over the cap. One that isn't full leaves behind nothing that's due, and so no
-  packet that's a slot width or more past its stamp. Without a cap, no batch is full.
-- `next_batch` only asks to sleep until the earliest occupied slot ends, which is less than a width
-  after the stamp of any packet that's waiting. The exception is a clock that went back, where it
-  sleeps until the time that an earlier call gave. Apart from that, it never sleeps while a full
-  batch has left packets due. It takes turns to read the clock and to sleep, so it never polls.
-- Provided that `now` hasn't gone back, `enqueue` refuses a packet just when it's stamped beyond the
-  horizon, or when with it, its flow or the pacer would be over a limit. It's refused and counted
-  for the first of those reasons. Neither a refusal nor a new limit touches a waiting packet.
-- The horizon stops at the last slot that ends by 2^62 ns (146 years), so every accepted packet
-  comes due. No packet is ever in a slot that stands for another time.
-- The totals, for each flow and in all, always equal what's waiting.
-- A withdrawal returns just that flow's waiting packets, in the order they would have left. Every
-  other packet keeps its due time and its order, and the pacer keeps its time. The pacer never asks
-  to be woken for a slot that only had packets that were withdrawn.
-- A postponement leaves the flow with the same packets in the same order, each stamped later by the
-  delay, or `now` if that's later still, and returns how many there are. Every other packet keeps
-  its due time and its order, ahead of postponed ones with the same stamp. No total changes, and no
-  refusal is counted.
-- It fails exactly when `now` has gone back or a new stamp would be beyond the horizon, and then it
-  moves no packet.
+- A batch is never over the cap. Unless it reaches the cap, it leaves behind nothing that's due, and
+  so no packet that's a slot width or more past its stamp.
 - Over any run of calls, whatever the cap, the limits, the withdrawals and the postponements,
   packets are released in order of stamp, and those with equal stamps in the order they were queued,
   whatever their flows.
 - Each accepted packet stays queued until it's released or withdrawn, once, with its flow and its
   bytes unchanged. When `next_due` has nothing, all of them have been handed back.
-- If a sleep is canceled, `next_batch` fails and changes nothing.
+- `next_batch` only asks to sleep until the earliest occupied slot ends, which is less than a width
+  after the stamp of any packet that's waiting. It doesn't sleep while a packet is due. The
+  exception to both is a clock that went back, where it sleeps until the time that an earlier call
+  gave.
+- `next_batch` asks for a sleep between one reading of the clock and the next. If a sleep is
+  canceled, it fails and changes nothing.
+- Provided that `now` hasn't gone back, `enqueue` refuses a packet exactly when it's stamped beyond
+  the horizon, would put its flow over a limit, or would put the pacer over one. It's counted under
+  the first of those reasons. Neither a refusal nor a new limit touches a waiting packet.
+- The horizon stops at the last slot that ends by 2^62 ns (146 years), so every accepted packet
+  comes due. No packet wraps around the wheel into a slot for another time.
+- The totals, for each flow and in all, always equal what's waiting.
+- A withdrawal returns just that flow's waiting packets, in the order they would have left. Every
+  other packet keeps its due time and its order, and the pacer's latest time doesn't change. The
+  pacer never asks to be woken for a slot that only had packets that were withdrawn.
+- A postponement leaves the flow with the same packets in the same order, and returns how many there
+  are. Each stamp has the delay added, and becomes `now` if it's still in the past. Every other
+  packet keeps its due time and its order, ahead of postponed ones with the same stamp. No total
+  changes, and no refusal is counted.
+- A postponement whose delay isn't negative fails exactly when `now` has gone back or a new stamp
+  would be beyond the horizon, and then it moves no packet.
 - Jumping over empty slots releases the same packets, and leaves the same wheel, as stepping
   through them one at a time.
 - `enqueue`, `release`, `withdraw`, `postpone` and `next_due` always end. That `next_batch` does is
-  only tested.
-- Those six calls and the three that set the cap and the limits never panic, short of 2^63
-  refusals, 2^63 waiting packets or bytes, or a panic in the sender's clock.
+  only tested, and so is how long any call takes.
+- Those five calls, `next_batch`, and the calls that set the cap and the limits never panic, short
+  of 2^63 refusals, 2^63 waiting packets or bytes, or a panic in the sender's clock.
 
 ## Where the proofs stop
 - They end where a call returns its batch, and say nothing of the Rust code that receives it.
 - Times are those that the sender gives. How promptly it asks, and whether its clock wakes on time
   or at all, is up to the sender.
 - They assume the claims of Stet's own sort, deque, map and bit set.
-- They assume that memory doesn't run out, which can lose a batch, a withdrawal or the whole pacer.
+- Running out of memory, or reaching a limit from `stet::Limits::memory`, can lose a batch, a
+  withdrawal or the whole pacer. Under a limit of 1 MiB, postponing 262,145 overdue empty packets
+  lost the pacer.
 - The ranges of widths, horizons, times, delays, caps and limits are checked on every call.
 
 ## What's only tested
