@@ -45,3 +45,65 @@ All of it was from Rust, against the built crate.
   payload of over 4 GiB. None was wrong or slow.
 - About 5,000 calls under a limit of 1 MiB, with backlogs of different sizes and shapes.
 - The demo and README.md's three examples, which print what it says.
+
+## 2027-01-07, of a52bace
+This looked where the review above didn't. I found one bug in speed, and a small one in the Rust
+sender. The library gave no wrong answer. The findings above still stand, since no code has changed.
+
+### Bug: withdrawing or postponing flows that share their stamps takes minutes
+- **Input.** Make `Pacer::new(100_000, 50_000_000)`. At time 0, queue 4 packets of 100 bytes for each
+  of 100,000 flows, stamped 10, 20, 30 and 40 ms, as for one stream with many listeners. Then call
+  `withdraw(f)` for each flow, as when their connections close, or `postpone(f, 5_000_000, 0)`.
+- **Right answer.** It should take a few seconds at most. With flow `f`'s stamps `f * 100` ns earlier,
+  withdrawing took 1.8 s and postponing 2.8 s. Releasing the tied packets and grouping them by flow
+  took 0.4 s. README.md gives costs for up to a million flows, and says that a million packets are
+  withdrawn or postponed flow by flow in under 10 seconds.
+- **What it did.** Each took 268 s, though the packets, stamps and order were right. Withdrawing took
+  44 s for 50,000 flows, and 1.4 s for 10,000. Rule 14 allows this, and README.md's 12 ns for each
+  other packet in a slot implies it. Unlike the bug above, it needs no hold-up and nothing overdue.
+
+### Small bug: `run_until` writes nothing at its last wake, however late that is
+- **Input.** Give a `Sender` slots of 10, a horizon of 1000 and a flow with a gap of 100. At time 0,
+  send a, b and c, and call `run_until(0)`, which writes a. Call `run_until(50)`, on a clock whose
+  sleep ends 200 late.
+- **Right answer.** It writes b and c at 250. NOTES.md says "At each wake, even a late one,
+  `run_until` and `flush` write all that's due", and they were due at 100 and 200.
+- **What it did.** It returned `Ok` at 250 with both still queued, to wait for a later call. It does
+  the same on `SystemClock`. The comment on `run_until` promises only what's due by the time given,
+  so it may be NOTES.md that should change.
+
+### For the owner to decide
+- **Postponing by each wake's lateness stops a flow for good.** On the demo's pacer, queue 40 packets
+  stamped 430 us, 860 us and so on. Sleep until `due`, from `next_due()`, call
+  `postpone(flow, now - due, now)` and `release(now)`, and repeat. On `SystemClock`, no packet left in
+  a second of 9,813 wakes, and no call failed. Waking 1 ns late does it too. The first packet is
+  restamped `now` each time, and so waits for another slot's end. That follows from the ticket and
+  rule 9, and NOTES.md says it of a delay of zero. README.md's example has a packet due straight
+  after postponing only because its `now` is exactly a slot's end.
+- **A hold-up during the small sender's sleep still makes the ticket's burst.** Send the 40 packets of
+  case 6, and call `run_until(500_000)` on a clock whose sleep ends 10 ms late. It writes 24 at once,
+  and the link drops 16, before the caller can postpone. A largest batch of 1 changes nothing.
+  NOTES.md asks for that, so `Sender::postpone` can't help with a hold-up that comes while the sender
+  is waiting for a batch.
+- **The limits don't bound memory, since a flow keeps room for its largest burst until it's empty.**
+  Use slots of 100 us, a horizon of 100 ms and a pacer limit of 20,499 packets. Every 49.9 ms, queue
+  one byte for each of 10,000 flows, stamped 50 ms ahead, and have the next flow in turn add a
+  one-byte packet in each of the next 499 slots. Release at the end of each round. The process grew
+  from 5 MB to 206 MB over 10,000 rounds, with 10,000 bytes waiting at the end. With 1,000 flows and
+  bursts of 10,000 it reached 565 MB. Nearly all came back once the flows were empty, as rule 11 says.
+
+### What I tried
+All of it was from Rust, against the built crate. I didn't repeat the comparison with a plain list.
+- Six million packets through one pacer behind a mutex, with short-lived threads queuing and postponing
+  while another released. The counts added up, none was early, out of order or changed, and memory
+  stayed flat.
+- A million pacers made and dropped, 100,000 held at once, and 60 rounds of ever larger payloads.
+  Nothing leaked. A wheel of 2^47 slots is refused with an error.
+- A clock that awaits a second pacer inside its sleep, and threads with stacks of 16 to 256 KiB. At
+  16 KiB calls are refused with `TooDeep`, and the pacer stays open.
+- `enqueue` under memory limits of 4 KiB to 1 MiB, with up to 1.1 million packets waiting, and 2,300
+  calls under 1 MiB after a hold-up, some following a withdrawal or a capped release. None failed. A
+  payload that's over the limit is refused, and the pacer stays open.
+- The time to drain a million packets with a cap of 1, to queue five million without collecting, to
+  replace flows steadily at 108 sizes of table, and to release five awkward orders of stamps. None
+  was slow.
