@@ -307,13 +307,46 @@ test "a postponement moves what a full batch left behind, whatever the cap" {
   expect stamps(pacer.release(60)) == "b37 f55 e56"
 }
 
-test "a postponed stamp that's still in the past becomes the present" {
+test "a postponed stamp that's still before the latest slot end becomes that slot end" {
   var pacer = six_to_postpone()
   expect pacer.postpone(1, 30, 41) == 4
-  expect stamps(pacer.release(41)) == "b12 e31"
+  expect stamps(pacer.release(41)) == "b12 e31 d40"
   expect pacer.next_due() == 50
-  expect stamps(pacer.release(50)) == "d41 a45 c45"
+  expect stamps(pacer.release(50)) == "a45 c45"
   expect pacer.next_due() == 90
+}
+
+test "any other may be a little in the past, unlike a new packet's" {
+  var pacer = six_to_postpone()
+  expect pacer.postpone(1, 26, 44) == 4
+  pacer.enqueue(packet(39, "g", 2), 44)
+  expect stamps(pacer.release(44)) == "b12 e31 d40"
+  expect stamps(pacer.release(50)) == "a41 c41 g44"
+}
+
+test "a postponed packet that's due at once doesn't overtake what a full batch left behind" {
+  var pacer = six_to_postpone()
+  pacer.set_largest_batch(1)
+  expect stamps(pacer.release(25)) == "d3"
+  expect pacer.postpone(2, 0, 25) == 2
+  pacer.set_largest_batch(none)
+  expect stamps(pacer.release(25)) == "a15 c15 b20"
+  expect pacer.next_due() == 40
+}
+
+test "a flow that's postponed by each wake's lateness still leaves" {
+  var pacer = Pacer.new(100_000, 50_000_000), left = List<(Int, Int)>()
+  for n in 1..=40 { pacer.enqueue(packet(n * 430_000, "{n}"), 0) }
+  for n in 1..=40 {
+    now = (pacer.next_due() else panic("a packet is waiting")) + 1
+    expect pacer.postpone(0, 1, now) == 41 - n
+    batch = pacer.release(now)
+    expect names(batch) == "{n}"
+    left.push((now, batch[0].stamp))
+  }
+
+  expect left[0] == (500_001, 500_000) and left[39] == (17_300_001, 17_300_000)
+  expect pacer.next_due() is none
 }
 
 test "no limit applies to a postponement, and even an empty one moves the pacer's time" {
