@@ -161,6 +161,18 @@ spec fn is_postponed(later: [Packet], packets: [Packet], delay: Int, now: Int) -
   }
 }
 
+// True if, from now on, each packet of `later` is due just when the slot has ended that has its
+// stamp in `packets` plus the delay.
+spec fn Pacer.is_held_just_for(self, delay: Int, later: [Packet], packets: [Packet]) -> Bool {
+  later.size == packets.size and every at in 0..packets.size {
+    every time: Int {
+      if time >= @now {
+        @is_due(later[at].stamp, time) == @is_due(packets[at].stamp + delay, time)
+      }
+    }
+  }
+}
+
 // True if the slot that has this stamp has ended by `now`.
 spec fn Pacer.is_due(self, stamp: Int, now: Int) -> Bool {
   tick_for(stamp, @wheel.width) * @wheel.width <= now
@@ -503,6 +515,11 @@ export fn Pacer.postpone(edit self, flow: u64, delay: Delay, now: Time) -> Int
   claim if succeeds {
     result == (old self).waiting_for(flow).packets
       and is_postponed(@queue_of(flow), (old self).queue_of(flow), delay, now)
+  }
+
+  // No packet is held back for longer than was asked, or for less.
+  claim if succeeds {
+    @is_held_just_for(delay, @queue_of(flow), (old self).queue_of(flow))
   }
 
   // Every other packet stays, with its stamp and its place, ahead of the postponed ones.
