@@ -13,13 +13,13 @@
 6. Jumping over empty slots releases exactly what stepping through them would.
 7. An idle pacer sleeps until its earliest occupied slot, and doesn't wake at every tick, or for packets that were withdrawn. `SystemClock` only keeps a core busy for its stretch before a wake, and never returns before the time that was asked for.
 8. A sender can cap its batches, which changes only where they're split, so rules 1, 4 and 5 still hold. A batch is never over the cap, and one that isn't full leaves nothing due behind. What a full one leaves stays due, and isn't overtaken. Draining a backlog takes time roughly in proportion to it, however small the cap.
-9. A stamp in the past becomes `now`, and the packet comes back with that stamp. It overtakes nothing, and waits for that slot's end: with slots of 10, a packet stamped 39 and queued at 41 leaves at 50.
+9. A newly queued packet's stamp in the past becomes `now`, and the packet comes back with that stamp. It overtakes nothing, and waits for that slot's end: with slots of 10, a packet stamped 39 and queued at 41 leaves at 50.
 10. A clock that goes back is waited for, since recovering could release packets early. So after one wrong reading that's an hour ahead, the pacer rejects new packets for that hour, and holds those that it has, even if they're overdue.
 11. The totals of packets and payload bytes, for each flow and in all, always equal what's waiting. A packet counts until it's handed back. A flow with nothing waiting takes no memory.
 12. A packet is refused for room exactly when, counting it, a total is over its limit. Nothing that's waiting is dropped to make room, or because a limit was lowered.
 13. A withdrawal hands back all of a flow's waiting packets at once, in the order they would have left. It leaves every other packet's due time and order as they were, and the pacer's time too.
 14. A withdrawal's cost doesn't grow with the packets in slots where the flow has none. All overdue packets count as one slot.
-15. A postponement adds its delay to the stamp of each of a flow's waiting packets, due or not, and a stamp that's still in the past becomes `now`. It never loses or repeats a packet, and none leaves before its new stamp. They keep their order among themselves, and other flows' packets keep their due times and their order.
+15. A postponement adds its delay to the stamp of each of a flow's waiting packets, due or not, and a stamp that's still before the latest slot end, at or before `now`, becomes that slot end. So a postponed packet is due as soon as the slot that holds its old stamp plus the delay has ended. It's never lost or repeated, and none leaves before its new stamp. They keep their order among themselves, and other flows' packets keep their due times and their order.
 16. A postponement moves all of a flow's packets, or else fails, says why and moves none. The totals stay as they are, and neither the limits nor the largest batch apply to it.
 
 ## Other rules
@@ -28,7 +28,7 @@
 - The horizon is counted from the `now` of each `enqueue` or `postpone`, even if the sender is behind with collecting. A stamp exactly at the horizon is accepted, and a horizon of 0 accepts only packets for now.
 - An `enqueue`, a `release` or a `postpone` whose `now` is before an earlier call's fails with `ClockWentBack`. It changes nothing, and isn't counted as a refusal. Any other refused `enqueue` is counted under its one reason, and its `now` becomes the latest that the pacer has seen.
 - A delay may be any 64-bit number that isn't negative. A negative one is rejected, and changes nothing. Unless that happens or the clock went back, a postponement's `now` becomes the latest that the pacer has seen, even if it fails or the flow has no packets. A flow with none is never beyond the horizon.
-- A delay of zero still puts the flow behind other flows' packets with the same stamps, and brings its past stamps up to `now`, so packets that were due wait for that slot's end.
+- A delay of zero still puts the flow behind other flows' packets with the same stamps, and brings its overdue stamps up to the latest slot end. Packets that were due stay due.
 - While a byte total is over a limit that was lowered, even an empty packet is refused. A limit of 0 bytes accepts empty packets otherwise.
 - Times run from 0 to 2^62 ns (146 years), and a width or a horizon is at most 2^61 ns. A width is at least 1 ns. A stamp may be any 64-bit number. The horizon stops at the last slot that ends by 2^62, so a packet for a later slot is refused and counted.
 - Only memory limits the number of slots and of flows, and, unless the sender sets a limit, the number of waiting packets and a payload's size. If the system refuses to allocate a wheel, that's an error from `Pacer::new`.

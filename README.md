@@ -110,7 +110,9 @@ fn main() -> Result<(), stet::BoxError> {
 }
 ```
 
-- A stamp that's still in the past becomes `now`, and packets come back with their new stamps.
+- A stamp that's still before the latest slot end, at or before `now`, becomes that slot end, so the
+  packet is due at once. Any other is just the old stamp plus the delay, even if that's a little in
+  the past. Packets come back with their new stamps.
 - They keep their order, and count as just queued, so they go behind other flows' packets with the
   same stamp. That goes for a delay of zero too.
 - The totals stay as they are, and neither the limits nor the largest batch apply.
@@ -198,9 +200,11 @@ was queued. If it was postponed, it has its new stamp, and counts as queued at t
   other packet keeps its due time and its order, and the pacer's latest time doesn't change. The
   pacer never asks to be woken for a slot that only had packets that were withdrawn.
 - A postponement leaves the flow with the same packets in the same order, and returns how many there
-  are. Each stamp has the delay added, and becomes `now` if it's still in the past. Every other
-  packet keeps its due time and its order, ahead of postponed ones with the same stamp. No total
-  changes, and no refusal is counted.
+  are. Each stamp has the delay added, and becomes the latest slot end if it's still before that.
+  Every other packet keeps its due time and its order, ahead of postponed ones with the same stamp.
+  No total changes, and no refusal is counted.
+- A postponed packet is due as soon as the slot that holds its old stamp plus the delay has ended,
+  and no sooner.
 - A postponement whose delay isn't negative fails exactly when `now` has gone back or a new stamp
   would be beyond the horizon, and then it moves no packet.
 - Jumping over empty slots releases the same packets, and leaves the same wheel, as stepping

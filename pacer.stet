@@ -152,10 +152,10 @@ spec fn Pacer.queue_of(self, flow: u64) -> [Packet] {
 }
 
 // True if `later` is the same packets in the same order, each with the delay added to its stamp, or
-// stamped `now` if that would still be in the past.
-spec fn is_postponed(later: [Packet], packets: [Packet], delay: Int, now: Int) -> Bool {
+// stamped `earliest` if that would still be before it.
+spec fn is_postponed(later: [Packet], packets: [Packet], delay: Int, earliest: Int) -> Bool {
   later.size == packets.size and every at in 0..packets.size {
-    later[at].stamp == max(packets[at].stamp + delay, now)
+    later[at].stamp == max(packets[at].stamp + delay, earliest)
       and later[at].flow == packets[at].flow
       and later[at].payload == packets[at].payload
   }
@@ -171,6 +171,17 @@ spec fn Pacer.is_held_just_for(self, delay: Int, later: [Packet], packets: [Pack
       }
     }
   }
+}
+
+// The latest slot end that isn't after `now`.
+spec fn Pacer.slot_end_by(self, now: Time) -> Int {
+  opaque
+
+  claim result == now / @wheel.width * @wheel.width and 0 <= result <= now
+  claim tick_for(result, @wheel.width) == now / @wheel.width
+  claim every stamp: Int { @is_due(stamp, now) == (stamp <= result) }
+
+  now - now % @wheel.width
 }
 
 // True if the slot that has this stamp has ended by `now`.
@@ -490,13 +501,15 @@ export fn Pacer.withdraw(edit self, flow: u64) -> List<Packet> {
 }
 
 // Adds `delay` to the stamp of each of a flow's packets, due or not, and returns how many there
-// are. A stamp that's still in the past is replaced by `now`. The packets keep their order, and
-// count as just queued, though no limit applies. If any would be beyond the horizon, none is moved.
+// are. A stamp that's still before the latest slot end becomes that slot end, so the packet is due
+// at once. The packets keep their order, and count as just queued, though no limit applies. If any
+// would be beyond the horizon, none is moved.
 export fn Pacer.postpone(edit self, flow: u64, delay: Delay, now: Time) -> Int
     fails BeyondHorizon | ClockWentBack {
+  spec earliest = (old self).slot_end_by(now)
   spec is_too_far = any stamp: Int {
     with_flow((old self).waiting(stamp), flow) != []
-      and not (old self).is_in_horizon(max(stamp + delay, now), now)
+      and not (old self).is_in_horizon(max(stamp + delay, earliest), now)
   }
 
   claim terminates
@@ -514,7 +527,7 @@ export fn Pacer.postpone(edit self, flow: u64, delay: Delay, now: Time) -> Int
 
   claim if succeeds {
     result == (old self).waiting_for(flow).packets
-      and is_postponed(@queue_of(flow), (old self).queue_of(flow), delay, now)
+      and is_postponed(@queue_of(flow), (old self).queue_of(flow), delay, earliest)
   }
 
   // No packet is held back for longer than was asked, or for less.
@@ -530,10 +543,10 @@ export fn Pacer.postpone(edit self, flow: u64, delay: Delay, now: Time) -> Int
     }
   }
 
-  // No packet is put in the past, where it could overtake one that has left.
+  // No packet is put before the latest slot end, where it could overtake one that has left.
   claim if succeeds {
     every stamp: Int {
-      if stamp < now { with_flow(@waiting(stamp), flow) == [] }
+      if stamp < earliest { with_flow(@waiting(stamp), flow) == [] }
     }
   }
 
@@ -545,8 +558,7 @@ export fn Pacer.postpone(edit self, flow: u64, delay: Delay, now: Time) -> Int
 
   // This has to come first, since packets that were put back would lose their places among ties.
   latest = @latest_stamp(now)
-  proof @has_stamp_if_any(flow)
-  if @waiting_for(flow).packets > 0 and (now > latest or @has_stamp_after(flow, latest - delay)) {
+  if @has_stamp_after(flow, latest - delay) {
     @advance(now)
     fail BeyondHorizon { latest }
   }
@@ -559,7 +571,7 @@ export fn Pacer.postpone(edit self, flow: u64, delay: Delay, now: Time) -> Int
   @advance(now)
 
   proof before.is_queue(flow, packets)
-  prove every packet in packets { max(packet.stamp + delay, now) <= latest }
+  prove every packet in packets { max(packet.stamp + delay, earliest) <= latest }
   prove @all_waiting() == without_flow(before.all_waiting(), flow)
   prove @ledger.total.packets + packets.size == before.ledger.total.packets
   prove @ledger.total.bytes + payload_bytes(packets) == before.ledger.total.bytes
@@ -674,7 +686,7 @@ fn Pacer.has_stamp_after(self, flow: u64, time: Int) -> Bool {
 
 // Puts a packet behind those with the same stamp, and counts it.
 fn Pacer.place(edit self, take packet: Packet) {
-  proved require packet.stamp >= @now, @is_in_horizon(packet.stamp, @now)
+  proved require packet.stamp >= @slot_end_by(@now), @is_in_horizon(packet.stamp, @now)
   claim @now == old @now and @all_waiting() == (old self).all_waiting() + [old packet]
   claim every stamp: Int {
     @waiting(stamp) == (old self).waiting(stamp) + with_stamp([old packet], stamp)
@@ -682,7 +694,7 @@ fn Pacer.place(edit self, take packet: Packet) {
 
   @ledger.add(packet)
   if @wheel.tick_of(packet.stamp) < @wheel.next_tick {
-    @due.push(packet)  // It's stamped now, at the very end of a slot.
+    @due.push(packet)  // It's stamped with the latest slot end.
   } else {
     @wheel.insert(packet)
   }
@@ -691,18 +703,19 @@ fn Pacer.place(edit self, take packet: Packet) {
 // Places packets that were withdrawn. The totals had room for them before, so none can overflow.
 fn Pacer.place_all_later(edit self, take packets: List<Packet>, delay: Delay) {
   spec start = (old self).all_waiting().size
+  spec earliest = (old self).slot_end_by(old @now)
 
-  proved require every packet in packets { @is_in_horizon(max(packet.stamp + delay, @now), @now) }
+  proved require every packet in packets { @is_in_horizon(packet.stamp + delay, @now) }
   proved require @ledger.total.packets + packets.size <= Int.max_value()
   proved require @ledger.total.bytes + payload_bytes(packets) <= Int.max_value()
   claim never panics
   claim @now == old @now and (old self).all_waiting().is_prefix_of(@all_waiting())
-  claim is_postponed(@all_waiting()[start..], old packets, delay, @now)
+  claim is_postponed(@all_waiting()[start..], old packets, delay, earliest)
 
   for at, packet in take packets {
     invariant @now == old @now and (old self).all_waiting().is_prefix_of(@all_waiting())
     invariant @horizon == old @horizon and @wheel.width == old @wheel.width
-    invariant is_postponed(@all_waiting()[start..], (old packets)[..at], delay, @now)
+    invariant is_postponed(@all_waiting()[start..], (old packets)[..at], delay, earliest)
     invariant @ledger.total.bytes == old @ledger.total.bytes + payload_bytes((old packets)[..at])
 
     prove old packets == (old packets)[..at] + [packet] + (old packets)[at + 1..]
@@ -712,9 +725,9 @@ fn Pacer.place_all_later(edit self, take packets: List<Packet>, delay: Delay) {
 }
 
 fn Pacer.place_later(edit self, take packet: Packet, delay: Delay) {
-  spec stamp = max(old packet.stamp + delay, old @now)
+  spec stamp = max(old packet.stamp + delay, (old self).slot_end_by(old @now))
 
-  proved require @is_in_horizon(max(packet.stamp + delay, @now), @now)
+  proved require @is_in_horizon(packet.stamp + delay, @now)
   proved require @ledger.total.packets < Int.max_value()
   proved require @ledger.total.bytes + packet.payload.size <= Int.max_value()
   claim never panics
@@ -722,7 +735,10 @@ fn Pacer.place_later(edit self, take packet: Packet, delay: Delay) {
     and @all_waiting() == (old self).all_waiting() + [Packet { ..old packet, stamp }]
 
   proof flow_is_part(@all_waiting(), packet.flow)
-  packet.stamp = max(packet.stamp + delay, @now)
+
+  // The present wouldn't do here. It's usually in a slot that hasn't ended, so a sender that
+  // postponed at each wake would put the packet off for good.
+  packet.stamp = max(packet.stamp + delay, @now - @now % @wheel.width)
   @place(packet)
 }
 

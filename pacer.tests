@@ -407,7 +407,8 @@ test "nothing is postponed into a slot that would end after the clock's last tim
   pacer.enqueue(packet(last_end - 20, "a"), last_end - 50)
   expect pacer.postpone(0, 21, last_end - 50) fails BeyondHorizon { .. }
   expect pacer.postpone(0, 20, last_end - 50) == 1
-  expect pacer.postpone(0, 0, last_end + 1) fails BeyondHorizon { .. }
+  expect pacer.postpone(0, 1, last_end + 1) fails BeyondHorizon { .. }
+  expect pacer.postpone(0, 0, last_end + 1) == 1
   expect pacer.postpone(1, 0, last_end + 1) == 0
   expect pacer.release(1 << 62) == [packet(last_end, "a")]
 }
@@ -492,9 +493,10 @@ test "a pacer agrees with a sorted list" (width: SmallWidth, horizon: u8, action
         model.retain(waiting => waiting.flow != flow)
       }
       :postpone(flow, delay) => {
+        slot_end = now / width * width
         moved = model
           .filter(waiting => waiting.flow == flow)
-          .map(waiting => Packet { ..waiting, stamp: max(waiting.stamp + delay, now) })
+          .map(waiting => Packet { ..waiting, stamp: max(waiting.stamp + delay, slot_end) })
         if moved.any(waiting => waiting.stamp - now > horizon) {
           expect pacer.postpone(flow, delay, now) fails BeyondHorizon { .. }
         } else {

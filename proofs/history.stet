@@ -29,7 +29,7 @@ type History {
   claim @released.sorted((a, b) => a.stamp < b.stamp)
   // No packet has left early, or has overtaken one that's still waiting.
   claim every packet in @released {
-    packet.stamp <= @pacer.now and every stamp: Int {
+    packet.stamp <= @pacer.now and @pacer.is_due(packet.stamp, @pacer.now) and every stamp: Int {
       if @pacer.waiting(stamp) != [] { packet.stamp <= stamp }
     }
   }

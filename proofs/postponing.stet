@@ -54,29 +54,25 @@ proof fn Pacer.is_queue(self, flow: u64, packets: [Packet]) {
   has_own_stamp(packets)
 }
 
-proof fn Pacer.has_stamp_if_any(self, flow: u64) {
-  spec own = with_flow(@all_waiting(), flow)
-  claim if own.size > 0 { with_flow(@waiting(own[0].stamp), flow) != [] }
-  claim every stamp: Int {
-    if with_flow(@waiting(stamp), flow) != [] { own.size > 0 }
-  }
-
-  flow_and_stamp_commute(@all_waiting(), flow)
-  has_own_stamp(own)
-}
-
-proof fn postponing_keeps_bytes(later: [Packet], packets: [Packet], delay: Int, now: Int) {
-  require is_postponed(later, packets, delay, now)
+proof fn postponing_keeps_bytes(later: [Packet], packets: [Packet], delay: Int, earliest: Int) {
+  require is_postponed(later, packets, delay, earliest)
   claim payload_bytes(later) == payload_bytes(packets)
 
   if packets.size > 0 {
-    postponing_keeps_bytes(later[..later.size - 1], packets[..packets.size - 1], delay, now)
+    postponing_keeps_bytes(later[..later.size - 1], packets[..packets.size - 1], delay, earliest)
   }
 }
 
 proof fn has_no_other_flow(packets: [Packet], flow: u64, other: u64) {
   require every packet in packets { packet.flow == flow }
   claim if other != flow { with_flow(packets, other) == [] }
+}
+
+proof fn has_none_before(packets: [Packet], time: Int) {
+  require every packet in packets { packet.stamp >= time }
+  claim every stamp: Int {
+    if stamp < time { with_stamp(packets, stamp) == [] }
+  }
 }
 
 proof fn joins_other_flows(all: [Packet], flow: u64, later: [Packet]) {
@@ -105,18 +101,19 @@ proof fn joins_other_flows(all: [Packet], flow: u64, later: [Packet]) {
 
 proof fn Pacer.follows_postponement(self, before: Pacer, flow: u64, later: [Packet], delay: Int) {
   spec queue = before.queue_of(flow)
+  spec earliest = @slot_end_by(@now)
 
   require @all_waiting() == without_flow(before.all_waiting(), flow) + later
-  require is_postponed(later, queue, delay, @now)
+  require is_postponed(later, queue, delay, earliest)
   require every packet in queue { packet.flow == flow }
 
-  claim @queue_of(flow) == later
+  claim @queue_of(flow) == later and @is_held_just_for(delay, later, queue)
   claim every stamp: Int {
     @waiting(stamp) == without_flow(before.waiting(stamp), flow) + with_flow(@waiting(stamp), flow)
   }
 
   claim every stamp: Int {
-    if stamp < @now { with_flow(@waiting(stamp), flow) == [] }
+    if stamp < earliest { with_flow(@waiting(stamp), flow) == [] }
   }
 
   claim @waiting_in_all() == before.waiting_in_all()
@@ -125,15 +122,13 @@ proof fn Pacer.follows_postponement(self, before: Pacer, flow: u64, later: [Pack
   joins_other_flows(before.all_waiting(), flow, later)
   insertion_sorts(with_flow(before.all_waiting(), flow))
   prove later.sorted((a, b) => a.stamp < b.stamp)
-  prove every packet in later { packet.stamp >= @now }
-  prove every stamp: Int {
-    if stamp < @now { with_stamp(later, stamp) == [] }
-  }
+  prove every packet in later { packet.stamp >= earliest }
+  has_none_before(later, earliest)
 
   prove every stamp: Int { with_flow(@waiting(stamp), flow) == with_stamp(later, stamp) }
   @is_queue(flow, later)
   insertion_keeps_bytes(with_flow(before.all_waiting(), flow))
-  postponing_keeps_bytes(later, queue, delay, @now)
+  postponing_keeps_bytes(later, queue, delay, earliest)
   removing_a_flow(before.all_waiting(), flow)
   prove @waiting_for(flow) == before.waiting_for(flow)
   prove every other: u64 {

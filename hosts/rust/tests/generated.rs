@@ -216,7 +216,7 @@ impl Run {
         let (near, far) = (self.random.within(0..=3 * self.width), self.random.within(0..=room));
         let delay = self.random.one_of(&[0, near, near, far, far, room, room + 1]);
         for packet in &mut moved {
-            packet.stamp = now.max(packet.stamp + delay);
+            packet.stamp = (packet.stamp + delay).max(now / self.width * self.width);
         }
 
         let outcome = self.sender.postpone(&mut self.flows[chosen].real, delay);
