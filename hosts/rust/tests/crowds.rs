@@ -96,3 +96,90 @@ fn every_flow_is_withdrawn_from_what_a_full_batch_left_behind() {
         assert_eq!(pacer.next_due().unwrap(), None);
     });
 }
+
+const SPAN: i64 = 10 * MILLISECOND;
+const SMALL_FLOWS: u64 = 500;
+
+#[derive(Clone, Copy, Debug, PartialEq)]
+enum Place {
+    Ahead,
+    Overdue,
+    /// They're overdue, and a batch of one leaves before each call.
+    BeingDrained,
+}
+
+#[derive(Clone, Copy, Debug)]
+enum Call {
+    Withdraw,
+    Postpone(i64),
+    PostponeTooFar,
+}
+
+/// How a crowd of packets waits. They're shared out among `flows`, and among `stamps` that are
+/// scattered over the span.
+#[derive(Clone, Copy, Debug)]
+struct Shape {
+    width: i64,
+    stamps: i64,
+    flows: u64,
+    place: Place,
+}
+
+/// Returns how long it takes to make `call` on each small flow, whose four packets are mixed in
+/// with a crowd of `others`. Another packet joins the crowd before each call.
+fn time_among(others: u64, shape: Shape, call: Call) -> Duration {
+    let mut pacer = Pacer::new(shape.width, 2 * SPAN).unwrap();
+    let stamp = |n: u64| SPAN - n as i64 * 7919 % shape.stamps * (SPAN / shape.stamps);
+    let other =
+        |n| Packet { flow: SMALL_FLOWS + n % shape.flows, stamp: stamp(n), payload: vec![] };
+    let between = others / (4 * SMALL_FLOWS);
+    for n in 0..4 * SMALL_FLOWS {
+        pacer.enqueue(&packet(n % SMALL_FLOWS, stamp(n)), 0).unwrap();
+        (n * between..(n + 1) * between).for_each(|n| pacer.enqueue(&other(n), 0).unwrap());
+    }
+
+    // Whichever call comes first passes the slots that have ended, so that isn't counted.
+    let now = if shape.place == Place::Ahead { 0 } else { SPAN };
+    pacer.set_largest_batch(Some(1)).unwrap();
+    let join_and_drain = |pacer: &mut Pacer, n| {
+        pacer.enqueue(&other(n), now).unwrap();
+        if shape.place == Place::BeingDrained {
+            assert_eq!(pacer.release(now).unwrap().len(), 1);
+        }
+    };
+    join_and_drain(&mut pacer, 0);
+
+    let start = processor_time();
+    for flow in 0..SMALL_FLOWS {
+        join_and_drain(&mut pacer, flow);
+        let own = pacer.waiting_for(flow).unwrap().packets;
+        match call {
+            Call::Withdraw => assert_eq!(pacer.withdraw(flow).unwrap().len() as i64, own),
+            Call::Postpone(delay) => assert_eq!(pacer.postpone(flow, delay, now).unwrap(), own),
+            Call::PostponeTooFar => {
+                assert_eq!(pacer.postpone(flow, 3 * SPAN, now).is_err(), own > 0)
+            }
+        }
+    }
+    processor_time() - start
+}
+
+// The allowance is for the cache, which a crowd doesn't fit in, and for a list that has to grow.
+#[test]
+fn a_call_on_a_flow_is_not_slowed_by_the_others_wherever_they_wait() {
+    let calls = [Call::Withdraw, Call::Postpone(0), Call::Postpone(SPAN), Call::PostponeTooFar];
+    for (width, stamps) in [(100, 1), (100, 100_000), (SPAN / 10, 100_000), (SPAN, 100_000)] {
+        for flows in [1, FLOWS] {
+            for place in [Place::Ahead, Place::Overdue, Place::BeingDrained] {
+                for call in calls {
+                    let shape = Shape { width, stamps, flows, place };
+                    let [alone, crowded] = [0, 100_000].map(|n| time_among(n, shape, call));
+                    assert!(
+                        crowded < 10 * alone + Duration::from_millis(20),
+                        "{call:?} took {crowded:?} in {shape:?}, and {alone:?} alone"
+                    );
+                }
+            }
+        }
+    }
+}
