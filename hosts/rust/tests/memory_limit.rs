@@ -4,7 +4,7 @@ mod common;
 use common::{sender, ScriptedClock};
 use sender::{Flow, Sent};
 use stet_pacer::stet::{block_on, Limits};
-use stet_pacer::{Limit, Pacer, Packet};
+use stet_pacer::{Amount, Limit, Pacer, Packet};
 
 const MILLISECOND: i64 = 1_000_000;
 
@@ -103,4 +103,17 @@ fn a_flow_that_is_far_larger_than_the_limit_is_postponed() {
             assert!(pacer.withdraw(1).unwrap().into_iter().eq(expected));
         }
     }
+}
+
+#[test]
+fn a_quarter_of_a_million_overdue_empty_packets_are_postponed() {
+    let (count, now) = (262_145, 262_145_000);
+    let mut pacer = Pacer::new(1000, now).unwrap();
+    for n in 1..=count {
+        pacer.enqueue(&Packet { flow: 1, stamp: n * 1000, payload: vec![] }, 0).unwrap();
+    }
+    pacer.enqueue(&Packet { flow: 3, stamp: now, payload: vec![0] }, now).unwrap();
+
+    assert_eq!(one_mebibyte().run(|| pacer.postpone(1, now, now)).unwrap(), count);
+    assert_eq!(pacer.waiting_in_all().unwrap(), Amount { packets: count + 1, bytes: 1 });
 }
