@@ -117,3 +117,85 @@ fn a_quarter_of_a_million_overdue_empty_packets_are_postponed() {
     assert_eq!(one_mebibyte().run(|| pacer.postpone(1, now, now)).unwrap(), count);
     assert_eq!(pacer.waiting_in_all().unwrap(), Amount { packets: count + 1, bytes: 1 });
 }
+
+/// How a flow of empty packets waits, and what it's postponed into. Empty packets are the hardest,
+/// since a call is allowed room in proportion to what the pacer holds.
+#[derive(Clone, Copy, Debug)]
+struct Shape {
+    count: i64,
+    in_each_slot: i64,
+    /// How many packets another flow has in each slot that these are postponed into.
+    others_in_each_slot: i64,
+    place: Place,
+}
+
+#[derive(Clone, Copy, Debug, PartialEq)]
+enum Place {
+    Ahead,
+    /// They're overdue, and the postponement is the first call since.
+    Overdue,
+    /// They were already overdue at an earlier call.
+    OverdueBefore,
+    LeftBehind,
+    /// They're so overdue that the postponement gives them all the same stamp.
+    LongOverdue,
+}
+
+fn postpone_in_one_mebibyte(shape: Shape) {
+    let Shape { count, in_each_slot, others_in_each_slot, place } = shape;
+    let (width, slots) = (1 << 20, (count + in_each_slot - 1) / in_each_slot);
+    let span = slots * width;
+
+    // A longer horizon than it needs would give the pacer more to hold.
+    let turns = if place == Place::Ahead || others_in_each_slot > 0 { 2 } else { 1 };
+    let mut pacer = Pacer::new(width, turns * span).unwrap();
+    let mut queue = |flow, stamp| pacer.enqueue(&Packet { flow, stamp, payload: vec![] }, 0);
+    queue(0, 0).unwrap();
+    for n in 0..count {
+        // Within a slot, they're out of order.
+        queue(1, (n / in_each_slot + 1) * width - n % in_each_slot).unwrap();
+    }
+    for n in 0..slots * others_in_each_slot {
+        queue(2, span + (n % slots + 1) * width).unwrap();
+    }
+
+    let now = match place {
+        Place::Ahead => 0,
+        Place::Overdue | Place::OverdueBefore | Place::LeftBehind => span,
+        Place::LongOverdue => 3 * span,
+    };
+    if place == Place::OverdueBefore {
+        pacer.enqueue(&Packet { flow: 3, stamp: now, payload: vec![] }, now).unwrap();
+    } else if place == Place::LeftBehind {
+        pacer.set_largest_batch(Some(1)).unwrap();
+        assert_eq!(pacer.release(now).unwrap()[0].flow, 0);
+    }
+
+    let waiting = pacer.waiting_in_all().unwrap();
+    let outcome = one_mebibyte().run(|| pacer.postpone(1, span, now));
+    assert_eq!(outcome.unwrap_or_else(|error| panic!("{error} in {shape:?}")), count);
+    assert_eq!(pacer.waiting_in_all().unwrap(), waiting);
+}
+
+// A list of 2^n items has no spare room, so the pacer holds least. With one more, it has to grow.
+#[test]
+fn a_postponement_fits_however_the_packets_are_spread() {
+    use Place::*;
+    for place in [Ahead, Overdue, OverdueBefore, LeftBehind, LongOverdue] {
+        for size in [1 << 15, 1 << 18] {
+            for count in [size, size + 1] {
+                for in_each_slot in [1, 4, 5, 32, 33, 1024, 1025, count] {
+                    let shape = Shape { count, in_each_slot, others_in_each_slot: 0, place };
+                    postpone_in_one_mebibyte(shape);
+                }
+            }
+
+            // Here it's the other flow's lists that have to grow, each for just one more packet.
+            for others_in_each_slot in [1, 4, 32, 64, 1024, size] {
+                let count = size / others_in_each_slot;
+                let shape = Shape { count, in_each_slot: 1, others_in_each_slot, place };
+                postpone_in_one_mebibyte(shape);
+            }
+        }
+    }
+}
