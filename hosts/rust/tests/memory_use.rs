@@ -10,8 +10,8 @@ fn resident_bytes() -> i64 {
 }
 
 /// Checks that memory grows by less than 10 MB while `work` uses each of `count` new pacers.
-fn assert_stays_small(count: usize, work: fn(&mut Pacer)) {
-    let mut pacers: Vec<Pacer> = (0..count).map(|_| Pacer::new(10, 10_000).unwrap()).collect();
+fn assert_stays_small(count: usize, work: impl FnMut(&mut Pacer)) {
+    let mut pacers: Vec<Pacer> = (0..count).map(|_| Pacer::new(10, 30_000).unwrap()).collect();
     let before = resident_bytes();
     pacers.iter_mut().for_each(work);
     let growth = resident_bytes() - before;
@@ -76,8 +76,23 @@ fn a_crowd_of_flows_waits_and_then_leaves(pacer: &mut Pacer) {
     assert_eq!(pacer.release(50).unwrap().len(), 10_000);
 }
 
+fn queue_a_byte(pacer: &mut Pacer, flow: u64, stamp: i64, now: i64) {
+    pacer.enqueue(&Packet { flow, stamp, payload: vec![0] }, now).unwrap();
+}
+
+fn flows_that_are_never_empty_each_have_a_burst(pacer: &mut Pacer) {
+    for round in 0..1000 {
+        let now = round as i64 * 20_000;
+        (0..1000).for_each(|flow| queue_a_byte(pacer, flow, now + 20_010, now));
+        (1..=2000).for_each(|n| queue_a_byte(pacer, round, now + n * 10, now));
+        pacer.release(now + 20_000).unwrap();
+    }
+    assert_eq!(pacer.waiting_in_all().unwrap(), Amount { packets: 1000, bytes: 1000 });
+}
+
 #[test]
 fn only_what_is_waiting_takes_memory() {
+    assert_stays_small(1, flows_that_are_never_empty_each_have_a_burst);
     assert_stays_small(1, a_flow_offers_far_more_than_its_limit);
     assert_stays_small(1, two_million_flows_come_and_go);
     assert_stays_small(1, a_million_flows_are_refused);
