@@ -90,6 +90,69 @@ fn flows_that_are_never_empty_each_have_a_burst(pacer: &mut Pacer) {
     assert_eq!(pacer.waiting_in_all().unwrap(), Amount { packets: 1000, bytes: 1000 });
 }
 
+/// How a burst leaves.
+#[derive(Clone, Copy, Debug, PartialEq)]
+enum Exit {
+    Released,
+    ReleasedInTens,
+    Withdrawn,
+    WithdrawnOverdue,
+    PostponedAndWithdrawn,
+}
+
+/// Queues 400 bursts of 2,000 packets, each spread over some slots and flows of its own. Each one
+/// leaves before the next comes, but a packet stays in its first flow, or else in its first slot.
+fn bursts_leave_stragglers(pacer: &mut Pacer, slots: i64, flows: u64, exit: Exit) {
+    let is_released = matches!(exit, Exit::Released | Exit::ReleasedInTens);
+    pacer.set_largest_batch((exit == Exit::ReleasedInTens).then_some(10)).unwrap();
+    for round in 0..400 {
+        let is_time_passing = is_released || exit == Exit::WithdrawnOverdue;
+        let now = if is_time_passing { round as i64 * 20_000 } else { 0 };
+        let first_stamp = if is_time_passing { now + 10 } else { (round as i64 + 1) * 10 };
+        let own = round * flows..(round + 1) * flows;
+        if is_released {
+            (0..=round).for_each(|earlier| queue_a_byte(pacer, earlier * flows, now + 20_010, now));
+        } else {
+            queue_a_byte(pacer, u64::MAX, first_stamp, now);
+        }
+        for (n, flow) in (0..2000).zip(own.clone().cycle()) {
+            queue_a_byte(pacer, flow, first_stamp + n % slots * 10, now);
+        }
+
+        if is_released {
+            while !pacer.release(now + 20_000).unwrap().is_empty() {}
+            continue;
+        }
+        for flow in own {
+            match exit {
+                Exit::WithdrawnOverdue => pacer.postpone(u64::MAX - 1, 0, now + 20_000).unwrap(),
+                Exit::PostponedAndWithdrawn => pacer.postpone(flow, 10, now).unwrap(),
+                _ => 0,
+            };
+            pacer.withdraw(flow).unwrap();
+        }
+    }
+    assert_eq!(pacer.waiting_in_all().unwrap(), Amount { packets: 400, bytes: 400 });
+}
+
+fn flows_are_postponed_within_one_slot_again_and_again(pacer: &mut Pacer) {
+    (0..1000).for_each(|flow| queue_a_byte(pacer, flow, 50, 0));
+    for now in [0, 50] {
+        (0..500_000).for_each(|n| assert_eq!(pacer.postpone(n % 999, 0, now).unwrap(), 1));
+    }
+}
+
+fn overdue_packets_are_withdrawn_from_behind_one_that_stays(pacer: &mut Pacer) {
+    queue_a_byte(pacer, 0, 0, 0);
+    for now in (10..10_000_000).step_by(10) {
+        queue_a_byte(pacer, now as u64, now, now);
+        queue_a_byte(pacer, 1, now + 10, now);
+        assert_eq!(pacer.withdraw(now as u64).unwrap().len(), 1);
+        assert_eq!(pacer.postpone(1, 0, now + 10).unwrap(), 1);
+        assert_eq!(pacer.withdraw(1).unwrap().len(), 1);
+    }
+}
+
 #[test]
 fn only_what_is_waiting_takes_memory() {
     assert_stays_small(1, flows_that_are_never_empty_each_have_a_burst);
@@ -99,4 +162,15 @@ fn only_what_is_waiting_takes_memory() {
     assert_stays_small(1, one_flow_always_has_a_packet_waiting);
     assert_stays_small(1, bursts_are_withdrawn_from_slots_that_stay_occupied);
     assert_stays_small(100, a_crowd_of_flows_waits_and_then_leaves);
+    assert_stays_small(1, flows_are_postponed_within_one_slot_again_and_again);
+    assert_stays_small(1, overdue_packets_are_withdrawn_from_behind_one_that_stays);
+
+    // Keeping even 16 bytes for each packet of a burst would be too much.
+    use Exit::*;
+    for exit in [Released, ReleasedInTens, Withdrawn, WithdrawnOverdue, PostponedAndWithdrawn] {
+        for (slots, flows) in [(1, 1), (1, 2000), (2000, 1), (2000, 2000)] {
+            println!("{exit:?}, from {slots} slots and {flows} flows");
+            assert_stays_small(1, |pacer| bursts_leave_stragglers(pacer, slots, flows, exit));
+        }
+    }
 }
