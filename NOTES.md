@@ -15,7 +15,7 @@
 8. A sender can cap its batches, which changes only where they're split, so rules 1, 4 and 5 still hold. A batch is never over the cap, and one that isn't full leaves nothing due behind. What a full one leaves stays due, and isn't overtaken. Draining a backlog takes time roughly in proportion to it, however small the cap.
 9. A newly queued packet's stamp in the past becomes `now`, and the packet comes back with that stamp. It overtakes nothing, and waits for that slot's end: with slots of 10, a packet stamped 39 and queued at 41 leaves at 50.
 10. A clock that goes back is waited for, since recovering could release packets early. So after one wrong reading that's an hour ahead, the pacer rejects new packets for that hour, and holds those that it has, even if they're overdue.
-11. The totals of packets and payload bytes, for each flow and in all, always equal what's waiting. A packet counts until it's handed back. A flow with nothing waiting takes no memory.
+11. The totals of packets and payload bytes, for each flow and in all, always equal what's waiting. A packet counts until it's handed back. A flow with nothing waiting takes no memory. Beyond the empty wheel, memory stays roughly in proportion to the most that has waited at once, however many packets have been released, withdrawn or postponed, so the limits bound it.
 12. A packet is refused for room exactly when, counting it, a total is over its limit. Nothing that's waiting is dropped to make room, or because a limit was lowered.
 13. A withdrawal hands back all of a flow's waiting packets at once, in the order they would have left. It leaves every other packet's due time and order as they were, and the pacer's time too.
 14. A withdrawal's cost doesn't grow with the packets in slots where the flow has none. All overdue packets count as one slot.
@@ -24,7 +24,7 @@
 
 ## Other rules
 - Slots end at the multiples of the slot width, counted from the clock's zero. A packet is due at the first of those that isn't before its stamp.
-- The room that flows took in the pacer's table is freed in bulk, once three quarters of the most that it has held have gone, and a table of under 64 is left as it is. The one release, withdrawal or postponement that does it takes time in proportion to the flows, so rule 14 holds on average over the calls.
+- The room that packets and flows took is freed in bulk, once three quarters of the most that a table has held have gone, and a small table is left as it is. The one release, withdrawal or postponement that does it takes time in proportion to that table, so rule 14 holds on average over the calls.
 - The horizon is counted from the `now` of each `enqueue` or `postpone`, even if the sender is behind with collecting. A stamp exactly at the horizon is accepted, and a horizon of 0 accepts only packets for now.
 - An `enqueue`, a `release` or a `postpone` whose `now` is before an earlier call's fails with `ClockWentBack`. It changes nothing, and isn't counted as a refusal. Any other refused `enqueue` is counted under its one reason, and its `now` becomes the latest that the pacer has seen.
 - A delay may be any 64-bit number that isn't negative. A negative one is rejected, and changes nothing. Unless that happens or the clock went back, a postponement's `now` becomes the latest that the pacer has seen, even if it fails or the flow has no packets. A flow with none is never beyond the horizon.

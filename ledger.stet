@@ -3,6 +3,7 @@
 
 part proofs/ledger
 
+import ./peak { Peak }
 import ./wheel { Packet, Width, tick_for, with_flow, with_stamp, without_flow }
 
 // A number of packets, and the size of their payloads together.
@@ -10,18 +11,13 @@ pub data Amount { packets: Int, bytes: Int }
 
 const nothing = Amount { packets: 0, bytes: 0 }
 
-// Shrinking a map of fewer flows than this would free too little to be worth the time.
-const fewest_flows_to_shrink = 64
-
 pub type Ledger {
   pub readonly width: Width,
   pub readonly total: Amount = nothing,
 
   // Only the flows that have packets waiting.
   accounts: Map<u64, Account> = Map(),
-
-  // The most accounts that the map has held since it was last shrunk.
-  most_accounts: Size = 0,
+  most_accounts: Peak = Peak.new(),
 
   // The packets that are being counted, in the order they were added.
   pub readonly packets: ProofOnly<List<Packet>> = proof_only([]),
@@ -41,6 +37,7 @@ type Account {
 
   // How many of the flow's packets are due at each tick that has any.
   ticks: Map<Int, Int> = Map(),
+  most_ticks: Peak = Peak.new(),
 }
   claim every _, count in @ticks { count > 0 }
 
@@ -97,7 +94,7 @@ pub fn Ledger.add(edit self, packet: Packet) {
 
   @total.add(packet)
   @accounts.get_or_insert(packet.flow, Account {}).add(packet, @width)
-  @most_accounts = max(@most_accounts, @accounts.size)
+  @most_accounts.rise_to(@accounts.size)
   @packets = proof_only(@packets + [packet])
 }
 
@@ -175,20 +172,16 @@ pub fn Ledger.remove_flow(edit self, flow: u64) -> List<Int> {
   account.ticks.keys()
 }
 
-// A map keeps its room when entries are removed, so a crowd of flows that has gone would otherwise
-// still take memory.
 fn Ledger.shrink_if_sparse(edit self) {
   claim @packets == old @packets
 
-  if @most_accounts >= fewest_flows_to_shrink and @accounts.size < @most_accounts / 4 {
-    @accounts.shrink_to_fit()
-    @most_accounts = @accounts.size
-  }
+  if @most_accounts.fall_to(@accounts.size) { @accounts.shrink_to_fit() }
 }
 
 fn Account.add(edit self, packet: Packet, width: Width) {
   @amount.add(packet)
   @ticks.increment(packet.stamp.ceil_div(width))
+  @most_ticks.rise_to(@ticks.size)
 }
 
 fn Account.remove(edit self, packet: Packet, width: Width) {
@@ -205,6 +198,7 @@ fn Account.remove(edit self, packet: Packet, width: Width) {
   edit count = @ticks[tick]
   count -= 1
   if count == 0 { @ticks.swap_remove(tick) }
+  if @most_ticks.fall_to(@ticks.size) { @ticks.shrink_to_fit() }
 }
 
 fn Amount.add(edit self, packet: Packet) {
