@@ -3,8 +3,9 @@
 
 part proofs/ledger
 
+import ./packet_lists { Packet, with_flow, with_stamp, without_flow }
 import ./peak { Peak }
-import ./wheel { Packet, Width, tick_for, with_flow, with_stamp, without_flow }
+import ./wheel { Width, tick_for }
 
 // A number of packets, and the size of their payloads together.
 pub data Amount { packets: Int, bytes: Int }

@@ -3,19 +3,21 @@
 
 pub module
 
-part proofs/history, proofs/pacer, proofs/postponing, proofs/sorting
+part proofs/history, proofs/pacer, proofs/postponing
 
 import ./ledger { Ledger, other_flow_stays, payload_bytes, removing_a_flow }
-import ./wheel {
-  Wheel, finds_stamp_after, flow_and_stamp_commute, has_only_flow, has_own_stamp, lacks_flow,
-  take_flow, tick_for, with_flow, with_stamp, without_flow,
+import ./packet_lists {
+  finds_stamp_after, flow_and_stamp_commute, has_only_flow, has_own_stamp, insertion_keeps_stamp,
+  insertion_sort, insertion_sorts, lacks_flow, take_flow, take_sorted, with_flow, with_stamp,
+  without_flow,
 }
+import ./wheel { Wheel, tick_for }
 
 // A panic would close the sender's handle, and lose every packet that's queued.
 must only panic explicitly
 
 pub type Amount = ledger.Amount
-pub type Packet = wheel.Packet
+pub type Packet = packet_lists.Packet
 pub type Width = wheel.Width
 
 // The latest time that the sender's clock may give. It's 146 years, and keeps sums of times in 64
@@ -785,15 +787,4 @@ fn take_first(edit packets: Deque<Packet>, most: BatchSize) -> List<Packet> {
   while first.size < most { first.push(packets.pop_front() else break) }
 
   first
-}
-
-// The sort is stable, so packets with equal stamps stay in the order they were queued.
-fn take_sorted(edit packets: List<Packet>) -> List<Packet> {
-  claim packets == [] and result.sorted((a, b) => a.stamp < b.stamp)
-  claim every stamp: Int { with_stamp(result, stamp) == with_stamp(old packets, stamp) }
-
-  var sorted = replace(edit packets, [])
-  sorted.sort_by_int(packet => packet.stamp)
-  proof sorting_keeps_each_stamp(sorted, old packets)
-  sorted
 }

@@ -4,6 +4,9 @@
 part proofs/wheel
 
 import ./occupancy { Occupancy }
+import ./packet_lists {
+  Packet, finds_stamp_after, flow_and_stamp_commute, take_flow, with_flow, with_stamp, without_flow,
+}
 
 // A slot's width, in nanoseconds. The upper limit is 73 years, and keeps sums of times in 64 bits.
 pub type Width = Int where 1 <= it <= 1 << 61
@@ -11,13 +14,6 @@ pub type Width = Int where 1 <= it <= 1 << 61
 const last_tick = (1 << 62) + 1  // This allows for 146 years of the narrowest slots.
 
 pub type Tick = Int where 1 <= it <= last_tick
-
-// A packet, with the number of its flow and the earliest time at which it may leave, in
-// nanoseconds.
-pub data Packet { flow: u64, stamp: Int, payload: List<u8> }
-
-// Returns true if this packet belongs to `flow`, and is stamped after `time`.
-pub fn Packet.is_after(self, flow: u64, time: Int) -> Bool { @flow == flow and @stamp > time }
 
 // The slots stand for `next_tick` and the ticks that follow it, one each. A slot keeps its packets
 // in the order they were inserted.
@@ -55,18 +51,6 @@ spec fn slot_for(tick: Int, size: Int) -> Int {
   claim 0 <= result < size
 
   tick.floor_mod(size)
-}
-
-pub spec fn with_stamp(packets: [Packet], stamp: Int) -> [Packet] {
-  packets.filter(packet => packet.stamp == stamp)
-}
-
-pub spec fn with_flow(packets: [Packet], flow: u64) -> [Packet] {
-  packets.filter(packet => packet.flow == flow)
-}
-
-pub spec fn without_flow(packets: [Packet], flow: u64) -> [Packet] {
-  packets.filter(packet => packet.flow != flow)
 }
 
 // The wheel's packets that have this stamp, in the order they were inserted.
@@ -192,16 +176,6 @@ fn Wheel.withdraw_at(edit self, flow: u64, tick: Int) -> List<Packet> {
   proof flow_and_stamp_commute(@slots[slot], flow)
   taken = take_flow(edit @slots[slot], flow)
   if @slots[slot].is_empty() { @occupied.remove(slot) }
-  taken
-}
-
-// Removes and returns a flow's packets, and frees the room that they took.
-pub fn take_flow(edit packets: List<Packet>, flow: u64) -> List<Packet> {
-  claim result == with_flow(old packets, flow) and packets == without_flow(old packets, flow)
-
-  taken = packets.filter(packet => packet.flow == flow)
-  packets.retain(packet => packet.flow != flow)
-  packets.shrink_to_fit()
   taken
 }
 

@@ -1,7 +1,7 @@
 // Shows that a stable sort leaves the packets of each stamp as they were. That's easy to see of an
 // insertion sort, and all stable sorts agree.
 
-part of pacer
+part of packet_lists
 
 proof fn sorting_keeps_each_stamp(sorted: [Packet], original: [Packet]) {
   require sorted.sorted((a, b) => a.stamp < b.stamp)
@@ -33,7 +33,7 @@ spec fn place_for(packets: [Packet], stamp: Int) -> Int {
   if last.stamp <= stamp { packets.size } else { place_for(packets[..packets.size - 1], stamp) }
 }
 
-spec fn insertion_sort(packets: [Packet]) -> [Packet] {
+pub spec fn insertion_sort(packets: [Packet]) -> [Packet] {
   claim result.size == packets.size
 
   last = packets.last() else return []
@@ -53,7 +53,7 @@ spec fn sources(packets: [Packet]) -> [Int] {
   rest[..at] + [packets.size - 1] + rest[at..]
 }
 
-proof fn insertion_sorts(packets: [Packet]) {
+pub proof fn insertion_sorts(packets: [Packet]) {
   claim insertion_sort(packets).sorted((a, b) => a.stamp < b.stamp)
 
   if packets.size > 0 { insertion_sorts(packets[..packets.size - 1]) }
@@ -76,8 +76,16 @@ proof fn insertion_is_stable(packets: [Packet]) {
   if packets.size > 0 { insertion_is_stable(packets[..packets.size - 1]) }
 }
 
-proof fn insertion_keeps_stamp(packets: [Packet], stamp: Int) {
+pub proof fn insertion_keeps_stamp(packets: [Packet], stamp: Int) {
   claim with_stamp(insertion_sort(packets), stamp) == with_stamp(packets, stamp)
 
-  if packets.size > 0 { insertion_keeps_stamp(packets[..packets.size - 1], stamp) }
+  if packets.last() is some(last) {
+    front = packets[..packets.size - 1]
+    rest = insertion_sort(front)
+    at = place_for(rest, last.stamp)
+    insertion_keeps_stamp(front, stamp)
+    prove packets == front + [last] and rest == rest[..at] + rest[at..]
+    prove with_stamp(rest[at..], last.stamp) == []
+    prove insertion_sort(packets) == rest[..at] + [last] + rest[at..]
+  }
 }

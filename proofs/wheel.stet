@@ -9,20 +9,10 @@ proof fn slots_differ(a: Int, b: Int, size: Int) {
   claim if a < b < a + size { slot_for(a, size) != slot_for(b, size) }
 }
 
-proof fn with_stamp_joins(a: [Packet], b: [Packet], stamp: Int) {
-  about with_stamp(a + b, stamp)
-  claim with_stamp(a + b, stamp) == with_stamp(a, stamp) + with_stamp(b, stamp)
-}
-
 // The wheel holds nothing for a tick that it has passed, or that's more than a turn ahead.
 pub proof fn Wheel.holds_one_turn(self, stamp: Int) {
   about @stamped(stamp)
   claim if not 0 <= tick_for(stamp, @width) - @next_tick < @size() { @stamped(stamp) == [] }
-}
-
-// A packet's stamp is among those that a list has packets for.
-pub proof fn has_own_stamp(packets: [Packet]) {
-  claim every packet in packets { with_stamp(packets, packet.stamp) != [] }
 }
 
 // An occupied slot has a packet for the tick that it now stands for.
@@ -31,79 +21,4 @@ proof fn Wheel.has_stamp_for(self, tick: Int) {
   claim any stamp: Int { @stamped(stamp) != [] and tick_for(stamp, @width) == tick }
 
   prove tick_for(@slot_at(tick)[0].stamp, @width) == tick
-}
-
-pub proof fn with_flow_joins(a: [Packet], b: [Packet], flow: u64) {
-  about with_flow(a + b, flow)
-  claim with_flow(a + b, flow) == with_flow(a, flow) + with_flow(b, flow)
-}
-
-pub proof fn without_flow_joins(a: [Packet], b: [Packet], flow: u64) {
-  about without_flow(a + b, flow)
-  claim without_flow(a + b, flow) == without_flow(a, flow) + without_flow(b, flow)
-}
-
-pub proof fn flow_splits(packets: [Packet], flow: u64) {
-  about without_flow(packets, flow)
-  claim with_flow(without_flow(packets, flow), flow) == []
-  claim without_flow(without_flow(packets, flow), flow) == without_flow(packets, flow)
-  claim if with_flow(packets, flow) == [] { without_flow(packets, flow) == packets }
-}
-
-// It doesn't matter whether packets are picked by their stamp first, or by their flow.
-pub proof fn flow_and_stamp_commute(packets: [Packet], flow: u64) {
-  claim every stamp: Int {
-    with_stamp(with_flow(packets, flow), stamp) == with_flow(with_stamp(packets, stamp), flow)
-      and with_stamp(without_flow(packets, flow), stamp)
-        == without_flow(with_stamp(packets, stamp), flow)
-  } by {
-    commute_at(packets, flow, stamp)
-  }
-}
-
-proof fn commute_at(packets: [Packet], flow: u64, stamp: Int) {
-  claim with_stamp(with_flow(packets, flow), stamp) == with_flow(with_stamp(packets, stamp), flow)
-  claim with_stamp(without_flow(packets, flow), stamp)
-    == without_flow(with_stamp(packets, stamp), flow)
-
-  if packets.last() is some(last) {
-    rest = packets[..packets.size - 1]
-    commute_at(rest, flow, stamp)
-    prove packets == rest + [last]
-  }
-}
-
-// If a list has none of a flow's packets at any stamp, it has none at all.
-pub proof fn lacks_flow(packets: [Packet], flow: u64) {
-  require every stamp: Int { with_flow(with_stamp(packets, stamp), flow) == [] }
-  claim with_flow(packets, flow) == [] and without_flow(packets, flow) == packets
-
-  flow_and_stamp_commute(packets, flow)
-  has_own_stamp(with_flow(packets, flow))
-}
-
-// And likewise if it has no others.
-pub proof fn has_only_flow(packets: [Packet], flow: u64) {
-  require every stamp: Int {
-    every packet in with_stamp(packets, stamp) { packet.flow == flow }
-  }
-
-  claim every packet in packets { packet.flow == flow }
-
-  prove every packet in packets { with_stamp(packets, packet.stamp).has(packet) }
-}
-
-// Searching a list finds a late packet just if the flow has packets for a late stamp.
-pub proof fn finds_stamp_after(packets: [Packet], flow: u64, time: Int) {
-  claim every packet in packets {
-    if packet.flow == flow { with_flow(with_stamp(packets, packet.stamp), flow) != [] }
-  } by {
-    prove with_stamp(packets, packet.stamp).has(packet)
-  }
-
-  claim every stamp: Int {
-    if stamp > time and with_flow(with_stamp(packets, stamp), flow) != [] {
-      any packet in packets { packet.flow == flow and packet.stamp > time }
-    }
-  }
 }

@@ -1,0 +1,43 @@
+// Packets, and lists of them.
+
+part proofs/packet_lists, proofs/sorting
+
+// A packet, with the number of its flow and the earliest time at which it may leave, in
+// nanoseconds.
+pub data Packet { flow: u64, stamp: Int, payload: List<u8> }
+
+// Returns true if this packet belongs to `flow`, and is stamped after `time`.
+pub fn Packet.is_after(self, flow: u64, time: Int) -> Bool { @flow == flow and @stamp > time }
+
+pub spec fn with_stamp(packets: [Packet], stamp: Int) -> [Packet] {
+  packets.filter(packet => packet.stamp == stamp)
+}
+
+pub spec fn with_flow(packets: [Packet], flow: u64) -> [Packet] {
+  packets.filter(packet => packet.flow == flow)
+}
+
+pub spec fn without_flow(packets: [Packet], flow: u64) -> [Packet] {
+  packets.filter(packet => packet.flow != flow)
+}
+
+// Removes and returns a flow's packets, and frees the room that they took.
+pub fn take_flow(edit packets: List<Packet>, flow: u64) -> List<Packet> {
+  claim result == with_flow(old packets, flow) and packets == without_flow(old packets, flow)
+
+  taken = packets.filter(packet => packet.flow == flow)
+  packets.retain(packet => packet.flow != flow)
+  packets.shrink_to_fit()
+  taken
+}
+
+// The sort is stable, so packets with equal stamps stay in the order they were queued.
+pub fn take_sorted(edit packets: List<Packet>) -> List<Packet> {
+  claim packets == [] and result.sorted((a, b) => a.stamp < b.stamp)
+  claim every stamp: Int { with_stamp(result, stamp) == with_stamp(old packets, stamp) }
+
+  var sorted = replace(edit packets, [])
+  sorted.sort_by_int(packet => packet.stamp)
+  proof sorting_keeps_each_stamp(sorted, old packets)
+  sorted
+}
