@@ -1,0 +1,139 @@
+// Many packets in order, from which one flow's can be taken without visiting the others.
+
+import ./packet_lists { Packet, with_flow, without_flow }
+
+// Each flow's cells are chained together, from its last back to its first. A packet that leaves
+// just empties its cell, so no other has to move.
+pub type Crowd {
+  cells: List<Cell> = [],
+
+  // Where each flow's chain starts. A chain ends at any position that's before `first`.
+  last_of: Map<u64, Int> = Map(),
+
+  // The cells before this one are all empty.
+  first: Size = 0,
+  pub readonly size: Size = 0,
+
+  // If this is true, the packets are also in order of stamp.
+  pub readonly is_sorted: Bool = true,
+  latest_stamp: Int = Int.min_value(),
+}
+  claim @first <= @cells.size and every at in 0..@first { @cells[at].packet is none }
+  claim @size == @items().size
+  claim every flow: u64 {
+    is_last(@cells, @last_of.get(flow) else -1, flow, @first, @cells.size)
+  }
+  claim every at, cell in @cells {
+    if cell.packet is some(packet) { is_last(@cells, cell.previous, packet.flow, @first, at) }
+  }
+  claim every packet in @items() { packet.stamp <= @latest_stamp }
+  claim if @is_sorted { @items().sorted((a, b) => a.stamp < b.stamp) }
+
+type Cell { packet: Packet?, previous: Int }
+
+// The packets, in the order they were added.
+pub spec fn Crowd.items(self) -> [Packet] { packets_in(@cells) }
+
+spec fn packets_in(cells: [Cell]) -> [Packet] { cells.filter_map(cell => cell.packet) }
+
+spec fn Cell.is_of(self, flow: u64) -> Bool { @packet is some(packet) and packet.flow == flow }
+
+// True if `last` is the position of the flow's last packet before `end`, or if there's no such
+// packet and it's before `first`.
+spec fn is_last(cells: [Cell], last: Int, flow: u64, first: Size, end: Int) -> Bool {
+  -1 <= last < end <= cells.size
+    and (last < first or cells[last].is_of(flow))
+    and every at in last + 1..end { not cells[at].is_of(flow) }
+}
+
+pub fn Crowd.of(take packets: List<Packet>) -> Crowd {
+  claim result.items() == old packets
+
+  var crowd = Crowd {}
+  crowd.cells.reserve_exact(packets.size)
+  for at, packet in take packets {
+    invariant crowd.items() == (old packets)[..at]
+
+    crowd.push(packet)
+  }
+
+  crowd
+}
+
+pub fn Crowd.into_list(take self) -> List<Packet> {
+  claim result == old @items()
+
+  var packets = List<Packet>()
+  packets.reserve_exact(@size)
+  for at, cell in take @cells {
+    invariant packets == packets_in((old @cells)[..at])
+
+    if take cell.packet is some(packet) { packets.push(packet) }
+  }
+
+  packets
+}
+
+// Returns true once three quarters of the cells are empty.
+pub fn Crowd.is_sparse(self) -> Bool { @size <= @cells.size / 4 }
+
+pub fn Crowd.push(edit self, take packet: Packet) {
+  claim @items() == old @items() + [old packet]
+
+  previous = @last_of.put(packet.flow, @cells.size) else -1
+  if packet.stamp < @latest_stamp { @is_sorted = false } else { @latest_stamp = packet.stamp }
+  @cells.push(Cell { packet, previous })
+  @size += 1
+}
+
+// Returns true if one of a flow's packets is stamped after `time`.
+pub fn Crowd.has_stamp_after(self, flow: u64, time: Int) -> Bool {
+  claim result == any packet in @items() { packet.flow == flow and packet.stamp > time }
+
+  var at = @last_of.get(flow) else -1
+  while at >= @first {
+    cell = @cells[at]
+    if cell.packet is some(packet) and packet.stamp > time { return true }
+    at = cell.previous
+  }
+
+  false
+}
+
+// Removes and returns a flow's packets.
+pub fn Crowd.take_flow(edit self, flow: u64) -> List<Packet> {
+  claim result == with_flow(old @items(), flow) and @items() == without_flow(old @items(), flow)
+
+  var taken = List<Packet>()
+  while @pop_last_of(flow) is some(packet) { taken.push(packet) }
+  taken.reverse()
+  taken
+}
+
+fn Crowd.pop_last_of(edit self, flow: u64) -> Packet? {
+  edit last = @last_of.get(flow) else return none
+  if last < @first { return none }
+
+  edit cell = @cells[last]
+  last = cell.previous
+  @size -= 1
+  cell.packet.take()
+}
+
+// Removes and returns the first packet.
+pub fn Crowd.pop_first(edit self) -> Packet? {
+  claim match result {
+    some(packet) => [packet] + @items() == old @items()
+    none => old @items() == [] and @items() == []
+  }
+
+  while @first < @cells.size {
+    @first += 1
+    if @cells[@first - 1].packet.take() is some(packet) {
+      @size -= 1
+      return packet
+    }
+  }
+
+  none
+}
