@@ -4,9 +4,8 @@
 part proofs/wheel
 
 import ./occupancy { Occupancy }
-import ./packet_lists {
-  Packet, finds_stamp_after, flow_and_stamp_commute, take_flow, with_flow, with_stamp, without_flow,
-}
+import ./packet_lists { Packet, flow_and_stamp_commute, with_flow, with_stamp, without_flow }
+import ./slot { Slot }
 
 // A slot's width, in nanoseconds. The upper limit is 73 years, and keeps sums of times in 64 bits.
 pub type Width = Int where 1 <= it <= 1 << 61
@@ -20,16 +19,16 @@ pub type Tick = Int where 1 <= it <= last_tick
 pub type Wheel {
   pub readonly width: Width,
   pub readonly next_tick: Tick,
-  slots: List<List<Packet>>,
+  slots: List<Slot>,
   occupied: Occupancy,
 }
   claim 0 < @slots.size <= @occupied.capacity()
   claim every slot: Int {
-    @occupied.has(slot) == (0 <= slot < @slots.size and @slots[slot].size > 0)
+    @occupied.has(slot) == (0 <= slot < @slots.size and @slots[slot].items().size > 0)
   }
   // Nothing has wrapped around: each packet is in the slot that now stands for its own tick.
-  claim every slot, packets in @slots {
-    every packet in packets {
+  claim every slot in 0..@slots.size {
+    every packet in @slots[slot].items() {
       0 <= tick_for(packet.stamp, @width) - @next_tick < @slots.size
         and slot_for(tick_for(packet.stamp, @width), @slots.size) == slot
     }
@@ -60,7 +59,7 @@ pub spec fn Wheel.stamped(self, stamp: Int) -> [Packet] {
 
 pub spec fn Wheel.size(self) -> Int { @slots.size }
 
-spec fn Wheel.slot_at(self, tick: Int) -> [Packet] { @slots[slot_for(tick, @slots.size)] }
+spec fn Wheel.slot_at(self, tick: Int) -> [Packet] { @slots[slot_for(tick, @slots.size)].items() }
 
 spec fn Wheel.differs_only_in_tick(self, other: Wheel) -> Bool {
   @width == other.width and identical(@slots, other.slots) and identical(@occupied, other.occupied)
@@ -88,7 +87,7 @@ pub fn Wheel.new(width: Width, size: Size) -> Wheel {
   Wheel {
     width,
     next_tick: 1,
-    slots: List.filled(size, List<Packet>()),
+    slots: List.filled(size, Slot.of([])),
     occupied: Occupancy.new(size),
   }
 }
@@ -119,8 +118,7 @@ pub fn Wheel.has_stamp_after(self, flow: u64, time: Int, tick: Int) -> Bool {
     stamp > time and tick_for(stamp, @width) == tick and with_flow(@stamped(stamp), flow) != []
   }
 
-  proof finds_stamp_after(@slot_at(tick), flow, time)
-  @has_slot_for(tick) and @slots[tick % @slots.size].any(packet => packet.is_after(flow, time))
+  @has_slot_for(tick) and @slots[tick % @slots.size].has_stamp_after(flow, time)
 }
 
 // Any other tick's slot stands for a different one.
@@ -173,8 +171,8 @@ fn Wheel.withdraw_at(edit self, flow: u64, tick: Int) -> List<Packet> {
 
   slot = tick % @slots.size
   prove slot == slot_for(tick, @slots.size)
-  proof flow_and_stamp_commute(@slots[slot], flow)
-  taken = take_flow(edit @slots[slot], flow)
+  proof flow_and_stamp_commute(@slots[slot].items(), flow)
+  taken = @slots[slot].take_flow(flow)
   if @slots[slot].is_empty() { @occupied.remove(slot) }
   taken
 }
@@ -214,7 +212,7 @@ fn Wheel.step(edit self, edit due: List<Packet>) {
 
   slot = @next_tick % @slots.size
   if not @slots[slot].is_empty() {
-    due.append(replace(edit @slots[slot], []))
+    due.append(@slots[slot].take_all())
     @occupied.remove(slot)
   }
 
