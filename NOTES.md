@@ -18,7 +18,7 @@
 11. The totals of packets and payload bytes, for each flow and in all, always equal what's waiting. A packet counts until it's handed back. A flow with nothing waiting takes no memory. Beyond the empty wheel, memory stays roughly in proportion to the most that has waited at once, however many packets have been released, withdrawn or postponed, so the limits bound it.
 12. A packet is refused for room exactly when, counting it, a total is over its limit. Nothing that's waiting is dropped to make room, or because a limit was lowered.
 13. A withdrawal hands back all of a flow's waiting packets at once, in the order they would have left. It leaves every other packet's due time and order as they were, and the pacer's time too.
-14. A withdrawal's cost doesn't grow with the packets in slots where the flow has none. All overdue packets count as one slot.
+14. A withdrawal or a postponement takes time roughly in proportion to that flow's own packets, on average over the calls, whatever else is waiting, and whether or not it's overdue or has the same stamps.
 15. A postponement adds its delay to the stamp of each of a flow's waiting packets, due or not, and a stamp that's still before the latest slot end, at or before `now`, becomes that slot end. So a postponed packet is due as soon as the slot that holds its old stamp plus the delay has ended. It's never lost or repeated, and none leaves before its new stamp. They keep their order among themselves, and other flows' packets keep their due times and their order.
 16. A postponement moves all of a flow's packets, or else fails, says why and moves none. The totals stay as they are, and neither the limits nor the largest batch apply to it.
 

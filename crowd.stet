@@ -100,14 +100,14 @@ pub fn Crowd.has_stamp_after(self, flow: u64, time: Int) -> Bool {
   false
 }
 
-// Removes and returns a flow's packets.
-pub fn Crowd.take_flow(edit self, flow: u64) -> List<Packet> {
-  claim result == with_flow(old @items(), flow) and @items() == without_flow(old @items(), flow)
+// Moves a flow's packets to the end of `taken`.
+pub fn Crowd.take_flow(edit self, flow: u64, edit taken: List<Packet>) {
+  claim taken == old taken + with_flow(old @items(), flow)
+  claim @items() == without_flow(old @items(), flow)
 
-  var taken = List<Packet>()
+  start = taken.size
   while @pop_last_of(flow) is some(packet) { taken.push(packet) }
-  taken.reverse()
-  taken
+  taken[start..].reverse()
 }
 
 fn Crowd.pop_last_of(edit self, flow: u64) -> Packet? {
@@ -120,8 +120,19 @@ fn Crowd.pop_last_of(edit self, flow: u64) -> Packet? {
   cell.packet.take()
 }
 
-// Removes and returns the first packet.
-pub fn Crowd.pop_first(edit self) -> Packet? {
+// Removes and returns the first `most` packets, or all of them if there are fewer.
+pub fn Crowd.take_first(edit self, most: Int) -> List<Packet> {
+  proved require most > 0
+  claim result + @items() == old @items() and result.size == min(most, old @size)
+
+  var taken = List<Packet>()
+  taken.reserve_exact(min(most, @size))
+  while taken.size < most { taken.push(@pop_first() else break) }
+
+  taken
+}
+
+fn Crowd.pop_first(edit self) -> Packet? {
   claim match result {
     some(packet) => [packet] + @items() == old @items()
     none => old @items() == [] and @items() == []

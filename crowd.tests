@@ -16,7 +16,9 @@ test "a crowd agrees with a list" (changes: List<Change>) {
         if not model.is_empty() { model.remove(0) }
       }
       :take_flow(flow) => {
-        expect crowd.take_flow(flow) == model.filter(packet => packet.flow == flow)
+        var taken = copy model
+        crowd.take_flow(flow, edit taken)
+        expect taken == model + model.filter(packet => packet.flow == flow)
         model.retain(packet => packet.flow != flow)
       }
       :rebuild => {

@@ -5,11 +5,11 @@ pub module
 
 part proofs/history, proofs/pacer, proofs/postponing
 
+import ./backlog { Backlog }
 import ./ledger { Ledger, other_flow_stays, payload_bytes, removing_a_flow }
 import ./packet_lists {
-  finds_stamp_after, flow_and_stamp_commute, has_only_flow, has_own_stamp, insertion_keeps_stamp,
-  insertion_sort, insertion_sorts, lacks_flow, take_flow, take_sorted, with_flow, with_stamp,
-  without_flow,
+  flow_and_stamp_commute, has_only_flow, has_own_stamp, insertion_keeps_stamp, insertion_sort,
+  insertion_sorts, sorted_by_stamp, with_flow, with_stamp, without_flow,
 }
 import ./wheel { Wheel, tick_for }
 
@@ -95,25 +95,16 @@ pub type Pacer {
   // The latest time that a call gave.
   now: Time = 0,
 
-  // The packets whose slots have ended, and that no release has yet sorted. Keeping them out of
-  // the wheel leaves it room for a whole horizon, however late the sender is.
-  due: List<Packet> = [],
-
-  // The due packets that a full batch had no room for. They're already in the order they should
-  // leave, ahead of all others, so draining them in small batches doesn't sort them again.
-  left_over: Deque<Packet> = Deque(),
+  // The packets whose slots have ended. Keeping them out of the wheel leaves it room for a whole
+  // horizon, however late the sender is.
+  due: Backlog,
   refusals: Refusals = Refusals {},
 }
   claim @wheel.next_tick == @now / @wheel.width + 1
   claim (@wheel.size() - 1) * @wheel.width >= @horizon
+  claim @due.width == @wheel.width
   claim every stamp: Int {
-    if not @is_due(stamp, @now) { with_stamp(@due, stamp) == [] }
-  }
-  claim @left_over.items().sorted((a, b) => a.stamp < b.stamp)
-  claim every packet in @left_over.items() {
-    @is_due(packet.stamp, @now) and every stamp: Int {
-      if with_stamp(@due, stamp) != [] { packet.stamp <= stamp }
-    }
+    if not @is_due(stamp, @now) { @due.stamped(stamp) == [] }
   }
   claim every stamp: Int {
     if stamp > @now + @horizon { @waiting(stamp) == [] }
@@ -137,9 +128,7 @@ pub type Pacer {
 type Refusals { beyond_horizon: Int = 0, flow_full: Int = 0, pacer_full: Int = 0 }
 
 // The packets that are waiting with this stamp, in the order they were queued.
-spec fn Pacer.waiting(self, stamp: Int) -> [Packet] {
-  with_stamp(@left_over.items(), stamp) + with_stamp(@due, stamp) + @wheel.stamped(stamp)
-}
+spec fn Pacer.waiting(self, stamp: Int) -> [Packet] { @due.stamped(stamp) + @wheel.stamped(stamp) }
 
 // All the packets that are waiting, whatever their stamps.
 spec fn Pacer.all_waiting(self) -> [Packet] {
@@ -258,7 +247,12 @@ export fn Pacer.new(slot_width: Width, horizon: Horizon) -> Pacer {
 
   // The extra slot is for a horizon that starts partway through one.
   slots = horizon.ceil_div(slot_width) + 1
-  Pacer { horizon, wheel: Wheel.new(slot_width, slots), ledger: Ledger.new(slot_width) }
+  Pacer {
+    horizon,
+    wheel: Wheel.new(slot_width, slots),
+    ledger: Ledger.new(slot_width),
+    due: Backlog.new(slot_width),
+  }
 }
 
 // Sets the most packets that `release` or `next_batch` may return at once. None lifts the cap.
@@ -469,37 +463,20 @@ export fn Pacer.withdraw(edit self, flow: u64) -> List<Packet> {
   claim @waiting_for(flow) == Amount { packets: 0, bytes: 0 }
   claim @all_waiting() == without_flow((old self).all_waiting(), flow)
 
-  spec before = self
   proof flow_and_stamp_commute(@ledger.packets, flow)
-  proof flow_and_stamp_commute(@left_over.items(), flow)
-  proof flow_and_stamp_commute(@due, flow)
-  ticks = @ledger.remove_flow(flow)
-  prove every stamp: Int {
-    if with_flow((old self).waiting(stamp), flow) != [] { ticks.has(tick_for(stamp, @wheel.width)) }
-  }
-
   var taken = List<Packet>()
-  if ticks.any(tick => tick < @wheel.next_tick) {
-    // A deque's own filter would need more room than a memory limit allows a postponement.
-    for at, packet in @left_over {
-      invariant taken == with_flow(@left_over.items()[..at], flow)
-
-      if packet.flow == flow { taken.push(packet) }
+  taken.reserve_exact(@waiting_for(flow).packets)
+  ticks = @ledger.remove_flow(flow)
+  for tick in ticks {
+    if tick < @wheel.next_tick {
+      @due.withdraw_at(flow, tick, edit taken)
+    } else {
+      @wheel.withdraw_at(flow, tick, edit taken)
     }
-
-    @left_over.retain(packet => packet.flow != flow)
-    @left_over.shrink_to_fit()
-    taken.append(take_flow(edit @due, flow))
-  } else {
-    proof before.has_none_due(flow, ticks)
   }
 
-  prove @left_over.items() == without_flow(old @left_over.items(), flow)
-    and @due == without_flow(old @due, flow)
-  prove taken == with_flow(old @left_over.items(), flow) + with_flow(old @due, flow)
-  taken.append(@wheel.withdraw(flow, ticks))
   proof has_only_flow(taken, flow)
-  take_sorted(edit taken)
+  sorted_by_stamp(taken)
 }
 
 // Adds `delay` to the stamp of each of a flow's packets, due or not, and returns how many there
@@ -565,11 +542,8 @@ export fn Pacer.postpone(edit self, flow: u64, delay: Delay, now: Time) -> Int
     fail BeyondHorizon { latest }
   }
 
-  // A host's memory limit lets a call add about twice what the pacer holds. To stay within that,
-  // the packets are taken before the overdue ones are gathered, and keep no spare room.
   spec before = self
-  var packets = @withdraw(flow)
-  packets.shrink_to_fit()
+  packets = @withdraw(flow)
   @advance(now)
 
   proof before.is_queue(flow, packets)
@@ -602,12 +576,7 @@ export fn Pacer.next_due(self) -> Int? {
     due >= @now and any stamp: Int { @waiting(stamp) != [] and @is_due(stamp, due) }
   }
 
-  if not @left_over.is_empty() { return @now }
-  if not @due.is_empty() {
-    prove @waiting(@due[0].stamp) != [] and @is_due(@due[0].stamp, @now)
-    return @now
-  }
-
+  if not @due.is_empty() { return @now }
   tick = try @wheel.first_occupied()
   tick * @wheel.width
 }
@@ -654,36 +623,16 @@ fn Pacer.latest_stamp(self, now: Time) -> Int {
 fn Pacer.has_stamp_after(self, flow: u64, time: Int) -> Bool {
   claim result == any stamp: Int { stamp > time and with_flow(@waiting(stamp), flow) != [] }
 
-  proof finds_stamp_after(@left_over.items(), flow, time)
-  proof finds_stamp_after(@due, flow, time)
   proof flow_and_stamp_commute(@ledger.packets, flow)
   first = @wheel.tick_of(time)
-  ticks = @ledger.ticks_of(flow).filter(tick => tick >= first)
-  prove every stamp: Int {
-    if stamp > time and with_flow(@waiting(stamp), flow) != [] {
-      ticks.has(tick_for(stamp, @wheel.width))
-    }
-  }
-
-  if ticks.any(tick => tick < @wheel.next_tick) {
-    if @left_over.any(packet => packet.is_after(flow, time)) { return true }
-    if @due.any(packet => packet.is_after(flow, time)) { return true }
-  } else {
-    prove every stamp: Int {
-      if stamp > time and @is_due(stamp, @now) { with_flow(@waiting(stamp), flow) == [] }
-    }
-  }
-
-  prove every stamp: Int {
-    if stamp > time {
-      with_flow(@waiting(stamp), flow) == with_flow(@wheel.stamped(stamp), flow)
-    }
-  } by {
-    prove with_flow(with_stamp(@left_over.items(), stamp), flow) == []
-    prove with_flow(with_stamp(@due, stamp), flow) == []
-  }
-
-  ticks.any(tick => @wheel.has_stamp_after(flow, time, tick))
+  @ledger.ticks_of(flow).any(
+    tick => tick >= first
+      and if tick < @wheel.next_tick {
+        @due.has_stamp_after(flow, time, tick)
+      } else {
+        @wheel.has_stamp_after(flow, time, tick)
+      }
+  )
 }
 
 // Puts a packet behind those with the same stamp, and counts it.
@@ -696,7 +645,7 @@ fn Pacer.place(edit self, take packet: Packet) {
 
   @ledger.add(packet)
   if @wheel.tick_of(packet.stamp) < @wheel.next_tick {
-    @due.push(packet)  // It's stamped with the latest slot end.
+    @due.insert(packet)  // It's stamped with the latest slot end.
   } else {
     @wheel.insert(packet)
   }
@@ -758,33 +707,7 @@ fn Pacer.take_due(edit self, now: Time) -> List<Packet> {
 
   @advance(now)
 
-  spec before = self
-  largest = @largest_batch else Int.max_value()
-  var batch = take_first(edit @left_over, largest)
-  if batch.size < largest {
-    batch.append(take_sorted(edit @due))
-    spec all = batch
-    proof before.due_follows_left_over(all[before.left_over.size..])
-    @left_over = Deque.of(batch.split_off(min(largest, batch.size)))
-    prove batch + @left_over.items() == all
-  }
-
-  prove every stamp: Int {
-    with_stamp(batch, stamp) + @waiting(stamp) == before.waiting(stamp)
-  }
-
+  batch = @due.take_earliest(@largest_batch else Int.max_value())
   @ledger.remove_batch(batch)
-
-  proof @split_gives_batch(before, batch)
   batch
-}
-
-fn take_first(edit packets: Deque<Packet>, most: BatchSize) -> List<Packet> {
-  claim result + packets.items() == old packets.items()
-  claim result.size == min(most, old packets.size)
-
-  var first = List<Packet>()
-  while first.size < most { first.push(packets.pop_front() else break) }
-
-  first
 }

@@ -444,7 +444,7 @@ fn is_over(limit: Limit, packets: [Packet]) -> Bool {
 }
 
 // The model is one list, in the order that its packets should leave.
-test "a pacer agrees with a sorted list" (width: SmallWidth, horizon: u8, actions: List<Action>) {
+fn compare_with_sorted_list(width: SmallWidth, horizon: u8, actions: [Action]) {
   var pacer = Pacer.new(width, horizon), model = List<Packet>()
   var now = 0, stamp = 0, refused = 0, flow_full = 0, pacer_full = 0, latest_call = 0
   var flow_limit = Limit {}, pacer_limit = Limit {}
@@ -529,6 +529,25 @@ test "a pacer agrees with a sorted list" (width: SmallWidth, horizon: u8, action
     expect pacer.next_due()
       == model.first().map(first => max(first.stamp.round_up(width), latest_call))
   }
+}
+
+test "a pacer agrees with a sorted list" (width: SmallWidth, horizon: u8, actions: List<Action>) {
+  compare_with_sorted_list(width, horizon, actions)
+}
+
+// Each packet that's queued brings 35 more, of all three flows, with stamps close to its own.
+test "so does one whose slots are crowded" (width: SmallWidth, actions: [Action; 16]) {
+  set_time_limit(120s)  // The model is slow.
+
+  var crowded = List<Action>()
+  for action in actions {
+    crowded.push(action)
+    if action is :queue(_, lead) {
+      for n in 0..35 { crowded.push(:queue(u64(n % 3), max(lead - n % 2, -20))) }
+    }
+  }
+
+  compare_with_sorted_list(width, 255, crowded)
 }
 
 // A clock that only moves while the pacer sleeps. Its first sleeps are off by `errors`.

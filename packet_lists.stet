@@ -32,12 +32,11 @@ pub fn take_flow(edit packets: List<Packet>, flow: u64) -> List<Packet> {
 }
 
 // The sort is stable, so packets with equal stamps stay in the order they were queued.
-pub fn take_sorted(edit packets: List<Packet>) -> List<Packet> {
-  claim packets == [] and result.sorted((a, b) => a.stamp < b.stamp)
+pub fn sorted_by_stamp(take packets: List<Packet>) -> List<Packet> {
+  claim result.sorted((a, b) => a.stamp < b.stamp) and result.size == old packets.size
   claim every stamp: Int { with_stamp(result, stamp) == with_stamp(old packets, stamp) }
 
-  var sorted = replace(edit packets, [])
-  sorted.sort_by_int(packet => packet.stamp)
-  proof sorting_keeps_each_stamp(sorted, old packets)
-  sorted
+  packets.sort_by_int(packet => packet.stamp)
+  proof sorting_keeps_each_stamp(packets, old packets)
+  packets
 }

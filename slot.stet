@@ -2,7 +2,7 @@
 // visiting more than a few others.
 
 import ./crowd { Crowd }
-import ./packet_lists { Packet, take_flow, with_flow, with_stamp, without_flow }
+import ./packet_lists { Packet, take_flow, sorted_by_stamp, with_flow, with_stamp, without_flow }
 
 // Up to this many are just a list, since passing over them is cheaper than keeping chains.
 const most_in_a_list = 32
@@ -58,20 +58,37 @@ pub fn Slot.has_stamp_after(self, flow: u64, time: Int) -> Bool {
   }
 }
 
-// Removes and returns a flow's packets.
-pub fn Slot.take_flow(edit self, flow: u64) -> List<Packet> {
-  claim result == with_flow(old @items(), flow) and @items() == without_flow(old @items(), flow)
+// Moves a flow's packets to the end of `taken`.
+pub fn Slot.take_flow(edit self, flow: u64, edit taken: List<Packet>) {
+  claim taken == old taken + with_flow(old @items(), flow)
+  claim @items() == without_flow(old @items(), flow)
 
-  taken = match edit self {
-    :few(packets) => take_flow(edit packets, flow)
-    :many(crowd) => crowd.take_flow(flow)
+  match edit self {
+    :few(packets) => taken.append(take_flow(edit packets, flow))
+    :many(crowd) => crowd.take_flow(flow, edit taken)
   }
 
   @shrink_if_sparse()
-  taken
 }
 
-pub fn Slot.take_all(edit self) -> List<Packet> {
+// Removes and returns up to `most` packets, which are the first in order of stamp and then of
+// arrival. The rest are left in that order, so draining a crowd in small batches only sorts it
+// once.
+pub fn Slot.take_earliest(edit self, most: Int) -> List<Packet> {
+  proved require most > 0
+
+  if edit self is :many(crowd) and crowd.is_sorted {
+    taken = crowd.take_first(most)
+    @shrink_if_sparse()
+    return taken
+  }
+
+  var all = sorted_by_stamp(@take_all())
+  if all.size > most { self = Slot.of(all.split_off(most)) }
+  all
+}
+
+fn Slot.take_all(edit self) -> List<Packet> {
   claim result == old @items() and @items() == []
 
   match take replace(edit self, :few([])) {

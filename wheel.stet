@@ -3,6 +3,7 @@
 
 part proofs/wheel
 
+import ./backlog { Backlog }
 import ./occupancy { Occupancy }
 import ./packet_lists { Packet, flow_and_stamp_commute, with_flow, with_stamp, without_flow }
 import ./slot { Slot }
@@ -67,13 +68,12 @@ spec fn Wheel.differs_only_in_tick(self, other: Wheel) -> Bool {
 
 // True if this is the wheel `before`, less the packets of the ticks that it has passed since, and
 // just those packets were added to `due_before` to make `due`.
-pub spec fn Wheel.has_moved(self, before: Wheel, due_before: [Packet], due: [Packet]) -> Bool {
+pub spec fn Wheel.has_moved(self, before: Wheel, due_before: Backlog, due: Backlog) -> Bool {
   @width == before.width and @size() == before.size() and every stamp: Int {
     if tick_for(stamp, @width) < @next_tick {
-      with_stamp(due, stamp) == with_stamp(due_before, stamp) + before.stamped(stamp)
+      due.stamped(stamp) == due_before.stamped(stamp) + before.stamped(stamp)
     } else {
-      with_stamp(due, stamp) == with_stamp(due_before, stamp)
-        and @stamped(stamp) == before.stamped(stamp)
+      due.stamped(stamp) == due_before.stamped(stamp) and @stamped(stamp) == before.stamped(stamp)
     }
   }
 }
@@ -126,55 +126,27 @@ fn Wheel.has_slot_for(self, tick: Int) -> Bool {
   tick >= @next_tick and tick - @next_tick < @slots.size
 }
 
-// Removes and returns a flow's packets. It only visits the slots of `ticks`, which has to have each
-// tick where the flow has any.
-pub fn Wheel.withdraw(edit self, flow: u64, ticks: [Int]) -> List<Packet> {
-  proved require every stamp: Int {
-    if with_flow(@stamped(stamp), flow) != [] { ticks.has(tick_for(stamp, @width)) }
-  }
-
-  claim @width == old @width and @size() == old @size() and @next_tick == old @next_tick
-  claim every stamp: Int {
-    with_stamp(result, stamp) == with_flow((old self).stamped(stamp), flow)
-      and @stamped(stamp) == without_flow((old self).stamped(stamp), flow)
-  }
-
-  var taken = List<Packet>()
-  for at, tick in ticks {
-    invariant every stamp: Int {
-      if ticks[..at].has(tick_for(stamp, @width)) {
-        with_stamp(taken, stamp) == with_flow((old self).stamped(stamp), flow)
-          and @stamped(stamp) == without_flow((old self).stamped(stamp), flow)
-      } else {
-        with_stamp(taken, stamp) == [] and @stamped(stamp) == (old self).stamped(stamp)
-      }
-    }
-
-    taken.append(@withdraw_at(flow, tick))
-  }
-
-  taken
-}
-
-fn Wheel.withdraw_at(edit self, flow: u64, tick: Int) -> List<Packet> {
+// Moves a flow's packets for `tick` to the end of `taken`.
+pub fn Wheel.withdraw_at(edit self, flow: u64, tick: Int, edit taken: List<Packet>) {
   claim @width == old @width and @size() == old @size() and @next_tick == old @next_tick
   claim every stamp: Int {
     if tick_for(stamp, @width) == tick {
-      with_stamp(result, stamp) == with_flow((old self).stamped(stamp), flow)
+      with_stamp(taken, stamp)
+          == with_stamp(old taken, stamp) + with_flow((old self).stamped(stamp), flow)
         and @stamped(stamp) == without_flow((old self).stamped(stamp), flow)
     } else {
-      with_stamp(result, stamp) == [] and @stamped(stamp) == (old self).stamped(stamp)
+      with_stamp(taken, stamp) == with_stamp(old taken, stamp)
+        and @stamped(stamp) == (old self).stamped(stamp)
     }
   }
 
-  if not @has_slot_for(tick) { return [] }
+  if not @has_slot_for(tick) { return }
 
   slot = tick % @slots.size
   prove slot == slot_for(tick, @slots.size)
   proof flow_and_stamp_commute(@slots[slot].items(), flow)
-  taken = @slots[slot].take_flow(flow)
+  @slots[slot].take_flow(flow, edit taken)
   if @slots[slot].is_empty() { @occupied.remove(slot) }
-  taken
 }
 
 // Returns the tick of the earliest slot that holds a packet.
@@ -203,7 +175,7 @@ pub fn Wheel.first_occupied(self) -> Int? {
 }
 
 // Moves the next tick's packets to the end of `due`, and goes on to the tick after it.
-fn Wheel.step(edit self, edit due: List<Packet>) {
+fn Wheel.step(edit self, edit due: Backlog) {
   require @next_tick < last_tick
   claim @next_tick == old @next_tick + 1 and @has_moved(old self, old due, due)
   claim if (old self).slot_at(old @next_tick).size == 0 {
@@ -212,7 +184,7 @@ fn Wheel.step(edit self, edit due: List<Packet>) {
 
   slot = @next_tick % @slots.size
   if not @slots[slot].is_empty() {
-    due.append(@slots[slot].take_all())
+    due.add(@next_tick, replace(edit @slots[slot], Slot.of([])))
     @occupied.remove(slot)
   }
 
@@ -221,14 +193,14 @@ fn Wheel.step(edit self, edit due: List<Packet>) {
 
 // Moves the packets of every tick before `end` to `due`, a tick at a time. This is the plain
 // version, which says what `jump_to` has to do.
-fn Wheel.step_to(edit self, end: Tick, edit due: List<Packet>) {
+fn Wheel.step_to(edit self, end: Tick, edit due: Backlog) {
   require @next_tick <= end
 
   for _ in 0..end - @next_tick { @step(edit due) }
 }
 
 // Does what `step_to` does, but only visits the slots that hold packets.
-pub fn Wheel.jump_to(edit self, end: Tick, edit due: List<Packet>) {
+pub fn Wheel.jump_to(edit self, end: Tick, edit due: Backlog) {
   require @next_tick <= end
   claim same as Wheel.step_to
   claim @next_tick == end and @has_moved(old self, old due, due)

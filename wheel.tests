@@ -7,16 +7,16 @@ fn wheel_with(width: Width, size: Size, stamps: [Int]) -> Wheel {
 }
 
 fn Wheel.stamps_before(edit self, end: Int) -> List<Int> {
-  var due = List<Packet>()
+  var due = Backlog.new(@width)
   @jump_to(end, edit due)
-  due.map(packet => packet.stamp)
+  due.take_earliest(Int.max_value()).map(packet => packet.stamp)
 }
 
 test "a slot takes the stamps up to and including its tick" {
   var wheel = wheel_with(10, 4, [21, 10, 20, 1, 11])
   expect wheel.stamps_before(1) == []
-  expect wheel.stamps_before(2) == [10, 1]
-  expect wheel.stamps_before(3) == [20, 11]
+  expect wheel.stamps_before(2) == [1, 10]
+  expect wheel.stamps_before(3) == [11, 20]
   expect wheel.stamps_before(4) == [21]
 }
 
@@ -53,7 +53,9 @@ test "a withdrawal takes one flow's packets, and frees a slot that it empties" {
     wheel.insert(Packet { flow: u64(flow), stamp, payload: [] })
   }
 
-  expect wheel.withdraw(1, [3, 1]).map(packet => packet.stamp) == [25, 21, 9]
+  var taken = List<Packet>()
+  for tick in [3, 1] { wheel.withdraw_at(1, tick, edit taken) }
+  expect taken.map(packet => packet.stamp) == [25, 21, 9]
   expect wheel.first_occupied() == 3
   expect wheel.stamps_before(5) == [22, 40]
 }
@@ -64,7 +66,7 @@ test "jumping leaves what stepping does" (extra_slots: u8, rounds: List<(List<u8
 
   size = 1 + Int(extra_slots)
   var jumper = Wheel.new(1, size), stepper = Wheel.new(1, size)
-  var jumped = List<Packet>(), stepped = List<Packet>()
+  var jumped = Backlog.new(1), stepped = Backlog.new(1)
   for (offsets, ticks) in rounds {
     for offset in offsets {
       stamp = stepper.next_tick + Int(offset) % size

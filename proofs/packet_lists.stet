@@ -50,16 +50,7 @@ proof fn commute_at(packets: [Packet], flow: u64, stamp: Int) {
   }
 }
 
-// If a list has none of a flow's packets at any stamp, it has none at all.
-pub proof fn lacks_flow(packets: [Packet], flow: u64) {
-  require every stamp: Int { with_flow(with_stamp(packets, stamp), flow) == [] }
-  claim with_flow(packets, flow) == [] and without_flow(packets, flow) == packets
-
-  flow_and_stamp_commute(packets, flow)
-  has_own_stamp(with_flow(packets, flow))
-}
-
-// And likewise if it has no others.
+// If a list has only one flow's packets at each stamp, it has no others at all.
 pub proof fn has_only_flow(packets: [Packet], flow: u64) {
   require every stamp: Int {
     every packet in with_stamp(packets, stamp) { packet.flow == flow }

@@ -183,7 +183,7 @@ fn a_withdrawal_does_not_visit_packets_where_the_flow_has_none() {
         }
     }
 
-    // One that has an overdue packet does visit them.
+    // Nor does one that has an overdue packet in their slot.
     pacer.enqueue(&packet(2, 50), 50).unwrap();
     let start = processor_time();
     assert_eq!(pacer.withdraw(2).unwrap(), [packet(2, 50)]);
@@ -216,7 +216,7 @@ fn a_million_packets_are_postponed_flow_by_flow_within_ten_seconds() {
     for flows in [1, 10_000, PACKETS.into()] {
         postpone_a_million(flows, 0);
     }
-    for flows in [1, 100] {
+    for flows in [1, 100, 10_000, PACKETS.into()] {
         postpone_a_million(flows, SECOND / 20);
     }
 }
