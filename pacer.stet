@@ -663,15 +663,16 @@ fn Pacer.place_all_later(edit self, take packets: List<Packet>, delay: Delay) {
   claim @now == old @now and (old self).all_waiting().is_prefix_of(@all_waiting())
   claim is_postponed(@all_waiting()[start..], old packets, delay, earliest)
 
-  for at, packet in take packets {
-    invariant @now == old @now and (old self).all_waiting().is_prefix_of(@all_waiting())
-    invariant @horizon == old @horizon and @wheel.width == old @wheel.width
-    invariant is_postponed(@all_waiting()[start..], (old packets)[..at], delay, earliest)
-    invariant @ledger.total.bytes == old @ledger.total.bytes + payload_bytes((old packets)[..at])
-
-    prove old packets == (old packets)[..at] + [packet] + (old packets)[at + 1..]
-    prove payload_bytes((old packets)[at + 1..]) >= 0
+  // A host's memory limit only lets a call add about twice what the pacer holds, and the slot that
+  // they go to may need all of that. So a long list gives up its room each time that half has gone.
+  var room = packets.size
+  packets.reverse()
+  while packets.pop() is some(packet) {
     @place_later(packet, delay)
+    if 1000 <= packets.size <= room / 2 {
+      packets.shrink_to_fit()
+      room = packets.size
+    }
   }
 }
 

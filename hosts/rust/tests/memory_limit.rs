@@ -199,3 +199,14 @@ fn a_postponement_fits_however_the_packets_are_spread() {
         }
     }
 }
+
+// The one slot that they go to last grows for the very last of them, or with up to half still to come.
+#[test]
+fn a_flow_that_is_postponed_into_one_slot_gives_up_its_room_as_it_goes() {
+    for in_each_slot in [8, 16, 32] {
+        for count in [33, 38, 44, 48, 56].map(|size| size << 13 | 1) {
+            let place = Place::LongOverdue;
+            postpone_in_one_mebibyte(Shape { count, in_each_slot, others_in_each_slot: 0, place });
+        }
+    }
+}
