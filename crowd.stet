@@ -1,5 +1,7 @@
 // Many packets in order, from which one flow's can be taken without visiting the others.
 
+part proofs/crowd
+
 import ./packet_lists { Packet, with_flow, without_flow }
 
 // Each flow's cells are chained together, from its last back to its first. A packet that leaves
@@ -90,8 +92,16 @@ pub fn Crowd.push(edit self, take packet: Packet) {
 pub fn Crowd.has_stamp_after(self, flow: u64, time: Int) -> Bool {
   claim result == any packet in @items() { packet.flow == flow and packet.stamp > time }
 
+  proof has_just_cells(@cells)
   var at = @last_of.get(flow) else -1
   while at >= @first {
+    invariant -1 <= at < @cells.size and (at < @first or @cells[at].is_of(flow))
+    invariant every later in at + 1..@cells.size {
+      if @cells[later].packet is some(packet) { not packet.is_after(flow, time) }
+    }
+
+    decreases at + 1
+
     cell = @cells[at]
     if cell.packet is some(packet) and packet.stamp > time { return true }
     at = cell.previous
@@ -106,18 +116,39 @@ pub fn Crowd.take_flow(edit self, flow: u64, edit taken: List<Packet>) {
   claim @items() == without_flow(old @items(), flow)
 
   start = taken.size
-  while @pop_last_of(flow) is some(packet) { taken.push(packet) }
+  while @pop_last_of(flow) is some(packet) {
+    invariant start <= taken.size and taken[..start] == old taken
+    invariant with_flow(@items(), flow) + taken[start..].reversed() == with_flow(old @items(), flow)
+    invariant without_flow(@items(), flow) == without_flow(old @items(), flow)
+    decreases @size
+
+    taken.push(packet)
+  }
+
   taken[start..].reverse()
 }
 
 fn Crowd.pop_last_of(edit self, flow: u64) -> Packet? {
-  edit last = @last_of.get(flow) else return none
-  if last < @first { return none }
+  claim without_flow(@items(), flow) == without_flow(old @items(), flow)
+  claim match result {
+    some(packet) =>
+      with_flow(@items(), flow) + [packet] == with_flow(old @items(), flow) and @size < old @size
+    none => with_flow(old @items(), flow) == [] and identical(self, old self)
+  }
 
-  edit cell = @cells[last]
-  last = cell.previous
+  at = @last_of.get(flow) else -1
+  if at < @first {
+    proof has_none_of(@cells, flow)
+    return none
+  }
+
+  spec before = @cells
+  packet = @cells[at].packet.take()
+  proof emptying_a_cell(before, @cells, at)
+  proof has_none_of(before[at + 1..], flow)
+  @last_of[flow] = @cells[at].previous
   @size -= 1
-  cell.packet.take()
+  packet
 }
 
 // Removes and returns the first `most` packets, or all of them if there are fewer.
@@ -127,7 +158,11 @@ pub fn Crowd.take_first(edit self, most: Int) -> List<Packet> {
 
   var taken = List<Packet>()
   taken.reserve_exact(min(most, @size))
-  while taken.size < most { taken.push(@pop_first() else break) }
+  while taken.size < most {
+    invariant taken + @items() == old @items() and taken.size <= most
+
+    taken.push(@pop_first() else break)
+  }
 
   taken
 }
@@ -138,13 +173,18 @@ fn Crowd.pop_first(edit self) -> Packet? {
     none => old @items() == [] and @items() == []
   }
 
-  while @first < @cells.size {
-    @first += 1
-    if @cells[@first - 1].packet.take() is some(packet) {
-      @size -= 1
-      return packet
-    }
+  while @first < @cells.size and @cells[@first].packet is none { @first += 1 }
+
+  if @first == @cells.size {
+    proof has_none(@cells)
+    return none
   }
 
-  none
+  spec before = @cells
+  packet = @cells[@first].packet.take()
+  proof emptying_a_cell(before, @cells, @first)
+  proof has_none(before[..@first])
+  @first += 1
+  @size -= 1
+  packet
 }

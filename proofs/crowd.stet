@@ -1,0 +1,43 @@
+part of crowd
+
+proof fn cells_join(a: [Cell], b: [Cell]) {
+  about packets_in(a + b)
+  claim packets_in(a + b) == packets_in(a) + packets_in(b)
+}
+
+proof fn has_just_cells(cells: [Cell]) {
+  claim every cell in cells {
+    if cell.packet is some(packet) { packets_in(cells).has(packet) }
+  }
+
+  claim every packet in packets_in(cells) {
+    any cell in cells { cell.packet == packet }
+  }
+}
+
+proof fn has_none(cells: [Cell]) {
+  require every cell in cells { cell.packet is none }
+  claim packets_in(cells) == []
+}
+
+proof fn has_none_of(cells: [Cell], flow: u64) {
+  require every cell in cells { not cell.is_of(flow) }
+  claim with_flow(packets_in(cells), flow) == []
+}
+
+// Emptying a cell leaves out its packet, and the others stay in order.
+proof fn emptying_a_cell(before: [Cell], after: [Cell], at: Int) {
+  require 0 <= at < before.size
+  require after == before.with_item_at(at, Cell { ..before[at], packet: none })
+
+  spec front = packets_in(before[..at])
+  spec back = packets_in(before[at + 1..])
+  claim packets_in(after) == front + back
+  claim if before[at].packet is some(packet) { packets_in(before) == front + [packet] + back }
+  claim if packets_in(before).sorted((a, b) => a.stamp < b.stamp) {
+    packets_in(after).sorted((a, b) => a.stamp < b.stamp)
+  }
+
+  prove before == before[..at] + [before[at]] + before[at + 1..]
+  prove after == before[..at] + [after[at]] + before[at + 1..]
+}
