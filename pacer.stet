@@ -102,10 +102,7 @@ pub type Pacer {
 }
   claim @wheel.next_tick == @now / @wheel.width + 1
   claim (@wheel.size() - 1) * @wheel.width >= @horizon
-  claim @due.width == @wheel.width
-  claim every stamp: Int {
-    if not @is_due(stamp, @now) { @due.stamped(stamp) == [] }
-  }
+  claim @wheel.follows(@due)
   claim every stamp: Int {
     if stamp > @now + @horizon { @waiting(stamp) == [] }
   }
@@ -467,14 +464,7 @@ export fn Pacer.withdraw(edit self, flow: u64) -> List<Packet> {
   var taken = List<Packet>()
   taken.reserve_exact(@waiting_for(flow).packets)
   ticks = @ledger.remove_flow(flow)
-  for tick in ticks {
-    if tick < @wheel.next_tick {
-      @due.withdraw_at(flow, tick, edit taken)
-    } else {
-      @wheel.withdraw_at(flow, tick, edit taken)
-    }
-  }
-
+  take_flow_at(ticks, flow, edit @wheel, edit @due, edit taken)
   proof has_only_flow(taken, flow)
   sorted_by_stamp(taken)
 }
@@ -635,6 +625,55 @@ fn Pacer.has_stamp_after(self, flow: u64, time: Int) -> Bool {
   )
 }
 
+// Moves a flow's packets to `taken`. It only visits the slots of `ticks`, which has to have each
+// tick where the flow has any.
+fn take_flow_at(
+  ticks: [Int],
+  flow: u64,
+  edit wheel: Wheel,
+  edit due: Backlog,
+  edit taken: List<Packet>,
+) {
+  proved require wheel.follows(due), taken == []
+  proved require every stamp: Int {
+    if with_flow(due.stamped(stamp) + wheel.stamped(stamp), flow) != [] {
+      ticks.has(tick_for(stamp, wheel.width))
+    }
+  }
+
+  claim wheel.width == old wheel.width and wheel.size() == old wheel.size()
+  claim wheel.next_tick == old wheel.next_tick and wheel.follows(due)
+  claim every stamp: Int {
+    with_stamp(taken, stamp)
+        == with_flow((old due).stamped(stamp) + (old wheel).stamped(stamp), flow)
+      and due.stamped(stamp) == without_flow((old due).stamped(stamp), flow)
+      and wheel.stamped(stamp) == without_flow((old wheel).stamped(stamp), flow)
+  }
+
+  for at, tick in ticks {
+    invariant wheel.width == old wheel.width and wheel.size() == old wheel.size()
+    invariant wheel.next_tick == old wheel.next_tick and wheel.follows(due)
+    invariant every stamp: Int {
+      if ticks[..at].has(tick_for(stamp, wheel.width)) {
+        with_stamp(taken, stamp)
+            == with_flow((old due).stamped(stamp) + (old wheel).stamped(stamp), flow)
+          and due.stamped(stamp) == without_flow((old due).stamped(stamp), flow)
+          and wheel.stamped(stamp) == without_flow((old wheel).stamped(stamp), flow)
+      } else {
+        with_stamp(taken, stamp) == []
+          and due.stamped(stamp) == (old due).stamped(stamp)
+          and wheel.stamped(stamp) == (old wheel).stamped(stamp)
+      }
+    }
+
+    if tick < wheel.next_tick {
+      due.withdraw_at(flow, tick, edit taken)
+    } else {
+      wheel.withdraw_at(flow, tick, edit taken)
+    }
+  }
+}
+
 // Puts a packet behind those with the same stamp, and counts it.
 fn Pacer.place(edit self, take packet: Packet) {
   proved require packet.stamp >= @slot_end_by(@now), @is_in_horizon(packet.stamp, @now)
@@ -667,7 +706,16 @@ fn Pacer.place_all_later(edit self, take packets: List<Packet>, delay: Delay) {
   // they go to may need all of that. So a long list gives up its room each time that half has gone.
   var room = packets.size
   packets.reverse()
-  while packets.pop() is some(packet) {
+  for at in 0..packets.size {
+    invariant @now == old @now and (old self).all_waiting().is_prefix_of(@all_waiting())
+    invariant @horizon == old @horizon and @wheel.width == old @wheel.width
+    invariant packets == (old packets)[at..].reversed()
+    invariant is_postponed(@all_waiting()[start..], (old packets)[..at], delay, earliest)
+    invariant @ledger.total.bytes == old @ledger.total.bytes + payload_bytes((old packets)[..at])
+
+    packet = packets.remove(packets.size - 1)
+    prove old packets == (old packets)[..at] + [packet] + (old packets)[at + 1..]
+    prove payload_bytes((old packets)[at + 1..]) >= 0
     @place_later(packet, delay)
     if 1000 <= packets.size <= room / 2 {
       packets.shrink_to_fit()
@@ -708,7 +756,13 @@ fn Pacer.take_due(edit self, now: Time) -> List<Packet> {
 
   @advance(now)
 
+  spec before = self
   batch = @due.take_earliest(@largest_batch else Int.max_value())
+  prove every stamp: Int {
+    with_stamp(batch, stamp) + @waiting(stamp) == before.waiting(stamp)
+  }
+
   @ledger.remove_batch(batch)
+  proof @split_gives_batch(before, batch)
   batch
 }

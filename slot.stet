@@ -2,7 +2,10 @@
 // visiting more than a few others.
 
 import ./crowd { Crowd }
-import ./packet_lists { Packet, take_flow, sorted_by_stamp, with_flow, with_stamp, without_flow }
+import ./packet_lists {
+  Packet, finds_stamp_after, splitting_in_order, take_flow, sorted_by_stamp, with_flow, with_stamp,
+  without_flow,
+}
 
 // Up to this many are just a list, since passing over them is cheaper than keeping chains.
 const most_in_a_list = 32
@@ -52,6 +55,7 @@ pub fn Slot.has_stamp_after(self, flow: u64, time: Int) -> Bool {
     stamp > time and with_flow(with_stamp(@items(), stamp), flow) != []
   }
 
+  proof finds_stamp_after(@items(), flow, time)
   match self {
     :few(packets) => packets.any(packet => packet.is_after(flow, time))
     :many(crowd) => crowd.has_stamp_after(flow, time)
@@ -76,15 +80,28 @@ pub fn Slot.take_flow(edit self, flow: u64, edit taken: List<Packet>) {
 // once.
 pub fn Slot.take_earliest(edit self, most: Int) -> List<Packet> {
   proved require most > 0
+  claim result.size == min(most, old @items().size)
+  claim @items().size == old @items().size - result.size
+  claim result.sorted((a, b) => a.stamp < b.stamp)
+  claim every stamp: Int {
+    with_stamp(result, stamp) + with_stamp(@items(), stamp) == with_stamp(old @items(), stamp)
+      and if with_stamp(@items(), stamp) != [] {
+        every packet in result { packet.stamp <= stamp }
+      }
+  }
 
   if edit self is :many(crowd) and crowd.is_sorted {
     taken = crowd.take_first(most)
     @shrink_if_sparse()
+    proof splitting_in_order(taken, @items())
     return taken
   }
 
   var all = sorted_by_stamp(@take_all())
+  spec sorted = all
   if all.size > most { self = Slot.of(all.split_off(most)) }
+  prove all + @items() == sorted
+  proof splitting_in_order(all, @items())
   all
 }
 

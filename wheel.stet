@@ -3,7 +3,7 @@
 
 part proofs/wheel
 
-import ./backlog { Backlog }
+import ./backlog { Backlog, is_for_tick }
 import ./occupancy { Occupancy }
 import ./packet_lists { Packet, flow_and_stamp_commute, with_flow, with_stamp, without_flow }
 import ./slot { Slot }
@@ -66,10 +66,15 @@ spec fn Wheel.differs_only_in_tick(self, other: Wheel) -> Bool {
   @width == other.width and identical(@slots, other.slots) and identical(@occupied, other.occupied)
 }
 
+// True if the wheel's next slot can be added to `due`.
+pub spec fn Wheel.follows(self, due: Backlog) -> Bool {
+  due.width == @width and due.ends_before(@next_tick)
+}
+
 // True if this is the wheel `before`, less the packets of the ticks that it has passed since, and
 // just those packets were added to `due_before` to make `due`.
 pub spec fn Wheel.has_moved(self, before: Wheel, due_before: Backlog, due: Backlog) -> Bool {
-  @width == before.width and @size() == before.size() and every stamp: Int {
+  @width == before.width and @size() == before.size() and @follows(due) and every stamp: Int {
     if tick_for(stamp, @width) < @next_tick {
       due.stamped(stamp) == due_before.stamped(stamp) + before.stamped(stamp)
     } else {
@@ -177,12 +182,15 @@ pub fn Wheel.first_occupied(self) -> Int? {
 // Moves the next tick's packets to the end of `due`, and goes on to the tick after it.
 fn Wheel.step(edit self, edit due: Backlog) {
   require @next_tick < last_tick
+  require due.width == @width, due.can_add(@next_tick)
   claim @next_tick == old @next_tick + 1 and @has_moved(old self, old due, due)
   claim if (old self).slot_at(old @next_tick).size == 0 {
     @differs_only_in_tick(old self) and identical(due, old due)
   }
 
   slot = @next_tick % @slots.size
+  prove slot == slot_for(@next_tick, @slots.size)
+  prove is_for_tick(@slots[slot].items(), @next_tick, @width)
   if not @slots[slot].is_empty() {
     due.add(@next_tick, replace(edit @slots[slot], Slot.of([])))
     @occupied.remove(slot)
@@ -195,13 +203,19 @@ fn Wheel.step(edit self, edit due: Backlog) {
 // version, which says what `jump_to` has to do.
 fn Wheel.step_to(edit self, end: Tick, edit due: Backlog) {
   require @next_tick <= end
+  require due.width == @width, due.can_add(@next_tick)
 
-  for _ in 0..end - @next_tick { @step(edit due) }
+  for _ in 0..end - @next_tick {
+    invariant @follows(due)
+
+    @step(edit due)
+  }
 }
 
 // Does what `step_to` does, but only visits the slots that hold packets.
 pub fn Wheel.jump_to(edit self, end: Tick, edit due: Backlog) {
   require @next_tick <= end
+  require due.width == @width, due.can_add(@next_tick)
   claim same as Wheel.step_to
   claim @next_tick == end and @has_moved(old self, old due, due)
 

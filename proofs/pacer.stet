@@ -1,5 +1,22 @@
 part of pacer
 
+// The earliest of the due packets are the earliest of all.
+proof fn Pacer.split_gives_batch(self, before: Pacer, batch: [Packet]) {
+  require @due.follows(batch, before.due), identical(@wheel, before.wheel), @now == before.now
+
+  claim @has_released_first(before, batch)
+  claim if (every stamp: Int { @due.stamped(stamp) == [] }) {
+    @has_released(before, batch) and @is_on_time(batch)
+  }
+
+  has_own_stamp(batch)
+  prove every stamp: Int {
+    if not @is_due(stamp, @now) { with_stamp(batch, stamp) == [] }
+  }
+
+  prove every packet in batch { @is_due(packet.stamp, @now) }
+}
+
 // Only a count of refusals, or of what's waiting, that's about to overflow can make `enqueue`
 // panic.
 fn enqueue_with_room_to_count(edit pacer: Pacer, packet: Packet, now: Time) {

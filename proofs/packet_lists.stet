@@ -75,3 +75,18 @@ pub proof fn finds_stamp_after(packets: [Packet], flow: u64, time: Int) {
     }
   }
 }
+
+// If a list that's in order is split, nothing in the back is earlier than anything in the front.
+pub proof fn splitting_in_order(front: [Packet], back: [Packet]) {
+  require (front + back).sorted((a, b) => a.stamp < b.stamp)
+  claim front.sorted((a, b) => a.stamp < b.stamp)
+  claim every stamp: Int {
+    if with_stamp(back, stamp) != [] {
+      every packet in front { packet.stamp <= stamp }
+    }
+  }
+
+  prove every i in 0..front.size {
+    every j in 0..back.size { front[i].stamp <= back[j].stamp }
+  }
+}
