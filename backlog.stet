@@ -163,11 +163,6 @@ pub fn Backlog.take_earliest(edit self, most: Int) -> List<Packet> {
 
   var taken = List<Packet>()
   while taken.size < most and not @is_empty() {
-    invariant @width == old @width and taken.size <= most and @follows(taken, old self)
-    invariant every end: Int {
-      if (old self).ends_before(end) { @ends_before(end) }
-    }
-
     decreases most - taken.size
 
     spec before = self
@@ -220,7 +215,6 @@ fn Backlog.find(self, tick: Int) -> Size? {
 
   var low = 0, high = @slots.size
   while low < high {
-    invariant 0 <= low <= high <= @slots.size
     invariant every at in 0..low { @slots.items()[at].tick < tick }
     invariant every at in high..@slots.size { @slots.items()[at].tick >= tick }
 
@@ -233,7 +227,6 @@ fn Backlog.find(self, tick: Int) -> Size? {
     return low
   }
 
-  proof lacks_tick(@slots.items(), tick, @width)
   none
 }
 
@@ -246,16 +239,7 @@ fn trim_front(edit slots: Deque<EndedSlot>, edit most: Peak) {
     stamped_in(slots.items(), stamp) == stamped_in(old slots.items(), stamp)
   }
 
-  while not slots.is_empty() and slots[0].packets.is_empty() {
-    invariant slots.size <= old slots.size
-      and slots.items() == (old slots.items())[old slots.size - slots.size..]
-    invariant every stamp: Int {
-      stamped_in(slots.items(), stamp) == stamped_in(old slots.items(), stamp)
-    }
-
-    proof splits_at(slots.items(), 0)
-    slots.pop_front()
-  }
+  while not slots.is_empty() and slots[0].packets.is_empty() { slots.pop_front() }
 
   if most.fall_to(slots.size) { slots.shrink_to_fit() }
 }

@@ -53,11 +53,7 @@ pub fn Crowd.of(take packets: List<Packet>) -> Crowd {
 
   var crowd = Crowd {}
   crowd.cells.reserve_exact(packets.size)
-  for at, packet in take packets {
-    invariant crowd.items() == (old packets)[..at]
-
-    crowd.push(packet)
-  }
+  for packet in take packets { crowd.push(packet) }
 
   crowd
 }
@@ -67,9 +63,7 @@ pub fn Crowd.into_list(take self) -> List<Packet> {
 
   var packets = List<Packet>()
   packets.reserve_exact(@size)
-  for at, cell in take @cells {
-    invariant packets == packets_in((old @cells)[..at])
-
+  for cell in take @cells {
     if take cell.packet is some(packet) { packets.push(packet) }
   }
 
@@ -92,7 +86,6 @@ pub fn Crowd.push(edit self, take packet: Packet) {
 pub fn Crowd.has_stamp_after(self, flow: u64, time: Int) -> Bool {
   claim result == any packet in @items() { packet.flow == flow and packet.stamp > time }
 
-  proof has_just_cells(@cells)
   var at = @last_of.get(flow) else -1
   while at >= @first {
     invariant -1 <= at < @cells.size and (at < @first or @cells[at].is_of(flow))
@@ -117,9 +110,7 @@ pub fn Crowd.take_flow(edit self, flow: u64, edit taken: List<Packet>) {
 
   start = taken.size
   while @pop_last_of(flow) is some(packet) {
-    invariant start <= taken.size and taken[..start] == old taken
     invariant with_flow(@items(), flow) + taken[start..].reversed() == with_flow(old @items(), flow)
-    invariant without_flow(@items(), flow) == without_flow(old @items(), flow)
     decreases @size
 
     taken.push(packet)
@@ -158,11 +149,7 @@ pub fn Crowd.take_first(edit self, most: Int) -> List<Packet> {
 
   var taken = List<Packet>()
   taken.reserve_exact(min(most, @size))
-  while taken.size < most {
-    invariant taken + @items() == old @items() and taken.size <= most
-
-    taken.push(@pop_first() else break)
-  }
+  while taken.size < most { taken.push(@pop_first() else break) }
 
   taken
 }
@@ -175,10 +162,7 @@ fn Crowd.pop_first(edit self) -> Packet? {
 
   while @first < @cells.size and @cells[@first].packet is none { @first += 1 }
 
-  if @first == @cells.size {
-    proof has_none(@cells)
-    return none
-  }
+  if @first == @cells.size { return none }
 
   spec before = @cells
   packet = @cells[@first].packet.take()

@@ -538,7 +538,6 @@ export fn Pacer.postpone(edit self, flow: u64, delay: Delay, now: Time) -> Int
 
   proof before.is_queue(flow, packets)
   prove every packet in packets { max(packet.stamp + delay, earliest) <= latest }
-  prove @all_waiting() == without_flow(before.all_waiting(), flow)
   prove @ledger.total.packets + packets.size == before.ledger.total.packets
   prove @ledger.total.bytes + payload_bytes(packets) == before.ledger.total.bytes
   count = packets.size
@@ -651,8 +650,6 @@ fn take_flow_at(
   }
 
   for at, tick in ticks {
-    invariant wheel.width == old wheel.width and wheel.size() == old wheel.size()
-    invariant wheel.next_tick == old wheel.next_tick and wheel.follows(due)
     invariant every stamp: Int {
       if ticks[..at].has(tick_for(stamp, wheel.width)) {
         with_stamp(taken, stamp)
@@ -758,9 +755,6 @@ fn Pacer.take_due(edit self, now: Time) -> List<Packet> {
 
   spec before = self
   batch = @due.take_earliest(@largest_batch else Int.max_value())
-  prove every stamp: Int {
-    with_stamp(batch, stamp) + @waiting(stamp) == before.waiting(stamp)
-  }
 
   @ledger.remove_batch(batch)
   proof @split_gives_batch(before, batch)

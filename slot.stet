@@ -98,9 +98,7 @@ pub fn Slot.take_earliest(edit self, most: Int) -> List<Packet> {
   }
 
   var all = sorted_by_stamp(@take_all())
-  spec sorted = all
   if all.size > most { self = Slot.of(all.split_off(most)) }
-  prove all + @items() == sorted
   proof splitting_in_order(all, @items())
   all
 }

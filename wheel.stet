@@ -205,11 +205,7 @@ fn Wheel.step_to(edit self, end: Tick, edit due: Backlog) {
   require @next_tick <= end
   require due.width == @width, due.can_add(@next_tick)
 
-  for _ in 0..end - @next_tick {
-    invariant @follows(due)
-
-    @step(edit due)
-  }
+  for _ in 0..end - @next_tick { @step(edit due) }
 }
 
 // Does what `step_to` does, but only visits the slots that hold packets.

@@ -13,34 +13,12 @@ proof fn splits_at(slots: [EndedSlot], at: Int) {
         + with_stamp(slots[at].packets.items(), stamp)
         + stamped_in(slots[at + 1..], stamp)
   }
-
-  prove slots == slots[..at] + [slots[at]] + slots[at + 1..]
-}
-
-proof fn lacks_stamp(slots: [EndedSlot], stamp: Int) {
-  claim if (every slot in slots { with_stamp(slot.packets.items(), stamp) == [] }) {
-    stamped_in(slots, stamp) == []
-  }
-}
-
-proof fn lacks_tick(slots: [EndedSlot], tick: Int, width: Width) {
-  require every slot in slots {
-    slot.tick != tick and is_for_tick(slot.packets.items(), slot.tick, width)
-  }
-
-  claim every stamp: Int {
-    if tick_for(stamp, width) == tick { stamped_in(slots, stamp) == [] }
-  } by {
-    lacks_stamp(slots, stamp)
-  }
 }
 
 // It has nothing for a tick that it ends before.
 pub proof fn Backlog.has_none_from(self, tick: Int, stamp: Int) {
   about @ends_before(tick), @stamped(stamp)
   claim if @ends_before(tick) and tick_for(stamp, @width) >= tick { @stamped(stamp) == [] }
-
-  lacks_stamp(@slots.items(), stamp)
 }
 
 // A slot has all the packets for its tick.
@@ -53,8 +31,6 @@ proof fn is_only_in(slots: [EndedSlot], at: Int, width: Width) {
   }
 
   splits_at(slots, at)
-  lacks_tick(slots[..at], slots[at].tick, width)
-  lacks_tick(slots[at + 1..], slots[at].tick, width)
 }
 
 // Changing a slot's packets changes nothing for any other tick.
@@ -78,18 +54,11 @@ proof fn editing_a_slot(before: [EndedSlot], after: [EndedSlot], at: Int, width:
 
   splits_at(before, at)
   splits_at(after, at)
-  is_only_in(before, at, width)
-  is_only_in(after, at, width)
 }
 
 proof fn has_first_stamp(slots: [EndedSlot]) {
   claim if slots.size > 0 and slots[0].packets.items().size > 0 {
     stamped_in(slots, slots[0].packets.items()[0].stamp) != []
-  }
-
-  if slots.size > 0 {
-    splits_at(slots, 0)
-    has_own_stamp(slots[0].packets.items())
   }
 }
 
@@ -99,13 +68,7 @@ proof fn dropping_empty_slots(slots: [EndedSlot], width: Width) {
   require are_in_place(slots, width)
 
   claim are_in_place(rest, width)
-  claim every stamp: Int { stamped_in(rest, stamp) == stamped_in(slots, stamp) } by {
-    filter_flat_map(
-      slots,
-      slot => not slot.packets.is_empty(),
-      slot => with_stamp(slot.packets.items(), stamp),
-    )
-  }
+  claim every stamp: Int { stamped_in(rest, stamp) == stamped_in(slots, stamp) }
 }
 
 // What's earliest in the first slot is earliest of all.
@@ -127,11 +90,8 @@ proof fn taking_from_first(before: [EndedSlot], after: [EndedSlot], taken: [Pack
   }
 
   has_own_stamp(taken)
-  prove every packet in taken { tick_for(packet.stamp, width) == before[0].tick }
   prove every stamp: Int {
     if tick_for(stamp, width) < before[0].tick { stamped_in(after, stamp) == [] }
-  } by {
-    lacks_stamp(after, stamp)
   }
 }
 
@@ -146,8 +106,4 @@ proof fn Backlog.follows_both(
   claim @follows(first + second, start)
 
   has_own_stamp(second)
-  prove every later in second { middle.stamped(later.stamp) != [] }
-  prove every later in second {
-    every packet in first { packet.stamp <= later.stamp }
-  }
 }

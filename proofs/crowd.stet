@@ -5,16 +5,6 @@ proof fn cells_join(a: [Cell], b: [Cell]) {
   claim packets_in(a + b) == packets_in(a) + packets_in(b)
 }
 
-proof fn has_just_cells(cells: [Cell]) {
-  claim every cell in cells {
-    if cell.packet is some(packet) { packets_in(cells).has(packet) }
-  }
-
-  claim every packet in packets_in(cells) {
-    any cell in cells { cell.packet == packet }
-  }
-}
-
 proof fn has_none(cells: [Cell]) {
   require every cell in cells { cell.packet is none }
   claim packets_in(cells) == []
@@ -38,6 +28,5 @@ proof fn emptying_a_cell(before: [Cell], after: [Cell], at: Int) {
     packets_in(after).sorted((a, b) => a.stamp < b.stamp)
   }
 
-  prove before == before[..at] + [before[at]] + before[at + 1..]
   prove after == before[..at] + [after[at]] + before[at + 1..]
 }

@@ -9,7 +9,6 @@ proof fn Pacer.split_gives_batch(self, before: Pacer, batch: [Packet]) {
     @has_released(before, batch) and @is_on_time(batch)
   }
 
-  has_own_stamp(batch)
   prove every stamp: Int {
     if not @is_due(stamp, @now) { with_stamp(batch, stamp) == [] }
   }

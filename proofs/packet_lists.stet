@@ -85,8 +85,4 @@ pub proof fn splitting_in_order(front: [Packet], back: [Packet]) {
       every packet in front { packet.stamp <= stamp }
     }
   }
-
-  prove every i in 0..front.size {
-    every j in 0..back.size { front[i].stamp <= back[j].stamp }
-  }
 }

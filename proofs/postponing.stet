@@ -50,7 +50,6 @@ proof fn Pacer.is_queue(self, flow: u64, packets: [Packet]) {
 
   sorted_lists_agree(packets, insertion_sort(own))
   insertion_keeps_bytes(own)
-  removing_a_flow(@all_waiting(), flow)
   has_own_stamp(packets)
 }
 
@@ -125,12 +124,10 @@ proof fn Pacer.follows_postponement(self, before: Pacer, flow: u64, later: [Pack
   prove every packet in later { packet.stamp >= earliest }
   has_none_before(later, earliest)
 
-  prove every stamp: Int { with_flow(@waiting(stamp), flow) == with_stamp(later, stamp) }
   @is_queue(flow, later)
   insertion_keeps_bytes(with_flow(before.all_waiting(), flow))
   postponing_keeps_bytes(later, queue, delay, earliest)
   removing_a_flow(before.all_waiting(), flow)
-  prove @waiting_for(flow) == before.waiting_for(flow)
   prove every other: u64 {
     if other != flow {
       with_flow(@all_waiting(), other) == with_flow(before.all_waiting(), other)

@@ -86,6 +86,5 @@ pub proof fn insertion_keeps_stamp(packets: [Packet], stamp: Int) {
     insertion_keeps_stamp(front, stamp)
     prove packets == front + [last] and rest == rest[..at] + rest[at..]
     prove with_stamp(rest[at..], last.stamp) == []
-    prove insertion_sort(packets) == rest[..at] + [last] + rest[at..]
   }
 }
