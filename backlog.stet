@@ -156,7 +156,7 @@ pub fn Backlog.take_earliest(edit self, most: Int) -> List<Packet> {
     if (old self).ends_before(end) { @ends_before(end) }
   }
 
-  claim result.size <= most and @follows(result, old self)
+  claim result.size <= most and @gave_earliest(result, old self)
   claim if result.size < most {
     every stamp: Int { @stamped(stamp) == [] }
   }
@@ -167,7 +167,7 @@ pub fn Backlog.take_earliest(edit self, most: Int) -> List<Packet> {
 
     spec before = self
     more = @take_from_first(most - taken.size)
-    proof @follows_both(old self, before, taken, more)
+    proof @gave_both(old self, before, taken, more)
     taken.append(more)
   }
 
@@ -176,7 +176,7 @@ pub fn Backlog.take_earliest(edit self, most: Int) -> List<Packet> {
 
 // True if `taken` is the first few packets of `before`, in order of stamp and then of arrival, and
 // this backlog has kept the rest.
-pub spec fn Backlog.follows(self, taken: [Packet], before: Backlog) -> Bool {
+pub spec fn Backlog.gave_earliest(self, taken: [Packet], before: Backlog) -> Bool {
   taken.sorted((a, b) => a.stamp < b.stamp) and every stamp: Int {
     with_stamp(taken, stamp) + @stamped(stamp) == before.stamped(stamp)
       and if @stamped(stamp) != [] {
@@ -191,7 +191,7 @@ fn Backlog.take_from_first(edit self, most: Int) -> List<Packet> {
     if (old self).ends_before(end) { @ends_before(end) }
   }
 
-  claim 0 < result.size <= most and @follows(result, old self)
+  claim 0 < result.size <= most and @gave_earliest(result, old self)
 
   spec before = @slots.items()
   taken = @slots[0].packets.take_earliest(most)

@@ -31,6 +31,7 @@ pub type Crowd {
   claim every packet in @items() { packet.stamp <= @latest_stamp }
   claim if @is_sorted { @items().sorted((a, b) => a.stamp < b.stamp) }
 
+// `previous` is the position of the same flow's packet before this one.
 type Cell { packet: Packet?, previous: Int }
 
 // The packets, in the order they were added.
@@ -54,7 +55,6 @@ pub fn Crowd.of(take packets: List<Packet>) -> Crowd {
   var crowd = Crowd {}
   crowd.cells.reserve_exact(packets.size)
   for packet in take packets { crowd.push(packet) }
-
   crowd
 }
 

@@ -461,6 +461,8 @@ export fn Pacer.withdraw(edit self, flow: u64) -> List<Packet> {
   claim @all_waiting() == without_flow((old self).all_waiting(), flow)
 
   proof flow_and_stamp_commute(@ledger.packets, flow)
+
+  // Spare room would count against a host's memory limit.
   var taken = List<Packet>()
   taken.reserve_exact(@waiting_for(flow).packets)
   ticks = @ledger.remove_flow(flow)
@@ -614,14 +616,12 @@ fn Pacer.has_stamp_after(self, flow: u64, time: Int) -> Bool {
 
   proof flow_and_stamp_commute(@ledger.packets, flow)
   first = @wheel.tick_of(time)
-  @ledger.ticks_of(flow).any(
-    tick => tick >= first
-      and if tick < @wheel.next_tick {
-        @due.has_stamp_after(flow, time, tick)
-      } else {
-        @wheel.has_stamp_after(flow, time, tick)
-      }
-  )
+  @ledger.ticks_of(flow).any(tick => tick >= first and @has_stamp_after_at(flow, time, tick))
+}
+
+fn Pacer.has_stamp_after_at(self, flow: u64, time: Int, tick: Int) -> Bool {
+  if tick < @wheel.next_tick { return @due.has_stamp_after(flow, time, tick) }
+  @wheel.has_stamp_after(flow, time, tick)
 }
 
 // Moves a flow's packets to `taken`. It only visits the slots of `ticks`, which has to have each
@@ -755,7 +755,6 @@ fn Pacer.take_due(edit self, now: Time) -> List<Packet> {
 
   spec before = self
   batch = @due.take_earliest(@largest_batch else Int.max_value())
-
   @ledger.remove_batch(batch)
   proof @split_gives_batch(before, batch)
   batch

@@ -95,15 +95,15 @@ proof fn taking_from_first(before: [EndedSlot], after: [EndedSlot], taken: [Pack
   }
 }
 
-proof fn Backlog.follows_both(
+proof fn Backlog.gave_both(
   self,
   start: Backlog,
   middle: Backlog,
   first: [Packet],
   second: [Packet],
 ) {
-  require middle.follows(first, start), @follows(second, middle)
-  claim @follows(first + second, start)
+  require middle.gave_earliest(first, start), @gave_earliest(second, middle)
+  claim @gave_earliest(first + second, start)
 
   has_own_stamp(second)
 }

@@ -2,7 +2,7 @@ part of pacer
 
 // The earliest of the due packets are the earliest of all.
 proof fn Pacer.split_gives_batch(self, before: Pacer, batch: [Packet]) {
-  require @due.follows(batch, before.due), identical(@wheel, before.wheel), @now == before.now
+  require @due.gave_earliest(batch, before.due), identical(@wheel, before.wheel), @now == before.now
 
   claim @has_released_first(before, batch)
   claim if (every stamp: Int { @due.stamped(stamp) == [] }) {
