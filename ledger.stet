@@ -180,6 +180,14 @@ fn Ledger.shrink_if_sparse(edit self) {
 }
 
 fn Account.add(edit self, packet: Packet, width: Width) {
+  proved require @count(tick_for(packet.stamp, width)) <= @amount.packets
+  claim @amount.packets == old @amount.packets + 1
+  claim @amount.bytes == old @amount.bytes + packet.payload.size
+  claim every tick: Int {
+    @count(tick)
+      == (old self).count(tick) + if tick == tick_for(packet.stamp, width) { 1 } else { 0 }
+  }
+
   @amount.add(packet)
   @ticks.increment(packet.stamp.ceil_div(width))
   @most_ticks.rise_to(@ticks.size)
