@@ -49,6 +49,26 @@ fn a_sender_flushes_a_backlog_of_large_or_tiny_packets() {
     }
 }
 
+// They're out of order, so the first batch from a slot has to sort it, and keep the rest.
+#[test]
+fn capped_batches_come_out_of_a_backlog_of_empty_packets() {
+    let count = 33 << 13;
+    for width in [1, 16, count] {
+        let mut pacer = Pacer::new(width, count).unwrap();
+        pacer.set_largest_batch(Some(500)).unwrap();
+        for stamp in (1..=count).rev() {
+            pacer.enqueue(&Packet { flow: 1, stamp, payload: vec![] }, 0).unwrap();
+        }
+
+        let mut stamps = Vec::new();
+        while pacer.next_due().unwrap().is_some() {
+            let batch = one_mebibyte().run(|| pacer.release(count)).unwrap();
+            stamps.extend(batch.iter().map(|packet| packet.stamp));
+        }
+        assert!(stamps.into_iter().eq(1..=count));
+    }
+}
+
 // The flow has its one slot nearly to itself, or shares it with 200,000 tiny packets. They're all
 // ahead, or overdue, or were left behind by a full batch.
 #[test]
