@@ -1,8 +1,7 @@
 # Notes
 
 ## Open questions about the spec
-- What should a postponement do if it would take a packet beyond the horizon? The ticket doesn't say. Such a packet can't be placed (rule 3) or dropped (rule 15), so the whole postponement fails with `BeyondHorizon`. It isn't counted as a refusal, since every packet stays queued with the stamp that it had. Should it be counted?
-- If a flow's turn has already passed, is the delay added to that turn or to the present? The Rust sender adds it to the turn, as the pacer does for a stamp. Otherwise a sender that was held up for a second, and postponed by a second, would lose a second more. So postponing a flow that has been idle for longer than the delay doesn't hold back its next packet.
+None.
 
 ## Rules that must always hold
 1. No packet leaves before its stamp.
@@ -20,10 +19,11 @@
 13. A withdrawal hands back all of a flow's waiting packets at once, in the order they would have left. It leaves every other packet's due time and order as they were, and the pacer's time too.
 14. A withdrawal or a postponement takes time roughly in proportion to that flow's own packets, on average over the calls, whatever else is waiting, and whether or not it's overdue or has the same stamps.
 15. A postponement adds its delay to the stamp of each of a flow's waiting packets, due or not, and a stamp that's still before the latest slot end, at or before `now`, becomes that slot end. So a postponed packet is due as soon as the slot that holds its old stamp plus the delay has ended. It's never lost or repeated, and none leaves before its new stamp. They keep their order among themselves, and other flows' packets keep their due times and their order.
-16. A postponement moves all of a flow's packets, or else fails, says why and moves none. The totals stay as they are, and neither the limits nor the largest batch apply to it.
+16. A postponement moves all of a flow's packets, or else fails, says why and moves none. One that fails at the horizon isn't counted as a refusal. The totals stay as they are, and neither the limits nor the largest batch apply to it.
 
 ## Other rules
 - Slots end at the multiples of the slot width, counted from the clock's zero. A packet is due at the first of those that isn't before its stamp.
+- The first call to see that a slot has ended moves it out of the wheel, even if that's a postponement of another flow. It takes a step for each occupied slot, whatever that holds, and each slot is only moved once.
 - The room that packets and flows took is freed in bulk, once three quarters of the most that a table has held have gone, and a small table is left as it is. The one release, withdrawal or postponement that does it takes time in proportion to that table, so rule 14 holds on average over the calls.
 - The horizon is counted from the `now` of each `enqueue` or `postpone`, even if the sender is behind with collecting. A stamp exactly at the horizon is accepted, and a horizon of 0 accepts only packets for now.
 - An `enqueue`, a `release` or a `postpone` whose `now` is before an earlier call's fails with `ClockWentBack`. It changes nothing, and isn't counted as a refusal. Any other refused `enqueue` is counted under its one reason, and its `now` becomes the latest that the pacer has seen.
@@ -34,6 +34,6 @@
 - Only memory limits the number of slots and of flows, and, unless the sender sets a limit, the number of waiting packets and a payload's size. If the system refuses to allocate a wheel, that's an error from `Pacer::new`.
 - The Rust sender reports each error from its clock, each reading that's out of range and each sleep that's cut off. The call can then be made again. If the reading just after a release fails or panics, the batch is still written, at the latest time that the clock gave.
 - A send that the Rust sender refuses says why, and the flow keeps its turn. After a withdrawal, the flow's turn is the stamp of the first packet withdrawn, or the present if that has passed, and it stays if none was. A withdrawal reads the clock first, and if that fails, withdraws nothing. After a change of gap, the next packet keeps its turn, and the new gap follows it.
-- When the Rust sender postpones a flow, the flow's turn is put off by the same delay, even if nothing was waiting. If the postponement fails, the turn stays.
-- If the time that `run_until` is given has passed, it writes all that's due by now. At each wake, even a late one, `run_until` and `flush` write all that's due, in as many batches as the cap calls for.
+- When the Rust sender postpones a flow, the flow's turn is put off by the same delay, even if nothing was waiting. The delay is added even to a turn that has passed, so an idle flow may not be held back. If the postponement fails, the turn stays.
+- If the time that `run_until` is given has passed, it writes all that's due by now. At each wake for a batch, even a late one, `run_until` and `flush` write all that's due, in as many batches as the cap calls for. But if `run_until`'s last sleep, to the time that it was given, ends late, it needn't write what came due after that time.
 - The demo's "held over a slot" counts delivered packets alone, and not one that's held for exactly a width.

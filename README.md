@@ -123,37 +123,46 @@ fn main() -> Result<(), stet::BoxError> {
 In the small sender, `Sender::postpone` also puts off the flow's next turn by the same delay, even
 if nothing was waiting. A turn that's then still in the past means now.
 
+**A hold-up while the small sender waits for a batch still gives a burst.** When it wakes, it writes
+all that's due, whatever the largest batch, before its caller can postpone anything. To postpone at
+each wake, sleep until `next_due()` yourself, and then call `postpone` and `release`.
+
 ## What it costs
 This is the time for each packet that hosts/rust/tests/load.rs measured on our machine, with a
 million packets of one byte waiting, ten to a slot:
 
 | Flows | Queuing | Releasing | Withdrawing | Postponing |
 |-|-|-|-|-|
-| 1 | 0.2 us | 0.2 us | 0.2 us | 0.2 us |
-| 10,000 | 0.4 us | 0.3 us | 0.3 us | 0.2 us |
-| 1,000,000 | 0.3 us | 0.3 us | 0.8 us | 0.7 us |
+| 1 | 0.2 us | 0.2 us | 0.2 us | 0.1 us |
+| 10,000 | 0.4 us | 0.3 us | 0.4 us | 0.2 us |
+| 1,000,000 | 0.4 us | 0.4 us | 0.8 us | 0.9 us |
 
-- With stamps in a scattered order, queuing took up to 0.5 us.
+- With stamps in a scattered order, queuing took up to 0.5 us. In a slot of over 32 packets, each
+  one is also indexed by its flow, which adds up to 0.3 us.
 - A `next_batch` adds about 6 us for each batch, so with narrow slots, call `release` instead.
-- A withdrawal only visits the slots where the flow has packets, and all overdue packets count as
-  one slot. Each other packet in those slots adds about 12 ns.
-- A postponement visits the same slots, so each flow that has an overdue packet passes over the
-  whole backlog. With half a million overdue, postponing them all took under a second for 100 flows,
-  and about 20 seconds for 10,000.
-- Once three quarters of a crowd of flows have gone, one call frees their room in the pacer's table.
+- A withdrawal or a postponement takes time in proportion to the flow's own packets, on average,
+  even if other flows share its stamps or are overdue. Queuing 4 packets for each of 100,000 such
+  flows, postponing them all and releasing them took 0.6 s.
+- The first call after a hold-up takes a step for each occupied slot that has ended, so that may
+  fall to a postponement. An overdue packet is found by a binary search of those slots.
+- Beyond the empty wheel, memory stays roughly in proportion to the most that has waited at once, so
+  a limit on the pacer's packets and bytes bounds it.
+- Room is freed in bulk, by one call, once three quarters of a table's packets or flows have gone.
   With a million flows, that call took about 40 ms, which the figures include.
 
 **Under a limit from `stet::Limits::memory`, set a largest batch that fits in it.** A batch that's
 too large to return is lost: the call fails with `AnswerLost`, and the pacer carries on without
-those packets. In 1 MiB, 500 packets of 1,200 bytes fit. The pacer also needs room to gather the
-due packets, which Stet allows in proportion to what it holds. That was enough in every trial whose
-payloads had a byte or more. But a backlog of over 65,000 empty packets could exceed a limit of 1
-MiB whatever the cap, which fails with `TooLarge` and loses the pacer.
+those packets. In 1 MiB, 500 packets of 1,200 bytes fit.
 
 **The largest batch doesn't split a withdrawal, so under a memory limit, it's the flow's limit that
 keeps that answer small enough.** Bound both its packets and its bytes, before you queue any. A
-withdrawal that's too large to return is lost, as a batch is. A postponement returns no packets, and
-only needs room to move them. In 1 MiB, that was enough in every trial, with up to 140,000 packets.
+withdrawal that's too large to return is lost, as a batch is.
+
+**A call that needs more room than it's allowed fails with `TooLarge`, and loses the pacer.** A
+postponement needs room to move its packets, and a release to sort them. Beyond the limit, Stet
+allows a call about twice what the pacer holds, so a postponement would have to need more than that.
+We know of none that does. In 1 MiB, thousands of trials of both calls all fitted, with up to
+786,000 packets, empty or not. That's only tested.
 
 ## Waking closely
 A packet is due less than a slot width after its stamp, but no library can promise to be woken then.
@@ -220,8 +229,7 @@ was queued. If it was postponed, it has its new stamp, and counts as queued at t
   or at all, is up to the sender.
 - They assume the claims of Stet's own sort, deque, map and bit set.
 - Running out of memory, or reaching a limit from `stet::Limits::memory`, can lose a batch, a
-  withdrawal or the whole pacer. Under a limit of 1 MiB, postponing 262,145 overdue empty packets
-  lost the pacer.
+  withdrawal or the whole pacer (see "What it costs").
 - The ranges of widths, horizons, times, delays, caps and limits are checked on every call.
 
 ## What's only tested
@@ -232,11 +240,14 @@ The tests for these are in hosts/rust/tests.
 - That withdrawing a million packets flow by flow takes under 10 seconds, that a withdrawal isn't
   slowed by other slots (load.rs), and that a limited flow is withdrawn under a memory limit
   (memory_limit.rs).
-- That postponing a million packets flow by flow takes under 10 seconds, with none overdue, or with
-  half overdue in up to 100 flows, that a postponement isn't slowed by other slots (load.rs), and
-  that a large flow is postponed under a memory limit (memory_limit.rs).
-- That memory doesn't grow with the packets that were refused, or the flows that have gone
-  (memory_use.rs, on Linux).
+- That postponing a million packets flow by flow takes under 10 seconds, with none overdue or half,
+  that a postponement isn't slowed by other slots (load.rs), and that a large flow is postponed
+  under a memory limit, however its packets are spread (memory_limit.rs).
+- That 100,000 flows that share their stamps, or are all overdue, are withdrawn or postponed in
+  under 5 seconds, and that neither call is slowed by how other packets wait (crowds.rs).
+- That memory doesn't grow with the packets that were refused, released, withdrawn or postponed, or
+  with the flows that have gone, even if each burst leaves a packet behind (memory_use.rs, on
+  Linux).
 - That dropping a wait loses nothing, whether it's before the first poll, during a sleep, after an
   early wake, or once the sleep is over (dropped_waits.rs).
 - That an error from the clock, or a time that's out of range, loses nothing, at whichever reading
