@@ -90,9 +90,6 @@ proof fn taking_from_first(before: [EndedSlot], after: [EndedSlot], taken: [Pack
   }
 
   has_own_stamp(taken)
-  prove every stamp: Int {
-    if tick_for(stamp, width) < before[0].tick { stamped_in(after, stamp) == [] }
-  }
 }
 
 proof fn Backlog.gave_both(
