@@ -198,26 +198,32 @@ fn postpone_in_one_mebibyte(shape: Shape) {
 }
 
 // A list of 2^n items has no spare room, so the pacer holds least. With one more, it has to grow.
-#[test]
-fn a_postponement_fits_however_the_packets_are_spread() {
-    use Place::*;
-    for place in [Ahead, Overdue, OverdueBefore, LeftBehind, LongOverdue] {
-        for size in [1 << 15, 1 << 18] {
-            for count in [size, size + 1] {
-                for in_each_slot in [1, 4, 5, 32, 33, 1024, 1025, count] {
-                    let shape = Shape { count, in_each_slot, others_in_each_slot: 0, place };
-                    postpone_in_one_mebibyte(shape);
-                }
-            }
-
-            // Here it's the other flow's lists that have to grow, each for just one more packet.
-            for others_in_each_slot in [1, 4, 32, 64, 1024, size] {
-                let count = size / others_in_each_slot;
-                let shape = Shape { count, in_each_slot: 1, others_in_each_slot, place };
+fn postpone_each_shape(place: Place) {
+    for size in [1 << 15, 1 << 18] {
+        for count in [size, size + 1] {
+            for in_each_slot in [1, 4, 5, 32, 33, 1024, 1025, count] {
+                let shape = Shape { count, in_each_slot, others_in_each_slot: 0, place };
                 postpone_in_one_mebibyte(shape);
             }
         }
+
+        // Here it's the other flow's lists that have to grow, each for just one more packet.
+        for others_in_each_slot in [1, 4, 32, 64, 1024, size] {
+            let count = size / others_in_each_slot;
+            let shape = Shape { count, in_each_slot: 1, others_in_each_slot, place };
+            postpone_in_one_mebibyte(shape);
+        }
     }
+}
+
+#[test]
+fn a_postponement_fits_however_the_packets_are_spread() {
+    use Place::*;
+    std::thread::scope(|scope| {
+        for place in [Ahead, Overdue, OverdueBefore, LeftBehind, LongOverdue] {
+            scope.spawn(move || postpone_each_shape(place));
+        }
+    });
 }
 
 // The one slot that they go to last grows for the very last of them, or with up to half still to come.

@@ -11,12 +11,16 @@ fn resident_bytes() -> i64 {
 
 /// Checks that memory grows by less than 10 MB while `work` uses each of `count` new pacers.
 fn assert_stays_small(count: usize, work: impl FnMut(&mut Pacer)) {
+    assert_grows_less_than(10_000_000, count, work)
+}
+
+fn assert_grows_less_than(bytes: i64, count: usize, work: impl FnMut(&mut Pacer)) {
     let mut pacers: Vec<Pacer> = (0..count).map(|_| Pacer::new(10, 30_000).unwrap()).collect();
     let before = resident_bytes();
     pacers.iter_mut().for_each(work);
     let growth = resident_bytes() - before;
     println!("memory grew by {growth} bytes");
-    assert!(growth < 10_000_000, "memory grew by {growth} bytes");
+    assert!(growth < bytes, "memory grew by {growth} bytes");
 }
 
 fn a_flow_offers_far_more_than_its_limit(pacer: &mut Pacer) {
@@ -100,12 +104,12 @@ enum Exit {
     PostponedAndWithdrawn,
 }
 
-/// Queues 400 bursts of 2,000 packets, each spread over some slots and flows of its own. Each one
+/// Queues 150 bursts of 2,000 packets, each spread over some slots and flows of its own. Each one
 /// leaves before the next comes, but a packet stays in its first flow, or else in its first slot.
 fn bursts_leave_stragglers(pacer: &mut Pacer, slots: i64, flows: u64, exit: Exit) {
     let is_released = matches!(exit, Exit::Released | Exit::ReleasedInTens);
     pacer.set_largest_batch((exit == Exit::ReleasedInTens).then_some(10)).unwrap();
-    for round in 0..400 {
+    for round in 0..150 {
         let is_time_passing = is_released || exit == Exit::WithdrawnOverdue;
         let now = if is_time_passing { round as i64 * 20_000 } else { 0 };
         let first_stamp = if is_time_passing { now + 10 } else { (round as i64 + 1) * 10 };
@@ -132,7 +136,7 @@ fn bursts_leave_stragglers(pacer: &mut Pacer, slots: i64, flows: u64, exit: Exit
             pacer.withdraw(flow).unwrap();
         }
     }
-    assert_eq!(pacer.waiting_in_all().unwrap(), Amount { packets: 400, bytes: 400 });
+    assert_eq!(pacer.waiting_in_all().unwrap(), Amount { packets: 150, bytes: 150 });
 }
 
 fn flows_are_postponed_within_one_slot_again_and_again(pacer: &mut Pacer) {
@@ -155,6 +159,18 @@ fn overdue_packets_are_withdrawn_from_behind_one_that_stays(pacer: &mut Pacer) {
 
 #[test]
 fn only_what_is_waiting_takes_memory() {
+    // Keeping even 16 bytes for each packet of a burst would be too much. These come first, since
+    // memory that the others have freed could hide that much.
+    use Exit::*;
+    for exit in [Released, ReleasedInTens, Withdrawn, WithdrawnOverdue, PostponedAndWithdrawn] {
+        for (slots, flows) in [(1, 1), (1, 2000), (2000, 1), (2000, 2000)] {
+            println!("{exit:?}, from {slots} slots and {flows} flows");
+            assert_grows_less_than(4_000_000, 1, |pacer| {
+                bursts_leave_stragglers(pacer, slots, flows, exit)
+            });
+        }
+    }
+
     assert_stays_small(1, flows_that_are_never_empty_each_have_a_burst);
     assert_stays_small(1, a_flow_offers_far_more_than_its_limit);
     assert_stays_small(1, two_million_flows_come_and_go);
@@ -164,13 +180,4 @@ fn only_what_is_waiting_takes_memory() {
     assert_stays_small(100, a_crowd_of_flows_waits_and_then_leaves);
     assert_stays_small(1, flows_are_postponed_within_one_slot_again_and_again);
     assert_stays_small(1, overdue_packets_are_withdrawn_from_behind_one_that_stays);
-
-    // Keeping even 16 bytes for each packet of a burst would be too much.
-    use Exit::*;
-    for exit in [Released, ReleasedInTens, Withdrawn, WithdrawnOverdue, PostponedAndWithdrawn] {
-        for (slots, flows) in [(1, 1), (1, 2000), (2000, 1), (2000, 2000)] {
-            println!("{exit:?}, from {slots} slots and {flows} flows");
-            assert_stays_small(1, |pacer| bursts_leave_stragglers(pacer, slots, flows, exit));
-        }
-    }
 }
