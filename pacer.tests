@@ -413,6 +413,47 @@ test "nothing is postponed into a slot that would end after the clock's last tim
   expect pacer.release(1 << 62) == [packet(last_end, "a")]
 }
 
+test "a crowded slot keeps its order through a full batch, a postponement and a withdrawal" {
+  var pacer = Pacer.new(10, 100)
+  for n in 0..40 { pacer.enqueue(packet(20 - n % 10, "{n}", u64(n % 4)), 0) }
+  pacer.set_largest_batch(5)
+  expect names(pacer.release(25)) == "9 19 29 39 8"
+  expect pacer.postpone(2, 3, 25) == 10
+  expect names(pacer.withdraw(0)) == "28 16 36 4 24 12 32 0 20"
+
+  pacer.set_largest_batch(none)
+  batch = pacer.release(25)
+  expect names(batch[..16]) == "7 17 27 37 5 15 25 35 3 13 23 33 1 11 21 31"
+  expect batch[16..] == [18, 38, 6, 26, 14, 34].map(n => packet(20, "{n}", 2))
+  expect pacer.next_due() == 30
+  expect pacer.release(30)
+    == [packet(21, "2", 2), packet(21, "22", 2), packet(23, "10", 2), packet(23, "30", 2)]
+}
+
+test "with a horizon of zero, a flow can be postponed up to the present" {
+  var pacer = Pacer.new(10, 0)
+  pacer.enqueue(packet(5, "a"), 5)
+  expect pacer.postpone(0, 2, 7) == 1
+  expect pacer.postpone(0, 1, 7) fails BeyondHorizon { latest: 7 }
+  expect pacer.next_due() == 10
+  expect pacer.postpone(0, 0, 25) == 1
+  expect stamps(pacer.release(25)) == "a20"
+  expect pacer.refusal_counts() == [0, 0, 0]
+}
+
+test "a flow that's spread over many turns of the wheel is postponed as a whole" {
+  var pacer = Pacer.new(10, 20)
+  pacer.enqueue(packet(15, "a", 1), 0)
+  pacer.enqueue(packet(115, "b", 1), 100)
+  pacer.enqueue(packet(112, "x", 2), 100)
+  pacer.enqueue(packet(215, "c", 1), 200)
+  expect pacer.postpone(1, 11, 205) fails BeyondHorizon { latest: 225 }
+  expect pacer.postpone(1, 10, 205) == 3
+  expect stamps(pacer.release(205)) == "x112 a200 b200"
+  expect pacer.next_due() == 230
+  expect stamps(pacer.release(230)) == "c225"
+}
+
 type SmallFlow = u64 where it <= 2
 type SmallWidth = Int where 1 <= it <= 12
 type Lead = Int where -20 <= it <= 150

@@ -82,6 +82,26 @@ fn a_refusal_says_where_the_horizon_is() {
 }
 
 #[test]
+fn each_error_from_queuing_is_shown_as_text() {
+    let mut pacer = Pacer::new(10, 100).unwrap();
+    pacer.set_flow_limit(&Limit { packets: None, bytes: Some(2) }).unwrap();
+    pacer.set_pacer_limit(&Limit { packets: None, bytes: Some(1) }).unwrap();
+    for (now, size, stamp, text) in [
+        (7, 1, 108, "the stamp is beyond the horizon, which is at 107 ns"),
+        (7, 3, 50, "the flow is full"),
+        (7, 2, 50, "the pacer is full"),
+        (6, 1, 50, "the time is before 7 ns, which an earlier call gave"),
+    ] {
+        let packet = Packet { flow: 1, stamp, payload: vec![0; size] };
+        assert_eq!(pacer.enqueue(&packet, now).unwrap_err().to_string(), text);
+    }
+
+    let counts = [pacer.refused_count(), pacer.flow_full_count(), pacer.pacer_full_count()];
+    assert_eq!(counts.map(Result::unwrap), [1, 1, 1]);
+    assert_eq!(pacer.waiting_in_all().unwrap(), Amount { packets: 0, bytes: 0 });
+}
+
+#[test]
 fn numbers_out_of_range_are_rejected() {
     assert!(Pacer::new(0, 1000).is_err());
     assert!(Pacer::new(10, -1).is_err());

@@ -3,7 +3,7 @@ mod common;
 
 use common::{sender, ScriptedClock};
 use sender::{Flow, Sent};
-use stet_pacer::stet::{block_on, Limits};
+use stet_pacer::stet::{block_on, ErrorKind, Limits};
 use stet_pacer::{Amount, Limit, Pacer, Packet};
 
 const MILLISECOND: i64 = 1_000_000;
@@ -96,6 +96,22 @@ fn a_flow_whose_limit_fits_is_withdrawn_whatever_the_backlog() {
 
         assert!(one_mebibyte().run(|| pacer.withdraw(1)).unwrap() == packets);
     }
+}
+
+#[test]
+fn a_withdrawal_that_is_too_large_to_return_is_lost_and_the_pacer_carries_on() {
+    let mut pacer = Pacer::new(10, 100).unwrap();
+    for _ in 0..10_000 {
+        pacer.enqueue(&Packet { flow: 1, stamp: 15, payload: vec![0; 1200] }, 0).unwrap();
+    }
+    let other = Packet { flow: 2, stamp: 31, payload: vec![0] };
+    pacer.enqueue(&other, 0).unwrap();
+
+    let error = one_mebibyte().run(|| pacer.withdraw(1)).unwrap_err();
+    assert_eq!(error.kind, ErrorKind::AnswerLost);
+    assert_eq!(pacer.waiting_in_all().unwrap(), Amount { packets: 1, bytes: 1 });
+    assert_eq!(pacer.next_due().unwrap(), Some(40));
+    assert_eq!(pacer.release(40).unwrap(), [other]);
 }
 
 // Each flow is many times the limit, and has one packet more than a power of two, which is when a

@@ -117,14 +117,20 @@ fn neither_an_empty_withdrawal_nor_a_new_gap_moves_the_turn() {
     assert_eq!(writes(&sender.link), "a@0 b@100 c@120");
 }
 
-#[test]
-fn a_sender_that_was_held_up_postpones_its_flow_and_the_link_drops_nothing() {
+/// Returns the demo's sender and link, with 40 packets queued 430 us apart, and their flow.
+fn sender_with_a_frame_of_video() -> (Sender<ScriptedClock>, Flow) {
     let pacer = Pacer::new(100_000, 50_000_000).unwrap();
     let mut sender = Sender { pacer, clock: ScriptedClock::default(), link: Link::new(80, 8) };
     let mut flow = Flow::new(1, 430_000);
     for _ in 0..40 {
         assert_eq!(sender.send(&mut flow, vec![0; 1200]).unwrap(), Queued);
     }
+    (sender, flow)
+}
+
+#[test]
+fn a_sender_that_was_held_up_postpones_its_flow_and_the_link_drops_nothing() {
+    let (mut sender, mut flow) = sender_with_a_frame_of_video();
     sender.clock.time.set(10_000_000);
     assert_eq!(sender.postpone(&mut flow, 10_000_000).unwrap(), 40);
     assert_eq!(sender.send(&mut flow, vec![0; 1200]).unwrap(), Queued);
@@ -236,6 +242,29 @@ fn a_late_wake_writes_all_that_is_due_whatever_the_cap() {
 }
 
 #[test]
+fn what_comes_due_during_a_late_last_sleep_is_written_by_the_next_run() {
+    let mut sender = sender::<ScriptedClock>(10, 1000);
+    send_all(&mut sender, &mut Flow::new(1, 100), "abc");
+    sender.clock.sleeps.borrow_mut().push_back(Sleep::EndsLateBy(200));
+    block_on(sender.run_until(50)).unwrap();
+    assert_eq!((writes(&sender.link).as_str(), sender.clock.time.get()), ("a@0", 250));
+    block_on(sender.run_until(50)).unwrap();
+    assert_eq!(writes(&sender.link), "a@0 b@250 c@250");
+}
+
+#[test]
+fn a_hold_up_during_the_wait_for_a_batch_gives_a_burst_whatever_the_largest_batch() {
+    for largest in [None, Some(1)] {
+        let (mut sender, _) = sender_with_a_frame_of_video();
+        sender.pacer.set_largest_batch(largest).unwrap();
+        sender.clock.sleeps.borrow_mut().push_back(Sleep::EndsLateBy(10_000_000));
+        block_on(sender.run_until(500_000)).unwrap();
+        assert_eq!((sender.link.delivered.len(), sender.link.dropped), (9, 16));
+        assert_eq!(sender.pacer.waiting_in_all().unwrap().packets, 15);
+    }
+}
+
+#[test]
 fn the_link_drops_what_overflows_its_buffer() {
     let mut link = Link::new(10, 2);
     for (name, now) in [(b'a', 0), (b'b', 0), (b'c', 9), (b'd', 10), (b'e', 19)] {
@@ -280,4 +309,12 @@ fn the_demo_shows_that_pacing_avoids_drops() {
          too slow: 1374 delivered, 0 dropped by the link, 626 refused, longest hold 50 us, \
          0 held over a slot\n"
     );
+}
+
+#[test]
+fn the_demo_refuses_an_unknown_flag() {
+    let output = Command::new(env!("CARGO_BIN_EXE_sender")).arg("--fast").output().unwrap();
+    assert_eq!(output.status.code(), Some(1));
+    assert_eq!(output.stdout, []);
+    assert!(String::from_utf8(output.stderr).unwrap().contains("usage: sender [--real-time]"));
 }
