@@ -8,7 +8,7 @@ import ./packet_lists {
 }
 import ./peak { Peak }
 import ./slot { Slot }
-import ./wheel { Width, tick_for }
+import ./ticks { Width, is_for_tick, tick_for, tick_of }
 
 pub type Backlog {
   pub readonly width: Width,
@@ -29,12 +29,6 @@ spec fn are_in_place(slots: [EndedSlot], width: Width) -> Bool {
   (every j in 0..slots.size {
     every i in 0..j { slots[i].tick < slots[j].tick }
   }) and every slot in slots { is_for_tick(slot.packets.items(), slot.tick, width) }
-}
-
-pub spec fn is_for_tick(packets: [Packet], tick: Int, width: Width) -> Bool {
-  every stamp: Int {
-    if with_stamp(packets, stamp) != [] { tick_for(stamp, width) == tick }
-  }
 }
 
 // The packets that have this stamp, in the order they arrived.
@@ -92,7 +86,7 @@ pub fn Backlog.insert(edit self, take packet: Packet) {
     @stamped(stamp) == (old self).stamped(stamp) + with_stamp([old packet], stamp)
   }
 
-  tick = packet.stamp.ceil_div(@width)
+  tick = tick_of(packet.stamp, @width)
   last = @slots.size - 1
   if last >= 0 and @slots[last].tick == tick {
     spec before = @slots.items()

@@ -5,7 +5,7 @@ part proofs/ledger
 
 import ./packet_lists { Packet, with_flow, with_stamp, without_flow }
 import ./peak { Peak }
-import ./wheel { Width, tick_for }
+import ./ticks { Width, tick_for, tick_of }
 
 // A number of packets, and the size of their payloads together.
 pub data Amount { packets: Int, bytes: Int }
@@ -189,7 +189,7 @@ fn Account.add(edit self, packet: Packet, width: Width) {
   }
 
   @amount.add(packet)
-  @ticks.increment(packet.stamp.ceil_div(width))
+  @ticks.increment(tick_of(packet.stamp, width))
   @most_ticks.rise_to(@ticks.size)
 }
 
@@ -203,7 +203,7 @@ fn Account.remove(edit self, packet: Packet, width: Width) {
   }
 
   @amount.remove(packet)
-  tick = packet.stamp.ceil_div(width)
+  tick = tick_of(packet.stamp, width)
   edit count = @ticks[tick]
   count -= 1
   if count == 0 { @ticks.swap_remove(tick) }

@@ -11,14 +11,15 @@ import ./packet_lists {
   flow_and_stamp_commute, has_only_flow, has_own_stamp, insertion_keeps_stamp, insertion_sort,
   insertion_sorts, sorted_by_stamp, with_flow, with_stamp, without_flow,
 }
-import ./wheel { Wheel, tick_for }
+import ./ticks { tick_for, tick_of }
+import ./wheel { Wheel }
 
 // A panic would close the sender's handle, and lose every packet that's queued.
 must only panic explicitly
 
 pub type Amount = ledger.Amount
 pub type Packet = packet_lists.Packet
-pub type Width = wheel.Width
+pub type Width = ticks.Width
 
 // The latest time that the sender's clock may give. It's 146 years, and keeps sums of times in 64
 // bits.
@@ -615,7 +616,7 @@ fn Pacer.has_stamp_after(self, flow: u64, time: Int) -> Bool {
   claim result == any stamp: Int { stamp > time and with_flow(@waiting(stamp), flow) != [] }
 
   proof flow_and_stamp_commute(@ledger.packets, flow)
-  first = @wheel.tick_of(time)
+  first = tick_of(time, @wheel.width)
   @ledger.ticks_of(flow).any(tick => tick >= first and @has_stamp_after_at(flow, time, tick))
 }
 
@@ -680,7 +681,7 @@ fn Pacer.place(edit self, take packet: Packet) {
   }
 
   @ledger.add(packet)
-  if @wheel.tick_of(packet.stamp) < @wheel.next_tick {
+  if tick_of(packet.stamp, @wheel.width) < @wheel.next_tick {
     @due.insert(packet)  // It's stamped with the latest slot end.
   } else {
     @wheel.insert(packet)

@@ -1,15 +1,12 @@
-// The ring of slots. Time is counted in ticks of one slot width, and a packet belongs to the first
-// tick that isn't before its stamp.
+// The ring of the slots that haven't ended yet.
 
 part proofs/wheel
 
-import ./backlog { Backlog, is_for_tick }
+import ./backlog { Backlog }
 import ./occupancy { Occupancy }
 import ./packet_lists { Packet, flow_and_stamp_commute, with_flow, with_stamp, without_flow }
 import ./slot { Slot }
-
-// A slot's width, in nanoseconds. The upper limit is 73 years, and keeps sums of times in 64 bits.
-pub type Width = Int where 1 <= it <= 1 << 61
+import ./ticks { Width, is_for_tick, tick_for, tick_of }
 
 const last_tick = (1 << 62) + 1  // This allows for 146 years of the narrowest slots.
 
@@ -34,15 +31,6 @@ pub type Wheel {
         and slot_for(tick_for(packet.stamp, @width), @slots.size) == slot
     }
   }
-
-// The first tick that isn't before `stamp`.
-pub spec fn tick_for(stamp: Int, width: Width) -> Int {
-  opaque
-
-  claim (result - 1) * width < stamp <= result * width
-
-  stamp.ceil_div(width)
-}
 
 spec fn slot_for(tick: Int, size: Int) -> Int {
   opaque
@@ -97,13 +85,6 @@ pub fn Wheel.new(width: Width, size: Size) -> Wheel {
   }
 }
 
-// Returns the tick at which a packet with this stamp is due.
-pub fn Wheel.tick_of(self, stamp: Int) -> Int {
-  claim result == tick_for(stamp, @width)
-
-  stamp.ceil_div(@width)
-}
-
 pub fn Wheel.insert(edit self, take packet: Packet) {
   // Any other tick would share its slot with a different one.
   proved require 0 <= tick_for(packet.stamp, @width) - @next_tick < @size()
@@ -112,7 +93,7 @@ pub fn Wheel.insert(edit self, take packet: Packet) {
     @stamped(stamp) == (old self).stamped(stamp) + with_stamp([old packet], stamp)
   }
 
-  slot = @tick_of(packet.stamp) % @slots.size
+  slot = tick_of(packet.stamp, @width) % @slots.size
   @slots[slot].push(packet)
   @occupied.add(slot)
 }
