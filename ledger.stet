@@ -3,7 +3,10 @@
 
 part proofs/ledger
 
-import ./packet_lists { Packet, with_flow, with_stamp, without_flow }
+import ./packet_lists {
+  Packet, next_is_first, payload_bytes, place_of, removing_a_flow, removing_keeps_each_stamp,
+  with_flow, with_stamp, without_flow,
+}
 import ./peak { Peak }
 import ./ticks { Width, tick_for, tick_of }
 
@@ -54,12 +57,6 @@ spec fn count_at(packets: [Packet], tick: Int, width: Width) -> Int {
 
 pub spec fn Amount.measures(self, packets: [Packet]) -> Bool {
   @packets == packets.size and @bytes == payload_bytes(packets)
-}
-
-pub spec fn payload_bytes(packets: [Packet]) -> Int {
-  claim result >= 0
-
-  packets.sum(packet => packet.payload.size)
 }
 
 pub fn Ledger.new(width: Width) -> Ledger {

@@ -6,10 +6,12 @@ pub module
 part proofs/history, proofs/pacer, proofs/postponing
 
 import ./backlog { Backlog }
-import ./ledger { Ledger, other_flow_stays, payload_bytes, removing_a_flow }
+import ./ledger { Ledger }
 import ./packet_lists {
-  flow_and_stamp_commute, has_only_flow, has_own_stamp, insertion_keeps_stamp, insertion_sort,
-  insertion_sorts, sorted_by_stamp, with_flow, with_stamp, without_flow,
+  flow_and_stamp_commute, flow_is_part, has_none_before, has_only_flow, has_own_stamp,
+  insertion_keeps_bytes, insertion_keeps_stamp, insertion_sort, insertion_sorts, joins_other_flows,
+  payload_bytes, removing_a_flow, sorted_by_stamp, sorted_lists_agree, with_flow, with_stamp,
+  withdrawing_loses_nothing, without_flow,
 }
 import ./ticks { tick_for, tick_of }
 import ./wheel { Wheel }

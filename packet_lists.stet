@@ -1,6 +1,6 @@
 // Packets, and lists of them.
 
-part proofs/packet_lists, proofs/sorting
+part proofs/flows, proofs/sorting, proofs/stamps
 
 // A packet, with the number of its flow and the earliest time at which it may leave, in
 // nanoseconds.
@@ -19,6 +19,12 @@ pub spec fn with_flow(packets: [Packet], flow: u64) -> [Packet] {
 
 pub spec fn without_flow(packets: [Packet], flow: u64) -> [Packet] {
   packets.filter(packet => packet.flow != flow)
+}
+
+pub spec fn payload_bytes(packets: [Packet]) -> Int {
+  claim result >= 0
+
+  packets.sum(packet => packet.payload.size)
 }
 
 // Removes and returns a flow's packets, and frees the room that they took.

@@ -203,12 +203,3 @@ proof fn queuing_keeps_order(part: [Packet], whole: [Packet], more: [Packet]) {
 
   if more.size > 0 { queuing_keeps_order(part, whole, more[..more.size - 1]) }
 }
-
-proof fn withdrawing_loses_nothing(waiting: [Packet], flow: u64) {
-  claim every other: u64 {
-    with_flow(with_flow(waiting, flow), other) + with_flow(without_flow(waiting, flow), other)
-      == with_flow(waiting, other)
-  } by {
-    other_flow_stays(waiting, flow, other)
-  }
-}

@@ -28,8 +28,3 @@ fn enqueue_with_room_to_count(edit pacer: Pacer, packet: Packet, now: Time) {
   proof flow_is_part(pacer.all_waiting(), packet.flow)
   pacer.enqueue(packet, now) catch _ {}
 }
-
-proof fn flow_is_part(packets: [Packet], flow: u64) {
-  claim with_flow(packets, flow).size <= packets.size
-  claim payload_bytes(with_flow(packets, flow)) <= payload_bytes(packets)
-}

@@ -2,28 +2,6 @@
 
 part of pacer
 
-// Two lists that are in order are the same, if they have the same packets for each stamp.
-proof fn sorted_lists_agree(a: [Packet], b: [Packet]) {
-  require a.sorted((x, y) => x.stamp < y.stamp), b.sorted((x, y) => x.stamp < y.stamp)
-  require every stamp: Int { with_stamp(a, stamp) == with_stamp(b, stamp) }
-  claim a == b
-
-  has_own_stamp(a)
-  has_own_stamp(b)
-  if a.last() is some(last) and b.last() is some(end) {
-    front = a[..a.size - 1]
-    rest = b[..b.size - 1]
-    prove last.stamp == end.stamp
-    sorted_lists_agree(front, rest)
-  }
-}
-
-proof fn insertion_keeps_bytes(packets: [Packet]) {
-  claim payload_bytes(insertion_sort(packets)) == payload_bytes(packets)
-
-  if packets.size > 0 { insertion_keeps_bytes(packets[..packets.size - 1]) }
-}
-
 // What a withdrawal returns is the flow's queue.
 proof fn Pacer.is_queue(self, flow: u64, packets: [Packet]) {
   spec own = with_flow(@all_waiting(), flow)
@@ -60,42 +38,6 @@ proof fn postponing_keeps_bytes(later: [Packet], packets: [Packet], delay: Int, 
   if packets.size > 0 {
     postponing_keeps_bytes(later[..later.size - 1], packets[..packets.size - 1], delay, earliest)
   }
-}
-
-proof fn has_no_other_flow(packets: [Packet], flow: u64, other: u64) {
-  require every packet in packets { packet.flow == flow }
-  claim if other != flow { with_flow(packets, other) == [] }
-}
-
-proof fn has_none_before(packets: [Packet], time: Int) {
-  require every packet in packets { packet.stamp >= time }
-  claim every stamp: Int {
-    if stamp < time { with_stamp(packets, stamp) == [] }
-  }
-}
-
-proof fn joins_other_flows(all: [Packet], flow: u64, later: [Packet]) {
-  spec joined = without_flow(all, flow) + later
-
-  require every packet in later { packet.flow == flow }
-
-  claim with_flow(joined, flow) == later
-  claim every other: u64 {
-    if other != flow { with_flow(joined, other) == with_flow(all, other) }
-  } by {
-    other_flow_stays(all, flow, other)
-    has_no_other_flow(later, flow, other)
-  }
-
-  claim every stamp: Int {
-    with_flow(with_stamp(joined, stamp), flow) == with_stamp(later, stamp)
-      and with_stamp(joined, stamp)
-        == without_flow(with_stamp(all, stamp), flow) + with_stamp(later, stamp)
-  }
-
-  flow_and_stamp_commute(all, flow)
-  flow_and_stamp_commute(joined, flow)
-  prove with_flow(joined, flow) == later
 }
 
 proof fn Pacer.follows_postponement(self, before: Pacer, flow: u64, later: [Packet], delay: Int) {

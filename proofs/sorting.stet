@@ -88,3 +88,9 @@ pub proof fn insertion_keeps_stamp(packets: [Packet], stamp: Int) {
     prove with_stamp(rest[at..], last.stamp) == []
   }
 }
+
+pub proof fn insertion_keeps_bytes(packets: [Packet]) {
+  claim payload_bytes(insertion_sort(packets)) == payload_bytes(packets)
+
+  if packets.size > 0 { insertion_keeps_bytes(packets[..packets.size - 1]) }
+}

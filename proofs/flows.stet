@@ -1,14 +1,6 @@
+// Facts about picking packets by their flows.
+
 part of packet_lists
-
-pub proof fn with_stamp_joins(a: [Packet], b: [Packet], stamp: Int) {
-  about with_stamp(a + b, stamp)
-  claim with_stamp(a + b, stamp) == with_stamp(a, stamp) + with_stamp(b, stamp)
-}
-
-// A packet's stamp is among those that a list has packets for.
-pub proof fn has_own_stamp(packets: [Packet]) {
-  claim every packet in packets { with_stamp(packets, packet.stamp) != [] }
-}
 
 pub proof fn with_flow_joins(a: [Packet], b: [Packet], flow: u64) {
   about with_flow(a + b, flow)
@@ -25,6 +17,44 @@ pub proof fn flow_splits(packets: [Packet], flow: u64) {
   claim with_flow(without_flow(packets, flow), flow) == []
   claim without_flow(without_flow(packets, flow), flow) == without_flow(packets, flow)
   claim if with_flow(packets, flow) == [] { without_flow(packets, flow) == packets }
+}
+
+pub proof fn flow_is_part(packets: [Packet], flow: u64) {
+  claim with_flow(packets, flow).size <= packets.size
+  claim payload_bytes(with_flow(packets, flow)) <= payload_bytes(packets)
+}
+
+// Removing a flow takes its share from the totals, and nothing from any other flow.
+pub proof fn removing_a_flow(packets: [Packet], flow: u64) {
+  spec rest = without_flow(packets, flow)
+  claim rest.size == packets.size - with_flow(packets, flow).size
+  claim payload_bytes(rest) == payload_bytes(packets) - payload_bytes(with_flow(packets, flow))
+  claim every other: u64 {
+    if other != flow { with_flow(rest, other) == with_flow(packets, other) }
+  } by {
+    other_flow_stays(packets, flow, other)
+  }
+}
+
+proof fn other_flow_stays(packets: [Packet], flow: u64, other: u64) {
+  claim if other != flow {
+    with_flow(without_flow(packets, flow), other) == with_flow(packets, other)
+  }
+
+  if packets.last() is some(last) {
+    rest = packets[..packets.size - 1]
+    other_flow_stays(rest, flow, other)
+    prove packets == rest + [last]
+  }
+}
+
+pub proof fn withdrawing_loses_nothing(waiting: [Packet], flow: u64) {
+  claim every other: u64 {
+    with_flow(with_flow(waiting, flow), other) + with_flow(without_flow(waiting, flow), other)
+      == with_flow(waiting, other)
+  } by {
+    other_flow_stays(waiting, flow, other)
+  }
 }
 
 // It doesn't matter whether packets are picked by their stamp first, or by their flow.
@@ -61,6 +91,36 @@ pub proof fn has_only_flow(packets: [Packet], flow: u64) {
   prove every packet in packets { with_stamp(packets, packet.stamp).has(packet) }
 }
 
+proof fn has_no_other_flow(packets: [Packet], flow: u64, other: u64) {
+  require every packet in packets { packet.flow == flow }
+  claim if other != flow { with_flow(packets, other) == [] }
+}
+
+// Replacing a flow's packets with `later`, at the end, leaves the other flows' as they were.
+pub proof fn joins_other_flows(all: [Packet], flow: u64, later: [Packet]) {
+  spec joined = without_flow(all, flow) + later
+
+  require every packet in later { packet.flow == flow }
+
+  claim with_flow(joined, flow) == later
+  claim every other: u64 {
+    if other != flow { with_flow(joined, other) == with_flow(all, other) }
+  } by {
+    other_flow_stays(all, flow, other)
+    has_no_other_flow(later, flow, other)
+  }
+
+  claim every stamp: Int {
+    with_flow(with_stamp(joined, stamp), flow) == with_stamp(later, stamp)
+      and with_stamp(joined, stamp)
+        == without_flow(with_stamp(all, stamp), flow) + with_stamp(later, stamp)
+  }
+
+  flow_and_stamp_commute(all, flow)
+  flow_and_stamp_commute(joined, flow)
+  prove with_flow(joined, flow) == later
+}
+
 // Searching a list finds a late packet just if the flow has packets for a late stamp.
 pub proof fn finds_stamp_after(packets: [Packet], flow: u64, time: Int) {
   claim every packet in packets {
@@ -72,17 +132,6 @@ pub proof fn finds_stamp_after(packets: [Packet], flow: u64, time: Int) {
   claim every stamp: Int {
     if stamp > time and with_flow(with_stamp(packets, stamp), flow) != [] {
       any packet in packets { packet.flow == flow and packet.stamp > time }
-    }
-  }
-}
-
-// If a list that's in order is split, nothing in the back is earlier than anything in the front.
-pub proof fn splitting_in_order(front: [Packet], back: [Packet]) {
-  require (front + back).sorted((a, b) => a.stamp < b.stamp)
-  claim front.sorted((a, b) => a.stamp < b.stamp)
-  claim every stamp: Int {
-    if with_stamp(back, stamp) != [] {
-      every packet in front { packet.stamp <= stamp }
     }
   }
 }
