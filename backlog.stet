@@ -4,7 +4,7 @@
 part proofs/backlog
 
 import ./packet_lists {
-  Packet, flow_and_stamp_commute, has_own_stamp, with_flow, with_stamp, without_flow,
+  Packet, flow_and_stamp_commute, has_own_stamp, is_in_order, with_flow, with_stamp, without_flow,
 }
 import ./peak { Peak }
 import ./slot { Slot }
@@ -171,7 +171,7 @@ pub fn Backlog.take_earliest(edit self, most: Int) -> List<Packet> {
 // True if `taken` is the first few packets of `before`, in order of stamp and then of arrival, and
 // this backlog has kept the rest.
 pub spec fn Backlog.gave_earliest(self, taken: [Packet], before: Backlog) -> Bool {
-  taken.sorted((a, b) => a.stamp < b.stamp) and every stamp: Int {
+  is_in_order(taken) and every stamp: Int {
     with_stamp(taken, stamp) + @stamped(stamp) == before.stamped(stamp)
       and if @stamped(stamp) != [] {
         every packet in taken { packet.stamp <= stamp }

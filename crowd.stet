@@ -2,7 +2,7 @@
 
 part proofs/crowd
 
-import ./packet_lists { Packet, with_flow, without_flow }
+import ./packet_lists { Packet, is_in_order, with_flow, without_flow }
 
 // Each flow's cells are chained together, from its last back to its first. A packet that leaves
 // just empties its cell, so no other has to move.
@@ -29,7 +29,7 @@ pub type Crowd {
     if cell.packet is some(packet) { is_last(@cells, cell.previous, packet.flow, @first, at) }
   }
   claim every packet in @items() { packet.stamp <= @latest_stamp }
-  claim if @is_sorted { @items().sorted((a, b) => a.stamp < b.stamp) }
+  claim if @is_sorted { is_in_order(@items()) }
 
 // `previous` is the position of the same flow's packet before this one.
 type Cell { packet: Packet?, previous: Int }

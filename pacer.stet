@@ -9,9 +9,9 @@ import ./backlog { Backlog }
 import ./ledger { Ledger }
 import ./packet_lists {
   flow_and_stamp_commute, flow_is_part, has_none_before, has_only_flow, has_own_stamp,
-  insertion_keeps_bytes, insertion_keeps_stamp, insertion_sort, insertion_sorts, joins_other_flows,
-  payload_bytes, removing_a_flow, sorted_by_stamp, sorted_lists_agree, with_flow, with_stamp,
-  withdrawing_loses_nothing, without_flow,
+  insertion_keeps_bytes, insertion_keeps_stamp, insertion_sort, insertion_sorts, is_in_order,
+  joins_other_flows, payload_bytes, removing_a_flow, sorted_by_stamp, sorted_lists_agree, with_flow,
+  with_stamp, withdrawing_loses_nothing, without_flow,
 }
 import ./ticks { tick_for, tick_of }
 import ./wheel { Wheel }
@@ -196,7 +196,7 @@ spec fn Pacer.has_same_packets(self, other: Pacer) -> Bool {
 // True if `batch` is the packets of `before` that are due by now, each once, in order of stamp and
 // then of queuing, and this pacer has kept the rest.
 spec fn Pacer.has_released(self, before: Pacer, batch: [Packet]) -> Bool {
-  batch.sorted((a, b) => a.stamp < b.stamp) and every stamp: Int {
+  is_in_order(batch) and every stamp: Int {
     if @is_due(stamp, @now) {
       with_stamp(batch, stamp) == before.waiting(stamp) and @waiting(stamp) == []
     } else {
@@ -218,7 +218,7 @@ spec fn Pacer.is_on_time(self, batch: [Packet]) -> Bool {
 // True if `batch` is the first few packets of `before`, in order of stamp and then of queuing, each
 // of them is due, and this pacer has kept the rest.
 spec fn Pacer.has_released_first(self, before: Pacer, batch: [Packet]) -> Bool {
-  batch.sorted((a, b) => a.stamp < b.stamp)
+  is_in_order(batch)
     and (every packet in batch { packet.stamp <= @now and @is_due(packet.stamp, @now) })
     and every stamp: Int {
       with_stamp(batch, stamp) + @waiting(stamp) == before.waiting(stamp)
@@ -452,7 +452,7 @@ export fn Pacer.withdraw(edit self, flow: u64) -> List<Packet> {
   claim @now == old @now
 
   // Every other packet stays, with its stamp and its place among those with the same one.
-  claim result.sorted((a, b) => a.stamp < b.stamp)
+  claim is_in_order(result)
   claim every stamp: Int {
     with_stamp(result, stamp) == with_flow((old self).waiting(stamp), flow)
       and @waiting(stamp) == without_flow((old self).waiting(stamp), flow)

@@ -9,6 +9,11 @@ pub data Packet { flow: u64, stamp: Int, payload: List<u8> }
 // Returns true if this packet belongs to `flow`, and is stamped after `time`.
 pub fn Packet.is_after(self, flow: u64, time: Int) -> Bool { @flow == flow and @stamp > time }
 
+spec fn is_earlier(a: Packet, b: Packet) -> Bool { a.stamp < b.stamp }
+
+// True if the packets are in order of stamp.
+pub spec fn is_in_order(packets: [Packet]) -> Bool { packets.sorted(is_earlier) }
+
 pub spec fn with_stamp(packets: [Packet], stamp: Int) -> [Packet] {
   packets.filter(packet => packet.stamp == stamp)
 }
@@ -39,7 +44,7 @@ pub fn take_flow(edit packets: List<Packet>, flow: u64) -> List<Packet> {
 
 // The sort is stable, so packets with equal stamps stay in the order they were queued.
 pub fn sorted_by_stamp(take packets: List<Packet>) -> List<Packet> {
-  claim result.sorted((a, b) => a.stamp < b.stamp) and result.size == old packets.size
+  claim is_in_order(result) and result.size == old packets.size
   claim every stamp: Int { with_stamp(result, stamp) == with_stamp(old packets, stamp) }
 
   packets.sort_by_int(packet => packet.stamp)

@@ -3,8 +3,8 @@
 
 import ./crowd { Crowd }
 import ./packet_lists {
-  Packet, finds_stamp_after, splitting_in_order, take_flow, sorted_by_stamp, with_flow, with_stamp,
-  without_flow,
+  Packet, finds_stamp_after, is_in_order, sorted_by_stamp, splitting_in_order, take_flow, with_flow,
+  with_stamp, without_flow,
 }
 
 // Up to this many are just a list, since passing over them is cheaper than keeping chains.
@@ -82,7 +82,7 @@ pub fn Slot.take_earliest(edit self, most: Int) -> List<Packet> {
   proved require most > 0
   claim result.size == min(most, old @items().size)
   claim @items().size == old @items().size - result.size
-  claim result.sorted((a, b) => a.stamp < b.stamp)
+  claim is_in_order(result)
   claim every stamp: Int {
     with_stamp(result, stamp) + with_stamp(@items(), stamp) == with_stamp(old @items(), stamp)
       and if with_stamp(@items(), stamp) != [] {

@@ -24,9 +24,7 @@ proof fn emptying_a_cell(before: [Cell], after: [Cell], at: Int) {
   spec back = packets_in(before[at + 1..])
   claim packets_in(after) == front + back
   claim if before[at].packet is some(packet) { packets_in(before) == front + [packet] + back }
-  claim if packets_in(before).sorted((a, b) => a.stamp < b.stamp) {
-    packets_in(after).sorted((a, b) => a.stamp < b.stamp)
-  }
+  claim if is_in_order(packets_in(before)) { is_in_order(packets_in(after)) }
 
   prove after == before[..at] + [after[at]] + before[at + 1..]
 }

@@ -26,7 +26,7 @@ type History {
     )
   }
   // Stamps never go down, even from one batch to the next.
-  claim @released.sorted((a, b) => a.stamp < b.stamp)
+  claim is_in_order(@released)
   // No packet has left early, or has overtaken one that's still waiting.
   claim every packet in @released {
     packet.stamp <= @pacer.now and @pacer.is_due(packet.stamp, @pacer.now) and every stamp: Int {

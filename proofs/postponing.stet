@@ -7,7 +7,7 @@ proof fn Pacer.is_queue(self, flow: u64, packets: [Packet]) {
   spec own = with_flow(@all_waiting(), flow)
   spec others = without_flow(@all_waiting(), flow)
 
-  require packets.sorted((a, b) => a.stamp < b.stamp)
+  require is_in_order(packets)
   require every stamp: Int {
     with_stamp(packets, stamp) == with_flow(@waiting(stamp), flow)
   }
@@ -62,7 +62,7 @@ proof fn Pacer.follows_postponement(self, before: Pacer, flow: u64, later: [Pack
 
   joins_other_flows(before.all_waiting(), flow, later)
   insertion_sorts(with_flow(before.all_waiting(), flow))
-  prove later.sorted((a, b) => a.stamp < b.stamp)
+  prove is_in_order(later)
   prove every packet in later { packet.stamp >= earliest }
   has_none_before(later, earliest)
 

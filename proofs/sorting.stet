@@ -4,20 +4,15 @@
 part of packet_lists
 
 proof fn sorting_keeps_each_stamp(sorted: [Packet], original: [Packet]) {
-  require sorted.sorted((a, b) => a.stamp < b.stamp)
-  require keeps_ties(sorted, original, (a, b) => a.stamp < b.stamp)
+  require is_in_order(sorted)
+  require keeps_ties(sorted, original, is_earlier)
   claim every stamp: Int { with_stamp(sorted, stamp) == with_stamp(original, stamp) }
 
   insertion_sorts(original)
   insertion_permutes(original)
   insertion_is_stable(original)
-  keeps_ties_by_indexes(
-    insertion_sort(original),
-    original,
-    sources(original),
-    (a, b) => a.stamp < b.stamp,
-  )
-  stable_sorts_agree(sorted, insertion_sort(original), original, (a, b) => a.stamp < b.stamp)
+  keeps_ties_by_indexes(insertion_sort(original), original, sources(original), is_earlier)
+  stable_sorts_agree(sorted, insertion_sort(original), original, is_earlier)
   prove every stamp: Int { with_stamp(sorted, stamp) == with_stamp(original, stamp) } by {
     insertion_keeps_stamp(original, stamp)
   }
@@ -54,7 +49,7 @@ spec fn sources(packets: [Packet]) -> [Int] {
 }
 
 pub proof fn insertion_sorts(packets: [Packet]) {
-  claim insertion_sort(packets).sorted((a, b) => a.stamp < b.stamp)
+  claim is_in_order(insertion_sort(packets))
 
   if packets.size > 0 { insertion_sorts(packets[..packets.size - 1]) }
 }

@@ -21,8 +21,8 @@ pub proof fn has_none_before(packets: [Packet], time: Int) {
 
 // If a list that's in order is split, nothing in the back is earlier than anything in the front.
 pub proof fn splitting_in_order(front: [Packet], back: [Packet]) {
-  require (front + back).sorted((a, b) => a.stamp < b.stamp)
-  claim front.sorted((a, b) => a.stamp < b.stamp)
+  require is_in_order(front + back)
+  claim is_in_order(front)
   claim every stamp: Int {
     if with_stamp(back, stamp) != [] {
       every packet in front { packet.stamp <= stamp }
@@ -32,7 +32,7 @@ pub proof fn splitting_in_order(front: [Packet], back: [Packet]) {
 
 // Two lists that are in order are the same, if they have the same packets for each stamp.
 pub proof fn sorted_lists_agree(a: [Packet], b: [Packet]) {
-  require a.sorted((x, y) => x.stamp < y.stamp), b.sorted((x, y) => x.stamp < y.stamp)
+  require is_in_order(a), is_in_order(b)
   require every stamp: Int { with_stamp(a, stamp) == with_stamp(b, stamp) }
   claim a == b
 
