@@ -4,7 +4,8 @@
 part proofs/backlog
 
 import ./packet_lists {
-  Packet, flow_and_stamp_commute, has_own_stamp, is_in_order, with_flow, with_stamp, without_flow,
+  Packet, flow_and_stamp_commute, is_in_order, stamps_find_their_packets, with_flow, with_stamp,
+  without_flow,
 }
 import ./peak { Peak }
 import ./slot { Slot }
@@ -61,7 +62,7 @@ pub fn Backlog.new(width: Width) -> Backlog {
 pub fn Backlog.is_empty(self) -> Bool {
   claim result == every stamp: Int { @stamped(stamp) == [] }
 
-  proof has_first_stamp(@slots.items())
+  proof first_slot_gives_stamp(@slots.items())
   @slots.is_empty()
 }
 
@@ -161,7 +162,7 @@ pub fn Backlog.take_earliest(edit self, most: Int) -> List<Packet> {
 
     spec before = self
     more = @take_from_first(most - taken.size)
-    proof @gave_both(old self, before, taken, more)
+    proof @taking_twice_joins(old self, before, taken, more)
     taken.append(more)
   }
 
@@ -217,7 +218,7 @@ fn Backlog.find(self, tick: Int) -> Size? {
   }
 
   if low < @slots.size and @slots[low].tick == tick {
-    proof is_only_in(@slots.items(), low, @width)
+    proof slot_covers_its_tick(@slots.items(), low, @width)
     return low
   }
 

@@ -129,14 +129,14 @@ fn Crowd.pop_last_of(edit self, flow: u64) -> Packet? {
 
   at = @last_of.get(flow) else -1
   if at < @first {
-    proof has_none_of(@cells, flow)
+    proof other_cells_omit_flow(@cells, flow)
     return none
   }
 
   spec before = @cells
   packet = @cells[at].packet.take()
   proof emptying_a_cell(before, @cells, at)
-  proof has_none_of(before[at + 1..], flow)
+  proof other_cells_omit_flow(before[at + 1..], flow)
   @last_of[flow] = @cells[at].previous
   @size -= 1
   packet
@@ -167,7 +167,7 @@ fn Crowd.pop_first(edit self) -> Packet? {
   spec before = @cells
   packet = @cells[@first].packet.take()
   proof emptying_a_cell(before, @cells, @first)
-  proof has_none(before[..@first])
+  proof empty_cells_give_nothing(before[..@first])
   @first += 1
   @size -= 1
   packet

@@ -8,10 +8,10 @@ part proofs/history, proofs/pacer, proofs/postponing
 import ./backlog { Backlog }
 import ./ledger { Ledger }
 import ./packet_lists {
-  flow_and_stamp_commute, flow_is_part, has_none_before, has_only_flow, has_own_stamp,
+  earlier_stamps_find_nothing, flow_and_stamp_commute, flow_carries_over_stamps, flow_is_part,
   insertion_keeps_bytes, insertion_keeps_stamp, insertion_sort, insertion_sorts, is_in_order,
-  joins_other_flows, payload_bytes, removing_a_flow, sorted_by_stamp, sorted_lists_agree, with_flow,
-  with_stamp, withdrawing_loses_nothing, without_flow,
+  payload_bytes, removing_a_flow, replacing_a_flow, sorted_by_stamp, sorted_lists_agree,
+  stamps_find_their_packets, with_flow, with_stamp, withdrawing_loses_nothing, without_flow,
 }
 import ./ticks { tick_for, tick_of }
 import ./wheel { Wheel }
@@ -470,7 +470,7 @@ export fn Pacer.withdraw(edit self, flow: u64) -> List<Packet> {
   taken.reserve_exact(@waiting_for(flow).packets)
   ticks = @ledger.remove_flow(flow)
   take_flow_at(ticks, flow, edit @wheel, edit @due, edit taken)
-  proof has_only_flow(taken, flow)
+  proof flow_carries_over_stamps(taken, flow)
   sorted_by_stamp(taken)
 }
 
@@ -541,7 +541,7 @@ export fn Pacer.postpone(edit self, flow: u64, delay: Delay, now: Time) -> Int
   packets = @withdraw(flow)
   @advance(now)
 
-  proof before.is_queue(flow, packets)
+  proof before.withdrawing_gives_queue(flow, packets)
   prove every packet in packets { max(packet.stamp + delay, earliest) <= latest }
   prove @ledger.total.packets + packets.size == before.ledger.total.packets
   prove @ledger.total.bytes + payload_bytes(packets) == before.ledger.total.bytes
@@ -549,7 +549,7 @@ export fn Pacer.postpone(edit self, flow: u64, delay: Delay, now: Time) -> Int
   spec others = @all_waiting()
   @place_all_later(packets, delay)
   spec later = @all_waiting()[others.size..]
-  proof @follows_postponement(before, flow, later, delay)
+  proof @placing_later_postpones(before, flow, later, delay)
   count
 }
 

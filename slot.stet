@@ -3,8 +3,8 @@
 
 import ./crowd { Crowd }
 import ./packet_lists {
-  Packet, finds_stamp_after, is_in_order, sorted_by_stamp, splitting_in_order, take_flow, with_flow,
-  with_stamp, without_flow,
+  Packet, is_in_order, search_finds_late_stamps, sorted_by_stamp, splitting_in_order, take_flow,
+  with_flow, with_stamp, without_flow,
 }
 
 // Up to this many are just a list, since passing over them is cheaper than keeping chains.
@@ -55,7 +55,7 @@ pub fn Slot.has_stamp_after(self, flow: u64, time: Int) -> Bool {
     stamp > time and with_flow(with_stamp(@items(), stamp), flow) != []
   }
 
-  proof finds_stamp_after(@items(), flow, time)
+  proof search_finds_late_stamps(@items(), flow, time)
   match self {
     :few(packets) => packets.any(packet => packet.is_after(flow, time))
     :many(crowd) => crowd.has_stamp_after(flow, time)

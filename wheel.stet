@@ -156,7 +156,7 @@ pub fn Wheel.first_occupied(self) -> Int? {
     none => @slots.size - head + try @occupied.first_from(0)  // It's past the ring's end.
   }
 
-  proof @has_stamp_for(@next_tick + distance)
+  proof @occupied_slot_gives_stamp(@next_tick + distance)
   @next_tick + distance
 }
 

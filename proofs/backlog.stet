@@ -16,13 +16,13 @@ proof fn splits_at(slots: [EndedSlot], at: Int) {
 }
 
 // It has nothing for a tick that it ends before.
-pub proof fn Backlog.has_none_from(self, tick: Int, stamp: Int) {
+pub proof fn Backlog.later_ticks_find_nothing(self, tick: Int, stamp: Int) {
   about @ends_before(tick), @stamped(stamp)
   claim if @ends_before(tick) and tick_for(stamp, @width) >= tick { @stamped(stamp) == [] }
 }
 
 // A slot has all the packets for its tick.
-proof fn is_only_in(slots: [EndedSlot], at: Int, width: Width) {
+proof fn slot_covers_its_tick(slots: [EndedSlot], at: Int, width: Width) {
   require 0 <= at < slots.size, are_in_place(slots, width)
   claim every stamp: Int {
     if tick_for(stamp, width) == slots[at].tick {
@@ -56,7 +56,7 @@ proof fn editing_a_slot(before: [EndedSlot], after: [EndedSlot], at: Int, width:
   splits_at(after, at)
 }
 
-proof fn has_first_stamp(slots: [EndedSlot]) {
+proof fn first_slot_gives_stamp(slots: [EndedSlot]) {
   claim if slots.size > 0 and slots[0].packets.items().size > 0 {
     stamped_in(slots, slots[0].packets.items()[0].stamp) != []
   }
@@ -89,10 +89,10 @@ proof fn taking_from_first(before: [EndedSlot], after: [EndedSlot], taken: [Pack
     }
   }
 
-  has_own_stamp(taken)
+  stamps_find_their_packets(taken)
 }
 
-proof fn Backlog.gave_both(
+proof fn Backlog.taking_twice_joins(
   self,
   start: Backlog,
   middle: Backlog,
@@ -102,5 +102,5 @@ proof fn Backlog.gave_both(
   require middle.gave_earliest(first, start), @gave_earliest(second, middle)
   claim @gave_earliest(first + second, start)
 
-  has_own_stamp(second)
+  stamps_find_their_packets(second)
 }

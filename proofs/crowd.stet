@@ -5,12 +5,12 @@ proof fn cells_join(a: [Cell], b: [Cell]) {
   claim packets_in(a + b) == packets_in(a) + packets_in(b)
 }
 
-proof fn has_none(cells: [Cell]) {
+proof fn empty_cells_give_nothing(cells: [Cell]) {
   require every cell in cells { cell.packet is none }
   claim packets_in(cells) == []
 }
 
-proof fn has_none_of(cells: [Cell], flow: u64) {
+proof fn other_cells_omit_flow(cells: [Cell], flow: u64) {
   require every cell in cells { not cell.is_of(flow) }
   claim with_flow(packets_in(cells), flow) == []
 }

@@ -81,7 +81,7 @@ proof fn commute_at(packets: [Packet], flow: u64, stamp: Int) {
 }
 
 // If a list has only one flow's packets at each stamp, it has no others at all.
-pub proof fn has_only_flow(packets: [Packet], flow: u64) {
+pub proof fn flow_carries_over_stamps(packets: [Packet], flow: u64) {
   require every stamp: Int {
     every packet in with_stamp(packets, stamp) { packet.flow == flow }
   }
@@ -91,13 +91,13 @@ pub proof fn has_only_flow(packets: [Packet], flow: u64) {
   prove every packet in packets { with_stamp(packets, packet.stamp).has(packet) }
 }
 
-proof fn has_no_other_flow(packets: [Packet], flow: u64, other: u64) {
+proof fn one_flow_excludes_others(packets: [Packet], flow: u64, other: u64) {
   require every packet in packets { packet.flow == flow }
   claim if other != flow { with_flow(packets, other) == [] }
 }
 
 // Replacing a flow's packets with `later`, at the end, leaves the other flows' as they were.
-pub proof fn joins_other_flows(all: [Packet], flow: u64, later: [Packet]) {
+pub proof fn replacing_a_flow(all: [Packet], flow: u64, later: [Packet]) {
   spec joined = without_flow(all, flow) + later
 
   require every packet in later { packet.flow == flow }
@@ -107,7 +107,7 @@ pub proof fn joins_other_flows(all: [Packet], flow: u64, later: [Packet]) {
     if other != flow { with_flow(joined, other) == with_flow(all, other) }
   } by {
     other_flow_stays(all, flow, other)
-    has_no_other_flow(later, flow, other)
+    one_flow_excludes_others(later, flow, other)
   }
 
   claim every stamp: Int {
@@ -122,7 +122,7 @@ pub proof fn joins_other_flows(all: [Packet], flow: u64, later: [Packet]) {
 }
 
 // Searching a list finds a late packet just if the flow has packets for a late stamp.
-pub proof fn finds_stamp_after(packets: [Packet], flow: u64, time: Int) {
+pub proof fn search_finds_late_stamps(packets: [Packet], flow: u64, time: Int) {
   claim every packet in packets {
     if packet.flow == flow { with_flow(with_stamp(packets, packet.stamp), flow) != [] }
   } by {

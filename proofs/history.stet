@@ -54,14 +54,14 @@ fn History.enqueue(edit self, packet: Packet, now: Time) {
 
 fn History.release(edit self, now: Time) {
   batch = @pacer.release(now) catch _ { return }
-  proof has_own_stamp(batch)
+  proof stamps_find_their_packets(batch)
   @released.extend(batch)
   @handed_back.extend(batch)
 }
 
 fn History.next_batch(edit self) {
   batch = @pacer.next_batch() catch _ { return }
-  proof has_own_stamp(batch)
+  proof stamps_find_their_packets(batch)
   @released.extend(batch)
   @handed_back.extend(batch)
 }

@@ -3,7 +3,7 @@
 part of pacer
 
 // What a withdrawal returns is the flow's queue.
-proof fn Pacer.is_queue(self, flow: u64, packets: [Packet]) {
+proof fn Pacer.withdrawing_gives_queue(self, flow: u64, packets: [Packet]) {
   spec own = with_flow(@all_waiting(), flow)
   spec others = without_flow(@all_waiting(), flow)
 
@@ -28,7 +28,7 @@ proof fn Pacer.is_queue(self, flow: u64, packets: [Packet]) {
 
   sorted_lists_agree(packets, insertion_sort(own))
   insertion_keeps_bytes(own)
-  has_own_stamp(packets)
+  stamps_find_their_packets(packets)
 }
 
 proof fn postponing_keeps_bytes(later: [Packet], packets: [Packet], delay: Int, earliest: Int) {
@@ -40,7 +40,13 @@ proof fn postponing_keeps_bytes(later: [Packet], packets: [Packet], delay: Int, 
   }
 }
 
-proof fn Pacer.follows_postponement(self, before: Pacer, flow: u64, later: [Packet], delay: Int) {
+proof fn Pacer.placing_later_postpones(
+  self,
+  before: Pacer,
+  flow: u64,
+  later: [Packet],
+  delay: Int,
+) {
   spec queue = before.queue_of(flow)
   spec earliest = @slot_end_by(@now)
 
@@ -60,13 +66,13 @@ proof fn Pacer.follows_postponement(self, before: Pacer, flow: u64, later: [Pack
   claim @waiting_in_all() == before.waiting_in_all()
   claim every other: u64 { @waiting_for(other) == before.waiting_for(other) }
 
-  joins_other_flows(before.all_waiting(), flow, later)
+  replacing_a_flow(before.all_waiting(), flow, later)
   insertion_sorts(with_flow(before.all_waiting(), flow))
   prove is_in_order(later)
   prove every packet in later { packet.stamp >= earliest }
-  has_none_before(later, earliest)
+  earlier_stamps_find_nothing(later, earliest)
 
-  @is_queue(flow, later)
+  @withdrawing_gives_queue(flow, later)
   insertion_keeps_bytes(with_flow(before.all_waiting(), flow))
   postponing_keeps_bytes(later, queue, delay, earliest)
   removing_a_flow(before.all_waiting(), flow)

@@ -8,11 +8,11 @@ pub proof fn with_stamp_joins(a: [Packet], b: [Packet], stamp: Int) {
 }
 
 // A packet's stamp is among those that a list has packets for.
-pub proof fn has_own_stamp(packets: [Packet]) {
+pub proof fn stamps_find_their_packets(packets: [Packet]) {
   claim every packet in packets { with_stamp(packets, packet.stamp) != [] }
 }
 
-pub proof fn has_none_before(packets: [Packet], time: Int) {
+pub proof fn earlier_stamps_find_nothing(packets: [Packet], time: Int) {
   require every packet in packets { packet.stamp >= time }
   claim every stamp: Int {
     if stamp < time { with_stamp(packets, stamp) == [] }
@@ -36,8 +36,8 @@ pub proof fn sorted_lists_agree(a: [Packet], b: [Packet]) {
   require every stamp: Int { with_stamp(a, stamp) == with_stamp(b, stamp) }
   claim a == b
 
-  has_own_stamp(a)
-  has_own_stamp(b)
+  stamps_find_their_packets(a)
+  stamps_find_their_packets(b)
   if a.last() is some(last) and b.last() is some(end) {
     front = a[..a.size - 1]
     rest = b[..b.size - 1]

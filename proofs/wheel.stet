@@ -10,13 +10,13 @@ proof fn slots_differ(a: Int, b: Int, size: Int) {
 }
 
 // The wheel holds nothing for a tick that it has passed, or that's more than a turn ahead.
-pub proof fn Wheel.holds_one_turn(self, stamp: Int) {
+pub proof fn Wheel.other_turns_find_nothing(self, stamp: Int) {
   about @stamped(stamp)
   claim if not 0 <= tick_for(stamp, @width) - @next_tick < @size() { @stamped(stamp) == [] }
 }
 
 // An occupied slot has a packet for the tick that it now stands for.
-proof fn Wheel.has_stamp_for(self, tick: Int) {
+proof fn Wheel.occupied_slot_gives_stamp(self, tick: Int) {
   require 0 <= tick - @next_tick < @size(), @slot_at(tick).size > 0
   claim any stamp: Int { @stamped(stamp) != [] and tick_for(stamp, @width) == tick }
 
