@@ -8,7 +8,7 @@ import ./packet_lists {
   without_flow,
 }
 import ./peak { Peak }
-import ./slot { Slot }
+import ./slot { Slot, stamped_in_slot }
 import ./ticks { Width, is_for_tick, tick_for, tick_of }
 
 pub type Backlog {
@@ -98,13 +98,14 @@ pub fn Backlog.insert(edit self, take packet: Packet) {
   }
 }
 
-// Returns true if a flow has a packet for `tick` that's stamped after `time`.
-pub fn Backlog.has_stamp_after(self, flow: u64, time: Int, tick: Int) -> Bool {
-  claim result == any stamp: Int {
-    stamp > time and tick_for(stamp, @width) == tick and with_flow(@stamped(stamp), flow) != []
+// Returns the slot for `tick`, if it has one.
+pub fn Backlog.slot_at(self, tick: Int) -> read Slot? {
+  claim every stamp: Int {
+    stamped_in_slot(result, stamp)
+      == if tick_for(stamp, @width) == tick { @stamped(stamp) } else { [] }
   }
 
-  @find(tick) is some(at) and @slots[at].packets.has_stamp_after(flow, time)
+  @slots[try @find(tick)].packets
 }
 
 // Moves a flow's packets for `tick` to the end of `taken`.

@@ -8,6 +8,10 @@ fn hundred_slots() -> Backlog {
   backlog
 }
 
+fn Backlog.has_flow_at(self, flow: u64, tick: Int) -> Bool {
+  @slot_at(tick) is some(slot) and slot.has_stamp_after(flow, 0)
+}
+
 test "slots that withdrawals empty don't pile up between those that stay" {
   var backlog = hundred_slots(), taken = List<Packet>()
   for tick in 2..100 {
@@ -25,9 +29,9 @@ test "a backlog is empty once its last packet is withdrawn, from either end" {
   for n in 0..100 {
     expect not backlog.is_empty()
     at = n * step % 100
-    expect backlog.has_stamp_after(u64(at % 99), 0, at + 1)
+    expect backlog.has_flow_at(u64(at % 99), at + 1)
     backlog.withdraw_at(u64(at % 99), at + 1, edit taken)
-    expect not backlog.has_stamp_after(u64(at % 99), 0, at + 1)
+    expect not backlog.has_flow_at(u64(at % 99), at + 1)
   }
 
   expect backlog.is_empty() and taken.size == 100

@@ -13,6 +13,7 @@ import ./packet_lists {
   payload_bytes, removing_a_flow, replacing_a_flow, sorted_by_stamp, sorted_lists_agree,
   stamps_find_their_packets, with_flow, with_stamp, withdrawing_loses_nothing, without_flow,
 }
+import ./slot { Slot }
 import ./ticks { tick_for, tick_of }
 import ./wheel { Wheel }
 
@@ -619,12 +620,13 @@ fn Pacer.has_stamp_after(self, flow: u64, time: Int) -> Bool {
 
   proof flow_and_stamp_commute(@ledger.packets, flow)
   first = tick_of(time, @wheel.width)
-  @ledger.ticks_of(flow).any(tick => tick >= first and @has_stamp_after_at(flow, time, tick))
+  @ledger.ticks_of(flow).any(tick => {
+    tick >= first and @slot_at(tick) is some(slot) and slot.has_stamp_after(flow, time)
+  })
 }
 
-fn Pacer.has_stamp_after_at(self, flow: u64, time: Int, tick: Int) -> Bool {
-  if tick < @wheel.next_tick { return @due.has_stamp_after(flow, time, tick) }
-  @wheel.has_stamp_after(flow, time, tick)
+fn Pacer.slot_at(self, tick: Int) -> read Slot? {
+  if tick < @wheel.next_tick { @due.slot_at(tick) } else { @wheel.slot_at(tick) }
 }
 
 // Moves a flow's packets to `taken`. It only visits the slots of `ticks`, which has to have each

@@ -20,6 +20,11 @@ pub spec fn Slot.items(self) -> [Packet] {
   }
 }
 
+// The packets that have this stamp, in a slot that may not be there.
+pub spec fn stamped_in_slot(slot: Slot?, stamp: Int) -> [Packet] {
+  if slot is some(found) { with_stamp(found.items(), stamp) } else { [] }
+}
+
 pub fn Slot.of(take packets: List<Packet>) -> Slot {
   claim result.items() == old packets
 

@@ -5,7 +5,7 @@ part proofs/wheel
 import ./backlog { Backlog }
 import ./occupancy { Occupancy }
 import ./packet_lists { Packet, flow_and_stamp_commute, with_flow, with_stamp, without_flow }
-import ./slot { Slot }
+import ./slot { Slot, stamped_in_slot }
 import ./ticks { Width, is_for_tick, tick_for, tick_of }
 
 const last_tick = (1 << 62) + 1  // This allows for 146 years of the narrowest slots.
@@ -43,12 +43,14 @@ spec fn slot_for(tick: Int, size: Int) -> Int {
 
 // The wheel's packets that have this stamp, in the order they were inserted.
 pub spec fn Wheel.stamped(self, stamp: Int) -> [Packet] {
-  with_stamp(@slot_at(tick_for(stamp, @width)), stamp)
+  with_stamp(@packets_at(tick_for(stamp, @width)), stamp)
 }
 
 pub spec fn Wheel.size(self) -> Int { @slots.size }
 
-spec fn Wheel.slot_at(self, tick: Int) -> [Packet] { @slots[slot_for(tick, @slots.size)].items() }
+spec fn Wheel.packets_at(self, tick: Int) -> [Packet] {
+  @slots[slot_for(tick, @slots.size)].items()
+}
 
 spec fn Wheel.differs_only_in_tick(self, other: Wheel) -> Bool {
   @width == other.width and identical(@slots, other.slots) and identical(@occupied, other.occupied)
@@ -98,13 +100,15 @@ pub fn Wheel.insert(edit self, take packet: Packet) {
   @occupied.add(slot)
 }
 
-// Returns true if a flow has a packet for `tick` that's stamped after `time`.
-pub fn Wheel.has_stamp_after(self, flow: u64, time: Int, tick: Int) -> Bool {
-  claim result == any stamp: Int {
-    stamp > time and tick_for(stamp, @width) == tick and with_flow(@stamped(stamp), flow) != []
+// Returns the slot for `tick`, if that's within a turn of the wheel.
+pub fn Wheel.slot_at(self, tick: Int) -> read Slot? {
+  claim every stamp: Int {
+    stamped_in_slot(result, stamp)
+      == if tick_for(stamp, @width) == tick { @stamped(stamp) } else { [] }
   }
 
-  @has_slot_for(tick) and @slots[tick % @slots.size].has_stamp_after(flow, time)
+  if not @has_slot_for(tick) { return none }
+  @slots[tick % @slots.size]
 }
 
 // Any other tick's slot stands for a different one.
@@ -145,9 +149,9 @@ pub fn Wheel.first_occupied(self) -> Int? {
     if @stamped(stamp) != [] { result is some(first) and first <= tick_for(stamp, @width) }
   }
 
-  claim if result is some(first) { first >= @next_tick and @slot_at(first).size > 0 }
+  claim if result is some(first) { first >= @next_tick and @packets_at(first).size > 0 }
   claim every tick: Int {
-    if tick >= @next_tick and @slot_at(tick).size > 0 { result is some(first) and first <= tick }
+    if tick >= @next_tick and @packets_at(tick).size > 0 { result is some(first) and first <= tick }
   }
 
   head = @next_tick % @slots.size
@@ -165,7 +169,7 @@ fn Wheel.step(edit self, edit due: Backlog) {
   require @next_tick < last_tick
   require due.width == @width, due.can_add(@next_tick)
   claim @next_tick == old @next_tick + 1 and @has_moved(old self, old due, due)
-  claim if (old self).slot_at(old @next_tick).size == 0 {
+  claim if (old self).packets_at(old @next_tick).size == 0 {
     @differs_only_in_tick(old self) and identical(due, old due)
   }
 
@@ -204,7 +208,7 @@ pub fn Wheel.jump_to(edit self, end: Tick, edit due: Backlog) {
 
     stop = min(@first_occupied() else end, end)
 
-    prove every tick in @next_tick..stop { @slot_at(tick).size == 0 }
+    prove every tick in @next_tick..stop { @packets_at(tick).size == 0 }
 
     // Stepping through the empty slots changes nothing but the tick.
     prove every i in @next_tick - start..stop - start + 1 {

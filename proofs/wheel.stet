@@ -17,8 +17,8 @@ pub proof fn Wheel.other_turns_find_nothing(self, stamp: Int) {
 
 // An occupied slot has a packet for the tick that it now stands for.
 proof fn Wheel.occupied_slot_gives_stamp(self, tick: Int) {
-  require 0 <= tick - @next_tick < @size(), @slot_at(tick).size > 0
+  require 0 <= tick - @next_tick < @size(), @packets_at(tick).size > 0
   claim any stamp: Int { @stamped(stamp) != [] and tick_for(stamp, @width) == tick }
 
-  prove tick_for(@slot_at(tick)[0].stamp, @width) == tick
+  prove tick_for(@packets_at(tick)[0].stamp, @width) == tick
 }
