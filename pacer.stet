@@ -5,7 +5,6 @@ pub module
 
 part proofs/history, proofs/pacer, proofs/postponing
 
-import ./backlog { Backlog }
 import ./ledger { Ledger }
 import ./packet_lists {
   earlier_stamps_find_nothing, flow_and_stamp_commute, flow_carries_over_stamps, flow_is_part,
@@ -13,9 +12,8 @@ import ./packet_lists {
   payload_bytes, removing_a_flow, replacing_a_flow, sorted_by_stamp, sorted_lists_agree,
   stamps_find_their_packets, with_flow, with_stamp, withdrawing_loses_nothing, without_flow,
 }
-import ./slot { Slot }
-import ./ticks { tick_for, tick_of }
-import ./wheel { Wheel }
+import ./ticks { tick_for }
+import ./timetable { Timetable }
 
 // A panic would close the sender's handle, and lose every packet that's queued.
 must only panic explicitly
@@ -90,7 +88,7 @@ claim never uses SenderClock except [Pacer.next_batch]
 // The packets that are waiting to leave.
 pub type Pacer {
   horizon: Horizon,
-  wheel: Wheel,
+  timetable: Timetable,
   ledger: Ledger,
   largest_batch: BatchSize? = none,
   flow_limit: Limit = Limit {},
@@ -98,15 +96,10 @@ pub type Pacer {
 
   // The latest time that a call gave.
   now: Time = 0,
-
-  // The packets whose slots have ended. Keeping them out of the wheel leaves it room for a whole
-  // horizon, however late the sender is.
-  due: Backlog,
   refusals: Refusals = Refusals {},
 }
-  claim @wheel.next_tick == @now / @wheel.width + 1
-  claim (@wheel.size() - 1) * @wheel.width >= @horizon
-  claim @wheel.follows(@due)
+  claim @timetable.next_tick() == @now / @width() + 1
+  claim (@timetable.wheel_size() - 1) * @width() >= @horizon
   claim every stamp: Int {
     if stamp > @now + @horizon { @waiting(stamp) == [] }
   }
@@ -114,12 +107,10 @@ pub type Pacer {
   claim every stamp: Int {
     if @waiting(stamp) != [] { @is_due(stamp, last_time) }
   }
-  claim @ledger.width == @wheel.width
+  claim @ledger.width == @width()
   // The ledger counts just the packets that are waiting.
   claim every stamp: Int { with_stamp(@ledger.packets, stamp) == @waiting(stamp) }
-  claim every method {
-    @horizon == old @horizon and @wheel.width == old @wheel.width
-  }
+  claim every method { @horizon == old @horizon and @width() == old @width() }
   claim every method except [enqueue] { @refusals == old @refusals }
   claim every method except [set_largest_batch] { @largest_batch == old @largest_batch }
   claim every method except [set_flow_limit] { @flow_limit == old @flow_limit }
@@ -129,7 +120,7 @@ pub type Pacer {
 type Refusals { beyond_horizon: Int = 0, flow_full: Int = 0, pacer_full: Int = 0 }
 
 // The packets that are waiting with this stamp, in the order they were queued.
-spec fn Pacer.waiting(self, stamp: Int) -> [Packet] { @due.stamped(stamp) + @wheel.stamped(stamp) }
+spec fn Pacer.waiting(self, stamp: Int) -> [Packet] { @timetable.stamped(stamp) }
 
 // All the packets that are waiting, whatever their stamps.
 spec fn Pacer.all_waiting(self) -> [Packet] {
@@ -169,16 +160,16 @@ spec fn Pacer.is_held_just_for(self, delay: Int, later: [Packet], packets: [Pack
 spec fn Pacer.slot_end_by(self, now: Time) -> Int {
   opaque
 
-  claim result == now / @wheel.width * @wheel.width and 0 <= result <= now
-  claim tick_for(result, @wheel.width) == now / @wheel.width
+  claim result == now / @width() * @width() and 0 <= result <= now
+  claim tick_for(result, @width()) == now / @width()
   claim every stamp: Int { @is_due(stamp, now) == (stamp <= result) }
 
-  now - now % @wheel.width
+  now - now % @width()
 }
 
 // True if the slot that has this stamp has ended by `now`.
 spec fn Pacer.is_due(self, stamp: Int, now: Int) -> Bool {
-  tick_for(stamp, @wheel.width) * @wheel.width <= now
+  tick_for(stamp, @width()) * @width() <= now
 }
 
 spec fn Pacer.is_in_horizon(self, stamp: Int, now: Int) -> Bool {
@@ -211,7 +202,7 @@ spec fn Pacer.has_released(self, before: Pacer, batch: [Packet]) -> Bool {
 spec fn Pacer.is_on_time(self, batch: [Packet]) -> Bool {
   (every packet in batch { packet.stamp <= @now }) and every stamp: Int {
     if @waiting(stamp) != [] {
-      @now - stamp < @wheel.width and every packet in batch { packet.stamp < stamp }
+      @now - stamp < @width() and every packet in batch { packet.stamp < stamp }
     }
   }
 }
@@ -240,7 +231,7 @@ spec fn Pacer.has_given_batch(self, before: Pacer, batch: [Packet]) -> Bool {
 // Returns an empty pacer, whose slots end at the multiples of `slot_width`.
 export fn Pacer.new(slot_width: Width, horizon: Horizon) -> Pacer {
   require horizon.ceil_div(slot_width) < 1 << 48, "the horizon has more slots than a list can hold"
-  claim result.wheel.width == slot_width and result.horizon == horizon
+  claim result.width() == slot_width and result.horizon == horizon
   claim result.now == 0 and result.refused_count() == 0 and result.largest_batch is none
   claim result.flow_full_count() == 0 and result.pacer_full_count() == 0
   claim result.flow_limit == Limit {} and result.pacer_limit == Limit {}
@@ -248,12 +239,7 @@ export fn Pacer.new(slot_width: Width, horizon: Horizon) -> Pacer {
 
   // The extra slot is for a horizon that starts partway through one.
   slots = horizon.ceil_div(slot_width) + 1
-  Pacer {
-    horizon,
-    wheel: Wheel.new(slot_width, slots),
-    ledger: Ledger.new(slot_width),
-    due: Backlog.new(slot_width),
-  }
+  Pacer { horizon, timetable: Timetable.new(slot_width, slots), ledger: Ledger.new(slot_width) }
 }
 
 // Sets the most packets that `release` or `next_batch` may return at once. None lifts the cap.
@@ -383,7 +369,7 @@ export fn Pacer.next_batch(edit self) waits -> List<Packet> fails NoAnswer uses 
   // only until the time that an earlier call gave.
   claim before SenderClock.sleep_until(time) {
     time == old @now or every stamp: Int {
-      if (old self).waiting(stamp) != [] { time - stamp < old @wheel.width }
+      if (old self).waiting(stamp) != [] { time - stamp < old @width() }
     }
   }
 
@@ -470,7 +456,7 @@ export fn Pacer.withdraw(edit self, flow: u64) -> List<Packet> {
   var taken = List<Packet>()
   taken.reserve_exact(@waiting_for(flow).packets)
   ticks = @ledger.remove_flow(flow)
-  take_flow_at(ticks, flow, edit @wheel, edit @due, edit taken)
+  @timetable.take_flow(flow, ticks, edit taken)
   proof flow_carries_over_stamps(taken, flow)
   sorted_by_stamp(taken)
 }
@@ -533,7 +519,8 @@ export fn Pacer.postpone(edit self, flow: u64, delay: Delay, now: Time) -> Int
 
   // This has to come first, since packets that were put back would lose their places among ties.
   latest = @latest_stamp(now)
-  if @has_stamp_after(flow, latest - delay) {
+  proof flow_and_stamp_commute(@ledger.packets, flow)
+  if @timetable.has_stamp_after(flow, latest - delay, @ledger.ticks_of(flow)) {
     @advance(now)
     fail BeyondHorizon { latest }
   }
@@ -571,9 +558,9 @@ export fn Pacer.next_due(self) -> Int? {
     due >= @now and any stamp: Int { @waiting(stamp) != [] and @is_due(stamp, due) }
   }
 
-  if not @due.is_empty() { return @now }
-  tick = try @wheel.first_occupied()
-  tick * @wheel.width
+  if @timetable.has_packets_due() { return @now }
+  tick = try @timetable.next_occupied()
+  tick * @width()
 }
 
 // Returns how much is waiting in all. A packet counts until it's handed back, even if it's overdue.
@@ -599,6 +586,8 @@ export fn Pacer.flow_full_count(self) -> Int { @refusals.flow_full }
 // Returns how many packets have been refused because the pacer was full.
 export fn Pacer.pacer_full_count(self) -> Int { @refusals.pacer_full }
 
+fn Pacer.width(self) -> Width { @timetable.width() }
+
 fn Limit.has_room(self, waiting: Amount, packet: Packet) -> Bool {
   if @packets is some(most) and waiting.packets >= most { return false }
   if @bytes is some(most) and waiting.bytes > most - packet.payload.size { return false }
@@ -610,70 +599,7 @@ fn Pacer.latest_stamp(self, now: Time) -> Int {
   claim 0 <= result <= last_time
   claim every stamp: Int { @is_in_horizon(stamp, now) == (stamp <= result) }
 
-  min(now + @horizon, last_time / @wheel.width * @wheel.width)
-}
-
-// Returns true if one of a flow's packets is stamped after `time`. It only visits those of the
-// flow's slots that are late enough to have one.
-fn Pacer.has_stamp_after(self, flow: u64, time: Int) -> Bool {
-  claim result == any stamp: Int { stamp > time and with_flow(@waiting(stamp), flow) != [] }
-
-  proof flow_and_stamp_commute(@ledger.packets, flow)
-  first = tick_of(time, @wheel.width)
-  @ledger.ticks_of(flow).any(tick => {
-    tick >= first and @slot_at(tick) is some(slot) and slot.has_stamp_after(flow, time)
-  })
-}
-
-fn Pacer.slot_at(self, tick: Int) -> read Slot? {
-  if tick < @wheel.next_tick { @due.slot_at(tick) } else { @wheel.slot_at(tick) }
-}
-
-// Moves a flow's packets to `taken`. It only visits the slots of `ticks`, which has to have each
-// tick where the flow has any.
-fn take_flow_at(
-  ticks: [Int],
-  flow: u64,
-  edit wheel: Wheel,
-  edit due: Backlog,
-  edit taken: List<Packet>,
-) {
-  proved require wheel.follows(due), taken == []
-  proved require every stamp: Int {
-    if with_flow(due.stamped(stamp) + wheel.stamped(stamp), flow) != [] {
-      ticks.has(tick_for(stamp, wheel.width))
-    }
-  }
-
-  claim wheel.width == old wheel.width and wheel.size() == old wheel.size()
-  claim wheel.next_tick == old wheel.next_tick and wheel.follows(due)
-  claim every stamp: Int {
-    with_stamp(taken, stamp)
-        == with_flow((old due).stamped(stamp) + (old wheel).stamped(stamp), flow)
-      and due.stamped(stamp) == without_flow((old due).stamped(stamp), flow)
-      and wheel.stamped(stamp) == without_flow((old wheel).stamped(stamp), flow)
-  }
-
-  for at, tick in ticks {
-    invariant every stamp: Int {
-      if ticks[..at].has(tick_for(stamp, wheel.width)) {
-        with_stamp(taken, stamp)
-            == with_flow((old due).stamped(stamp) + (old wheel).stamped(stamp), flow)
-          and due.stamped(stamp) == without_flow((old due).stamped(stamp), flow)
-          and wheel.stamped(stamp) == without_flow((old wheel).stamped(stamp), flow)
-      } else {
-        with_stamp(taken, stamp) == []
-          and due.stamped(stamp) == (old due).stamped(stamp)
-          and wheel.stamped(stamp) == (old wheel).stamped(stamp)
-      }
-    }
-
-    if tick < wheel.next_tick {
-      due.withdraw_at(flow, tick, edit taken)
-    } else {
-      wheel.withdraw_at(flow, tick, edit taken)
-    }
-  }
+  min(now + @horizon, last_time / @width() * @width())
 }
 
 // Puts a packet behind those with the same stamp, and counts it.
@@ -685,11 +611,7 @@ fn Pacer.place(edit self, take packet: Packet) {
   }
 
   @ledger.add(packet)
-  if tick_of(packet.stamp, @wheel.width) < @wheel.next_tick {
-    @due.insert(packet)  // It's stamped with the latest slot end.
-  } else {
-    @wheel.insert(packet)
-  }
+  @timetable.insert(packet)
 }
 
 // Places packets that were withdrawn. The totals had room for them before, so none can overflow.
@@ -710,7 +632,7 @@ fn Pacer.place_all_later(edit self, take packets: List<Packet>, delay: Delay) {
   packets.reverse()
   for at in 0..packets.size {
     invariant @now == old @now and (old self).all_waiting().is_prefix_of(@all_waiting())
-    invariant @horizon == old @horizon and @wheel.width == old @wheel.width
+    invariant @horizon == old @horizon and @width() == old @width()
     invariant packets == (old packets)[at..].reversed()
     invariant is_postponed(@all_waiting()[start..], (old packets)[..at], delay, earliest)
     invariant @ledger.total.bytes == old @ledger.total.bytes + payload_bytes((old packets)[..at])
@@ -740,7 +662,7 @@ fn Pacer.place_later(edit self, take packet: Packet, delay: Delay) {
 
   // The present wouldn't do here. It's usually in a slot that hasn't ended, so a sender that
   // postponed at each wake would put the packet off for good.
-  packet.stamp = max(packet.stamp + delay, @now - @now % @wheel.width)
+  packet.stamp = max(packet.stamp + delay, @now - @now % @width())
   @place(packet)
 }
 
@@ -748,7 +670,7 @@ fn Pacer.advance(edit self, now: Time) {
   proved require now >= @now
   claim @now == now and @has_same_packets(old self)
 
-  @wheel.jump_to(now / @wheel.width + 1, edit @due)
+  @timetable.jump_to(now / @width() + 1)
   @now = now
 }
 
@@ -759,7 +681,7 @@ fn Pacer.take_due(edit self, now: Time) -> List<Packet> {
   @advance(now)
 
   spec before = self
-  batch = @due.take_earliest(@largest_batch else Int.max_value())
+  batch = @timetable.take_earliest(@largest_batch else Int.max_value())
   @ledger.remove_batch(batch)
   proof @split_gives_batch(before, batch)
   batch

@@ -56,19 +56,25 @@ spec fn Wheel.differs_only_in_tick(self, other: Wheel) -> Bool {
   @width == other.width and identical(@slots, other.slots) and identical(@occupied, other.occupied)
 }
 
-// True if the wheel's next slot can be added to `due`.
-pub spec fn Wheel.follows(self, due: Backlog) -> Bool {
-  due.width == @width and due.ends_before(@next_tick)
+// True if the wheel's next slot can be added to `backlog`.
+pub spec fn Wheel.follows(self, backlog: Backlog) -> Bool {
+  backlog.width == @width and backlog.ends_before(@next_tick)
 }
 
 // True if this is the wheel `before`, less the packets of the ticks that it has passed since, and
-// just those packets were added to `due_before` to make `due`.
-pub spec fn Wheel.has_moved(self, before: Wheel, due_before: Backlog, due: Backlog) -> Bool {
-  @width == before.width and @size() == before.size() and @follows(due) and every stamp: Int {
+// just those packets were added to `backlog_before` to make `backlog`.
+pub spec fn Wheel.has_moved(
+  self,
+  before: Wheel,
+  backlog_before: Backlog,
+  backlog: Backlog,
+) -> Bool {
+  @width == before.width and @size() == before.size() and @follows(backlog) and every stamp: Int {
     if tick_for(stamp, @width) < @next_tick {
-      due.stamped(stamp) == due_before.stamped(stamp) + before.stamped(stamp)
+      backlog.stamped(stamp) == backlog_before.stamped(stamp) + before.stamped(stamp)
     } else {
-      due.stamped(stamp) == due_before.stamped(stamp) and @stamped(stamp) == before.stamped(stamp)
+      backlog.stamped(stamp) == backlog_before.stamped(stamp)
+        and @stamped(stamp) == before.stamped(stamp)
     }
   }
 }
@@ -164,47 +170,47 @@ pub fn Wheel.first_occupied(self) -> Int? {
   @next_tick + distance
 }
 
-// Moves the next tick's packets to the end of `due`, and goes on to the tick after it.
-fn Wheel.step(edit self, edit due: Backlog) {
+// Moves the next tick's packets to the end of `backlog`, and goes on to the tick after it.
+fn Wheel.step(edit self, edit backlog: Backlog) {
   require @next_tick < last_tick
-  require due.width == @width, due.can_add(@next_tick)
-  claim @next_tick == old @next_tick + 1 and @has_moved(old self, old due, due)
+  require backlog.width == @width, backlog.can_add(@next_tick)
+  claim @next_tick == old @next_tick + 1 and @has_moved(old self, old backlog, backlog)
   claim if (old self).packets_at(old @next_tick).size == 0 {
-    @differs_only_in_tick(old self) and identical(due, old due)
+    @differs_only_in_tick(old self) and identical(backlog, old backlog)
   }
 
   slot = @next_tick % @slots.size
   prove slot == slot_for(@next_tick, @slots.size)
   prove is_for_tick(@slots[slot].items(), @next_tick, @width)
   if not @slots[slot].is_empty() {
-    due.add(@next_tick, replace(edit @slots[slot], Slot.of([])))
+    backlog.add(@next_tick, replace(edit @slots[slot], Slot.of([])))
     @occupied.remove(slot)
   }
 
   @next_tick += 1
 }
 
-// Moves the packets of every tick before `end` to `due`, a tick at a time. This is the plain
+// Moves the packets of every tick before `end` to `backlog`, a tick at a time. This is the plain
 // version, which says what `jump_to` has to do.
-fn Wheel.step_to(edit self, end: Tick, edit due: Backlog) {
+fn Wheel.step_to(edit self, end: Tick, edit backlog: Backlog) {
   require @next_tick <= end
-  require due.width == @width, due.can_add(@next_tick)
+  require backlog.width == @width, backlog.can_add(@next_tick)
 
-  for _ in 0..end - @next_tick { @step(edit due) }
+  for _ in 0..end - @next_tick { @step(edit backlog) }
 }
 
 // Does what `step_to` does, but only visits the slots that hold packets.
-pub fn Wheel.jump_to(edit self, end: Tick, edit due: Backlog) {
+pub fn Wheel.jump_to(edit self, end: Tick, edit backlog: Backlog) {
   require @next_tick <= end
-  require due.width == @width, due.can_add(@next_tick)
+  require backlog.width == @width, backlog.can_add(@next_tick)
   claim same as Wheel.step_to
-  claim @next_tick == end and @has_moved(old self, old due, due)
+  claim @next_tick == end and @has_moved(old self, old backlog, backlog)
 
   spec start = @next_tick
   while @next_tick < end {
-    invariant start <= @next_tick <= end and @has_moved(old self, old due, due)
+    invariant start <= @next_tick <= end and @has_moved(old self, old backlog, backlog)
     invariant identical(self, Wheel.step_to.after(@next_tick - start).self)
-    invariant identical(due, Wheel.step_to.after(@next_tick - start).due)
+    invariant identical(backlog, Wheel.step_to.after(@next_tick - start).backlog)
 
     stop = min(@first_occupied() else end, end)
 
@@ -214,10 +220,10 @@ pub fn Wheel.jump_to(edit self, end: Tick, edit due: Backlog) {
     prove every i in @next_tick - start..stop - start + 1 {
       @differs_only_in_tick(Wheel.step_to.after(i).self)
         and Wheel.step_to.after(i).self.next_tick == start + i
-        and identical(Wheel.step_to.after(i).due, due)
+        and identical(Wheel.step_to.after(i).backlog, backlog)
     }
 
     @next_tick = stop
-    if @next_tick < end { @step(edit due) }
+    if @next_tick < end { @step(edit backlog) }
   }
 }

@@ -7,9 +7,9 @@ fn wheel_with(width: Width, size: Size, stamps: [Int]) -> Wheel {
 }
 
 fn Wheel.stamps_before(edit self, end: Int) -> List<Int> {
-  var due = Backlog.new(@width)
-  @jump_to(end, edit due)
-  due.take_earliest(Int.max_value()).map(packet => packet.stamp)
+  var backlog = Backlog.new(@width)
+  @jump_to(end, edit backlog)
+  backlog.take_earliest(Int.max_value()).map(packet => packet.stamp)
 }
 
 test "a slot takes the stamps up to and including its tick" {

@@ -101,6 +101,15 @@ fn History.postpone(edit self, flow: u64, delay: Delay, now: Time) {
   spec before = @pacer
   var earlier = copy @pacer
   _ = @pacer.postpone(flow, delay, now) catch _ { return }
+
+  // Nothing that has left is later than the latest slot end, and no postponed packet is earlier.
+  prove every packet in @released { packet.stamp <= before.slot_end_by(now) }
+  prove every stamp: Int {
+    if @pacer.waiting(stamp) != [] {
+      before.waiting(stamp) != [] or stamp >= before.slot_end_by(now)
+    }
+  }
+
   var later = copy @pacer
   taken = earlier.withdraw(flow)
   placed = later.withdraw(flow)

@@ -2,12 +2,10 @@ part of pacer
 
 // The earliest of the due packets are the earliest of all.
 proof fn Pacer.split_gives_batch(self, before: Pacer, batch: [Packet]) {
-  require @due.gave_earliest(batch, before.due), identical(@wheel, before.wheel), @now == before.now
+  require @timetable.gave_earliest(batch, before.timetable), @now == before.now
 
   claim @has_released_first(before, batch)
-  claim if (every stamp: Int { @due.stamped(stamp) == [] }) {
-    @has_released(before, batch) and @is_on_time(batch)
-  }
+  claim if not @timetable.has_packets_due() { @has_released(before, batch) and @is_on_time(batch) }
 
   prove every stamp: Int {
     if not @is_due(stamp, @now) { with_stamp(batch, stamp) == [] }
