@@ -7,7 +7,7 @@ import ./packet_lists {
   Packet, flow_and_stamp_commute, is_in_order, stamps_find_their_packets, with_flow, with_stamp,
   without_flow,
 }
-import ./peak { Peak }
+import ./room { Peak, Thrift }
 import ./slot { Slot, stamped_in_slot }
 import ./ticks { Width, is_for_tick, tick_for, tick_of }
 
@@ -133,12 +133,13 @@ pub fn Backlog.withdraw_at(edit self, flow: u64, tick: Int, edit taken: List<Pac
   if not @slots[at].packets.is_empty() { return }
 
   // Removing one slot from the middle would move the others, so the empty ones go in bulk.
-  if @emptied < @slots.size / 2 {
-    @emptied += 1
-  } else {
+  emptied = @emptied + 1
+  if Thrift.gaps.should_shrink(@slots.size - emptied, @slots.size) {
     proof dropping_empty_slots(@slots.items(), @width)
     @slots.retain(slot => not slot.packets.is_empty())
     @emptied = 0
+  } else {
+    @emptied = emptied
   }
 
   trim_front(edit @slots, edit @most_slots)

@@ -3,6 +3,7 @@
 part proofs/crowd
 
 import ./packet_lists { Packet, is_in_order, with_flow, without_flow }
+import ./room { Thrift }
 
 // Each flow's cells are chained together, from its last back to its first. A packet that leaves
 // just empties its cell, so no other has to move.
@@ -70,8 +71,8 @@ pub fn Crowd.into_list(take self) -> List<Packet> {
   packets
 }
 
-// Returns true once three quarters of the cells are empty.
-pub fn Crowd.is_sparse(self) -> Bool { @size <= @cells.size / 4 }
+// Returns true once so many cells are empty that the crowd should be built again.
+pub fn Crowd.is_sparse(self) -> Bool { Thrift.usual.should_shrink(@size, @cells.size) }
 
 pub fn Crowd.push(edit self, take packet: Packet) {
   claim @items() == old @items() + [old packet]

@@ -7,7 +7,7 @@ import ./packet_lists {
   Packet, next_is_first, payload_bytes, place_of, removing_a_flow, removing_keeps_each_stamp,
   with_flow, with_stamp, without_flow,
 }
-import ./peak { Peak }
+import ./room { Peak }
 import ./ticks { Width, tick_for, tick_of }
 
 // A number of packets, and the size of their payloads together.

@@ -5,6 +5,7 @@ pub module
 
 part terms, proofs/history, proofs/pacer, proofs/postponing
 
+import ./drain { Drain }
 import ./ledger { Ledger }
 import ./packet_lists {
   earlier_stamps_find_nothing, flow_and_stamp_commute, flow_carries_over_stamps, flow_is_part,
@@ -517,25 +518,19 @@ fn Pacer.place_all_later(edit self, take packets: List<Packet>, delay: Delay) {
   claim @now == old @now and (old self).all_waiting().is_prefix_of(@all_waiting())
   claim is_postponed(@all_waiting()[start..], old packets, delay, earliest)
 
-  // A host's memory limit only lets a call add about twice what the pacer holds, and the slot that
-  // they go to may need all of that. So a long list gives up its room each time that half has gone.
-  var room = packets.size
-  packets.reverse()
-  for at in 0..packets.size {
+  count = packets.size
+  var rest = Drain.of(packets)
+  for at in 0..count {
     invariant @now == old @now and (old self).all_waiting().is_prefix_of(@all_waiting())
     invariant @horizon == old @horizon and @width() == old @width()
-    invariant packets == (old packets)[at..].reversed()
+    invariant rest.items() == (old packets)[at..]
     invariant is_postponed(@all_waiting()[start..], (old packets)[..at], delay, earliest)
     invariant @ledger.total.bytes == old @ledger.total.bytes + payload_bytes((old packets)[..at])
 
-    packet = packets.remove(packets.size - 1)
+    packet = rest.take_first()
     prove old packets == (old packets)[..at] + [packet] + (old packets)[at + 1..]
     prove payload_bytes((old packets)[at + 1..]) >= 0
     @place_later(packet, delay)
-    if 1000 <= packets.size <= room / 2 {
-      packets.shrink_to_fit()
-      room = packets.size
-    }
   }
 }
 

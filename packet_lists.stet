@@ -32,7 +32,8 @@ pub spec fn payload_bytes(packets: [Packet]) -> Int {
   packets.sum(packet => packet.payload.size)
 }
 
-// Removes and returns a flow's packets, and frees the room that they took.
+// Removes and returns a flow's packets. It has just visited the whole list, so it frees their room
+// at once.
 pub fn take_flow(edit packets: List<Packet>, flow: u64) -> List<Packet> {
   claim result == with_flow(old packets, flow) and packets == without_flow(old packets, flow)
 

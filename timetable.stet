@@ -1,6 +1,5 @@
-// All the waiting packets, in their slots. A slot is in the wheel until it ends, and then in the
-// backlog. Keeping those apart leaves the wheel room for a whole horizon, however late the sender
-// is.
+// All the waiting packets, by slot. A slot is in the wheel until it ends, and then in the backlog.
+// Keeping those apart leaves the wheel room for a whole horizon, however late the sender is.
 
 import ./backlog { Backlog }
 import ./packet_lists { Packet, with_flow, with_stamp, without_flow }
