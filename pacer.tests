@@ -2,14 +2,46 @@ fn packet(stamp: Int, name: Str, flow: u64 = 0) -> Packet {
   Packet { flow, stamp, payload: copy name.bytes }
 }
 
-fn names(batch: [Packet]) -> Text { batch.map(sent => sent.payload.utf8_lossy()).join(" ") }
+fn sized(flow: u64, stamp: Int, bytes: Size) -> Packet {
+  Packet { flow, stamp, payload: List.filled(bytes, u8(7)) }
+}
+
+// The tests call these A to F. Flow 1 has A, C, D and F, and flow 2 has B and E.
+const example: List<Packet> = [
+  sized(1, 15, 100),
+  sized(2, 12, 200),
+  sized(1, 15, 300),
+  sized(1, 3, 0),
+  sized(2, 31, 50),
+  sized(1, 55, 10),
+]
+
+fn example_pacer(largest_batch: BatchSize? = none) -> Pacer {
+  var pacer = Pacer.new(10, 100)
+  pacer.set_largest_batch(largest_batch)
+  for queued in example { pacer.enqueue(queued, 0) }
+  pacer
+}
+
+// A packet with the flow and the bytes of one in the example goes by its letter. Any other goes by
+// its payload, and its flow unless that's 0.
+fn name_of(sent: Packet) -> Text {
+  at = example.find_where(known => known.flow == sent.flow and known.payload == sent.payload)
+  if at is some(found) { return "ABCDEF"[found..found + 1] }
+  name = sent.payload.utf8_lossy()
+  if sent.flow == 0 { name } else { "{name}/{sent.flow}" }
+}
+
+// Returns each packet's name and stamp, as in "B@12 x@20 y/1@20".
+fn shown(batch: [Packet]) -> Text { batch.map(sent => "{name_of(sent)}@{sent.stamp}").join(" ") }
 
 test "a packet leaves when its slot ends, and only once" {
   var pacer = Pacer.new(10, 100)
-  pacer.enqueue(packet(each(21, 29, 30), "a"), 0)
+  stamp = each(21, 29, 30)
+  pacer.enqueue(packet(stamp, "a"), 0)
   expect pacer.next_due() == 30
   expect pacer.release(29) == []
-  expect names(pacer.release(30)) == "a"
+  expect shown(pacer.release(30)) == "a@{stamp}"
   expect pacer.next_due() is none
   expect pacer.release(1000) == []
 }
@@ -20,7 +52,7 @@ test "packets leave in order of stamp, and ties in the order they were queued" {
     pacer.enqueue(packet(stamp, name), 0)
   }
 
-  expect names(pacer.release(30)) == "a b c d e f"
+  expect shown(pacer.release(30)) == "a@3 b@8 c@8 d@11 e@25 f@25"
 }
 
 test "ties keep their order in a slot that's long enough for another way of sorting" {
@@ -40,7 +72,7 @@ test "a stamp in the past means now, and overtakes nothing" {
   pacer.enqueue(packet(42, "a"), 0)
   pacer.enqueue(packet(44, "b"), 45)
   pacer.enqueue(packet(each(43, 0, Int.min_value()), "c"), 45)
-  expect pacer.release(50) == [packet(42, "a"), packet(45, "b"), packet(45, "c")]
+  expect shown(pacer.release(50)) == "a@42 b@45 c@45"
 }
 
 test "a packet for now, at the end of a slot, is due at once" {
@@ -48,7 +80,7 @@ test "a packet for now, at the end of a slot, is due at once" {
   now = each(0, 50)
   pacer.enqueue(packet(0, "a"), now)
   expect pacer.next_due() == now
-  expect pacer.release(now) == [packet(now, "a")]
+  expect shown(pacer.release(now)) == "a@{now}"
 }
 
 test "the horizon is exact, wherever in a slot it starts" {
@@ -61,15 +93,15 @@ test "the horizon is exact, wherever in a slot it starts" {
   pacer.enqueue(packet(latest, "a"), now)
   expect pacer.refused_count() == 2
   if latest > now { expect pacer.release(latest - 1) == [] }
-  expect names(pacer.release(latest + 9)) == "a"
+  expect shown(pacer.release(latest + 9)) == "a@{latest}"
 }
 
 test "a sender that's late still has the whole horizon, and nothing wraps" {
   var pacer = Pacer.new(10, 30)
   pacer.enqueue(packet(10, "a"), 0)
   pacer.enqueue(packet(50, "b"), 25)  // The ring has four slots, so this shares one with a.
-  expect names(pacer.release(49)) == "a"
-  expect names(pacer.release(50)) == "b"
+  expect shown(pacer.release(49)) == "a@10"
+  expect shown(pacer.release(50)) == "b@50"
 }
 
 test "a time that goes back is an error, and changes nothing" {
@@ -78,7 +110,7 @@ test "a time that goes back is an error, and changes nothing" {
   expect pacer.release(19) fails ClockWentBack { previous: 20 }
   expect pacer.enqueue(packet(each(20, 999), "b"), 19) fails ClockWentBack { previous: 20 }
   expect pacer.refused_count() == 0
-  expect names(pacer.release(20)) == "a"
+  expect shown(pacer.release(20)) == "a@20"
 }
 
 test "the largest times don't overflow" {
@@ -86,7 +118,7 @@ test "the largest times don't overflow" {
   pacer.enqueue(packet((1 << 62) - 2, "a"), 1 << 61)
   expect pacer.enqueue(packet(3 << 61, "x"), 1 << 62) fails BeyondHorizon { .. }
   expect pacer.next_due() == 1 << 62
-  expect names(pacer.release(1 << 62)) == "a"
+  expect shown(pacer.release(1 << 62)) == "a@{(1 << 62) - 2}"
 }
 
 // The clock's last time ends in a 4, so the last slot that can end does so 4 ns before it.
@@ -98,35 +130,27 @@ test "a packet is refused if its slot would end after the clock's last time" {
   expect pacer.enqueue(packet(too_late, "x"), last_end - 50) fails BeyondHorizon { .. }
   expect pacer.enqueue(packet(0, "y"), last_end + 1) fails BeyondHorizon { .. }
   expect pacer.refused_count() == 2
-  expect names(pacer.release(1 << 62)) == "a"
+  expect shown(pacer.release(1 << 62)) == "a@{last_end}"
   expect pacer.next_due() is none
 }
 
-fn five_in_twos() -> Pacer {
-  var pacer = Pacer.new(10, 100)
-  pacer.set_largest_batch(2)
-  for (stamp, name) in [(15, "a"), (12, "b"), (15, "c"), (3, "d"), (31, "e")] {
-    pacer.enqueue(packet(stamp, name), 0)
-  }
-
-  pacer
-}
-
 test "what doesn't fit in a batch stays due" {
-  var pacer = five_in_twos()
-  expect names(pacer.release(20)) == "d b"
+  var pacer = example_pacer(largest_batch: 2)
+  expect shown(pacer.release(20)) == "D@3 B@12"
   expect pacer.next_due() == 20
-  expect names(pacer.release(20)) == "a c"
+  expect shown(pacer.release(20)) == "A@15 C@15"
   expect pacer.next_due() == 40
   expect pacer.release(20) == []
 }
 
 test "a packet that's queued between batches overtakes nothing" {
-  var pacer = five_in_twos()
-  expect names(pacer.release(20)) == "d b"
-  pacer.enqueue(packet(0, "f"), 20)
-  expect names(pacer.release(40)) == "a c"
-  expect pacer.release(40) == [packet(20, "f"), packet(31, "e")]
+  var pacer = example_pacer(largest_batch: 2)
+  expect shown(pacer.release(20)) == "D@3 B@12"
+  pacer.enqueue(packet(0, "g"), 20)
+  expect shown(pacer.release(40)) == "A@15 C@15"
+  expect shown(pacer.release(40)) == "g@20 E@31"
+  expect pacer.next_due() == 60
+  expect shown(pacer.release(60)) == "F@55"
   expect pacer.next_due() is none
 }
 
@@ -134,58 +158,35 @@ test "nor does one with the same stamp as a packet that was left over" {
   var pacer = Pacer.new(10, 100)
   pacer.set_largest_batch(2)
   for name in ["a", "b", "c"] { pacer.enqueue(packet(20, name), 0) }
-  expect names(pacer.release(20)) == "a b"
+  expect shown(pacer.release(20)) == "a@20 b@20"
   for name in ["d", "e"] { pacer.enqueue(packet(0, name), 20) }
-  expect names(pacer.release(20)) == "c d"
-  expect names(pacer.release(20)) == "e"
+  expect shown(pacer.release(20)) == "c@20 d@20"
+  expect shown(pacer.release(20)) == "e@20"
 }
 
 test "a cap can be lifted between batches" {
-  var pacer = five_in_twos()
-  expect names(pacer.release(20)) == "d b"
+  var pacer = example_pacer(largest_batch: 2)
+  expect shown(pacer.release(20)) == "D@3 B@12"
   pacer.set_largest_batch(each(none, some(3), some(Int.max_value())))
-  expect names(pacer.release(40)) == "a c e"
-}
-
-fn sized(flow: u64, stamp: Int, bytes: Size) -> Packet {
-  Packet { flow, stamp, payload: List.filled(bytes, u8(7)) }
-}
-
-// Returns packets by their letters, as in "db". Flow 1 has a, c, d and f, and flow 2 has b and e.
-fn lettered(letters: Str) -> List<Packet> {
-  all = [
-    sized(1, 15, 100),
-    sized(2, 12, 200),
-    sized(1, 15, 300),
-    sized(1, 3, 0),
-    sized(2, 31, 50),
-    sized(1, 55, 10),
-  ]
-  letters.bytes.map(letter => all[letter - 'a'])
-}
-
-fn six_in_two_flows() -> Pacer {
-  var pacer = Pacer.new(10, 100)
-  for queued in lettered("abcdef") { pacer.enqueue(queued, 0) }
-  pacer
+  expect shown(pacer.release(40)) == "A@15 C@15 E@31"
 }
 
 test "a packet comes back with its flow, which doesn't affect the order" {
-  var pacer = six_in_two_flows()
+  var pacer = example_pacer()
   batch = pacer.release(20)
-  expect batch == lettered("dbac")
+  expect shown(batch) == "D@3 B@12 A@15 C@15"
   expect batch.map(sent => sent.flow) == [1, 2, 1, 1]
 }
 
 fn amount(packets: Int, bytes: Int) -> Amount { Amount { packets, bytes } }
 
 test "what's waiting is counted for each flow and in all, until it's released" {
-  var pacer = six_in_two_flows()
+  var pacer = example_pacer()
   expect pacer.waiting_in_all() == amount(6, 660)
   expect pacer.waiting_for(1) == amount(4, 410)
   expect pacer.waiting_for(2) == amount(2, 250)
   expect pacer.waiting_for(9) == amount(0, 0)
-  expect pacer.release(20) == lettered("dbac")
+  expect shown(pacer.release(20)) == "D@3 B@12 A@15 C@15"
   expect pacer.waiting_in_all() == amount(2, 60)
 }
 
@@ -206,7 +207,7 @@ fn Pacer.refusal_counts(self) -> List<Int> {
 }
 
 test "a refusal gives the first reason that applies, and moves the pacer's time" {
-  var pacer = six_in_two_flows()
+  var pacer = example_pacer()
   pacer.set_flow_limit(Limit { packets: 4 })
   pacer.set_pacer_limit(Limit { bytes: 700 })
   expect pacer.enqueue(sized(1, 101, 100), 0) fails BeyondHorizon { .. }
@@ -218,17 +219,17 @@ test "a refusal gives the first reason that applies, and moves the pacer's time"
   expect pacer.enqueue(sized(1, 50, 0), 10) fails FlowFull {}
   expect pacer.release(9) fails ClockWentBack { previous: 10 }
   expect pacer.enqueue(sized(1, 50, 0), 9) fails ClockWentBack { previous: 10 }
-  expect pacer.release(10) == lettered("d")
+  expect shown(pacer.release(10)) == "D@3"
   pacer.enqueue(sized(1, 50, 0), 10)
   expect pacer.refusal_counts() == [1, 2, 1]
 }
 
 test "a limit that's lowered drops nothing, and refuses even an empty packet" {
-  var pacer = six_in_two_flows()
+  var pacer = example_pacer()
   pacer.set_pacer_limit(Limit { bytes: 100 })
   expect pacer.waiting_in_all() == amount(6, 660)
   expect pacer.enqueue(sized(3, 50, 0), 0) fails PacerFull {}
-  expect pacer.release(20) == lettered("dbac")
+  expect shown(pacer.release(20)) == "D@3 B@12 A@15 C@15"
   pacer.enqueue(sized(3, 50, 40), 20)
   expect pacer.enqueue(sized(3, 50, 1), 20) fails PacerFull {}
 }
@@ -246,14 +247,13 @@ test "a limit may be zero, and can be lifted" {
 }
 
 test "a withdrawal takes what a full batch left behind, and the flow can be used again" {
-  var pacer = six_in_two_flows()
-  pacer.set_largest_batch(2)
-  expect pacer.release(20) == lettered("db")
+  var pacer = example_pacer(largest_batch: 2)
+  expect shown(pacer.release(20)) == "D@3 B@12"
   expect pacer.waiting_for(1) == amount(3, 410)
-  expect pacer.withdraw(1) == lettered("acf")
+  expect shown(pacer.withdraw(1)) == "A@15 C@15 F@55"
   expect pacer.next_due() == 40
   pacer.enqueue(packet(31, "g", 1), 20)
-  expect pacer.release(40) == lettered("e") + [packet(31, "g", 1)]
+  expect shown(pacer.release(40)) == "E@31 g/1@31"
 }
 
 test "a withdrawal keeps ties in order, wherever they wait, and makes room at once" {
@@ -262,75 +262,61 @@ test "a withdrawal keeps ties in order, wherever they wait, and makes room at on
   pacer.set_flow_limit(Limit { packets: 5 })
   for name in ["a", "b"] { pacer.enqueue(packet(10, name), 0) }
   pacer.enqueue(packet(10, "x", 1), 0)
-  expect names(pacer.release(10)) == "a"
+  expect shown(pacer.release(10)) == "a@10"
   pacer.enqueue(packet(0, "c"), 10)
 
   // The ring has four slots, so the last three of these are in the one that b was in.
   for (stamp, name) in [(50, "f"), (41, "d"), (41, "e")] { pacer.enqueue(packet(stamp, name), 20) }
   pacer.enqueue(packet(45, "y", 1), 20)
   expect pacer.enqueue(packet(30, "g"), 20) fails FlowFull {}
-  expect names(pacer.withdraw(0)) == "b c d e f"
+  expect shown(pacer.withdraw(0)) == "b@10 c@10 d@41 e@41 f@50"
   pacer.enqueue(packet(30, "g"), 20)
   pacer.set_largest_batch(none)
-  expect names(pacer.release(50)) == "x g y"
-}
-
-fn six_to_postpone() -> Pacer {
-  var pacer = Pacer.new(10, 100)
-  rows = [("a", 1, 15), ("b", 2, 12), ("c", 1, 15), ("d", 1, 3), ("e", 2, 31), ("f", 1, 55)]
-  for (name, flow, stamp) in rows { pacer.enqueue(packet(stamp, name.repeat(10), u64(flow)), 0) }
-  pacer
-}
-
-// Returns each packet's first letter and its stamp, as in "b12 d23".
-fn stamps(batch: [Packet]) -> Text {
-  batch.map(sent => "{Char(sent.payload[0])}{sent.stamp}").join(" ")
+  expect shown(pacer.release(50)) == "x/1@10 g@30 y/1@45"
 }
 
 test "postponed packets go behind other flows' with the same stamp, and can be withdrawn" {
-  var pacer = six_to_postpone()
+  var pacer = example_pacer()
   expect pacer.postpone(1, 16, 0) == 4
-  expect stamps(pacer.release(20)) == "b12 d19"
-  expect stamps(pacer.release(40)) == "e31 a31 c31"
-  expect pacer.withdraw(1) == [packet(71, "ffffffffff", 1)]
+  expect shown(pacer.release(20)) == "B@12 D@19"
+  expect shown(pacer.release(40)) == "E@31 A@31 C@31"
+  expect shown(pacer.withdraw(1)) == "F@71"
   expect pacer.next_due() is none
 }
 
 test "a postponement moves what a full batch left behind, whatever the cap" {
-  var pacer = six_to_postpone()
-  pacer.set_largest_batch(1)
-  expect stamps(pacer.release(20)) == "d3"
+  var pacer = example_pacer(largest_batch: 1)
+  expect shown(pacer.release(20)) == "D@3"
   expect pacer.postpone(2, 25, 20) == 2
   pacer.set_largest_batch(none)
-  expect stamps(pacer.release(20)) == "a15 c15"
+  expect shown(pacer.release(20)) == "A@15 C@15"
   expect pacer.next_due() == 40
-  expect stamps(pacer.release(60)) == "b37 f55 e56"
+  expect shown(pacer.release(60)) == "B@37 F@55 E@56"
 }
 
 test "a postponed stamp that's still before the latest slot end becomes that slot end" {
-  var pacer = six_to_postpone()
+  var pacer = example_pacer()
   expect pacer.postpone(1, 30, 41) == 4
-  expect stamps(pacer.release(41)) == "b12 e31 d40"
+  expect shown(pacer.release(41)) == "B@12 E@31 D@40"
   expect pacer.next_due() == 50
-  expect stamps(pacer.release(50)) == "a45 c45"
+  expect shown(pacer.release(50)) == "A@45 C@45"
   expect pacer.next_due() == 90
 }
 
 test "any other may be a little in the past, unlike a new packet's" {
-  var pacer = six_to_postpone()
+  var pacer = example_pacer()
   expect pacer.postpone(1, 26, 44) == 4
   pacer.enqueue(packet(39, "g", 2), 44)
-  expect stamps(pacer.release(44)) == "b12 e31 d40"
-  expect stamps(pacer.release(50)) == "a41 c41 g44"
+  expect shown(pacer.release(44)) == "B@12 E@31 D@40"
+  expect shown(pacer.release(50)) == "A@41 C@41 g/2@44"
 }
 
 test "a postponed packet that's due at once doesn't overtake what a full batch left behind" {
-  var pacer = six_to_postpone()
-  pacer.set_largest_batch(1)
-  expect stamps(pacer.release(25)) == "d3"
+  var pacer = example_pacer(largest_batch: 1)
+  expect shown(pacer.release(25)) == "D@3"
   expect pacer.postpone(2, 0, 25) == 2
   pacer.set_largest_batch(none)
-  expect stamps(pacer.release(25)) == "a15 c15 b20"
+  expect shown(pacer.release(25)) == "A@15 C@15 B@20"
   expect pacer.next_due() == 40
 }
 
@@ -341,7 +327,7 @@ test "a flow that's postponed by each wake's lateness still leaves" {
     now = (pacer.next_due() else panic("a packet is waiting")) + 1
     expect pacer.postpone(0, 1, now) == 41 - n
     batch = pacer.release(now)
-    expect names(batch) == "{n}"
+    expect batch.map(name_of) == ["{n}"]
     left.push((now, batch[0].stamp))
   }
 
@@ -350,35 +336,35 @@ test "a flow that's postponed by each wake's lateness still leaves" {
 }
 
 test "no limit applies to a postponement, and even an empty one moves the pacer's time" {
-  var pacer = six_to_postpone()
+  var pacer = example_pacer()
   pacer.set_flow_limit(Limit { packets: 1 })
   pacer.set_pacer_limit(each(Limit {}, Limit { packets: 0, bytes: 0 }))
   expect pacer.postpone(1, 5, 0) == 4
   expect pacer.postpone(9, each(5, Int.max_value()), 10) == 0
   expect pacer.postpone(1, 5, 9) fails ClockWentBack { previous: 10 }
   expect pacer.refusal_counts() == [0, 0, 0]
-  expect stamps(pacer.release(20)) == "d8 b12 a20 c20"
+  expect shown(pacer.release(20)) == "D@8 B@12 A@20 C@20"
 }
 
 test "a delay of zero follows the same rules" {
-  var pacer = six_to_postpone()
+  var pacer = example_pacer()
   pacer.enqueue(packet(55, "g", 2), 0)
   expect pacer.postpone(1, 0, 20) == 4
-  expect stamps(pacer.release(20)) == "b12 d20 a20 c20"
-  expect stamps(pacer.release(60)) == "e31 g55 f55"
+  expect shown(pacer.release(20)) == "B@12 D@20 A@20 C@20"
+  expect shown(pacer.release(60)) == "E@31 g/2@55 F@55"
 }
 
 test "a flow can be postponed up to the horizon, which is counted from the call's time" {
-  var pacer = six_to_postpone()
+  var pacer = example_pacer()
   now = each(0, 7, 60)
   expect pacer.postpone(1, 45 + now, now) == 4
-  expect stamps(pacer.release(99 + now)) == "b12 e31 d{48 + now} a{60 + now} c{60 + now}"
-  expect stamps(pacer.release(109 + now)) == "f{100 + now}"
+  expect shown(pacer.release(99 + now)) == "B@12 E@31 D@{48 + now} A@{60 + now} C@{60 + now}"
+  expect shown(pacer.release(109 + now)) == "F@{100 + now}"
 }
 
-// By the time of the call, f is still ahead, is overdue, or was left behind by a full batch.
+// By the time of the call, F is still ahead, is overdue, or was left behind by a full batch.
 test "if one packet would be beyond the horizon, none moves, even among its ties" {
-  var pacer = six_to_postpone()
+  var pacer = example_pacer()
   for (stamp, name) in [(15, "g"), (55, "h")] { pacer.enqueue(packet(stamp, name, 2), 0) }
   (now, is_left_behind) = each((7, false), (60, false), (60, true))
   var left = List<Packet>()
@@ -391,11 +377,11 @@ test "if one packet would be beyond the horizon, none moves, even among its ties
   expect pacer.postpone(1, each(46 + now, Int.max_value()), now) fails BeyondHorizon { .. }
   expect pacer.release(now - 1) fails ClockWentBack { .. }
   expect pacer.refusal_counts() == [0, 0, 0]
-  expect stamps(left + pacer.release(60)) == "d3 b12 a15 c15 g15 e31 f55 h55"
+  expect shown(left + pacer.release(60)) == "D@3 B@12 A@15 C@15 g/2@15 E@31 F@55 h/2@55"
 }
 
 test "another flow's later stamp in the same slot doesn't stop a postponement" {
-  var pacer = six_to_postpone()
+  var pacer = example_pacer()
   pacer.enqueue(packet(59, "g", 2), 0)
   now = each(0, 60)
   expect pacer.postpone(1, 45 + now, now) == 4
@@ -410,24 +396,25 @@ test "nothing is postponed into a slot that would end after the clock's last tim
   expect pacer.postpone(0, 1, last_end + 1) fails BeyondHorizon { .. }
   expect pacer.postpone(0, 0, last_end + 1) == 1
   expect pacer.postpone(1, 0, last_end + 1) == 0
-  expect pacer.release(1 << 62) == [packet(last_end, "a")]
+  expect shown(pacer.release(1 << 62)) == "a@{last_end}"
 }
 
 test "a crowded slot keeps its order through a full batch, a postponement and a withdrawal" {
+  queued = List.filled_by(40, n => packet(20 - n % 10, "{n}", u64(n % 4)))
   var pacer = Pacer.new(10, 100)
-  for n in 0..40 { pacer.enqueue(packet(20 - n % 10, "{n}", u64(n % 4)), 0) }
+  for offered in queued { pacer.enqueue(offered, 0) }
   pacer.set_largest_batch(5)
-  expect names(pacer.release(25)) == "9 19 29 39 8"
+  expect pacer.release(25) == [9, 19, 29, 39, 8].map(n => queued[n])
   expect pacer.postpone(2, 3, 25) == 10
-  expect names(pacer.withdraw(0)) == "28 16 36 4 24 12 32 0 20"
+  expect pacer.withdraw(0) == [28, 16, 36, 4, 24, 12, 32, 0, 20].map(n => queued[n])
 
   pacer.set_largest_batch(none)
   batch = pacer.release(25)
-  expect names(batch[..16]) == "7 17 27 37 5 15 25 35 3 13 23 33 1 11 21 31"
-  expect batch[16..] == [18, 38, 6, 26, 14, 34].map(n => packet(20, "{n}", 2))
+  expect batch[..16]
+    == [7, 17, 27, 37, 5, 15, 25, 35, 3, 13, 23, 33, 1, 11, 21, 31].map(n => queued[n])
+  expect shown(batch[16..]) == "18/2@20 38/2@20 6/2@20 26/2@20 14/2@20 34/2@20"
   expect pacer.next_due() == 30
-  expect pacer.release(30)
-    == [packet(21, "2", 2), packet(21, "22", 2), packet(23, "10", 2), packet(23, "30", 2)]
+  expect shown(pacer.release(30)) == "2/2@21 22/2@21 10/2@23 30/2@23"
 }
 
 test "with a horizon of zero, a flow can be postponed up to the present" {
@@ -437,7 +424,7 @@ test "with a horizon of zero, a flow can be postponed up to the present" {
   expect pacer.postpone(0, 1, 7) fails BeyondHorizon { latest: 7 }
   expect pacer.next_due() == 10
   expect pacer.postpone(0, 0, 25) == 1
-  expect stamps(pacer.release(25)) == "a20"
+  expect shown(pacer.release(25)) == "a@20"
   expect pacer.refusal_counts() == [0, 0, 0]
 }
 
@@ -449,9 +436,9 @@ test "a flow that's spread over many turns of the wheel is postponed as a whole"
   pacer.enqueue(packet(215, "c", 1), 200)
   expect pacer.postpone(1, 11, 205) fails BeyondHorizon { latest: 225 }
   expect pacer.postpone(1, 10, 205) == 3
-  expect stamps(pacer.release(205)) == "x112 a200 b200"
+  expect shown(pacer.release(205)) == "x/2@112 a/1@200 b/1@200"
   expect pacer.next_due() == 230
-  expect stamps(pacer.release(230)) == "c225"
+  expect shown(pacer.release(230)) == "c/1@225"
 }
 
 type SmallFlow = u64 where it <= 2
@@ -612,44 +599,44 @@ fn two_far_apart() -> Pacer {
 
 test "an idle pacer sleeps once for each occupied slot" with SenderClock = FakeClock {} {
   var pacer = two_far_apart()
-  expect names(pacer.next_batch()) == "a"
-  expect names(pacer.next_batch()) == "b"
+  expect shown(pacer.next_batch()) == "a@41"
+  expect shown(pacer.next_batch()) == "b@9995"
   expect pacer.next_batch() == []
   expect SenderClock.sleep_until.calls.map(call => call.args.time) == [50, 10_000]
 }
 
 test "it doesn't sleep if a batch is due" with SenderClock = FakeClock { time: 50 } {
   var pacer = two_far_apart()
-  expect names(pacer.next_batch()) == "a"
+  expect shown(pacer.next_batch()) == "a@41"
   expect SenderClock.sleep_until never called
 }
 
 test "nor for what a full batch left over" with SenderClock = FakeClock { time: 20 } {
-  var pacer = five_in_twos()
-  expect names(pacer.next_batch()) == "d b"
-  expect names(pacer.next_batch()) == "a c"
+  var pacer = example_pacer(largest_batch: 2)
+  expect shown(pacer.next_batch()) == "D@3 B@12"
+  expect shown(pacer.next_batch()) == "A@15 C@15"
   expect SenderClock.sleep_until never called
-  expect names(pacer.next_batch()) == "e"
+  expect shown(pacer.next_batch()) == "E@31"
   expect SenderClock.sleep_until.calls.map(call => call.args.time) == [40]
 }
 
 test "it isn't woken for packets that were withdrawn" with SenderClock = FakeClock {} {
-  var pacer = six_in_two_flows()
-  expect pacer.withdraw(1) == lettered("dacf")
+  var pacer = example_pacer()
+  expect shown(pacer.withdraw(1)) == "D@3 A@15 C@15 F@55"
   expect pacer.withdraw(1) == []
-  expect pacer.next_batch() == lettered("b")
+  expect shown(pacer.next_batch()) == "B@12"
   expect SenderClock.sleep_until.calls.map(call => call.args.time) == [20]
-  expect pacer.next_batch() == lettered("e")
+  expect shown(pacer.next_batch()) == "E@31"
   expect SenderClock.sleep_until.calls.map(call => call.args.time) == [20, 40]
   expect pacer.next_due() is none
 }
 
 test "it's only woken for the new stamps of a postponed flow" with SenderClock = FakeClock {} {
-  var pacer = six_to_postpone()
+  var pacer = example_pacer()
   expect pacer.postpone(1, 20, 0) == 4
-  expect pacer.waiting_in_all() == amount(6, 60) and pacer.waiting_for(1) == amount(4, 40)
-  for expected in ["b12", "d23", "e31 a35 c35", "f75"] {
-    expect stamps(pacer.next_batch()) == expected
+  expect pacer.waiting_in_all() == amount(6, 660) and pacer.waiting_for(1) == amount(4, 410)
+  for expected in ["B@12", "D@23", "E@31 A@35 C@35", "F@75"] {
+    expect shown(pacer.next_batch()) == expected
   }
 
   expect SenderClock.sleep_until.calls.map(call => call.args.time) == [20, 30, 40, 80]
@@ -657,20 +644,20 @@ test "it's only woken for the new stamps of a postponed flow" with SenderClock =
 
 test "after waking early it sleeps again" with SenderClock = FakeClock { errors: [-1, -30] } {
   var pacer = two_far_apart()
-  expect names(pacer.next_batch()) == "a"
+  expect shown(pacer.next_batch()) == "a@41"
   expect SenderClock.time == 50 and SenderClock.sleep_until.calls.size == 3
 }
 
 test "after waking late it releases all that's due"
     with SenderClock = FakeClock { errors: [9950] } {
   var pacer = two_far_apart()
-  expect names(pacer.next_batch()) == "a b"
+  expect shown(pacer.next_batch()) == "a@41 b@9995"
 }
 
 test "it waits for a clock that went back to catch up" with SenderClock = FakeClock { time: 30 } {
   var pacer = two_far_apart()
   pacer.enqueue(packet(0, "now"), 60)
-  expect names(pacer.next_batch()) == "a now"
+  expect shown(pacer.next_batch()) == "a@41 now@60"
   expect SenderClock.time == 60
 }
 
@@ -678,7 +665,7 @@ test "an overdue packet also waits for a clock that went back"
     with SenderClock = FakeClock { time: 30 } {
   var pacer = two_far_apart()
   pacer.enqueue(packet(100, "c"), 75)
-  expect names(pacer.next_batch()) == "a"
+  expect shown(pacer.next_batch()) == "a@41"
   expect SenderClock.sleep_until.calls.map(call => call.args.time) == [75]
 }
 
@@ -686,7 +673,7 @@ test "a wait that's cut off loses nothing" with SenderClock = FakeClock {} {
   var pacer = two_far_apart()
   SenderClock.sleep_until.answer_next(each(:canceled, :timed_out, :malformed))
   expect pacer.next_batch() fails NoAnswer {}
-  expect names(pacer.next_batch()) == "a"
+  expect shown(pacer.next_batch()) == "a@41"
 }
 
 test "nor does one that's cut off after an early wake" with SenderClock = FakeClock {} {
@@ -695,7 +682,7 @@ test "nor does one that's cut off after an early wake" with SenderClock = FakeCl
   SenderClock.sleep_until.answer_next(each(:canceled, :timed_out, :malformed))
   expect pacer.next_batch() fails NoAnswer {}
   expect SenderClock.sleep_until.calls.size == 2
-  expect pacer.release(10_000) == [packet(41, "a"), packet(9995, "b")]
+  expect shown(pacer.release(10_000)) == "a@41 b@9995"
 }
 
 test "a history records what was accepted and handed back"
@@ -717,9 +704,9 @@ test "a history records what was accepted and handed back"
 
   history.next_batch()
   expect history.is_drained()
-  expect history.accepted == [packet(50, "c"), packet(20, "a"), packet(20, "w", 1), packet(25, "b")]
-  expect names(history.handed_back) == "w a b c"
-  expect history.released == [packet(20, "a"), packet(25, "b"), packet(50, "c")]
+  expect shown(history.accepted) == "c@50 a@20 w/1@20 b@25"
+  expect shown(history.handed_back) == "w/1@20 a@20 b@25 c@50"
+  expect shown(history.released) == "a@20 b@25 c@50"
 }
 
 test "a history records a postponed packet as handed back, and accepted again" {
@@ -730,7 +717,7 @@ test "a history records a postponed packet as handed back, and accepted again" {
   history.postpone(1, 10, 0)
   history.release(30)
   expect history.is_drained()
-  expect stamps(history.accepted) == "a20 b30 a30"
-  expect stamps(history.handed_back) == "a20 b30 a30"
-  expect stamps(history.released) == "b30 a30"
+  expect shown(history.accepted) == "a/1@20 b/2@30 a/1@30"
+  expect shown(history.handed_back) == "a/1@20 b/2@30 a/1@30"
+  expect shown(history.released) == "b/2@30 a/1@30"
 }
