@@ -456,7 +456,7 @@ type Action =
   | pass(u8)
   | pass_one
   | collect
-  | cap(SmallBatch?)
+  | set_largest_batch(SmallBatch?)
   | limit_flows(SmallLimit)
   | limit_pacer(SmallLimit)
   | withdraw(SmallFlow)
@@ -471,91 +471,115 @@ fn is_over(limit: Limit, packets: [Packet]) -> Bool {
   total.packets > (limit.packets else total.packets) or total.bytes > (limit.bytes else total.bytes)
 }
 
-// The model is one list, in the order that its packets should leave.
+// What a pacer should do, said with one list. Each `check_` method makes a call on a real pacer,
+// expects the answer that the list gives, and changes the list to match.
+type Model {
+  width: SmallWidth,
+  horizon: u8,
+  packets: List<Packet> = [],  // These are in the order that they should leave.
+  latest_call: Int = 0,
+  largest_batch: Int? = none,
+  flow_limit: Limit = Limit {},
+  pacer_limit: Limit = Limit {},
+  beyond_horizon: Int = 0,
+  flow_full: Int = 0,
+  pacer_full: Int = 0,
+}
+
+fn Model.packets_of(self, flow: u64) -> List<Packet> {
+  @packets.filter(waiting => waiting.flow == flow)
+}
+
+fn Model.insert(edit self, queued: Packet) {
+  @packets.insert(@packets.count(other => other.stamp <= queued.stamp), queued)
+}
+
+fn Model.check_enqueue(edit self, edit pacer: Pacer, offered: Packet, now: Int) {
+  @latest_call = now
+  if offered.stamp - now > @horizon {
+    expect pacer.enqueue(offered, now) fails BeyondHorizon { .. }
+    @beyond_horizon += 1
+  } else if is_over(@flow_limit, @packets_of(offered.flow) + [offered]) {
+    expect pacer.enqueue(offered, now) fails FlowFull {}
+    @flow_full += 1
+  } else if is_over(@pacer_limit, @packets + [offered]) {
+    expect pacer.enqueue(offered, now) fails PacerFull {}
+    @pacer_full += 1
+  } else {
+    pacer.enqueue(offered, now)
+    @insert(Packet { ..offered, stamp: max(offered.stamp, now) })
+  }
+}
+
+fn Model.check_release(edit self, edit pacer: Pacer, now: Int) {
+  @latest_call = now
+  batch = pacer.release(now)
+  due = @packets.filter(waiting => waiting.stamp.round_up(@width) <= now)
+  expect batch == due.first_items(@largest_batch else due.size)
+  @packets.remove_range(0, batch.size)
+  expect batch.all(sent => sent.stamp <= now)
+  if @largest_batch != batch.size { expect @packets.all(waiting => now - waiting.stamp < @width) }
+}
+
+fn Model.check_withdraw(edit self, edit pacer: Pacer, flow: u64) {
+  expect pacer.withdraw(flow) == @packets_of(flow)
+  @packets.retain(waiting => waiting.flow != flow)
+}
+
+fn Model.check_postpone(edit self, edit pacer: Pacer, flow: u64, delay: Int, now: Int) {
+  @latest_call = now
+  slot_end = now / @width * @width
+  moved = @packets_of(flow)
+    .map(waiting => Packet { ..waiting, stamp: max(waiting.stamp + delay, slot_end) })
+  if moved.any(later => later.stamp - now > @horizon) {
+    expect pacer.postpone(flow, delay, now) fails BeyondHorizon { .. }
+  } else {
+    expect pacer.postpone(flow, delay, now) == moved.size
+    @packets.retain(waiting => waiting.flow != flow)
+    for later in moved { @insert(later) }
+  }
+}
+
+fn Model.check_queries(self, pacer: Pacer) {
+  expect pacer.waiting_in_all() == amount_of(@packets)
+  for flow in u64(0)..3 {
+    expect pacer.waiting_for(flow) == amount_of(@packets_of(flow))
+  }
+
+  expect pacer.refusal_counts() == [@beyond_horizon, @flow_full, @pacer_full]
+  expect pacer.next_due()
+    == @packets.first().map(first => max(first.stamp.round_up(@width), @latest_call))
+}
+
 fn compare_with_sorted_list(width: SmallWidth, horizon: u8, actions: [Action]) {
-  var pacer = Pacer.new(width, horizon), model = List<Packet>()
-  var now = 0, stamp = 0, refused = 0, flow_full = 0, pacer_full = 0, latest_call = 0
-  var flow_limit = Limit {}, pacer_limit = Limit {}
-  var largest: Int? = none
+  var pacer = Pacer.new(width, horizon), model = Model { width, horizon }
+  var now = 0, stamp = 0
   for number, action in actions {
     match action {
       :pass(time) => now += time
       :pass_one => now += 1
-      :cap(packets) => {
+      :set_largest_batch(packets) => {
+        model.largest_batch = packets
         pacer.set_largest_batch(packets)
-        largest = packets
       }
       :limit_flows(limit) => {
-        flow_limit = Limit { packets: limit.packets, bytes: limit.bytes }
-        pacer.set_flow_limit(flow_limit)
+        model.flow_limit = Limit { packets: limit.packets, bytes: limit.bytes }
+        pacer.set_flow_limit(model.flow_limit)
       }
       :limit_pacer(limit) => {
-        pacer_limit = Limit { packets: limit.packets, bytes: limit.bytes }
-        pacer.set_pacer_limit(pacer_limit)
+        model.pacer_limit = Limit { packets: limit.packets, bytes: limit.bytes }
+        pacer.set_pacer_limit(model.pacer_limit)
       }
       :queue(flow, _) | :queue_tie(flow) => {
         if action is :queue(_, lead) { stamp = now + lead }
-        offered = packet(stamp, "{number}", flow)
-        if stamp - now > horizon {
-          expect pacer.enqueue(offered, now) fails BeyondHorizon { .. }
-          refused += 1
-        } else if is_over(flow_limit, model.filter(waiting => waiting.flow == flow) + [offered]) {
-          expect pacer.enqueue(offered, now) fails FlowFull {}
-          flow_full += 1
-        } else if is_over(pacer_limit, model + [offered]) {
-          expect pacer.enqueue(offered, now) fails PacerFull {}
-          pacer_full += 1
-        } else {
-          pacer.enqueue(offered, now)
-          meant = max(stamp, now)
-          model.insert(model.count(other => other.stamp <= meant), Packet {
-            ..offered,
-            stamp: meant,
-          })
-        }
-
-        latest_call = now
+        model.check_enqueue(edit pacer, packet(stamp, "{number}", flow), now)
       }
-      :withdraw(flow) => {
-        expect pacer.withdraw(flow) == model.filter(waiting => waiting.flow == flow)
-        model.retain(waiting => waiting.flow != flow)
-      }
-      :postpone(flow, delay) => {
-        slot_end = now / width * width
-        moved = model
-          .filter(waiting => waiting.flow == flow)
-          .map(waiting => Packet { ..waiting, stamp: max(waiting.stamp + delay, slot_end) })
-        if moved.any(waiting => waiting.stamp - now > horizon) {
-          expect pacer.postpone(flow, delay, now) fails BeyondHorizon { .. }
-        } else {
-          expect pacer.postpone(flow, delay, now) == moved.size
-          model.retain(waiting => waiting.flow != flow)
-          for later in moved {
-            model.insert(model.count(other => other.stamp <= later.stamp), later)
-          }
-        }
-
-        latest_call = now
-      }
-      :collect => {
-        batch = pacer.release(now)
-        due = model.filter(waiting => waiting.stamp.round_up(width) <= now)
-        expect batch == due.first_items(largest else due.size)
-        model.remove_range(0, batch.size)
-        expect batch.all(sent => sent.stamp <= now)
-        if largest != batch.size { expect model.all(waiting => now - waiting.stamp < width) }
-        latest_call = now
-      }
+      :collect => model.check_release(edit pacer, now)
+      :withdraw(flow) => model.check_withdraw(edit pacer, flow)
+      :postpone(flow, delay) => model.check_postpone(edit pacer, flow, delay, now)
     }
 
-    expect pacer.waiting_in_all() == amount_of(model)
-    for flow in u64(0)..3 {
-      expect pacer.waiting_for(flow) == amount_of(model.filter(waiting => waiting.flow == flow))
-    }
-
-    expect pacer.refusal_counts() == [refused, flow_full, pacer_full]
-    expect pacer.next_due()
-      == model.first().map(first => max(first.stamp.round_up(width), latest_call))
+    model.check_queries(pacer)
   }
 }
 
