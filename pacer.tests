@@ -154,7 +154,7 @@ test "a packet that's queued between batches overtakes nothing" {
   expect pacer.next_due() is none
 }
 
-test "nor does one with the same stamp as a packet that was left over" {
+test "a new packet goes behind those with its stamp that a full batch left over" {
   var pacer = Pacer.new(10, 100)
   pacer.set_largest_batch(2)
   for name in ["a", "b", "c"] { pacer.enqueue(packet(20, name), 0) }
@@ -164,7 +164,7 @@ test "nor does one with the same stamp as a packet that was left over" {
   expect shown(pacer.release(20)) == "e@20"
 }
 
-test "a cap can be lifted between batches" {
+test "the largest batch can be raised or lifted between batches" {
   var pacer = example_pacer(largest_batch: 2)
   expect shown(pacer.release(20)) == "D@3 B@12"
   pacer.set_largest_batch(each(none, some(3), some(Int.max_value())))
@@ -284,7 +284,7 @@ test "postponed packets go behind other flows' with the same stamp, and can be w
   expect pacer.next_due() is none
 }
 
-test "a postponement moves what a full batch left behind, whatever the cap" {
+test "a postponement moves what a full batch left behind, whatever the largest batch" {
   var pacer = example_pacer(largest_batch: 1)
   expect shown(pacer.release(20)) == "D@3"
   expect pacer.postpone(2, 25, 20) == 2
@@ -303,7 +303,7 @@ test "a postponed stamp that's still before the latest slot end becomes that slo
   expect pacer.next_due() == 90
 }
 
-test "any other may be a little in the past, unlike a new packet's" {
+test "a postponed stamp may be a little in the past, unlike a new packet's" {
   var pacer = example_pacer()
   expect pacer.postpone(1, 26, 44) == 4
   pacer.enqueue(packet(39, "g", 2), 44)
@@ -346,7 +346,7 @@ test "no limit applies to a postponement, and even an empty one moves the pacer'
   expect shown(pacer.release(20)) == "D@8 B@12 A@20 C@20"
 }
 
-test "a delay of zero follows the same rules" {
+test "a delay of zero brings overdue stamps forward, and puts the flow behind its ties" {
   var pacer = example_pacer()
   pacer.enqueue(packet(55, "g", 2), 0)
   expect pacer.postpone(1, 0, 20) == 4
@@ -363,7 +363,7 @@ test "a flow can be postponed up to the horizon, which is counted from the call'
 }
 
 // By the time of the call, F is still ahead, is overdue, or was left behind by a full batch.
-test "if one packet would be beyond the horizon, none moves, even among its ties" {
+test "a postponement that fails at the horizon moves no packet, even among its ties" {
   var pacer = example_pacer()
   for (stamp, name) in [(15, "g"), (55, "h")] { pacer.enqueue(packet(stamp, name, 2), 0) }
   (now, is_left_behind) = each((7, false), (60, false), (60, true))
@@ -588,7 +588,7 @@ test "a pacer agrees with a sorted list" (width: SmallWidth, horizon: u8, action
 }
 
 // Each packet that's queued brings 35 more, of all three flows, with stamps close to its own.
-test "so does one whose slots are crowded" (width: SmallWidth, actions: [Action; 16]) {
+test "a crowded pacer agrees with a sorted list" (width: SmallWidth, actions: [Action; 16]) {
   set_time_limit(120s)  // The model is slow.
 
   var crowded = List<Action>()
@@ -629,13 +629,14 @@ test "an idle pacer sleeps once for each occupied slot" with SenderClock = FakeC
   expect SenderClock.sleep_until.calls.map(call => call.args.time) == [50, 10_000]
 }
 
-test "it doesn't sleep if a batch is due" with SenderClock = FakeClock { time: 50 } {
+test "a pacer doesn't sleep if a batch is due" with SenderClock = FakeClock { time: 50 } {
   var pacer = two_far_apart()
   expect shown(pacer.next_batch()) == "a@41"
   expect SenderClock.sleep_until never called
 }
 
-test "nor for what a full batch left over" with SenderClock = FakeClock { time: 20 } {
+test "a pacer doesn't sleep for what a full batch left over"
+    with SenderClock = FakeClock { time: 20 } {
   var pacer = example_pacer(largest_batch: 2)
   expect shown(pacer.next_batch()) == "D@3 B@12"
   expect shown(pacer.next_batch()) == "A@15 C@15"
@@ -644,7 +645,7 @@ test "nor for what a full batch left over" with SenderClock = FakeClock { time: 
   expect SenderClock.sleep_until.calls.map(call => call.args.time) == [40]
 }
 
-test "it isn't woken for packets that were withdrawn" with SenderClock = FakeClock {} {
+test "a pacer isn't woken for packets that were withdrawn" with SenderClock = FakeClock {} {
   var pacer = example_pacer()
   expect shown(pacer.withdraw(1)) == "D@3 A@15 C@15 F@55"
   expect pacer.withdraw(1) == []
@@ -655,7 +656,7 @@ test "it isn't woken for packets that were withdrawn" with SenderClock = FakeClo
   expect pacer.next_due() is none
 }
 
-test "it's only woken for the new stamps of a postponed flow" with SenderClock = FakeClock {} {
+test "a pacer is only woken for a postponed flow's new stamps" with SenderClock = FakeClock {} {
   var pacer = example_pacer()
   expect pacer.postpone(1, 20, 0) == 4
   expect pacer.waiting_in_all() == amount(6, 660) and pacer.waiting_for(1) == amount(4, 410)
@@ -666,26 +667,27 @@ test "it's only woken for the new stamps of a postponed flow" with SenderClock =
   expect SenderClock.sleep_until.calls.map(call => call.args.time) == [20, 30, 40, 80]
 }
 
-test "after waking early it sleeps again" with SenderClock = FakeClock { errors: [-1, -30] } {
+test "a pacer that wakes early sleeps again" with SenderClock = FakeClock { errors: [-1, -30] } {
   var pacer = two_far_apart()
   expect shown(pacer.next_batch()) == "a@41"
   expect SenderClock.time == 50 and SenderClock.sleep_until.calls.size == 3
 }
 
-test "after waking late it releases all that's due"
+test "a pacer that wakes late releases all that's due"
     with SenderClock = FakeClock { errors: [9950] } {
   var pacer = two_far_apart()
   expect shown(pacer.next_batch()) == "a@41 b@9995"
 }
 
-test "it waits for a clock that went back to catch up" with SenderClock = FakeClock { time: 30 } {
+test "a pacer waits for a clock that went back to catch up"
+    with SenderClock = FakeClock { time: 30 } {
   var pacer = two_far_apart()
   pacer.enqueue(packet(0, "now"), 60)
   expect shown(pacer.next_batch()) == "a@41 now@60"
   expect SenderClock.time == 60
 }
 
-test "an overdue packet also waits for a clock that went back"
+test "even an overdue packet waits for a clock that went back"
     with SenderClock = FakeClock { time: 30 } {
   var pacer = two_far_apart()
   pacer.enqueue(packet(100, "c"), 75)
@@ -700,7 +702,7 @@ test "a wait that's cut off loses nothing" with SenderClock = FakeClock {} {
   expect shown(pacer.next_batch()) == "a@41"
 }
 
-test "nor does one that's cut off after an early wake" with SenderClock = FakeClock {} {
+test "a wait that's cut off after an early wake loses nothing" with SenderClock = FakeClock {} {
   var pacer = two_far_apart()
   SenderClock.sleep_until.answer_next(:woke)
   SenderClock.sleep_until.answer_next(each(:canceled, :timed_out, :malformed))

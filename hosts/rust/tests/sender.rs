@@ -44,7 +44,7 @@ fn a_refused_packet_does_not_use_up_its_turn() {
 }
 
 #[test]
-fn nor_does_one_that_is_refused_for_room() {
+fn a_packet_that_is_refused_for_room_does_not_use_up_its_turn() {
     let mut sender = sender::<SimulatedClock>(10, 1000);
     sender.pacer.set_flow_limit(&Limit { packets: Some(2), bytes: None }).unwrap();
     sender.pacer.set_pacer_limit(&Limit { packets: None, bytes: Some(3) }).unwrap();
@@ -225,7 +225,7 @@ fn a_sender_that_has_fallen_behind_still_writes_what_is_due() {
 
 // The wake for 10 comes at 35, after the time to run until.
 #[test]
-fn a_late_wake_writes_all_that_is_due_whatever_the_cap() {
+fn a_late_wake_writes_all_that_is_due_whatever_the_largest_batch() {
     for largest in [None, Some(1), Some(2), Some(5)] {
         let mut sender = sender::<ScriptedClock>(10, 1000);
         sender.pacer.set_largest_batch(largest).unwrap();
