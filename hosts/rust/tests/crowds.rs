@@ -2,16 +2,12 @@
 //! processor time, since nothing waits. To see the timings, pass `--nocapture`.
 mod common;
 
-use common::processor_time;
+use common::{packet, processor_time};
 use std::time::Duration;
 use stet_pacer::{Pacer, Packet};
 
 const MILLISECOND: i64 = 1_000_000;
 const FLOWS: u64 = 100_000;
-
-fn packet(flow: u64, stamp: i64) -> Packet {
-    Packet { flow, stamp, payload: vec![flow as u8; 100] }
-}
 
 /// Gives `run` a function that fails once it has taken five seconds, so a slow one ends early.
 fn within_five_seconds(name: &str, run: impl FnOnce(&dyn Fn())) {
@@ -31,8 +27,19 @@ fn pacer_with(horizon: i64, packets_of: fn(u64) -> [Packet; 4]) -> Pacer {
     pacer
 }
 
+/// Returns each flow's first packet, then each one's second and so on, with `delay` added.
+fn in_order(
+    packets_of: fn(u64) -> [Packet; 4],
+    flows: impl Iterator<Item = u64> + Clone,
+    delay: i64,
+) -> impl Iterator<Item = Packet> {
+    let packets =
+        (0..4).flat_map(move |k| flows.clone().map(move |flow| packets_of(flow)[k].clone()));
+    packets.map(move |packet| Packet { stamp: packet.stamp + delay, ..packet })
+}
+
 fn tied(flow: u64) -> [Packet; 4] {
-    [10, 20, 30, 40].map(|time| packet(flow, time * MILLISECOND))
+    [10, 20, 30, 40].map(|time| packet(flow, time * MILLISECOND, &[flow as u8; 100]))
 }
 
 #[test]
@@ -43,9 +50,7 @@ fn flows_that_share_their_stamps_are_postponed() {
             assert_eq!(pacer.postpone(flow, 5 * MILLISECOND, 0).unwrap(), 4);
             check_time();
         }
-        let expected = [15, 25, 35, 45]
-            .into_iter()
-            .flat_map(|time| (0..FLOWS).rev().map(move |flow| packet(flow, time * MILLISECOND)));
+        let expected = in_order(tied, (0..FLOWS).rev(), 5 * MILLISECOND);
         assert!(pacer.release(45 * MILLISECOND).unwrap().into_iter().eq(expected));
     });
 }
@@ -58,15 +63,14 @@ fn flows_that_share_their_stamps_are_withdrawn() {
             assert_eq!(pacer.withdraw(flow).unwrap(), tied(flow));
             check_time();
         }
-        let expected = [10, 20, 30, 40].into_iter().flat_map(|time| {
-            (1..FLOWS).step_by(2).map(move |flow| packet(flow, time * MILLISECOND))
-        });
+        let expected = in_order(tied, (1..FLOWS).step_by(2), 0);
         assert!(pacer.release(40 * MILLISECOND).unwrap().into_iter().eq(expected));
     });
 }
 
 fn spread(flow: u64) -> [Packet; 4] {
-    [0, 1, 2, 3].map(|k| packet(flow, k * 100 * MILLISECOND + flow as i64 * 1000))
+    [0, 1, 2, 3]
+        .map(|k| packet(flow, k * 100 * MILLISECOND + flow as i64 * 1000, &[flow as u8; 100]))
 }
 
 #[test]
@@ -77,8 +81,8 @@ fn every_flow_is_postponed_after_a_hold_up() {
             assert_eq!(pacer.postpone(flow, hold_up, hold_up).unwrap(), 4);
             check_time();
         }
-        assert_eq!(pacer.release(hold_up).unwrap(), [packet(0, hold_up)]);
-        let expected = (1..4 * FLOWS).map(|n| packet(n % FLOWS, hold_up + n as i64 * 1000));
+        let mut expected = in_order(spread, 0..FLOWS, hold_up);
+        assert_eq!(pacer.release(hold_up).unwrap(), [expected.next().unwrap()]);
         assert!(pacer.release(2 * hold_up).unwrap().into_iter().eq(expected));
     });
 }
@@ -88,7 +92,7 @@ fn every_flow_is_withdrawn_from_what_a_full_batch_left_behind() {
     within_five_seconds("withdrawing overdue flows", |check_time| {
         let mut pacer = pacer_with(1000 * MILLISECOND, spread);
         pacer.set_largest_batch(Some(1)).unwrap();
-        assert_eq!(pacer.release(400 * MILLISECOND).unwrap(), [packet(0, 0)]);
+        assert_eq!(pacer.release(400 * MILLISECOND).unwrap(), spread(0)[..1]);
         for flow in 0..FLOWS {
             assert_eq!(pacer.withdraw(flow).unwrap(), spread(flow)[usize::from(flow == 0)..]);
             check_time();
@@ -130,11 +134,10 @@ struct Shape {
 fn time_among(others: u64, shape: Shape, call: Call) -> Duration {
     let mut pacer = Pacer::new(shape.width, 2 * SPAN).unwrap();
     let stamp = |n: u64| SPAN - n as i64 * 7919 % shape.stamps * (SPAN / shape.stamps);
-    let other =
-        |n| Packet { flow: SMALL_FLOWS + n % shape.flows, stamp: stamp(n), payload: vec![] };
+    let other = |n| packet(SMALL_FLOWS + n % shape.flows, stamp(n), &[]);
     let between = others / (4 * SMALL_FLOWS);
     for n in 0..4 * SMALL_FLOWS {
-        pacer.enqueue(&packet(n % SMALL_FLOWS, stamp(n)), 0).unwrap();
+        pacer.enqueue(&packet(n % SMALL_FLOWS, stamp(n), &[0; 100]), 0).unwrap();
         (n * between..(n + 1) * between).for_each(|n| pacer.enqueue(&other(n), 0).unwrap());
     }
 

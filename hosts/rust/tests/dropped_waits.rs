@@ -1,23 +1,19 @@
 //! Drops a wait at each point where it can be pending, in the pacer and in the sender.
 mod common;
 
-use common::{poll_once, send_all, sender, writes, ScriptedClock, Sleep};
+use common::{packet, poll_once, send_all, sender, writes, ScriptedClock, Sleep};
 use sender::Flow;
 use std::future::Future;
 use std::pin::pin;
 use std::sync::atomic::{AtomicUsize, Ordering::Relaxed};
 use std::sync::Arc;
 use std::task::{Context, Poll, Wake, Waker};
-use stet_pacer::{stet::block_on, Pacer, Packet};
-
-fn packet(stamp: i64, name: u8) -> Packet {
-    Packet { flow: 1, stamp, payload: vec![name] }
-}
+use stet_pacer::{stet::block_on, Pacer};
 
 /// Returns a pacer whose first batch is due at 500, and a clock whose next sleeps are pending.
 fn pacer_and_clock(pending_sleeps: usize) -> (Pacer, ScriptedClock) {
     let (mut pacer, clock) = (Pacer::new(10, 1000).unwrap(), ScriptedClock::default());
-    for packet in [packet(495, b'a'), packet(495, b'b'), packet(700, b'c')] {
+    for packet in [packet(1, 495, b"a"), packet(1, 495, b"b"), packet(1, 700, b"c")] {
         pacer.enqueue(&packet, 0).unwrap();
     }
     clock.sleeps.borrow_mut().extend(vec![Sleep::Waits; pending_sleeps]);
@@ -27,13 +23,13 @@ fn pacer_and_clock(pending_sleeps: usize) -> (Pacer, ScriptedClock) {
 /// Checks that the pacer is just as `pacer_and_clock` made it.
 fn assert_untouched(mut pacer: Pacer) {
     assert_eq!(pacer.next_due().unwrap(), Some(500));
-    pacer.enqueue(&packet(495, b'x'), 0).expect("its time should still be 0");
+    pacer.enqueue(&packet(1, 495, b"x"), 0).expect("its time should still be 0");
     assert_eq!(pacer.release(499).unwrap(), []);
     assert_eq!(
         pacer.release(500).unwrap(),
-        [packet(495, b'a'), packet(495, b'b'), packet(495, b'x')]
+        [packet(1, 495, b"a"), packet(1, 495, b"b"), packet(1, 495, b"x")]
     );
-    assert_eq!(pacer.release(2000).unwrap(), [packet(700, b'c')]);
+    assert_eq!(pacer.release(2000).unwrap(), [packet(1, 700, b"c")]);
 }
 
 #[test]
@@ -105,7 +101,7 @@ fn a_wait_is_woken_only_by_its_clock_and_then_ends_in_one_poll() {
 
     clock.wake_at(500);
     assert_eq!(wakes.0.load(Relaxed), 1);
-    assert_eq!(poll(), Poll::Ready(vec![packet(495, b'a'), packet(495, b'b')]));
+    assert_eq!(poll(), Poll::Ready(vec![packet(1, 495, b"a"), packet(1, 495, b"b")]));
 }
 
 #[test]

@@ -1,48 +1,22 @@
 //! Tests what only a caller in Rust can see: errors, dropped futures and the built library's limits.
-use sender::clock::SimulatedClock;
-use std::future::{pending, Future};
-use std::pin::pin;
-use std::task::{Context, Waker};
-use stet_pacer::stet::{block_on, BoxError, Error};
-use stet_pacer::{
-    Amount, BeyondHorizon, Limit, Pacer, PacerEnqueueFailure, Packet, SenderClock,
-    SenderClockSleepUntil,
-};
+mod common;
 
-fn packet(stamp: i64) -> Packet {
-    Packet { flow: 1, stamp, payload: stamp.to_le_bytes().to_vec() }
-}
+use common::{packet, poll_once, Reading, ScriptedClock, Sleep};
+use sender::clock::SimulatedClock;
+use std::pin::pin;
+use stet_pacer::stet::{block_on, Error};
+use stet_pacer::{Amount, BeyondHorizon, Limit, Pacer, PacerEnqueueFailure, SenderClock};
 
 fn pacer_with(stamp: i64) -> Pacer {
     let mut pacer = Pacer::new(10, 1000).unwrap();
-    pacer.enqueue(&packet(stamp), 0).unwrap();
+    pacer.enqueue(&packet(1, stamp, b"a"), 0).unwrap();
     pacer
-}
-
-enum FaultyClock {
-    ReadsNegative,
-    Hangs,
-    Fails,
-}
-
-impl SenderClock for FaultyClock {
-    fn now(&self) -> Result<i64, BoxError> {
-        Ok(if matches!(self, FaultyClock::ReadsNegative) { -1 } else { 0 })
-    }
-
-    async fn sleep_until(&self, _time: i64) -> Result<SenderClockSleepUntil, BoxError> {
-        match self {
-            FaultyClock::ReadsNegative => unreachable!("the reading should have been rejected"),
-            FaultyClock::Hangs => pending().await,
-            FaultyClock::Fails => Err("the timer broke".into()),
-        }
-    }
 }
 
 #[test]
 fn a_batch_arrives_after_one_sleep() {
     let (mut pacer, clock) = (pacer_with(995), SimulatedClock::default());
-    assert_eq!(block_on(pacer.next_batch(&clock)).unwrap(), [packet(995)]);
+    assert_eq!(block_on(pacer.next_batch(&clock)).unwrap(), [packet(1, 995, b"a")]);
     assert_eq!((clock.now().unwrap(), clock.sleeps()), (1000, 1));
     assert_eq!(block_on(pacer.next_batch(&clock)).unwrap(), []);
 }
@@ -50,24 +24,26 @@ fn a_batch_arrives_after_one_sleep() {
 #[test]
 fn a_wait_can_be_dropped_to_queue_an_earlier_packet() {
     let mut pacer = pacer_with(500);
-    {
-        let wait = pin!(pacer.next_batch(&FaultyClock::Hangs));
-        assert!(wait.poll(&mut Context::from_waker(Waker::noop())).is_pending());
-    }
-    pacer.enqueue(&packet(20), 0).unwrap();
+    let clock = ScriptedClock::default();
+    clock.sleeps.borrow_mut().push_back(Sleep::Waits);
+    assert!(poll_once(pin!(pacer.next_batch(&clock))).is_pending());
+    pacer.enqueue(&packet(1, 20, b"b"), 0).unwrap();
 
-    let clock = SimulatedClock::default();
-    assert_eq!(block_on(pacer.next_batch(&clock)).unwrap(), [packet(20)]);
-    assert_eq!(block_on(pacer.next_batch(&clock)).unwrap(), [packet(500)]);
+    assert_eq!(block_on(pacer.next_batch(&clock)).unwrap(), [packet(1, 20, b"b")]);
+    assert_eq!(block_on(pacer.next_batch(&clock)).unwrap(), [packet(1, 500, b"a")]);
 }
 
 #[test]
 fn an_error_from_the_clock_loses_no_packets() {
-    for clock in [FaultyClock::Fails, FaultyClock::ReadsNegative] {
-        let mut pacer = pacer_with(500);
+    // A reading that's out of range is rejected before any sleep.
+    for (reading, sleeps) in [(Reading::Works, 1), (Reading::Misreads(-1), 0)] {
+        let (mut pacer, clock) = (pacer_with(500), ScriptedClock::default());
+        clock.readings.borrow_mut().push_back(reading);
+        clock.sleeps.borrow_mut().push_back(Sleep::Fails);
         let error = block_on(pacer.next_batch(&clock)).unwrap_err();
         assert!(!error.handles_closed);
-        assert_eq!(pacer.release(500).unwrap(), [packet(500)]);
+        assert_eq!(clock.asked.borrow().len(), sleeps);
+        assert_eq!(pacer.release(500).unwrap(), [packet(1, 500, b"a")]);
     }
 }
 
@@ -75,7 +51,7 @@ fn an_error_from_the_clock_loses_no_packets() {
 fn a_refusal_says_where_the_horizon_is() {
     let mut pacer = Pacer::new(10, 1000).unwrap();
     assert!(matches!(
-        pacer.enqueue(&packet(1008), 7),
+        pacer.enqueue(&packet(1, 1008, b"a"), 7),
         Err(Error::Failed(PacerEnqueueFailure::BeyondHorizon(BeyondHorizon { latest: 1007 })))
     ));
     assert_eq!(pacer.refused_count().unwrap(), 1);
@@ -92,8 +68,8 @@ fn each_error_from_queuing_is_shown_as_text() {
         (7, 2, 50, "the pacer is full"),
         (6, 1, 50, "the time is before 7 ns, which an earlier call gave"),
     ] {
-        let packet = Packet { flow: 1, stamp, payload: vec![0; size] };
-        assert_eq!(pacer.enqueue(&packet, now).unwrap_err().to_string(), text);
+        let error = pacer.enqueue(&packet(1, stamp, &vec![0; size]), now).unwrap_err();
+        assert_eq!(error.to_string(), text);
     }
 
     let counts = [pacer.refused_count(), pacer.flow_full_count(), pacer.pacer_full_count()];
@@ -111,7 +87,7 @@ fn numbers_out_of_range_are_rejected() {
     let mut pacer = pacer_with(500);
     assert!(matches!(pacer.release(-1), Err(Error::Call(_))));
     assert!(matches!(pacer.release(i64::MAX), Err(Error::Call(_))));
-    assert_eq!(pacer.release(500).unwrap(), [packet(500)]);
+    assert_eq!(pacer.release(500).unwrap(), [packet(1, 500, b"a")]);
 }
 
 #[test]
@@ -119,7 +95,7 @@ fn a_largest_batch_below_one_is_rejected_and_changes_nothing() {
     let mut pacer = Pacer::new(10, 100).unwrap();
     pacer.set_largest_batch(Some(2)).unwrap();
     let [a, b, c, d, e] = [(15, b'a'), (12, b'b'), (15, b'c'), (3, b'd'), (31, b'e')]
-        .map(|(stamp, name)| Packet { flow: 1, stamp, payload: vec![name] });
+        .map(|(stamp, name)| packet(1, stamp, &[name]));
     for packet in [&a, &b, &c, &d, &e] {
         pacer.enqueue(packet, 0).unwrap();
     }
@@ -136,7 +112,7 @@ fn a_largest_batch_below_one_is_rejected_and_changes_nothing() {
 fn a_negative_limit_is_rejected_and_changes_nothing() {
     let mut pacer = pacer_with(500);
     pacer.set_flow_limit(&Limit { packets: Some(1), bytes: None }).unwrap();
-    pacer.set_pacer_limit(&Limit { packets: None, bytes: Some(15) }).unwrap();
+    pacer.set_pacer_limit(&Limit { packets: None, bytes: Some(1) }).unwrap();
     for negative in [Some(-1), Some(i64::MIN)] {
         for (packets, bytes) in [(negative, None), (None, negative), (Some(100), negative)] {
             assert!(pacer.set_flow_limit(&Limit { packets, bytes }).is_err());
@@ -144,10 +120,10 @@ fn a_negative_limit_is_rejected_and_changes_nothing() {
         }
     }
 
-    let mut refusal = |flow| pacer.enqueue(&Packet { flow, ..packet(600) }, 0).unwrap_err();
+    let mut refusal = |flow| pacer.enqueue(&packet(flow, 600, b"b"), 0).unwrap_err();
     assert!(matches!(refusal(1), Error::Failed(PacerEnqueueFailure::FlowFull(_))));
     assert!(matches!(refusal(2), Error::Failed(PacerEnqueueFailure::PacerFull(_))));
-    assert_eq!(pacer.waiting_in_all().unwrap(), Amount { packets: 1, bytes: 8 });
+    assert_eq!(pacer.waiting_in_all().unwrap(), Amount { packets: 1, bytes: 1 });
 }
 
 #[test]
@@ -157,10 +133,10 @@ fn a_negative_delay_is_rejected_and_does_not_even_move_the_time() {
         assert!(matches!(pacer.postpone(flow, delay, 100), Err(Error::Call(_))));
     }
     assert_eq!(pacer.release(0).unwrap(), []);
-    assert_eq!(pacer.release(500).unwrap(), [packet(500)]);
+    assert_eq!(pacer.release(500).unwrap(), [packet(1, 500, b"a")]);
 }
 
 #[test]
 fn a_century_of_empty_slots_is_one_jump() {
-    assert_eq!(pacer_with(500).release(1 << 62).unwrap(), [packet(500)]);
+    assert_eq!(pacer_with(500).release(1 << 62).unwrap(), [packet(1, 500, b"a")]);
 }

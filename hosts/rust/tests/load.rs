@@ -1,7 +1,7 @@
 //! Runs the built library at full size. To see the timings, pass `--nocapture`.
 mod common;
 
-use common::processor_time;
+use common::{packet, processor_time};
 use sender::clock::SimulatedClock;
 use std::collections::VecDeque;
 use std::time::{Duration, Instant};
@@ -14,7 +14,7 @@ const SECOND: i64 = 1_000_000_000;
 /// packets share each stamp.
 fn scattered(number: u32) -> Packet {
     let stamp = i64::from(number) * 7919 % 100_000 * 9973;
-    Packet { flow: 1, stamp, payload: number.to_le_bytes().to_vec() }
+    packet(1, stamp, &number.to_le_bytes())
 }
 
 fn pace_a_million(slot_width: i64) {
@@ -69,7 +69,7 @@ fn packets_that_are_a_whole_horizon_apart() {
     let (mut pacer, clock) = (Pacer::new(1000, SECOND).unwrap(), SimulatedClock::default());
     let start = Instant::now();
     for turn in 1..=100_000 {
-        let packet = Packet { flow: 1, stamp: turn * SECOND, payload: vec![0; 1200] };
+        let packet = packet(1, turn * SECOND, &[0; 1200]);
         pacer.enqueue(&packet, clock.now().unwrap()).unwrap();
         assert_eq!(block_on(pacer.next_batch(&clock)).unwrap(), [packet]);
         assert_eq!(clock.now().unwrap(), turn * SECOND);
@@ -93,7 +93,7 @@ fn drain_a_million_in_tens(slot_width: i64, is_still_sending: bool) {
     while !expected.is_empty() {
         if is_still_sending {
             now += slot_width;
-            expected.push_back(Packet { flow: 1, stamp: now, payload: vec![] });
+            expected.push_back(packet(1, now, &[]));
             pacer.enqueue(expected.back().unwrap(), now).unwrap();
         }
         let first: Vec<Packet> = expected.drain(..expected.len().min(10)).collect();
@@ -118,7 +118,7 @@ fn packets_that_come_due_meanwhile_do_not_slow_the_drain() {
 
 /// Returns packet `n` of a million that are stamped 100 ns apart, and shared out among flows.
 fn in_turn(n: u64, flows: u64) -> Packet {
-    Packet { flow: n % flows, stamp: 100 * n as i64, payload: vec![n as u8] }
+    packet(n % flows, 100 * n as i64, &[n as u8])
 }
 
 fn a_million_in_turn(flows: u64) -> Pacer {
@@ -168,25 +168,24 @@ fn a_million_packets_are_withdrawn_flow_by_flow_within_ten_seconds() {
 #[test]
 fn a_withdrawal_does_not_visit_packets_where_the_flow_has_none() {
     let mut pacer = Pacer::new(10, 30).unwrap();
-    let packet = |flow, stamp| Packet { flow, stamp, payload: vec![0] };
     for _ in 0..PACKETS {
-        pacer.enqueue(&packet(1, 50), 20).unwrap();
+        pacer.enqueue(&packet(1, 50, &[0]), 20).unwrap();
     }
 
     let start = processor_time();
     for (now, stamp) in [(20, 40), (50, 60)] {
         for _ in 0..100_000 {
-            pacer.enqueue(&packet(2, stamp), now).unwrap();
-            assert_eq!(pacer.withdraw(2).unwrap(), [packet(2, stamp)]);
+            pacer.enqueue(&packet(2, stamp, &[0]), now).unwrap();
+            assert_eq!(pacer.withdraw(2).unwrap(), [packet(2, stamp, &[0])]);
             assert_eq!(pacer.withdraw(3).unwrap(), []);
             assert!(processor_time() - start < Duration::from_secs(10));
         }
     }
 
     // Nor does one that has an overdue packet in their slot.
-    pacer.enqueue(&packet(2, 50), 50).unwrap();
+    pacer.enqueue(&packet(2, 50, &[0]), 50).unwrap();
     let start = processor_time();
-    assert_eq!(pacer.withdraw(2).unwrap(), [packet(2, 50)]);
+    assert_eq!(pacer.withdraw(2).unwrap(), [packet(2, 50, &[0])]);
     println!("{:?} to withdraw a packet from among a million", processor_time() - start);
 }
 
@@ -225,8 +224,7 @@ fn a_million_packets_are_postponed_flow_by_flow_within_ten_seconds() {
 #[test]
 fn a_postponement_does_not_visit_packets_where_the_flow_has_none() {
     let mut pacer = a_million_in_turn(1);
-    let packet = |stamp| Packet { flow: 2, stamp, payload: vec![0] };
-    pacer.enqueue(&packet(SECOND + 1), SECOND).unwrap();
+    pacer.enqueue(&packet(2, SECOND + 1, &[0]), SECOND).unwrap();
 
     let start = processor_time();
     for _ in 0..100_000 {
@@ -235,5 +233,5 @@ fn a_postponement_does_not_visit_packets_where_the_flow_has_none() {
         pacer.postpone(2, SECOND, SECOND).unwrap_err();
         assert!(processor_time() - start < Duration::from_secs(10));
     }
-    assert_eq!(pacer.withdraw(2).unwrap(), [packet(SECOND + 10_000_001)]);
+    assert_eq!(pacer.withdraw(2).unwrap(), [packet(2, SECOND + 10_000_001, &[0])]);
 }

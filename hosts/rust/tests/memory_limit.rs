@@ -1,7 +1,7 @@
 //! Collects backlogs that are far larger than the memory that one call may use.
 mod common;
 
-use common::{sender, ScriptedClock};
+use common::{packet, sender, ScriptedClock};
 use sender::{Flow, Sent};
 use stet_pacer::stet::{block_on, ErrorKind, Limits};
 use stet_pacer::{Amount, Limit, Pacer, Packet};
@@ -16,9 +16,7 @@ fn one_mebibyte() -> Limits {
 fn ten_thousand_packets_that_are_due_at_once_all_come_out() {
     let mut pacer = Pacer::new(100_000, 50 * MILLISECOND).unwrap();
     pacer.set_largest_batch(Some(500)).unwrap();
-    let packets: Vec<Packet> = (0..10_000)
-        .map(|n| Packet { flow: 1, stamp: n * 100, payload: vec![n as u8; 1200] })
-        .collect();
+    let packets: Vec<Packet> = (0..10_000).map(|n| packet(1, n * 100, &[n as u8; 1200])).collect();
     for packet in &packets {
         pacer.enqueue(packet, 0).unwrap();
     }
@@ -57,7 +55,7 @@ fn capped_batches_come_out_of_a_backlog_of_empty_packets() {
         let mut pacer = Pacer::new(width, count).unwrap();
         pacer.set_largest_batch(Some(500)).unwrap();
         for stamp in (1..=count).rev() {
-            pacer.enqueue(&Packet { flow: 1, stamp, payload: vec![] }, 0).unwrap();
+            pacer.enqueue(&packet(1, stamp, &[]), 0).unwrap();
         }
 
         let mut stamps = Vec::new();
@@ -81,15 +79,13 @@ fn a_flow_whose_limit_fits_is_withdrawn_whatever_the_backlog() {
         pacer.set_largest_batch(Some(1)).unwrap();
         pacer.set_flow_limit(&Limit { packets: Some(500), bytes: Some(600_000) }).unwrap();
         for n in 0..others {
-            let packet = Packet { flow: 2 + n / 500, stamp: 1 + n as i64, payload: vec![0] };
-            pacer.enqueue(&packet, 0).unwrap();
+            pacer.enqueue(&packet(2 + n / 500, 1 + n as i64, &[0]), 0).unwrap();
         }
-        let packets: Vec<Packet> =
-            (1..=500).map(|n| Packet { flow: 1, stamp: n * 100, payload: vec![0; 1200] }).collect();
+        let packets: Vec<Packet> = (1..=500).map(|n| packet(1, n * 100, &[0; 1200])).collect();
         for packet in &packets {
             pacer.enqueue(packet, 0).unwrap();
         }
-        pacer.enqueue(&Packet { flow: 0, stamp: now, payload: vec![0] }, now).unwrap();
+        pacer.enqueue(&packet(0, now, &[0]), now).unwrap();
         if is_left_behind {
             assert_eq!(pacer.release(now).unwrap().len(), 1);
         }
@@ -102,9 +98,9 @@ fn a_flow_whose_limit_fits_is_withdrawn_whatever_the_backlog() {
 fn a_withdrawal_that_is_too_large_to_return_is_lost_and_the_pacer_carries_on() {
     let mut pacer = Pacer::new(10, 100).unwrap();
     for _ in 0..10_000 {
-        pacer.enqueue(&Packet { flow: 1, stamp: 15, payload: vec![0; 1200] }, 0).unwrap();
+        pacer.enqueue(&packet(1, 15, &[0; 1200]), 0).unwrap();
     }
-    let other = Packet { flow: 2, stamp: 31, payload: vec![0] };
+    let other = packet(2, 31, &[0]);
     pacer.enqueue(&other, 0).unwrap();
 
     let error = one_mebibyte().run(|| pacer.withdraw(1)).unwrap_err();
@@ -125,17 +121,17 @@ fn a_flow_that_is_far_larger_than_the_limit_is_postponed() {
         {
             let mut pacer = Pacer::new(width, 2 * MILLISECOND).unwrap();
             pacer.set_largest_batch(Some(1)).unwrap();
-            pacer.enqueue(&Packet { flow: 0, stamp: 0, payload: vec![0] }, 0).unwrap();
-            let packet = |stamp| Packet { flow: 1, stamp, payload: vec![0; size] };
+            pacer.enqueue(&packet(0, 0, &[0]), 0).unwrap();
+            let payload = vec![0; size];
             for stamp in 1..=count {
-                pacer.enqueue(&packet(stamp), 0).unwrap();
+                pacer.enqueue(&packet(1, stamp, &payload), 0).unwrap();
             }
             if is_left_behind {
                 assert_eq!(pacer.release(now).unwrap().len(), 1);
             }
 
             assert_eq!(one_mebibyte().run(|| pacer.postpone(1, MILLISECOND, now)).unwrap(), count);
-            let expected = (1..=count).map(|stamp| packet(stamp + MILLISECOND));
+            let expected = (1..=count).map(|stamp| packet(1, stamp + MILLISECOND, &payload));
             assert!(pacer.withdraw(1).unwrap().into_iter().eq(expected));
         }
     }
@@ -146,9 +142,9 @@ fn a_quarter_of_a_million_overdue_empty_packets_are_postponed() {
     let (count, now) = (262_145, 262_145_000);
     let mut pacer = Pacer::new(1000, now).unwrap();
     for n in 1..=count {
-        pacer.enqueue(&Packet { flow: 1, stamp: n * 1000, payload: vec![] }, 0).unwrap();
+        pacer.enqueue(&packet(1, n * 1000, &[]), 0).unwrap();
     }
-    pacer.enqueue(&Packet { flow: 3, stamp: now, payload: vec![0] }, now).unwrap();
+    pacer.enqueue(&packet(3, now, &[0]), now).unwrap();
 
     assert_eq!(one_mebibyte().run(|| pacer.postpone(1, now, now)).unwrap(), count);
     assert_eq!(pacer.waiting_in_all().unwrap(), Amount { packets: count + 1, bytes: 1 });
@@ -185,14 +181,14 @@ fn postpone_in_one_mebibyte(shape: Shape) {
     // A longer horizon than it needs would give the pacer more to hold.
     let turns = if place == Place::Ahead || others_in_each_slot > 0 { 2 } else { 1 };
     let mut pacer = Pacer::new(width, turns * span).unwrap();
-    let mut queue = |flow, stamp| pacer.enqueue(&Packet { flow, stamp, payload: vec![] }, 0);
-    queue(0, 0).unwrap();
+    pacer.enqueue(&packet(0, 0, &[]), 0).unwrap();
     for n in 0..count {
         // Within a slot, they're out of order.
-        queue(1, (n / in_each_slot + 1) * width - n % in_each_slot).unwrap();
+        let stamp = (n / in_each_slot + 1) * width - n % in_each_slot;
+        pacer.enqueue(&packet(1, stamp, &[]), 0).unwrap();
     }
     for n in 0..slots * others_in_each_slot {
-        queue(2, span + (n % slots + 1) * width).unwrap();
+        pacer.enqueue(&packet(2, span + (n % slots + 1) * width, &[]), 0).unwrap();
     }
 
     let now = match place {
@@ -201,7 +197,7 @@ fn postpone_in_one_mebibyte(shape: Shape) {
         Place::LongOverdue => 3 * span,
     };
     if place == Place::OverdueBefore {
-        pacer.enqueue(&Packet { flow: 3, stamp: now, payload: vec![] }, now).unwrap();
+        pacer.enqueue(&packet(3, now, &[]), now).unwrap();
     } else if place == Place::LeftBehind {
         pacer.set_largest_batch(Some(1)).unwrap();
         assert_eq!(pacer.release(now).unwrap()[0].flow, 0);

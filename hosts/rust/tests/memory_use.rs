@@ -1,7 +1,10 @@
 //! Measures the memory that the pacer holds. There's just one test, since the measure is of the
 //! whole process. To see the figures, pass `--nocapture`.
 #![cfg(target_os = "linux")]
-use stet_pacer::{stet::Error, Amount, Limit, Pacer, PacerEnqueueFailure, Packet};
+mod common;
+
+use common::packet;
+use stet_pacer::{stet::Error, Amount, Limit, Pacer, PacerEnqueueFailure};
 
 fn resident_bytes() -> i64 {
     let status = std::fs::read_to_string("/proc/self/status").unwrap();
@@ -25,22 +28,22 @@ fn assert_grows_less_than(bytes: i64, count: usize, work: impl FnMut(&mut Pacer)
 
 fn a_flow_offers_far_more_than_its_limit(pacer: &mut Pacer) {
     pacer.set_flow_limit(&Limit { packets: Some(100), bytes: None }).unwrap();
-    let packet = Packet { flow: 1, stamp: 50, payload: vec![0; 1200] };
+    let repeated = packet(1, 50, &[0; 1200]);
     for offered in 0..500_000 {
-        match pacer.enqueue(&packet, 0) {
+        match pacer.enqueue(&repeated, 0) {
             Ok(()) => assert!(offered < 100),
             Err(error) => assert!(matches!(error, Error::Failed(PacerEnqueueFailure::FlowFull(_)))),
         }
     }
     assert_eq!(pacer.waiting_for(1).unwrap(), Amount { packets: 100, bytes: 120_000 });
     assert_eq!(pacer.flow_full_count().unwrap(), 499_900);
-    pacer.enqueue(&Packet { flow: 2, ..packet }, 0).unwrap();
+    pacer.enqueue(&packet(2, 50, &[0; 1200]), 0).unwrap();
 }
 
 fn two_million_flows_come_and_go(pacer: &mut Pacer) {
     for flow in 0..2_000_000 {
         let now = flow as i64 * 10;
-        let packet = Packet { flow, stamp: now + 5, payload: vec![0; 1200] };
+        let packet = packet(flow, now + 5, &[0; 1200]);
         pacer.enqueue(&packet, now).unwrap();
         match flow % 2 {
             0 => assert_eq!(pacer.release(now + 10).unwrap(), [packet]),
@@ -52,22 +55,22 @@ fn two_million_flows_come_and_go(pacer: &mut Pacer) {
 fn a_million_flows_are_refused(pacer: &mut Pacer) {
     pacer.set_pacer_limit(&Limit { packets: Some(0), bytes: None }).unwrap();
     for flow in 0..1_000_000 {
-        pacer.enqueue(&Packet { flow, stamp: 50, payload: vec![] }, 0).unwrap_err();
+        pacer.enqueue(&packet(flow, 50, &[]), 0).unwrap_err();
     }
 }
 
 fn one_flow_always_has_a_packet_waiting(pacer: &mut Pacer) {
     for now in (0..20_000_000).step_by(10) {
-        pacer.enqueue(&Packet { flow: 1, stamp: now + 10, payload: vec![] }, now).unwrap();
+        pacer.enqueue(&packet(1, now + 10, &[]), now).unwrap();
         assert_eq!(pacer.release(now).unwrap().len(), usize::from(now > 0));
     }
 }
 
 fn bursts_are_withdrawn_from_slots_that_stay_occupied(pacer: &mut Pacer) {
     for stamp in (10..=10_000).step_by(10) {
-        pacer.enqueue(&Packet { flow: 1, stamp, payload: vec![] }, 0).unwrap();
+        pacer.enqueue(&packet(1, stamp, &[]), 0).unwrap();
         for _ in 0..1000 {
-            pacer.enqueue(&Packet { flow: 2, stamp, payload: vec![] }, 0).unwrap();
+            pacer.enqueue(&packet(2, stamp, &[]), 0).unwrap();
         }
         assert_eq!(pacer.withdraw(2).unwrap().len(), 1000);
     }
@@ -75,20 +78,16 @@ fn bursts_are_withdrawn_from_slots_that_stay_occupied(pacer: &mut Pacer) {
 
 fn a_crowd_of_flows_waits_and_then_leaves(pacer: &mut Pacer) {
     for flow in 0..10_000 {
-        pacer.enqueue(&Packet { flow, stamp: 50, payload: vec![] }, 0).unwrap();
+        pacer.enqueue(&packet(flow, 50, &[]), 0).unwrap();
     }
     assert_eq!(pacer.release(50).unwrap().len(), 10_000);
-}
-
-fn queue_a_byte(pacer: &mut Pacer, flow: u64, stamp: i64, now: i64) {
-    pacer.enqueue(&Packet { flow, stamp, payload: vec![0] }, now).unwrap();
 }
 
 fn flows_that_are_never_empty_each_have_a_burst(pacer: &mut Pacer) {
     for round in 0..1000 {
         let now = round as i64 * 20_000;
-        (0..1000).for_each(|flow| queue_a_byte(pacer, flow, now + 20_010, now));
-        (1..=2000).for_each(|n| queue_a_byte(pacer, round, now + n * 10, now));
+        (0..1000).for_each(|flow| pacer.enqueue(&packet(flow, now + 20_010, &[0]), now).unwrap());
+        (1..=2000).for_each(|n| pacer.enqueue(&packet(round, now + n * 10, &[0]), now).unwrap());
         pacer.release(now + 20_000).unwrap();
     }
     assert_eq!(pacer.waiting_in_all().unwrap(), Amount { packets: 1000, bytes: 1000 });
@@ -115,12 +114,14 @@ fn bursts_leave_stragglers(pacer: &mut Pacer, slots: i64, flows: u64, exit: Exit
         let first_stamp = if is_time_passing { now + 10 } else { (round as i64 + 1) * 10 };
         let own = round * flows..(round + 1) * flows;
         if is_released {
-            (0..=round).for_each(|earlier| queue_a_byte(pacer, earlier * flows, now + 20_010, now));
+            (0..=round).for_each(|earlier| {
+                pacer.enqueue(&packet(earlier * flows, now + 20_010, &[0]), now).unwrap()
+            });
         } else {
-            queue_a_byte(pacer, u64::MAX, first_stamp, now);
+            pacer.enqueue(&packet(u64::MAX, first_stamp, &[0]), now).unwrap();
         }
         for (n, flow) in (0..2000).zip(own.clone().cycle()) {
-            queue_a_byte(pacer, flow, first_stamp + n % slots * 10, now);
+            pacer.enqueue(&packet(flow, first_stamp + n % slots * 10, &[0]), now).unwrap();
         }
 
         if is_released {
@@ -140,17 +141,17 @@ fn bursts_leave_stragglers(pacer: &mut Pacer, slots: i64, flows: u64, exit: Exit
 }
 
 fn flows_are_postponed_within_one_slot_again_and_again(pacer: &mut Pacer) {
-    (0..1000).for_each(|flow| queue_a_byte(pacer, flow, 50, 0));
+    (0..1000).for_each(|flow| pacer.enqueue(&packet(flow, 50, &[0]), 0).unwrap());
     for now in [0, 50] {
         (0..500_000).for_each(|n| assert_eq!(pacer.postpone(n % 999, 0, now).unwrap(), 1));
     }
 }
 
 fn overdue_packets_are_withdrawn_from_behind_one_that_stays(pacer: &mut Pacer) {
-    queue_a_byte(pacer, 0, 0, 0);
+    pacer.enqueue(&packet(0, 0, &[0]), 0).unwrap();
     for now in (10..10_000_000).step_by(10) {
-        queue_a_byte(pacer, now as u64, now, now);
-        queue_a_byte(pacer, 1, now + 10, now);
+        pacer.enqueue(&packet(now as u64, now, &[0]), now).unwrap();
+        pacer.enqueue(&packet(1, now + 10, &[0]), now).unwrap();
         assert_eq!(pacer.withdraw(now as u64).unwrap().len(), 1);
         assert_eq!(pacer.postpone(1, 0, now + 10).unwrap(), 1);
         assert_eq!(pacer.withdraw(1).unwrap().len(), 1);

@@ -2,7 +2,7 @@
 //! slow/timing.sh runs them.
 mod common;
 
-use common::processor_time;
+use common::{packet, processor_time};
 use sender::clock::SystemClock;
 use std::time::{Duration, Instant};
 use stet_pacer::{stet::block_on, Pacer, Packet, SenderClock};
@@ -23,9 +23,7 @@ fn median(mut times: Vec<i64>) -> i64 {
 /// none early. Returns the median time from when a batch was due until it was collected.
 fn pace_a_flow(stretch: Duration) -> i64 {
     let (mut pacer, clock) = (Pacer::new(WIDTH, SECOND).unwrap(), SystemClock::new(stretch));
-    let packets: Vec<Packet> = (1..=2000)
-        .map(|n| Packet { flow: 1, stamp: n * 431_700, payload: vec![0; 1200] })
-        .collect();
+    let packets: Vec<Packet> = (1..=2000).map(|n| packet(1, n * 431_700, &[0; 1200])).collect();
     for packet in &packets {
         pacer.enqueue(packet, 0).unwrap();
     }
@@ -101,7 +99,7 @@ fn with_a_stretch_packets_leave_in_order_and_never_early() {
 fn a_wait_for_a_packet_that_is_a_second_away_is_spent_asleep() {
     for clock in [SystemClock::default(), SystemClock::new(STRETCH)] {
         let (mut pacer, now) = (Pacer::new(WIDTH, SECOND).unwrap(), clock.now().unwrap());
-        let packet = Packet { flow: 1, stamp: now + SECOND, payload: vec![] };
+        let packet = packet(1, now + SECOND, &[]);
         pacer.enqueue(&packet, now).unwrap();
 
         let busy_before = processor_time();

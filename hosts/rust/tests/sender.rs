@@ -1,12 +1,12 @@
 mod common;
 
-use common::{send_all, sender, writes, ScriptedClock, Sleep};
+use common::{packet, send_all, sender, writes, ScriptedClock, Sleep};
 use sender::clock::{SimulatedClock, SystemClock};
 use sender::Sent::{BeyondHorizon, FlowFull, PacerFull, Queued};
 use sender::{link::Link, Flow, Sender};
 use std::process::Command;
 use stet_pacer::stet::{block_on, Error};
-use stet_pacer::{BeyondHorizon as TooFar, Limit, Pacer, PacerPostponeFailure, Packet};
+use stet_pacer::{BeyondHorizon as TooFar, Limit, Pacer, PacerPostponeFailure};
 
 #[test]
 fn two_flows_are_spread_out_and_merged() {
@@ -86,8 +86,7 @@ fn a_flow_can_be_withdrawn_and_sent_again_at_a_new_pace() {
     assert_eq!(writes(&sender.link), "x@0");
     assert_eq!(send_all(&mut sender, &mut flow, "z"), [Queued]);
 
-    let packet = |stamp, name| Packet { flow: 1, stamp, payload: vec![name] };
-    assert_eq!(sender.withdraw(&mut flow).unwrap(), [packet(100, b'y'), packet(200, b'z')]);
+    assert_eq!(sender.withdraw(&mut flow).unwrap(), [packet(1, 100, b"y"), packet(1, 200, b"z")]);
     flow.set_gap(300);
     assert_eq!(send_all(&mut sender, &mut flow, "yz"), [Queued, Queued]);
     block_on(sender.flush()).unwrap();
@@ -268,7 +267,7 @@ fn a_hold_up_during_the_wait_for_a_batch_gives_a_burst_whatever_the_largest_batc
 fn the_link_drops_what_overflows_its_buffer() {
     let mut link = Link::new(10, 2);
     for (name, now) in [(b'a', 0), (b'b', 0), (b'c', 9), (b'd', 10), (b'e', 19)] {
-        link.write(Packet { flow: 1, stamp: now, payload: vec![name] }, now);
+        link.write(packet(1, now, &[name]), now);
     }
     assert_eq!((writes(&link).as_str(), link.dropped), ("a@0 b@0 d@10", 2));
 }
@@ -278,7 +277,7 @@ fn the_link_drops_what_overflows_its_buffer() {
 fn the_link_counts_the_delivered_packets_that_were_held_over_a_limit() {
     let mut link = Link::new(10, 3);
     for (name, stamp) in [(b'a', 39), (b'b', 40), (b'c', 41), (b'd', 0)] {
-        link.write(Packet { flow: 1, stamp, payload: vec![name] }, 50);
+        link.write(packet(1, stamp, &[name]), 50);
     }
     assert_eq!([8, 9, 10, 11].map(|limit| link.held_over(limit)), [3, 2, 1, 0]);
 }

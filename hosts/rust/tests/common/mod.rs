@@ -10,7 +10,7 @@ use std::pin::Pin;
 use std::rc::Rc;
 use std::task::{Context, Poll, Waker};
 use std::time::Duration;
-use stet_pacer::{stet::BoxError, Pacer, SenderClock, SenderClockSleepUntil};
+use stet_pacer::{stet::BoxError, Pacer, Packet, SenderClock, SenderClockSleepUntil};
 
 /// What happens at one reading of a `ScriptedClock`.
 #[derive(Clone, Copy, Debug)]
@@ -116,6 +116,10 @@ pub fn unless_clock_panics<T>(call: impl FnOnce() -> T) -> Option<T> {
 
 pub fn poll_once<T>(future: Pin<&mut impl Future<Output = T>>) -> Poll<T> {
     future.poll(&mut Context::from_waker(Waker::noop()))
+}
+
+pub fn packet(flow: u64, stamp: i64, payload: &[u8]) -> Packet {
+    Packet { flow, stamp, payload: payload.to_vec() }
 }
 
 /// Returns a sender whose link takes no time and drops nothing.
