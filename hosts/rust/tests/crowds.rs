@@ -2,21 +2,12 @@
 //! processor time, since nothing waits. To see the timings, pass `--nocapture`.
 mod common;
 
-use common::{packet, processor_time};
+use common::{packet, processor_time, within_seconds};
 use std::time::Duration;
 use stet_pacer::{Pacer, Packet};
 
 const MILLISECOND: i64 = 1_000_000;
 const FLOWS: u64 = 100_000;
-
-/// Gives `run` a function that fails once it has taken five seconds, so a slow one ends early.
-fn within_five_seconds(name: &str, run: impl FnOnce(&dyn Fn())) {
-    let start = processor_time();
-    let check_time = || assert!(processor_time() - start < Duration::from_secs(5), "{name}");
-    run(&check_time);
-    check_time();
-    println!("{name}: {:?}", processor_time() - start);
-}
 
 /// Returns a pacer with slots of 100 us, where each flow in turn has queued its four packets.
 fn pacer_with(horizon: i64, packets_of: fn(u64) -> [Packet; 4]) -> Pacer {
@@ -44,7 +35,7 @@ fn tied(flow: u64) -> [Packet; 4] {
 
 #[test]
 fn flows_that_share_their_stamps_are_postponed() {
-    within_five_seconds("postponing tied flows", |check_time| {
+    within_seconds(5, "postponing tied flows", |check_time| {
         let mut pacer = pacer_with(50 * MILLISECOND, tied);
         for flow in (0..FLOWS).rev() {
             assert_eq!(pacer.postpone(flow, 5 * MILLISECOND, 0).unwrap(), 4);
@@ -57,7 +48,7 @@ fn flows_that_share_their_stamps_are_postponed() {
 
 #[test]
 fn flows_that_share_their_stamps_are_withdrawn() {
-    within_five_seconds("withdrawing tied flows", |check_time| {
+    within_seconds(5, "withdrawing tied flows", |check_time| {
         let mut pacer = pacer_with(50 * MILLISECOND, tied);
         for flow in (0..FLOWS).step_by(2) {
             assert_eq!(pacer.withdraw(flow).unwrap(), tied(flow));
@@ -75,7 +66,7 @@ fn spread(flow: u64) -> [Packet; 4] {
 
 #[test]
 fn every_flow_is_postponed_after_a_hold_up() {
-    within_five_seconds("postponing overdue flows", |check_time| {
+    within_seconds(5, "postponing overdue flows", |check_time| {
         let (mut pacer, hold_up) = (pacer_with(1000 * MILLISECOND, spread), 400 * MILLISECOND);
         for flow in 0..FLOWS {
             assert_eq!(pacer.postpone(flow, hold_up, hold_up).unwrap(), 4);
@@ -89,7 +80,7 @@ fn every_flow_is_postponed_after_a_hold_up() {
 
 #[test]
 fn every_flow_is_withdrawn_from_what_a_full_batch_left_behind() {
-    within_five_seconds("withdrawing overdue flows", |check_time| {
+    within_seconds(5, "withdrawing overdue flows", |check_time| {
         let mut pacer = pacer_with(1000 * MILLISECOND, spread);
         pacer.set_largest_batch(Some(1)).unwrap();
         assert_eq!(pacer.release(400 * MILLISECOND).unwrap(), spread(0)[..1]);

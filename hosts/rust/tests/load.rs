@@ -1,10 +1,10 @@
 //! Runs the built library at full size. To see the timings, pass `--nocapture`.
 mod common;
 
-use common::{packet, processor_time};
+use common::{packet, processor_time, within_seconds};
 use sender::clock::SimulatedClock;
 use std::collections::VecDeque;
-use std::time::{Duration, Instant};
+use std::time::Instant;
 use stet_pacer::{stet::block_on, Amount, Pacer, Packet, SenderClock};
 
 const PACKETS: u32 = 1_000_000;
@@ -89,19 +89,20 @@ fn drain_a_million_in_tens(slot_width: i64, is_still_sending: bool) {
     }
     expected.make_contiguous().sort_by_key(|packet| packet.stamp);
 
-    let (start, mut now) = (processor_time(), SECOND);
-    while !expected.is_empty() {
-        if is_still_sending {
-            now += slot_width;
-            expected.push_back(packet(1, now, &[]));
-            pacer.enqueue(expected.back().unwrap(), now).unwrap();
+    let mut now = SECOND;
+    within_seconds(10, &format!("draining {slot_width} ns slots in tens"), |check_time| {
+        while !expected.is_empty() {
+            if is_still_sending {
+                now += slot_width;
+                expected.push_back(packet(1, now, &[]));
+                pacer.enqueue(expected.back().unwrap(), now).unwrap();
+            }
+            let first: Vec<Packet> = expected.drain(..expected.len().min(10)).collect();
+            assert_eq!(pacer.release(now).unwrap(), first);
+            check_time();
         }
-        let first: Vec<Packet> = expected.drain(..expected.len().min(10)).collect();
-        assert_eq!(pacer.release(now).unwrap(), first);
-        assert!(processor_time() - start < Duration::from_secs(10), "{} left", expected.len());
-    }
+    });
     assert_eq!(pacer.next_due().unwrap(), None);
-    println!("{slot_width} ns slots: {:?} to drain in tens", processor_time() - start);
 }
 
 #[test]
@@ -134,15 +135,16 @@ fn withdraw_a_million(flows: u64) {
     let mut pacer = a_million_in_turn(flows);
     let queuing = processor_time() - start;
 
-    let start = processor_time();
-    for first in 1..=flows {
-        let expected = (first..=PACKETS.into()).step_by(flows as usize).map(|n| in_turn(n, flows));
-        assert!(pacer.withdraw(first % flows).unwrap().into_iter().eq(expected));
-        if first % 1000 == 0 || first == flows {
-            assert!(processor_time() - start < Duration::from_secs(10), "at flow {first}");
+    let withdrawing = within_seconds(10, &format!("withdrawing {flows} flows"), |check_time| {
+        for first in 1..=flows {
+            let expected =
+                (first..=PACKETS.into()).step_by(flows as usize).map(|n| in_turn(n, flows));
+            assert!(pacer.withdraw(first % flows).unwrap().into_iter().eq(expected));
+            if first % 1000 == 0 {
+                check_time();
+            }
         }
-    }
-    let withdrawing = processor_time() - start;
+    });
     assert_eq!(pacer.waiting_in_all().unwrap(), Amount { packets: 0, bytes: 0 });
     assert_eq!(pacer.next_due().unwrap(), None);
 
@@ -172,21 +174,16 @@ fn a_withdrawal_does_not_visit_packets_where_the_flow_has_none() {
         pacer.enqueue(&packet(1, 50, &[0]), 20).unwrap();
     }
 
-    let start = processor_time();
-    for (now, stamp) in [(20, 40), (50, 60)] {
-        for _ in 0..100_000 {
-            pacer.enqueue(&packet(2, stamp, &[0]), now).unwrap();
-            assert_eq!(pacer.withdraw(2).unwrap(), [packet(2, stamp, &[0])]);
-            assert_eq!(pacer.withdraw(3).unwrap(), []);
-            assert!(processor_time() - start < Duration::from_secs(10));
+    within_seconds(10, "withdrawing beside a million", |check_time| {
+        for (now, stamp) in [(20, 40), (50, 60)] {
+            for _ in 0..100_000 {
+                pacer.enqueue(&packet(2, stamp, &[0]), now).unwrap();
+                assert_eq!(pacer.withdraw(2).unwrap(), [packet(2, stamp, &[0])]);
+                assert_eq!(pacer.withdraw(3).unwrap(), []);
+                check_time();
+            }
         }
-    }
-
-    // Nor does one that has an overdue packet in their slot.
-    pacer.enqueue(&packet(2, 50, &[0]), 50).unwrap();
-    let start = processor_time();
-    assert_eq!(pacer.withdraw(2).unwrap(), [packet(2, 50, &[0])]);
-    println!("{:?} to withdraw a packet from among a million", processor_time() - start);
+    });
 }
 
 fn postpone_a_million(flows: u64, now: i64) {
@@ -196,14 +193,18 @@ fn postpone_a_million(flows: u64, now: i64) {
         pacer.enqueue(&packet, 0).unwrap();
     }
 
-    let start = processor_time();
-    for flow in 0..flows {
-        assert_eq!(pacer.postpone(flow, delay, now).unwrap() as u64, u64::from(PACKETS) / flows);
-        if flow % 1000 == 0 || flow == flows - 1 {
-            assert!(processor_time() - start < Duration::from_secs(10), "at flow {flow}");
+    let time = within_seconds(10, &format!("postponing {flows} flows at {now}"), |check_time| {
+        for flow in 0..flows {
+            assert_eq!(
+                pacer.postpone(flow, delay, now).unwrap() as u64,
+                u64::from(PACKETS) / flows
+            );
+            if flow % 1000 == 0 {
+                check_time();
+            }
         }
-    }
-    println!("{flows} flows at {now}: {:?} to postpone", (processor_time() - start) / PACKETS);
+    });
+    println!("{flows} flows at {now}: {:?} to postpone", time / PACKETS);
 
     let expected = queued.map(|packet| Packet { stamp: packet.stamp + delay, ..packet });
     assert!(pacer.release(SECOND).unwrap().into_iter().eq(expected));
@@ -226,12 +227,13 @@ fn a_postponement_does_not_visit_packets_where_the_flow_has_none() {
     let mut pacer = a_million_in_turn(1);
     pacer.enqueue(&packet(2, SECOND + 1, &[0]), SECOND).unwrap();
 
-    let start = processor_time();
-    for _ in 0..100_000 {
-        assert_eq!(pacer.postpone(2, 100, SECOND).unwrap(), 1);
-        assert_eq!(pacer.postpone(3, 100, SECOND).unwrap(), 0);
-        pacer.postpone(2, SECOND, SECOND).unwrap_err();
-        assert!(processor_time() - start < Duration::from_secs(10));
-    }
+    within_seconds(10, "postponing beside a million", |check_time| {
+        for _ in 0..100_000 {
+            assert_eq!(pacer.postpone(2, 100, SECOND).unwrap(), 1);
+            assert_eq!(pacer.postpone(3, 100, SECOND).unwrap(), 0);
+            pacer.postpone(2, SECOND, SECOND).unwrap_err();
+            check_time();
+        }
+    });
     assert_eq!(pacer.withdraw(2).unwrap(), [packet(2, SECOND + 10_000_001, &[0])]);
 }

@@ -154,3 +154,15 @@ pub fn processor_time() -> Duration {
     assert_eq!(unsafe { clock_gettime(CLOCK_THREAD_CPUTIME_ID, &mut time) }, 0);
     Duration::new(time[0] as u64, time[1] as u32)
 }
+
+/// Gives `run` a function that fails once it has taken that much processor time, so a slow one ends
+/// early. Prints and returns the time that it took.
+pub fn within_seconds(seconds: u64, name: &str, run: impl FnOnce(&dyn Fn())) -> Duration {
+    let (start, limit) = (processor_time(), Duration::from_secs(seconds));
+    let check_time = || assert!(processor_time() - start < limit, "{name} took {limit:?}");
+    run(&check_time);
+    check_time();
+    let time = processor_time() - start;
+    println!("{name}: {time:?}");
+    time
+}
