@@ -2,7 +2,7 @@
 //! processor time, since nothing waits. To see the timings, pass `--nocapture`.
 mod common;
 
-use common::{packet, processor_time, within_seconds};
+use common::{packet, processor_time, within_seconds, Place};
 use std::time::Duration;
 use stet_pacer::{Pacer, Packet};
 
@@ -95,14 +95,6 @@ fn every_flow_is_withdrawn_from_what_a_full_batch_left_behind() {
 const SPAN: i64 = 10 * MILLISECOND;
 const SMALL_FLOWS: u64 = 500;
 
-#[derive(Clone, Copy, Debug, PartialEq)]
-enum Place {
-    Ahead,
-    Overdue,
-    /// They're overdue, and a batch of one leaves before each call.
-    BeingDrained,
-}
-
 #[derive(Clone, Copy, Debug)]
 enum Call {
     Withdraw,
@@ -110,22 +102,21 @@ enum Call {
     PostponeTooFar,
 }
 
-/// How a crowd of packets waits. They're shared out among `flows`, and among `stamps` that are
-/// scattered over the span.
+/// Packets that are shared out among `flows`, and among `stamps` that are scattered over the span.
 #[derive(Clone, Copy, Debug)]
-struct Shape {
+struct Crowd {
     width: i64,
     stamps: i64,
     flows: u64,
-    place: Place,
 }
 
 /// Returns how long it takes to make `call` on each small flow, whose four packets are mixed in
-/// with a crowd of `others`. Another packet joins the crowd before each call.
-fn time_among(others: u64, shape: Shape, call: Call) -> Duration {
-    let mut pacer = Pacer::new(shape.width, 2 * SPAN).unwrap();
-    let stamp = |n: u64| SPAN - n as i64 * 7919 % shape.stamps * (SPAN / shape.stamps);
-    let other = |n| packet(SMALL_FLOWS + n % shape.flows, stamp(n), &[]);
+/// with a crowd of `others`. Before each call, another packet joins the crowd, and if they're left
+/// behind, a batch of one leaves.
+fn time_among(others: u64, crowd: Crowd, place: Place, call: Call) -> Duration {
+    let mut pacer = Pacer::new(crowd.width, 2 * SPAN).unwrap();
+    let stamp = |n: u64| SPAN - n as i64 * 7919 % crowd.stamps * (SPAN / crowd.stamps);
+    let other = |n| packet(SMALL_FLOWS + n % crowd.flows, stamp(n), &[]);
     let between = others / (4 * SMALL_FLOWS);
     for n in 0..4 * SMALL_FLOWS {
         pacer.enqueue(&packet(n % SMALL_FLOWS, stamp(n), &[0; 100]), 0).unwrap();
@@ -133,11 +124,11 @@ fn time_among(others: u64, shape: Shape, call: Call) -> Duration {
     }
 
     // Whichever call comes first passes the slots that have ended, so that isn't counted.
-    let now = if shape.place == Place::Ahead { 0 } else { SPAN };
+    let now = place.now(SPAN);
     pacer.set_largest_batch(Some(1)).unwrap();
     let join_and_drain = |pacer: &mut Pacer, n| {
         pacer.enqueue(&other(n), now).unwrap();
-        if shape.place == Place::BeingDrained {
+        if place == Place::LeftBehind {
             assert_eq!(pacer.release(now).unwrap().len(), 1);
         }
     };
@@ -164,13 +155,13 @@ fn a_call_on_a_flow_is_not_slowed_by_the_others_wherever_they_wait() {
     let calls = [Call::Withdraw, Call::Postpone(0), Call::Postpone(SPAN), Call::PostponeTooFar];
     for (width, stamps) in [(100, 1), (100, 100_000), (SPAN / 10, 100_000), (SPAN, 100_000)] {
         for flows in [1, FLOWS] {
-            for place in [Place::Ahead, Place::Overdue, Place::BeingDrained] {
+            for place in [Place::Ahead, Place::OverdueBefore, Place::LeftBehind] {
                 for call in calls {
-                    let shape = Shape { width, stamps, flows, place };
-                    let [alone, crowded] = [0, 100_000].map(|n| time_among(n, shape, call));
+                    let crowd = Crowd { width, stamps, flows };
+                    let [alone, crowded] = [0, 100_000].map(|n| time_among(n, crowd, place, call));
                     assert!(
                         crowded < 10 * alone + Duration::from_millis(20),
-                        "{call:?} took {crowded:?} in {shape:?}, and {alone:?} alone"
+                        "{call:?} took {crowded:?} in {crowd:?}, {place:?}, and {alone:?} alone"
                     );
                 }
             }

@@ -1,7 +1,7 @@
 //! Collects backlogs that are far larger than the memory that one call may use.
 mod common;
 
-use common::{packet, sender, ScriptedClock};
+use common::{packet, sender, Place, ScriptedClock};
 use sender::{Flow, Sent};
 use stet_pacer::stet::{block_on, ErrorKind, Limits};
 use stet_pacer::{Amount, Limit, Pacer, Packet};
@@ -29,7 +29,7 @@ fn ten_thousand_packets_that_are_due_at_once_all_come_out() {
     assert!(batches.concat() == packets);
 }
 
-// With the tiny ones, the pacer's own list of due packets is many times the limit.
+// With the tiny ones, the overdue packets take many times the limit inside the pacer.
 #[test]
 fn a_sender_flushes_a_backlog_of_large_or_tiny_packets() {
     for (count, size) in [(10_000, 1200), (1 << 20 | 1, 1)] {
@@ -67,12 +67,11 @@ fn capped_batches_come_out_of_a_backlog_of_empty_packets() {
     }
 }
 
-// The flow has its one slot nearly to itself, or shares it with 200,000 tiny packets. They're all
-// ahead, or overdue, or were left behind by a full batch.
+// The flow has its one slot nearly to itself, or shares it with 200,000 tiny packets.
 #[test]
 fn a_flow_whose_limit_fits_is_withdrawn_whatever_the_backlog() {
-    let places = [(0, false), (MILLISECOND, false), (MILLISECOND, true)];
-    for (others, (now, is_left_behind)) in
+    let places = [Place::Ahead, Place::OverdueBefore, Place::LeftBehind];
+    for (others, place) in
         [1, 200_000].into_iter().flat_map(|others| places.map(|place| (others, place)))
     {
         let mut pacer = Pacer::new(MILLISECOND, 50 * MILLISECOND).unwrap();
@@ -85,10 +84,9 @@ fn a_flow_whose_limit_fits_is_withdrawn_whatever_the_backlog() {
         for packet in &packets {
             pacer.enqueue(packet, 0).unwrap();
         }
+        let now = place.now(MILLISECOND);
         pacer.enqueue(&packet(0, now, &[0]), now).unwrap();
-        if is_left_behind {
-            assert_eq!(pacer.release(now).unwrap().len(), 1);
-        }
+        place.arrange(&mut pacer, MILLISECOND);
 
         assert!(one_mebibyte().run(|| pacer.withdraw(1)).unwrap() == packets);
     }
@@ -111,12 +109,12 @@ fn a_withdrawal_that_is_too_large_to_return_is_lost_and_the_pacer_carries_on() {
 }
 
 // Each flow is many times the limit, and has one packet more than a power of two, which is when a
-// list has the most spare room. It's ahead, or overdue, or was left behind by a full batch.
+// list has the most spare room.
 #[test]
 fn a_flow_that_is_far_larger_than_the_limit_is_postponed() {
-    let places = [(0, false), (MILLISECOND, false), (MILLISECOND, true)];
+    let places = [Place::Ahead, Place::Overdue, Place::LeftBehind];
     for (count, size) in [(8193, 1200), (131_073, 1), (131_073, 0)] {
-        for (width, (now, is_left_behind)) in
+        for (width, place) in
             [1000, MILLISECOND].into_iter().flat_map(|width| places.map(|place| (width, place)))
         {
             let mut pacer = Pacer::new(width, 2 * MILLISECOND).unwrap();
@@ -126,9 +124,7 @@ fn a_flow_that_is_far_larger_than_the_limit_is_postponed() {
             for stamp in 1..=count {
                 pacer.enqueue(&packet(1, stamp, &payload), 0).unwrap();
             }
-            if is_left_behind {
-                assert_eq!(pacer.release(now).unwrap().len(), 1);
-            }
+            let now = place.arrange(&mut pacer, MILLISECOND);
 
             assert_eq!(one_mebibyte().run(|| pacer.postpone(1, MILLISECOND, now)).unwrap(), count);
             let expected = (1..=count).map(|stamp| packet(1, stamp + MILLISECOND, &payload));
@@ -150,31 +146,18 @@ fn a_quarter_of_a_million_overdue_empty_packets_are_postponed() {
     assert_eq!(pacer.waiting_in_all().unwrap(), Amount { packets: count + 1, bytes: 1 });
 }
 
-/// How a flow of empty packets waits, and what it's postponed into. Empty packets are the hardest,
-/// since a call is allowed room in proportion to what the pacer holds.
+/// How a flow of empty packets is spread, and what it's postponed into. Empty packets are the
+/// hardest, since a call is allowed room in proportion to what the pacer holds.
 #[derive(Clone, Copy, Debug)]
-struct Shape {
+struct Spread {
     count: i64,
     in_each_slot: i64,
     /// How many packets another flow has in each slot that these are postponed into.
     others_in_each_slot: i64,
-    place: Place,
 }
 
-#[derive(Clone, Copy, Debug, PartialEq)]
-enum Place {
-    Ahead,
-    /// They're overdue, and the postponement is the first call since.
-    Overdue,
-    /// They were already overdue at an earlier call.
-    OverdueBefore,
-    LeftBehind,
-    /// They're so overdue that the postponement gives them all the same stamp.
-    LongOverdue,
-}
-
-fn postpone_in_one_mebibyte(shape: Shape) {
-    let Shape { count, in_each_slot, others_in_each_slot, place } = shape;
+fn postpone_in_one_mebibyte(spread: Spread, place: Place) {
+    let Spread { count, in_each_slot, others_in_each_slot } = spread;
     let (width, slots) = (1 << 20, (count + in_each_slot - 1) / in_each_slot);
     let span = slots * width;
 
@@ -191,39 +174,28 @@ fn postpone_in_one_mebibyte(shape: Shape) {
         pacer.enqueue(&packet(2, span + (n % slots + 1) * width, &[]), 0).unwrap();
     }
 
-    let now = match place {
-        Place::Ahead => 0,
-        Place::Overdue | Place::OverdueBefore | Place::LeftBehind => span,
-        Place::LongOverdue => 3 * span,
-    };
-    if place == Place::OverdueBefore {
-        pacer.enqueue(&packet(3, now, &[]), now).unwrap();
-    } else if place == Place::LeftBehind {
-        pacer.set_largest_batch(Some(1)).unwrap();
-        assert_eq!(pacer.release(now).unwrap()[0].flow, 0);
-    }
-
+    let now = place.arrange(&mut pacer, span);
     let waiting = pacer.waiting_in_all().unwrap();
     let outcome = one_mebibyte().run(|| pacer.postpone(1, span, now));
-    assert_eq!(outcome.unwrap_or_else(|error| panic!("{error} in {shape:?}")), count);
+    assert_eq!(outcome.unwrap_or_else(|error| panic!("{error} in {spread:?}, {place:?}")), count);
     assert_eq!(pacer.waiting_in_all().unwrap(), waiting);
 }
 
 // A list of 2^n items has no spare room, so the pacer holds least. With one more, it has to grow.
-fn postpone_each_shape(place: Place) {
+fn postpone_each_spread(place: Place) {
     for size in [1 << 15, 1 << 18] {
         for count in [size, size + 1] {
             for in_each_slot in [1, 4, 5, 32, 33, 1024, 1025, count] {
-                let shape = Shape { count, in_each_slot, others_in_each_slot: 0, place };
-                postpone_in_one_mebibyte(shape);
+                let spread = Spread { count, in_each_slot, others_in_each_slot: 0 };
+                postpone_in_one_mebibyte(spread, place);
             }
         }
 
         // Here it's the other flow's lists that have to grow, each for just one more packet.
         for others_in_each_slot in [1, 4, 32, 64, 1024, size] {
             let count = size / others_in_each_slot;
-            let shape = Shape { count, in_each_slot: 1, others_in_each_slot, place };
-            postpone_in_one_mebibyte(shape);
+            let spread = Spread { count, in_each_slot: 1, others_in_each_slot };
+            postpone_in_one_mebibyte(spread, place);
         }
     }
 }
@@ -233,7 +205,7 @@ fn a_postponement_fits_however_the_packets_are_spread() {
     use Place::*;
     std::thread::scope(|scope| {
         for place in [Ahead, Overdue, OverdueBefore, LeftBehind, LongOverdue] {
-            scope.spawn(move || postpone_each_shape(place));
+            scope.spawn(move || postpone_each_spread(place));
         }
     });
 }
@@ -243,8 +215,8 @@ fn a_postponement_fits_however_the_packets_are_spread() {
 fn a_flow_that_is_postponed_into_one_slot_gives_up_its_room_as_it_goes() {
     for in_each_slot in [8, 16, 32] {
         for count in [33, 38, 44, 48, 56].map(|size| size << 13 | 1) {
-            let place = Place::LongOverdue;
-            postpone_in_one_mebibyte(Shape { count, in_each_slot, others_in_each_slot: 0, place });
+            let spread = Spread { count, in_each_slot, others_in_each_slot: 0 };
+            postpone_in_one_mebibyte(spread, Place::LongOverdue);
         }
     }
 }

@@ -122,6 +122,43 @@ pub fn packet(flow: u64, stamp: i64, payload: &[u8]) -> Packet {
     Packet { flow, stamp, payload: payload.to_vec() }
 }
 
+/// Where packets wait when a test makes its call. They're queued at 0, with stamps up to `span`.
+#[derive(Clone, Copy, Debug, PartialEq)]
+pub enum Place {
+    Ahead,
+    /// They're overdue, and this is the first call since.
+    Overdue,
+    /// They were already overdue at an earlier call.
+    OverdueBefore,
+    /// They're overdue, and a full batch of one has left them behind.
+    LeftBehind,
+    /// They're so overdue that postponing them by the span gives them all the same stamp.
+    LongOverdue,
+}
+
+impl Place {
+    /// Returns the time of the call.
+    pub fn now(self, span: i64) -> i64 {
+        match self {
+            Place::Ahead => 0,
+            Place::Overdue | Place::OverdueBefore | Place::LeftBehind => span,
+            Place::LongOverdue => 3 * span,
+        }
+    }
+
+    /// Makes any earlier call that this place needs, and returns the time of the test's own.
+    pub fn arrange(self, pacer: &mut Pacer, span: i64) -> i64 {
+        let now = self.now(span);
+        if self == Place::OverdueBefore {
+            pacer.enqueue(&packet(u64::MAX, now, &[]), now).unwrap();
+        } else if self == Place::LeftBehind {
+            pacer.set_largest_batch(Some(1)).unwrap();
+            assert_eq!(pacer.release(now).unwrap().len(), 1);
+        }
+        now
+    }
+}
+
 /// Returns a sender whose link takes no time and drops nothing.
 pub fn sender<C: Default>(slot_width: i64, horizon: i64) -> Sender<C> {
     Sender {
