@@ -4,6 +4,7 @@
 mod common;
 
 use common::packet;
+use std::ops::Range;
 use stet_pacer::{stet::Error, Amount, Limit, Pacer, PacerEnqueueFailure};
 
 fn resident_bytes() -> i64 {
@@ -93,51 +94,103 @@ fn flows_that_are_never_empty_each_have_a_burst(pacer: &mut Pacer) {
     assert_eq!(pacer.waiting_in_all().unwrap(), Amount { packets: 1000, bytes: 1000 });
 }
 
-/// How a burst leaves.
-#[derive(Clone, Copy, Debug, PartialEq)]
-enum Exit {
-    Released,
-    ReleasedInTens,
-    Withdrawn,
-    WithdrawnOverdue,
-    PostponedAndWithdrawn,
+const ROUNDS: u64 = 150;
+
+/// A burst's stamps are all within this long.
+const ROUND_TIME: i64 = 20_000;
+
+/// 2,000 packets that are spread over some slots, and over flows of their own. One comes and goes
+/// in each round, and leaves a straggler behind that could keep its room in use.
+#[derive(Clone, Copy, Debug)]
+struct Burst {
+    slots: i64,
+    flows: u64,
 }
 
-/// Queues 150 bursts of 2,000 packets, each spread over some slots and flows of its own. Each one
-/// leaves before the next comes, but a packet stays in its first flow, or else in its first slot.
-fn bursts_leave_stragglers(pacer: &mut Pacer, slots: i64, flows: u64, exit: Exit) {
-    let is_released = matches!(exit, Exit::Released | Exit::ReleasedInTens);
-    pacer.set_largest_batch((exit == Exit::ReleasedInTens).then_some(10)).unwrap();
-    for round in 0..150 {
-        let is_time_passing = is_released || exit == Exit::WithdrawnOverdue;
-        let now = if is_time_passing { round as i64 * 20_000 } else { 0 };
-        let first_stamp = if is_time_passing { now + 10 } else { (round as i64 + 1) * 10 };
-        let own = round * flows..(round + 1) * flows;
-        if is_released {
-            (0..=round).for_each(|earlier| {
-                pacer.enqueue(&packet(earlier * flows, now + 20_010, &[0]), now).unwrap()
-            });
-        } else {
-            pacer.enqueue(&packet(u64::MAX, first_stamp, &[0]), now).unwrap();
-        }
-        for (n, flow) in (0..2000).zip(own.clone().cycle()) {
-            pacer.enqueue(&packet(flow, first_stamp + n % slots * 10, &[0]), now).unwrap();
-        }
+impl Burst {
+    fn flows_in(self, round: u64) -> Range<u64> {
+        round * self.flows..(round + 1) * self.flows
+    }
 
-        if is_released {
-            while !pacer.release(now + 20_000).unwrap().is_empty() {}
-            continue;
+    fn queue(self, pacer: &mut Pacer, round: u64, first_stamp: i64, now: i64) {
+        for (n, flow) in (0..2000).zip(self.flows_in(round).cycle()) {
+            pacer.enqueue(&packet(flow, first_stamp + n % self.slots * 10, &[0]), now).unwrap();
         }
-        for flow in own {
-            match exit {
-                Exit::WithdrawnOverdue => pacer.postpone(u64::MAX - 1, 0, now + 20_000).unwrap(),
-                Exit::PostponedAndWithdrawn => pacer.postpone(flow, 10, now).unwrap(),
-                _ => 0,
-            };
+    }
+
+    /// Queues the burst behind another flow's packet, which will stay in its first slot.
+    fn queue_with_straggler(self, pacer: &mut Pacer, round: u64, first_stamp: i64, now: i64) {
+        pacer.enqueue(&packet(u64::MAX, first_stamp, &[0]), now).unwrap();
+        self.queue(pacer, round, first_stamp, now);
+    }
+}
+
+// Here the stragglers are in each burst's first flow, which always has a packet for the next round.
+fn bursts_are_released(pacer: &mut Pacer, burst: Burst) {
+    for round in 0..ROUNDS {
+        let now = round as i64 * ROUND_TIME;
+        for earlier in 0..=round {
+            let flow = burst.flows_in(earlier).start;
+            pacer.enqueue(&packet(flow, now + ROUND_TIME + 10, &[0]), now).unwrap();
+        }
+        burst.queue(pacer, round, now + 10, now);
+        while !pacer.release(now + ROUND_TIME).unwrap().is_empty() {}
+    }
+}
+
+fn bursts_are_released_in_tens(pacer: &mut Pacer, burst: Burst) {
+    pacer.set_largest_batch(Some(10)).unwrap();
+    bursts_are_released(pacer, burst);
+}
+
+fn bursts_are_withdrawn(pacer: &mut Pacer, burst: Burst) {
+    for round in 0..ROUNDS {
+        burst.queue_with_straggler(pacer, round, (round as i64 + 1) * 10, 0);
+        for flow in burst.flows_in(round) {
             pacer.withdraw(flow).unwrap();
         }
     }
-    assert_eq!(pacer.waiting_in_all().unwrap(), Amount { packets: 150, bytes: 150 });
+}
+
+fn bursts_are_withdrawn_overdue(pacer: &mut Pacer, burst: Burst) {
+    for round in 0..ROUNDS {
+        let now = round as i64 * ROUND_TIME;
+        burst.queue_with_straggler(pacer, round, now + 10, now);
+        move_time_to(pacer, now + ROUND_TIME);
+        for flow in burst.flows_in(round) {
+            pacer.withdraw(flow).unwrap();
+        }
+    }
+}
+
+/// A withdrawal isn't given the time, and a release would take packets. Postponing a flow that has
+/// none moves the pacer's time, and does nothing else.
+fn move_time_to(pacer: &mut Pacer, now: i64) {
+    let unused_flow = u64::MAX - 1;
+    assert_eq!(pacer.postpone(unused_flow, 0, now).unwrap(), 0);
+}
+
+fn bursts_are_postponed_and_withdrawn(pacer: &mut Pacer, burst: Burst) {
+    for round in 0..ROUNDS {
+        burst.queue_with_straggler(pacer, round, (round as i64 + 1) * 10, 0);
+        for flow in burst.flows_in(round) {
+            pacer.postpone(flow, 10, 0).unwrap();
+            pacer.withdraw(flow).unwrap();
+        }
+    }
+}
+
+/// Checks that only the stragglers take memory, however the bursts are spread. Keeping even 16
+/// bytes for each packet of a burst would be too much.
+fn assert_bursts_are_freed(name: &str, rounds: fn(&mut Pacer, Burst)) {
+    for (slots, flows) in [(1, 1), (1, 2000), (2000, 1), (2000, 2000)] {
+        println!("{name}, from {slots} slots and {flows} flows");
+        assert_grows_less_than(4_000_000, 1, |pacer| {
+            rounds(pacer, Burst { slots, flows });
+            let stragglers = Amount { packets: ROUNDS as i64, bytes: ROUNDS as i64 };
+            assert_eq!(pacer.waiting_in_all().unwrap(), stragglers);
+        });
+    }
 }
 
 fn flows_are_postponed_within_one_slot_again_and_again(pacer: &mut Pacer) {
@@ -160,17 +213,12 @@ fn overdue_packets_are_withdrawn_from_behind_one_that_stays(pacer: &mut Pacer) {
 
 #[test]
 fn only_what_is_waiting_takes_memory() {
-    // Keeping even 16 bytes for each packet of a burst would be too much. These come first, since
-    // memory that the others have freed could hide that much.
-    use Exit::*;
-    for exit in [Released, ReleasedInTens, Withdrawn, WithdrawnOverdue, PostponedAndWithdrawn] {
-        for (slots, flows) in [(1, 1), (1, 2000), (2000, 1), (2000, 2000)] {
-            println!("{exit:?}, from {slots} slots and {flows} flows");
-            assert_grows_less_than(4_000_000, 1, |pacer| {
-                bursts_leave_stragglers(pacer, slots, flows, exit)
-            });
-        }
-    }
+    // These come first, since memory that the others have freed could hide what a burst keeps.
+    assert_bursts_are_freed("released", bursts_are_released);
+    assert_bursts_are_freed("released in tens", bursts_are_released_in_tens);
+    assert_bursts_are_freed("withdrawn", bursts_are_withdrawn);
+    assert_bursts_are_freed("withdrawn overdue", bursts_are_withdrawn_overdue);
+    assert_bursts_are_freed("postponed and withdrawn", bursts_are_postponed_and_withdrawn);
 
     assert_stays_small(1, flows_that_are_never_empty_each_have_a_burst);
     assert_stays_small(1, a_flow_offers_far_more_than_its_limit);
