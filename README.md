@@ -1,10 +1,25 @@
 # Departure Time Pacer
 
-A timing wheel that holds packets until their stamped departure times, so that a sender can spread
-a flow evenly instead of sending it in bursts. It's written in Stet and called from Rust.
+A sender that writes its packets in bursts can overflow a link's buffer. This library lets it spread
+them out instead: the sender says when each packet may leave, and the pacer holds the packet until
+then. It's written in Stet, whose compiler proves its main rules, and is called from Rust.
+
+## The words it uses
+All times are in nanoseconds, on a monotonic clock that the sender supplies.
+
+- A packet's **stamp** is the earliest time at which it may leave.
+- The pacer divides time into **slots** of a fixed width, which end at the multiples of that width.
+  It keeps the coming slots in a ring, which is called a timing wheel.
+- A packet is **due** at the first slot end that isn't before its stamp. With slots of 10, packets
+  stamped 21 to 30 are due at 30. One that's due and still waiting is **overdue**.
+- A **batch** is the due packets that one call hands back, in order of stamp.
+- The **horizon** is how far after the present a packet may be stamped. A later one is refused.
+- A **flow** is a stream of packets, such as a connection's. Each packet has its flow's number,
+  which may be any `u64`. A flow needn't be opened or closed.
 
 ## Try it
-Build the crate, and run the small sender in hosts/rust:
+You need `stet` and `cargo`. From this folder, build the crate, and run the small sender in
+hosts/rust:
 
     stet build --lib rust pacer.stet -o dist/rust
     cargo run --release --manifest-path hosts/rust/Cargo.toml
@@ -15,21 +30,36 @@ It sends a second of video over a simulated link with a small buffer, at three p
     paced: 2000 delivered, 0 dropped by the link, 0 refused, longest hold 90 us, 0 held over a slot
     too slow: 1374 delivered, 0 dropped by the link, 626 refused, longest hold 50 us, 0 held over a slot
 
-Add `-- --real-time` to measure your own machine. That runs on its clock, with a stretch of 300 us
-(see "Waking closely"). `test/hosts.sh` runs the sender's tests, and `slow/timing.sh` those that
-need a quiet machine.
+That uses a simulated clock. Add `-- --real-time` to run it on your machine's, with a stretch of
+300 us (see "Waking closely").
 
 ## Use it
-Add `stet_pacer = { path = "dist/rust" }` to your dependencies. Times are in nanoseconds, on a
-monotonic clock that you supply by implementing `SenderClock`. This borrows one of the two in
-hosts/rust/src/clock.rs, and is also in hosts/rust/examples/basic.rs.
+Build the crate as above, and add `stet_pacer = { path = "dist/rust" }` to your dependencies, with
+the path from your own Cargo.toml. This program needs nothing else. It queues three packets a
+millisecond apart, and prints `sending [0]`, `sending [1]` and `sending [2]` as they come due.
 
 ```rust
-use sender::clock::SystemClock;
-use stet_pacer::{stet, Pacer, Packet, SenderClock};
+use std::time::{Duration, Instant};
+use stet_pacer::stet::{block_on, BoxError};
+use stet_pacer::{Pacer, Packet, SenderClock, SenderClockSleepUntil};
 
-fn main() -> Result<(), stet::BoxError> {
-    let clock = SystemClock::default();
+/// Counts nanoseconds from an instant, and sleeps by blocking the thread.
+struct Clock(Instant);
+
+impl SenderClock for Clock {
+    fn now(&self) -> Result<i64, BoxError> {
+        Ok(self.0.elapsed().as_nanos().try_into()?)
+    }
+
+    async fn sleep_until(&self, time: i64) -> Result<SenderClockSleepUntil, BoxError> {
+        let wake = Duration::from_nanos(time.try_into()?);
+        std::thread::sleep(wake.saturating_sub(self.0.elapsed()));
+        Ok(SenderClockSleepUntil::Woke)
+    }
+}
+
+fn main() -> Result<(), BoxError> {
+    let clock = Clock(Instant::now());
     let mut pacer = Pacer::new(100_000, 50_000_000)?; // Slots of 100 us, and a horizon of 50 ms.
     let now = clock.now()?;
     for n in 0..3 {
@@ -38,7 +68,7 @@ fn main() -> Result<(), stet::BoxError> {
     }
 
     while pacer.next_due()?.is_some() {
-        for packet in stet::block_on(pacer.next_batch(&clock))? {
+        for packet in block_on(pacer.next_batch(&clock))? {
             println!("sending {:?}", packet.payload);
         }
     }
@@ -46,13 +76,16 @@ fn main() -> Result<(), stet::BoxError> {
 }
 ```
 
+To run it here, use `cargo run --manifest-path hosts/rust/Cargo.toml --example basic`. The two
+examples further down are called `flows` and `postpone`.
+
 | Call | What it does |
 |-|-|
 | `Pacer::new(slot_width, horizon)` | Makes a wheel with `horizon / slot_width` slots or so, of 24 bytes each, all allocated at once. |
-| `enqueue(&packet, now)` | Queues a packet for its flow. A stamp in the past becomes `now`. It fails with the first that applies of `ClockWentBack`, `BeyondHorizon` (a stamp after `now + horizon`), `FlowFull` and `PacerFull`. |
+| `enqueue(&packet, now)` | Queues a packet for its flow. A stamp in the past becomes `now`. It fails with the first that applies of `ClockWentBack`, `BeyondHorizon` (a stamp after `now + horizon`, or in a slot that would end after 2^62 ns), `FlowFull` and `PacerFull`. |
 | `next_batch(&clock).await` | Sleeps until the earliest occupied slot ends, and returns all that's due. With nothing queued, it returns an empty batch at once. To queue a packet meanwhile, drop the future, which loses nothing. |
 | `release(now)` | Returns all that's due, without waiting. |
-| `set_largest_batch(Some(n))` | Has those two return only the first `n` packets of all that's due. The rest stay queued and due. `None` lifts the cap, and a new pacer has none. An `n` below 1 is rejected, and changes nothing. |
+| `set_largest_batch(Some(n))` | Sets the **largest batch**, so that those two return only the first `n` packets of all that's due. The rest stay queued and due. `None` lifts it, and a new pacer has none. An `n` below 1 is rejected, and changes nothing. |
 | `next_due()` | Says when the next batch is due, if anything is queued. For overdue packets, that's the time of the latest call. |
 | `set_flow_limit(&limit)`, `set_pacer_limit(&limit)` | Bound the packets and payload bytes that may wait, for each flow separately or in all. `None` is no bound, and a new pacer has none. A negative number is rejected, and changes nothing. Lowering a limit drops nothing. |
 | `waiting_for(flow)`, `waiting_in_all()` | Say how many packets and payload bytes are waiting. A packet counts until it's handed back. |
@@ -61,7 +94,7 @@ fn main() -> Result<(), stet::BoxError> {
 | `refused_count()`, `flow_full_count()`, `pacer_full_count()` | Say how many packets `enqueue` refused because they were beyond the horizon, found their flow full, or found the pacer full. |
 
 ## Limit and withdraw a flow
-A flow is any `u64`, and needn't be opened or closed. This is also in hosts/rust/examples/flows.rs.
+A limit keeps one flow from filling the pacer, and a withdrawal takes its packets back.
 
 ```rust
 use stet_pacer::{stet, Limit, Pacer, PacerEnqueueFailure, Packet};
@@ -90,7 +123,7 @@ already queued, call `Sender::withdraw` and `Flow::set_gap`, and send them again
 
 ## Postpone a flow
 A sender that was held up can slide a flow along, so that it keeps its pace and doesn't leave in a
-burst. This is also in hosts/rust/examples/postpone.rs.
+burst.
 
 ```rust
 use stet_pacer::{stet, Pacer, Packet};
@@ -123,9 +156,29 @@ fn main() -> Result<(), stet::BoxError> {
 In the small sender, `Sender::postpone` also puts off the flow's next turn by the same delay, even
 if nothing was waiting. A turn that's then still in the past means now.
 
-**A hold-up while the small sender waits for a batch still gives a burst.** When it wakes, it writes
-all that's due, whatever the largest batch, before its caller can postpone anything. To postpone at
-each wake, sleep until `next_due()` yourself, and then call `postpone` and `release`.
+**A hold-up while the small sender waits for a batch still gives a burst.** At each wake for a
+batch, `run_until` and `flush` write all that's due, whatever the largest batch, before their caller
+can postpone anything. To postpone at each wake, sleep until `next_due()` yourself, and then call
+`postpone` and `release`.
+
+## A memory limit can lose packets
+A Rust caller can limit the memory of each call, with `stet::Limits::memory`. There's no limit
+unless you set one. If you do, there are three ways to lose packets.
+
+- **A batch that's too large to return is lost.** The call fails with `AnswerLost`, and the pacer
+  carries on without those packets. So set a largest batch that fits. In 1 MiB, 500 packets of 1,200
+  bytes do.
+- **A withdrawal that's too large to return is lost in the same way.** The largest batch doesn't
+  split it, so limit each flow's packets and bytes before you queue any.
+- **A call that needs more room than it's allowed fails with `TooLarge`, and loses the whole
+  pacer.** A postponement needs room to move its packets, and a release to sort them. Beyond the
+  limit, Stet allows a call about twice what the pacer holds. We know of no postponement that needs
+  more.
+
+None of this is proved. The evidence that's kept is hosts/rust/tests/memory_limit.rs, which allows
+each call 1 MiB. It releases batches of 500 from backlogs of up to a million packets, withdraws a
+limited flow, and postpones about 250 arrangements of up to 458,753 packets. It also shows a
+withdrawal being lost.
 
 ## What it costs
 This is the time for each packet that hosts/rust/tests/load.rs measured on our machine, with a
@@ -147,30 +200,18 @@ million packets of one byte waiting, ten to a slot:
   fall to a postponement. An overdue packet is found by a binary search of those slots.
 - Beyond the empty wheel, memory stays roughly in proportion to the most that has waited at once, so
   a limit on the pacer's packets and bytes bounds it.
-- Room is freed in bulk, by one call, once three quarters of a table's packets or flows have gone.
-  With a million flows, that call took about 40 ms, which the figures include.
-
-**Under a limit from `stet::Limits::memory`, set a largest batch that fits in it.** A batch that's
-too large to return is lost: the call fails with `AnswerLost`, and the pacer carries on without
-those packets. In 1 MiB, 500 packets of 1,200 bytes fit.
-
-**The largest batch doesn't split a withdrawal, so under a memory limit, it's the flow's limit that
-keeps that answer small enough.** Bound both its packets and its bytes, before you queue any. A
-withdrawal that's too large to return is lost, as a batch is.
-
-**A call that needs more room than it's allowed fails with `TooLarge`, and loses the pacer.** A
-postponement needs room to move its packets, and a release to sort them. Beyond the limit, Stet
-allows a call about twice what the pacer holds, so a postponement would have to need more than that.
-We know of none that does. In 1 MiB, thousands of trials of both calls all fitted, with up to
-786,000 packets, empty or not. That's only tested.
+- Room is freed in bulk, by one call, once three quarters of a table's packets or flows have gone,
+  unless the table is small. With a million flows, that call took about 40 ms, which the figures
+  include.
 
 ## Waking closely
 A packet is due less than a slot width after its stamp, but no library can promise to be woken then.
 However late the wake is, that's added to the packet's hold.
 
-`SystemClock::new(stretch)` spends processor time to wake closely. It sleeps until `stretch` before
-each wake, and keeps a core busy from there. The default stretch is 0. This is what `slow/timing.sh`
-measured on our machine, with slots of 100 us, for 2,000 packets stamped 431.7 us apart:
+The small sender's `SystemClock::new(stretch)`, in hosts/rust/src/clock.rs, spends processor time to
+wake closely. It sleeps until `stretch` before each wake, and keeps a core busy from there. The
+default stretch is 0. This is what `slow/timing.sh` measured on our machine, with slots of 100 us,
+for 2,000 packets stamped 431.7 us apart:
 
 | Stretch | Median batch, after it was due | Held over a slot | Processor time |
 |-|-|-|-|
@@ -182,82 +223,64 @@ The demo's bursts are all stamped like that. If batches are less than a stretch 
 always busy.
 
 ## What's proved
-These hold of the Stet library, for every input, as long as memory doesn't run out. A packet is
-"due" once its slot has ended. If it was stamped in the past, "its stamp" is the time at which it
-was queued. If it was postponed, it has its new stamp, and counts as queued at that call.
-- No packet is released before its stamp.
-- A batch is never over the cap. Unless it reaches the cap, it leaves behind nothing that's due, and
-  so no packet that's a slot width or more past its stamp.
-- Over any run of calls, whatever the cap, the limits, the withdrawals and the postponements,
-  packets are released in order of stamp, and those with equal stamps in the order they were queued,
-  whatever their flows.
-- Each accepted packet stays queued until it's released or withdrawn, once, with its flow and its
-  bytes unchanged. When `next_due` has nothing, all of them have been handed back.
-- `next_batch` only asks to sleep until the earliest occupied slot ends, which is less than a width
-  after the stamp of any packet that's waiting. It doesn't sleep while a packet is due. The
-  exception to both is a clock that went back, where it sleeps until the time that an earlier call
-  gave.
-- `next_batch` asks for a sleep between one reading of the clock and the next. If a sleep is
-  canceled, it fails and changes nothing.
-- Provided that `now` hasn't gone back, `enqueue` refuses a packet exactly when it's stamped beyond
-  the horizon, would put its flow over a limit, or would put the pacer over one. It's counted under
-  the first of those reasons. Neither a refusal nor a new limit touches a waiting packet.
-- The horizon stops at the last slot that ends by 2^62 ns (146 years), so every accepted packet
-  comes due. No packet wraps around the wheel into a slot for another time.
-- The totals, for each flow and in all, always equal what's waiting.
-- A withdrawal returns just that flow's waiting packets, in the order they would have left. Every
-  other packet keeps its due time and its order, and the pacer's latest time doesn't change. The
-  pacer never asks to be woken for a slot that only had packets that were withdrawn.
-- A postponement leaves the flow with the same packets in the same order, and returns how many there
-  are. Each stamp has the delay added, and becomes the latest slot end if it's still before that.
-  Every other packet keeps its due time and its order, ahead of postponed ones with the same stamp.
-  No total changes, and no refusal is counted.
-- A postponed packet is due as soon as the slot that holds its old stamp plus the delay has ended,
-  and no sooner.
-- A postponement whose delay isn't negative fails exactly when `now` has gone back or a new stamp
-  would be beyond the horizon, and then it moves no packet.
-- Jumping over empty slots releases the same packets, and leaves the same wheel, as stepping
-  through them one at a time.
-- `enqueue`, `release`, `withdraw`, `postpone` and `next_due` always end. That `next_batch` does is
-  only tested, and so is how long any call takes.
-- Those five calls, `next_batch`, and the calls that set the cap and the limits never panic, short
-  of 2^63 refusals, 2^63 waiting packets or bytes, or a panic in the sender's clock.
+`stet prove` shows that these hold of the Stet library, for every input. A packet that was stamped
+in the past, or was postponed, goes by its new stamp, and a postponed one counts as just queued.
 
-## Where the proofs stop
-- They end where a call returns its batch, and say nothing of the Rust code that receives it.
-- Times are those that the sender gives. How promptly it asks, and whether its clock wakes on time
-  or at all, is up to the sender.
-- They assume the claims of Stet's own sort, deque, map and bit set.
-- Running out of memory, or reaching a limit from `stet::Limits::memory`, can lose a batch, a
-  withdrawal or the whole pacer (see "What it costs").
-- The ranges of widths, horizons, times, delays, caps and limits are checked on every call.
+- **No packet is released before its stamp.** A batch is never over the largest batch, and unless
+  it's that large, it leaves nothing due behind, and so nothing a slot width past its stamp.
+- **Packets are released in order** of stamp, and then of queuing, over any run of calls.
+- **No packet is lost, repeated or changed.** Each one that's accepted comes due, and waits until
+  it's released or withdrawn. None wraps around the wheel. The totals always equal what's waiting.
+- **Refusals are exact.** Unless the clock went back, a packet is refused just when it's beyond the
+  horizon or wouldn't fit a limit, and is counted under the first reason that applies.
+- **`next_batch` only sleeps until the earliest occupied slot ends,** and not while a packet is due,
+  unless it's waiting for a clock that went back. It sleeps between one reading of the clock and the
+  next, and if a sleep is canceled, it fails and changes nothing.
+- **A withdrawal returns just that flow's packets,** in the order they would have left. Neither it
+  nor a postponement changes when any other packet is due, or their order.
+- **A postponement moves all of a flow's packets, in order, or none.** Each is then due just when
+  the slot that holds its old stamp plus the delay has ended. It fails just when the clock went back
+  or a new stamp would be beyond the horizon.
+- **Jumping over empty slots** gives what stepping through them one at a time would.
+- **`enqueue`, `release`, `withdraw`, `postpone` and `next_due` always end.** Neither they,
+  `next_batch` nor the three `set_` calls panic, short of 2^63 refusals, packets or bytes, or a
+  panic in the sender's clock.
+
+The proofs end where a call returns, and go by the times that the sender gives, so they don't say
+that it wakes or asks on time. They assume that memory doesn't run out or reach a limit, and that
+Stet's own sort, deque, map and bit set do what they claim. The ranges of the arguments are checked
+on every call.
 
 ## What's only tested
-The tests for these are in hosts/rust/tests.
-- The crate's passing of values to and from Rust, with up to a million packets waiting (load.rs).
-- That draining a million overdue packets in tens takes under 10 seconds (load.rs), and that capped
-  batches come out under a memory limit (memory_limit.rs).
-- That withdrawing a million packets flow by flow takes under 10 seconds, that a withdrawal isn't
-  slowed by other slots (load.rs), and that a limited flow is withdrawn under a memory limit
-  (memory_limit.rs).
-- That postponing a million packets flow by flow takes under 10 seconds, with none overdue or half,
-  that a postponement isn't slowed by other slots (load.rs), and that a large flow is postponed
-  under a memory limit, however its packets are spread (memory_limit.rs).
-- That 100,000 flows that share their stamps, or are all overdue, are withdrawn or postponed in
-  under 5 seconds, and that neither call is slowed by how other packets wait (crowds.rs).
-- That memory doesn't grow with the packets that were refused, released, withdrawn or postponed, or
-  with the flows that have gone, even if each burst leaves a packet behind (memory_use.rs, on
-  Linux).
-- That dropping a wait loses nothing, whether it's before the first poll, during a sleep, after an
-  early wake, or once the sleep is over (dropped_waits.rs).
-- That an error from the clock, or a time that's out of range, loses nothing, at whichever reading
-  or sleep of a run it comes (clock_faults.rs).
-- All of the Rust sender, its clocks and its link. On 4,000 generated runs, it's compared with a
-  plain list, for refusals, totals, order, loss, sleeps and the exact time of each write. Three
-  quarters of them have caps, half also limits, withdrawals and changes of gap, and a quarter also
-  postponements. Further runs add the clock's errors, panics and times out of range, early wakes and
-  dropped calls, which mustn't delay any write, and then lateness, which may only delay them
-  (generated.rs).
-- On the machine's real clock, that packets all leave, in order, and never early, and that a long
-  wait is spent asleep. `slow/timing.sh` checks that a stretch at least halves the median lateness
-  (real_clock.rs). Nothing bounds the longest hold there.
+The tests for these are in hosts/rust/tests, and `stet test --scripts` runs them.
+
+- Values pass correctly to and from Rust, and `next_batch` ends (library.rs, load.rs).
+- A million packets are drained, withdrawn or postponed in under 10 seconds, and other flows don't
+  slow a withdrawal or a postponement (load.rs, crowds.rs).
+- Memory doesn't grow with the packets or flows that have gone (memory_use.rs, on Linux), and the
+  calls described above fit under a memory limit (memory_limit.rs).
+- Dropping a wait loses nothing, and nor does a fault of the clock (dropped_waits.rs,
+  clock_faults.rs).
+- The small sender, its clocks and its link work (sender.rs). The sender agrees with a plain list on
+  4,000 generated runs, which are repeated with faults and with lateness (generated.rs).
+- On the real clock, packets leave in order and never early, and a long wait is spent asleep
+  (real_clock.rs). On a quiet machine, `slow/timing.sh` checks that a stretch at least halves the
+  median lateness. Nothing bounds the longest hold.
+
+## The source files
+| File | What it's for |
+|-|-|
+| pacer.stet | It has the calls that Rust makes, and what each one claims. |
+| terms.stet | It defines the terms that those claims use. |
+| timetable.stet | It holds all the waiting packets, in a wheel and a backlog. |
+| wheel.stet, occupancy.stet | They keep the slots that haven't ended, and find the next occupied one. |
+| backlog.stet | It keeps the slots that have ended and still have packets. |
+| slot.stet, crowd.stet | They hold one slot's packets, and index them by flow if there are many. |
+| ledger.stet | It counts what's waiting, and knows which slots each flow is in. |
+| ticks.stet | It says which slot a stamp belongs to. |
+| packet_lists.stet | It defines a packet, and picks from and sorts lists of them. |
+| room.stet, drain.stet | They say when spare room is freed, and free it while a flow is postponed. |
+| proofs/ | It has the lemmas, and in history.stet, the claims about a whole run of calls. |
+| hosts/rust/ | It has the small sender, the examples and the Rust tests. |
+
+A module's tests are in the .tests file beside it, and NOTES.md has the rules that must always hold.

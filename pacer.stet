@@ -134,7 +134,7 @@ export fn Pacer.new(slot_width: Width, horizon: Horizon) -> Pacer {
   Pacer { horizon, timetable: Timetable.new(slot_width, slots), ledger: Ledger.new(slot_width) }
 }
 
-// Sets the most packets that `release` or `next_batch` may return at once. None lifts the cap.
+// Sets the most packets that `release` or `next_batch` may return at once. None is no bound.
 export fn Pacer.set_largest_batch(edit self, packets: BatchSize?) {
   claim never panics
   claim identical(self, Pacer { ..old self, largest_batch: packets })

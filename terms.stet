@@ -104,8 +104,8 @@ spec fn Pacer.has_released_first(self, before: Pacer, batch: [Packet]) -> Bool {
     }
 }
 
-// A cap only changes where batches are split. None is over it, and one that isn't full is just what
-// a pacer without a cap would give.
+// The largest batch only changes where batches are split. None is over it, and one that isn't full
+// is just what a pacer without one would give.
 spec fn Pacer.has_given_batch(self, before: Pacer, batch: [Packet]) -> Bool {
   @has_released_first(before, batch)
     and (if @largest_batch is some(largest) { batch.size <= largest })

@@ -126,7 +126,7 @@ impl<C: SenderClock> Sender<C> {
             }
             reading.unwrap_or_else(|panic| resume_unwind(panic))?;
 
-            // Asking for the same time again gives just what the cap held back.
+            // Asking for the same time again gives just what a full batch held back.
             batch = self.pacer.release(woke)?;
         }
         Ok(())
