@@ -25,6 +25,4 @@ proof fn emptying_a_cell(before: [Cell], after: [Cell], at: Int) {
   claim packets_in(after) == front + back
   claim if before[at].packet is some(packet) { packets_in(before) == front + [packet] + back }
   claim if is_in_order(packets_in(before)) { is_in_order(packets_in(after)) }
-
-  prove after == before[..at] + [after[at]] + before[at + 1..]
 }

@@ -143,7 +143,6 @@ fn History.postpone(edit self, flow: u64, delay: Delay, now: Time) {
     }
   } by {
     withdrawing_loses_nothing(before.waiting(stamp), flow)
-    prove with_stamp(taken, stamp) == with_flow(before.waiting(stamp), flow)
     prove with_flow(@pacer.waiting(stamp), other)
       == with_flow(without_flow(before.waiting(stamp), flow), other)
         + with_flow(with_stamp(placed, stamp), other)
