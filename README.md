@@ -79,6 +79,7 @@ fn main() -> Result<(), BoxError> {
 To run it here, use `cargo run --manifest-path hosts/rust/Cargo.toml --example basic`. The two
 examples further down are called `flows` and `postpone`.
 
+## The calls
 | Call | What it does |
 |-|-|
 | `Pacer::new(slot_width, horizon)` | Makes a wheel with `horizon / slot_width` slots or so, of 24 bytes each, all allocated at once. |
@@ -153,8 +154,9 @@ fn main() -> Result<(), stet::BoxError> {
   `BeyondHorizon`, and the whole flow stays as it was. No refusal is counted.
 - Unless the delay is negative or the clock went back, `now` becomes the pacer's latest time.
 
-In the small sender, `Sender::postpone` also puts off the flow's next turn by the same delay, even
-if nothing was waiting. A turn that's then still in the past means now.
+In the small sender, `Sender::postpone` also adds the delay to the flow's turn, which is the stamp
+that its next packet will get, even if nothing was waiting. A turn that's then still in the past
+means now.
 
 **A hold-up while the small sender waits for a batch still gives a burst.** At each wake for a
 batch, `run_until` and `flush` write all that's due, whatever the largest batch, before their caller
